@@ -1,0 +1,44 @@
+// Starts the daemon, and runs it until it's told to stop.
+import error
+import io
+import net
+import settings
+import sockets { Sockets }
+import system
+import server/listener
+import server/saved_state
+import ./assignment { Assignment }
+import ./state { database }
+import ./talk
+
+pub fn serve(assignment_file: Path, data: Path, socket_path: Path) {
+  system.private_file_modes()
+  assignment = settings.json_file<Assignment>(assignment_file)
+  io.make_private_folders(data)
+
+  // The store's lock comes first, so that a second daemon stops before it touches anything.
+  with saved_state.Store = database.open_in("{data}/store") {
+    database.upkeep().run(() => {
+      socket = listen_for_everyone(socket_path)
+      Log.line("taking submissions for {assignment.name}, due {assignment.deadline}")
+      listener.serve_on(
+        socket,
+        talk.options,
+        () => Net.accept(socket),
+        connection => talk.handle_connection(edit connection, assignment),
+        talk.send_goodbye,
+      )
+    })
+  }
+}
+
+// Students are other users of this machine, so any user may connect.
+fn listen_for_everyone(path: Path) -> net.Conn {
+  socket = net.listen_at(path)
+  opened = Sockets.set_permissions(socket, 0o666, none, none)
+  if opened is not :done {
+    fail error.other("can't open the socket to other users: {opened}")
+  }
+
+  socket
+}

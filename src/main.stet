@@ -1,0 +1,36 @@
+// The command line. `serve` is the daemon, and the other commands are its clients.
+import cli
+import settings
+import ./client
+import ./daemon
+
+// Takes students' submissions, and grades them in turn.
+data Options {
+  socket: cli.File?,  // the daemon's socket ($GRADEQ_SOCKET, or else /run/gradeq/socket)
+  command: Command,
+}
+
+type Command =
+  | serve(assignment: cli.File, Serve)  // run the daemon for the assignment in this file
+  | status(student: Text)               // show a student's submissions
+
+data Serve {
+  data: cli.File,  // where to keep the snapshots and the queue
+}
+
+Options is cli.Cli { socket as "--socket PATH", command as "COMMAND" }
+Serve is cli.Cli { data as "--data FOLDER" }
+
+fn main() -> u8 {
+  options = cli.read<Options>("gradeq") catch e { return cli.report(e) }
+  socket: Path =
+    options.socket?.path() else settings.path("GRADEQ_SOCKET") else "/run/gradeq/socket"
+
+  match options.command {
+    :serve(assignment, serve) => {
+      daemon.serve(assignment.path(), serve.data.path(), socket)
+      0
+    }
+    :status(student) => client.ask(socket, :status(student))
+  }
+}

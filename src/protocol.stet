@@ -1,0 +1,10 @@
+// What the client and the daemon say to each other. A connection carries one request and one reply,
+// each of them a line of JSON.
+import json { Json }
+
+pub type Request = status(student: Text)
+pub Request is Json
+
+// The text is for the person who asked.
+pub type Reply = done(Text) | refused(Text)
+pub Reply is Json
