@@ -14,7 +14,12 @@ fn is_name(text: Str) -> Bool {
 
 pub data Enrolled { name: Name, user: UserId }
 
-pub data Assignment { name: Name, deadline: Moment, students: List<Enrolled> }
+pub data Assignment {
+  name: Name,
+  deadline: Moment,
+  students: List<Enrolled>,
+  staff: List<UserId> = [],
+}
   where are_distinct(students.map(student => student.name)), "two students have the same name",
     are_distinct(students.map(student => student.user)), "two students have the same user"
 

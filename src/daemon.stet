@@ -3,7 +3,7 @@ import error
 import io
 import net
 import settings
-import sockets { Sockets }
+import sockets { Descendants, Sockets }
 import system
 import server/listener
 import server/saved_state
@@ -15,6 +15,9 @@ pub fn serve(assignment_file: Path, data: Path, socket_path: Path) {
   system.private_file_modes()
   assignment = settings.json_file<Assignment>(assignment_file)
   io.make_private_folders(data)
+
+  // Checks run as this same user, so without the mark a student's code would count as staff.
+  if Descendants.mark() is :failed(e) { fail error.other("can't mark this process: {e}") }
 
   // The store's lock comes first, so that a second daemon stops before it touches anything.
   with saved_state.Store = database.open_in("{data}/store") {

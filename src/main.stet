@@ -12,14 +12,19 @@ data Options {
 
 type Command =
   | serve(assignment: cli.File, Serve)  // run the daemon for the assignment in this file
-  | status(student: Text)               // show a student's submissions
+  | status(Subject)                     // show a student's submissions
 
 data Serve {
   data: cli.File,  // where to keep the snapshots and the queue
 }
 
+data Subject {
+  student: Text?,  // for the staff: whose work this is
+}
+
 Options is cli.Cli { socket as "--socket PATH", command as "COMMAND" }
 Serve is cli.Cli { data as "--data FOLDER" }
+Subject is cli.Cli { student as "--student NAME" }
 
 fn main() -> u8 {
   options = cli.read<Options>("gradeq") catch e { return cli.report(e) }
@@ -31,6 +36,6 @@ fn main() -> u8 {
       daemon.serve(assignment.path(), serve.data.path(), socket)
       0
     }
-    :status(student) => client.ask(socket, :status(student))
+    :status(subject) => client.ask(socket, :status(subject.student))
   }
 }

@@ -2,7 +2,8 @@
 // each of them a line of JSON.
 import json { Json }
 
-pub type Request = status(student: Text)
+// Only the staff name a student. The daemon asks the kernel who anyone else is.
+pub type Request = status(student: Text?)
 pub Request is Json
 
 // The text is for the person who asked.

@@ -1,29 +1,54 @@
 // Answers one client of the daemon.
 import json
 import net
+import sockets { Descendants, Sockets }
+import unix { Process }
 import server/listener
+import server/slots
+import ./access { Caller }
 import ./assignment { Assignment }
 import ./protocol { Reply, Request }
 import ./state { database }
 
 const max_request_bytes = 4096
 
+// The listener can't tell the clients of a Unix socket apart, so one student could fill it.
+const connections_per_student = slots.Limit { name: "connections", max_per_key: 4 }
+
 pub const options: listener.Options = listener.Options { shutdown_timeout: 10s }
 
 pub fn handle_connection(edit connection: listener.Connection, assignment: Assignment) {
-  connection.mark_idle()  // A shutdown doesn't wait for a client that hasn't asked for anything.
-  line = connection.read_line(max_request_bytes)
-  reply: Reply = match json.try_decode<Request>(line.utf8_lossy()) {
-    some(:status(name)) => status(assignment, name)
-    none => :refused("that isn't a request")
+  reply: Reply = match caller_of(connection.socket, assignment) {
+    some(:staff) => answer(edit connection, assignment, :staff)
+    some(:student(name)) => {
+      slots.try_run(
+        connections_per_student,
+        name,
+        () => answer(edit connection, assignment, :student(name)),
+      ) else :refused("you have too many requests open")
+    }
+    none => :refused("you aren't enrolled for {assignment.name}")
   }
 
   connection.send(line_of(reply))
 }
 
-fn status(assignment: Assignment, name: Str) -> Reply {
-  if not assignment.has_student(name) { return :refused("there's no such student") }
-  :done("{name} has made {database.state().student(name).submissions} submissions.\n")
+fn caller_of(socket: net.Conn, assignment: Assignment) -> Caller? {
+  :known(peer) = Sockets.peer_credentials(socket) else return none
+  if peer.user == Process.user() and Descendants.caller(socket) is not :unmarked { return none }
+  access.identify(assignment, peer.user, Process.user())
+}
+
+fn answer(edit connection: listener.Connection, assignment: Assignment, caller: Caller) -> Reply {
+  connection.mark_idle()  // A shutdown doesn't wait for a client that hasn't asked for anything.
+  line = connection.read_line(max_request_bytes)
+  request = json.try_decode<Request>(line.utf8_lossy()) else return :refused("that isn't a request")
+  match request {
+    :status(named) => {
+      name = caller.acting_for(assignment, named) catch denial { return :refused(denial.message) }
+      :done("{name} has made {database.state().student(name).submissions} submissions.\n")
+    }
+  }
 }
 
 // The listener calls this when a connection ends without its reply.
