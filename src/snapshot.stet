@@ -1,0 +1,93 @@
+// A folder's contents at one moment, in memory. The client reads one and sends it, and the daemon
+// writes it out: once to keep, and again for each check.
+import bytes { Bytes }
+import codec
+import file_trees
+import io
+import sha256
+import system
+
+pub const max_bytes = 16 << 20
+pub const max_names = 2000
+const max_path_bytes = 1024
+
+// Room for the largest snapshot with the longest names.
+pub const max_encoded_bytes = max_bytes + max_names * (max_path_bytes + 64)
+
+pub data File { path: Text, is_executable: Bool = false, contents: List<u8> }
+pub data Snapshot { folders: List<Text> = [], files: List<File> = [] }
+pub Snapshot is Bytes
+
+pub data TooLarge {}
+
+TooLarge is Shown {
+  fn text(self) -> LogLine {
+    "a submission can have at most {max_bytes >> 20} MiB, in {max_names} files and folders"
+  }
+}
+
+pub fn Snapshot.size(self) -> Int { @files.sum(file => file.contents.size) }
+
+// Anything named .git is left out. So is whatever isn't a file or a folder, such as a link, and
+// `on_left_out` is given its path.
+pub fn read(folder: Path, on_left_out: fn(Str)) -> Snapshot {
+  var snapshot = Snapshot {}, room = max_bytes
+  file_trees.walk_in(io.Folder.open_to_read(folder), entry => {
+    path = system.decode_file_name(entry.relative_path)
+    if path.is_empty() { return :enter }
+    if path == ".git" or path.ends_with("/.git") { return :skip }
+    match entry.event {
+      :found(:folder) => snapshot.folders.push(path)
+      :found(:file) => {
+        file = read_file(entry, path, room)
+        room -= file.contents.size
+        snapshot.files.push(file)
+      }
+      :found(_) => on_left_out(path)
+      :failed(reason) => fail file_trees.error_at(entry, reason)
+      :leaving(..) => {}
+    }
+
+    if snapshot.folders.size + snapshot.files.size > max_names { fail TooLarge {} }
+    :enter
+  })
+
+  snapshot
+}
+
+fn read_file(entry: file_trees.WalkEntry, path: Str, room: Int) -> File {
+  file = file_trees.open_entry(entry) else fail file_trees.error_at(entry, :changed)
+  metadata = file_trees.metadata_of(entry) else fail file_trees.error_at(entry, :changed)
+  contents = file.read_all(room) catch io.Error { reason: :too_large, .. } { fail TooLarge {} }
+  File { path, is_executable: (metadata.mode & 0o100) != 0, contents }
+}
+
+// Creates the folder whole or not at all. Any client can make up a Snapshot, so this is also what
+// refuses one that's over the limits, or whose paths clash or lead out of the folder.
+pub fn Snapshot.write(self, folder: Path, durable: Bool) {
+  options = system.TreeOptions {
+    max_total_bytes: max_bytes,
+    max_entries: max_names,
+    max_name_bytes: max_path_bytes,
+    allow_executable: true,
+    durable,
+  }
+
+  file_trees.save_tree_with(folder, options, tree => {
+    for path in @folders { tree.add_folder(path) }
+    for file in @files {
+      mode = if file.is_executable { 0o700 } else { 0o600 }
+      tree.add_file(file.path, mode, add => add(file.contents))
+    }
+  })
+}
+
+// The SHA-256 of what sha256sum prints for the files in order of their paths, so that a student can
+// work it out from their own copy.
+pub fn Snapshot.digest(self) -> Text {
+  listing = @files
+    .map(file => (copy file.path, codec.hex(sha256.sha256(file.contents))))
+    .sorted()
+    .map(((path, hash)) => "{hash}  {path}\n")
+  codec.hex(sha256.sha256(listing.join("")))
+}

@@ -1,0 +1,46 @@
+import file_details
+import system { FakeDisk }
+import unix
+
+with Fs, Disk, FileInfo, FileControl = FakeDisk.new(), unix.Process = unix.FakeProcess.new()
+
+fn file(path: Str, text: Str) -> File { File { path, contents: copy text.bytes } }
+fn read_all(folder: Path) -> Snapshot { read(folder, path => panic("{path} was left out")) }
+
+test "a snapshot reads back as it was written" {
+  script = File { ..file("src/run", "#!/bin/sh"), is_executable: true }
+  Snapshot { folders: ["empty", "src"], files: [file("a", "1"), script] }.write("out", true)
+
+  again = read_all("out")
+  expect again.folders.sorted() == ["empty", "src"]
+  expect again.files.sorted_by(each => each.path[..]) == [file("a", "1"), script]
+}
+
+test "links and git's data are left out" {
+  for path in ["hw/a", "hw/.git/HEAD", "hw/lib/.git", "secret"] { Fs.files[path] = [] }
+  file_details.make_symlink("../secret", "hw/link")
+
+  var left_out = List<Text>()
+  snapshot = read("hw", path => left_out.push(path))
+  expect snapshot == Snapshot { folders: ["lib"], files: [file("a", "")] }
+  expect left_out == ["link"]
+}
+
+test "a made-up snapshot can't write outside its folder, or write a path twice" {
+  path = each("../escape", "/escape", "a/../../escape", "a", "a/b", "", "new\nline")
+  expect Snapshot { files: [file("a", "1"), file(path, "2")] }.write("out", true) fails _
+  expect Fs.files.is_empty()
+}
+
+test "a folder over the limit isn't read" {
+  Fs.files["hw/a"] = List.filled(max_bytes, u8(0))
+  expect read_all("hw").size() == max_bytes
+  Fs.files["hw/b"] = [0]
+  expect read_all("hw") fails TooLarge {}
+}
+
+test "the digest is that of sha256sum's listing, whatever the files' order" {
+  expected = "48139a6be73548c99b6a1f64ee150afb3a81ddabab5d333a51d5a0ac762880c0"
+  expect Snapshot { files: [file("a", "1"), file("b/c", "2")] }.digest() == expected
+  expect Snapshot { files: [file("b/c", "2"), file("a", "1")] }.digest() == expected
+}
