@@ -46,7 +46,7 @@ fn answer(edit connection: listener.Connection, assignment: Assignment, caller: 
   match request {
     :status(named) => {
       name = caller.acting_for(assignment, named) catch denial { return :refused(denial.message) }
-      :done("{name} has made {database.state().student(name).submissions} submissions.\n")
+      :done("{name} has made {database.state().student(name).snapshots().size} submissions.\n")
     }
   }
 }
