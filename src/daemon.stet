@@ -8,8 +8,10 @@ import system
 import server/listener
 import server/saved_state
 import ./assignment { Assignment }
+import ./intake { Arrivals }
 import ./state { database }
 import ./talk
+import ./vault { Vault }
 
 pub fn serve(assignment_file: Path, data: Path, socket_path: Path) {
   system.private_file_modes()
@@ -22,15 +24,18 @@ pub fn serve(assignment_file: Path, data: Path, socket_path: Path) {
   // The store's lock comes first, so that a second daemon stops before it touches anything.
   with saved_state.Store = database.open_in("{data}/store") {
     database.upkeep().run(() => {
+      vault = Vault.open("{data}/snapshots", database.state().snapshots())
       socket = listen_for_everyone(socket_path)
       Log.line("taking submissions for {assignment.name}, due {assignment.deadline}")
-      listener.serve_on(
-        socket,
-        talk.options,
-        () => Net.accept(socket),
-        connection => talk.handle_connection(edit connection, assignment),
-        talk.send_goodbye,
-      )
+      with Arrivals = intake.Counter { last_number: database.state().last_number } {
+        listener.serve_on(
+          socket,
+          talk.options,
+          () => Net.accept(socket),
+          connection => talk.handle_connection(edit connection, assignment, vault),
+          talk.send_goodbye,
+        )
+      }
     })
   }
 }

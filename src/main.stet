@@ -12,6 +12,7 @@ data Options {
 
 type Command =
   | serve(assignment: cli.File, Serve)  // run the daemon for the assignment in this file
+  | submit(folder: cli.File, Subject)   // hand in a folder, and print its receipt
   | status(Subject)                     // show a student's submissions
 
 data Serve {
@@ -36,6 +37,7 @@ fn main() -> u8 {
       daemon.serve(assignment.path(), serve.data.path(), socket)
       0
     }
+    :submit(folder, subject) => client.submit(socket, subject.student, folder.path())
     :status(subject) => client.ask(socket, :status(subject.student))
   }
 }

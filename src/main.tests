@@ -1,6 +1,7 @@
 // These tests run the real daemon and the real client on a simulated machine.
 import sockets { Credentials, Descendants, Sockets }
-import server/scenarios { CommandResult, checkpoint, main_host, run_command }
+import tasks
+import server/scenarios { CommandResult, checkpoint, main_host, run_command, wait, write_file }
 
 // A scene begins just after 09:00 on this day.
 const assignment_file = `
@@ -24,9 +25,28 @@ fn with_daemon(scene: fn()) {
   )
 }
 
+fn submit(name: Str, answer: Str) -> CommandResult {
+  write_file("{name}/answer", answer)
+  run_command("submit {name} --student {name}")
+}
+
+fn status(name: Str) -> Text { run_command("status --student {name}").stdout }
+
+// The answers in the snapshots that the daemon is keeping.
+fn kept_answers() -> List<Text> {
+  main_host()
+    .edit_disk(disk => {
+      disk.files.filter_map((path, contents) => {
+        if path.starts_with("queue/snapshots/") { contents.utf8_lossy() } else { none }
+      })
+    })
+    .sorted()
+}
+
 test "status knows who is enrolled" with scenarios {
   with_daemon(() => {
-    expect run_command("status --student ann").stdout == "ann has made 0 submissions.\n"
+    expect status("ann")
+      == "ann, hw1, due 2027-03-01T10:00:00.000Z\n\nNothing has been submitted on time.\n"
     expect run_command("status --student eve")
       == CommandResult { exit_code: 1, stderr: "gradeq: there's no such student\n" }
   })
@@ -50,7 +70,7 @@ fn run_as(user: Int, arguments: Str) -> CommandResult {
 
 test "a student sees their own work only, and a stranger sees nothing" with scenarios {
   with_daemon(() => {
-    expect run_as(1001, "status").stdout.starts_with("ann ")
+    expect run_as(1001, "status").stdout.starts_with("ann,")
     expect run_as(1001, "status --student bo").stderr == "gradeq: only the staff may do that\n"
     expect run_as(1234, "status --student bo").stderr == "gradeq: you aren't enrolled for hw1\n"
   })
@@ -60,5 +80,75 @@ test "a process that the daemon started isn't taken for the staff" with scenario
   with_daemon(() => {
     Descendants.caller.answer_next(each(:marked, :unknown))
     expect run_command("status --student bo").stderr == "gradeq: you aren't enrolled for hw1\n"
+  })
+}
+
+test "a snapshot isn't changed by later edits, and a newer one replaces it" with scenarios {
+  with_daemon(() => {
+    receipt = submit("ann", "first").stdout
+    expect receipt.starts_with("Receipt 1: on time\n  received 2027-03-01T09:00:")
+    expect receipt.contains("1 file, 5 bytes") and status("ann").contains(receipt)
+    write_file("ann/answer", "unfinished")
+    expect kept_answers() == ["first"]
+
+    expect submit("ann", "second").stdout.starts_with("Receipt 2: on time")
+    expect kept_answers() == ["second"]
+  })
+}
+
+test "a late submission is kept beside the on-time one" with scenarios {
+  with_daemon(() => {
+    _ = submit("ann", "on time")
+    main_host().move_clock(1h)
+    expect submit("ann", "late").stdout.starts_with("Receipt 2: LATE")
+    expect status("ann").contains("Counts for marks. Receipt 1: on time")
+    expect status("ann").contains("Practice only. Receipt 2: LATE")
+    expect kept_answers() == ["late", "on time"]
+  })
+}
+
+test "a slow disk doesn't make a submission late" with scenarios {
+  with_daemon(() => {
+    main_host()
+      .move_clock(Moment.from_seconds(1_803_895_200) - 1s - Moment.from_ms(checkpoint().at))
+    main_host().set_disk_fault(:slow(2s))
+    expect submit("ann", "just in time").stdout.starts_with("Receipt 1: on time")
+    expect submit("ann", "too late").stdout.starts_with("Receipt 2: LATE")
+  })
+}
+
+test "a folder with no files doesn't replace a submission" with scenarios {
+  with_daemon(() => {
+    _ = submit("ann", "work")
+    write_file("empty/.git/HEAD", "")
+    expect run_command("submit empty --student ann")
+      == CommandResult { exit_code: 1, stderr: "gradeq: nothing was submitted: it has no files\n" }
+    expect kept_answers() == ["work"] and status("ann").contains("Receipt 1")
+  })
+}
+
+test "of one student's submissions at the same time, the last to arrive counts" with scenarios {
+  with_daemon(() => {
+    for i in 0..3 { write_file("try{i}/answer", "{i}") }
+    receipts = simulate(
+      only: [],
+      () => tasks.map_index(3, i => run_command("submit try{i} --student ann").stdout),
+    )
+    last = receipts.find_where(text => text.starts_with("Receipt 3")) else panic("no third receipt")
+    expect status("ann").contains(receipts[last]) and kept_answers() == ["{last}"]
+  })
+}
+
+test "whatever fails, a submission that has a receipt is kept" with scenarios {
+  with_daemon(() => {
+    _ = submit("ann", "old")
+    write_file("ann/answer", "new")
+    reply = simulate(() => run_command("submit ann --student ann"))
+    main_host().power_loss()
+    main_host().start()
+
+    is_new = status("ann").contains("Receipt 2")
+    expect is_new or (reply.exit_code != 0 and status("ann").contains("Receipt 1"))
+    expect kept_answers() == [if is_new { "new" } else { "old" }]
   })
 }

@@ -3,7 +3,10 @@
 import json { Json }
 
 // Only the staff name a student. The daemon asks the kernel who anyone else is.
-pub type Request = status(student: Text?)
+pub type Request =
+  | submit(student: Text?, size: Size)  // That many bytes follow, which encode a Snapshot.
+  | status(student: Text?)
+
 pub Request is Json
 
 // The text is for the person who asked.

@@ -5,7 +5,7 @@ import ./student { Number, Receipt, Student }
 
 pub type State {
   pub readonly students: store.Table<Text, Student> = store.Table(),
-  pub readonly last_number: Int = 0,  // the highest number on a receipt
+  pub readonly last_number: Size = 0,  // the highest number on a receipt
 }
 
 pub State is store.Tables

@@ -3,7 +3,7 @@
 import server/store
 
 // Snapshots are numbered in the order that they arrive. The number is also their receipt's.
-pub type Number = Int where 1 <= it
+pub type Number = Size where 1 <= it
 
 pub data Receipt {
   number: Number,

@@ -1,0 +1,67 @@
+// Takes a submission that has arrived, and issues its receipt once both are safely on disk.
+import error
+import server/rules
+import ./assignment { Assignment }
+import ./snapshot { Snapshot }
+import ./state { database }
+import ./student { Number, Receipt }
+import ./vault { Vault }
+
+pub data Arrival { number: Number, time: Moment }
+
+// A submission's time and order are settled as its last byte arrives, so a slow disk can't make it
+// late, and an early connection can't make it on time.
+pub shared port Arrivals = Counter { stamp }
+
+pub type Counter { pub last_number: Size }
+
+pub fn Counter.stamp(edit self) -> Arrival {
+  @last_number += 1
+  Arrival { number: @last_number, time: Clock.now() }
+}
+
+pub type Failure = not_saved(Text) | unconfirmed
+
+pub fn accept(
+  assignment: Assignment,
+  vault: Vault,
+  name: Str,
+  arrival: Arrival,
+  contents: Snapshot,
+) -> Receipt {
+  receipt = keep(assignment, vault, arrival, contents) catch e {
+    Log.line("a submission by {name} wasn't saved: {e}")
+    vault.discard(arrival.number)
+    fail Failure.not_saved("{e}")
+  }
+
+  outdated = database.change(rules.no_caller(), (state, _) => state.submit(name, receipt)) catch e {
+    Log.line("receipt {receipt.number} for {name} may not have been saved: {e}")
+    if not e.had_no_effect() { fail Failure.unconfirmed }
+    vault.discard(arrival.number)
+    fail Failure.not_saved("{e}")
+  }
+
+  // Outdated receipts aren't saved, so this is the staff's record of them.
+  Log.line("receipt for {name}: {receipt}")
+  for number in outdated { vault.discard(number) }
+
+  receipt
+}
+
+// The receipt describes what was read back from the disk, since that's what will be graded.
+fn keep(assignment: Assignment, vault: Vault, arrival: Arrival, contents: Snapshot) -> Receipt {
+  vault.save(arrival.number, contents)
+  (saved, digest) = vault.load(arrival.number)
+
+  // A wrong folder by mistake would otherwise replace real work with nothing.
+  if saved.files.is_empty() { fail error.other("it has no files") }
+  Receipt {
+    number: arrival.number,
+    received: arrival.time,
+    is_on_time: student.is_on_time(arrival.time, assignment.deadline),
+    files: saved.files.size,
+    bytes: saved.size(),
+    digest,
+  }
+}

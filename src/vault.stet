@@ -1,0 +1,43 @@
+// The snapshots on disk. Each is a plain folder that's named by its number, so the staff can look
+// inside.
+import cores
+import error
+import io
+import ./snapshot { Snapshot }
+import ./student { Number }
+
+pub type Vault { folder: Path }
+
+// Removes whatever isn't in `kept`, since a crash can leave a snapshot that has no receipt.
+pub fn Vault.open(folder: Path, kept: [Number]) -> Vault {
+  io.make_folders(folder)
+  names = Set.of(kept.map(number => "{number}"))
+  for name in io.list_names(folder) {
+    if not names.has(name) { io.remove_tree("{folder}/{name}") }
+  }
+
+  Vault { folder }
+}
+
+fn Vault.path(self, number: Number) -> Path { "{@folder}/{number}" }
+
+// Returns once the snapshot would survive a power cut. Other threads make the calls on files, so
+// that a large snapshot doesn't delay the time on someone else's receipt.
+pub fn Vault.save(self, number: Number, contents: Snapshot) {
+  path = @path(number)
+  cores.without_blocking(() => contents.write(path, durable: true))
+}
+
+// Returns the snapshot and its digest.
+pub fn Vault.load(self, number: Number) -> (Snapshot, Text) {
+  path = @path(number)
+  contents = cores.without_blocking(() => snapshot.read(path, _ => {}))
+  digest = cores.compute(() => contents.digest()) else fail error.other("it was interrupted")
+  (contents, digest)
+}
+
+pub fn Vault.discard(self, number: Number) {
+  io.remove_tree(@path(number), durable: false) catch e {
+    Log.line("snapshot {number} will be removed at the next start: {e}")
+  }
+}
