@@ -1,9 +1,11 @@
-import ./assignment { Enrolled }
+import ./assignment { Check, Enrolled }
 
 fn course() -> Assignment {
   Assignment {
     name: "hw1",
     deadline: Moment.epoch(),
+    quick: [Check { name: "build", command: "make", seconds: 1s, memory_mib: 1 }],
+    long: [Check { name: "all", command: "make test", seconds: 1s, memory_mib: 1 }],
     students: [Enrolled { name: "ann", user: 1001 }, Enrolled { name: "bo", user: 1002 }],
     staff: [900],
   }

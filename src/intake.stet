@@ -2,9 +2,9 @@
 import error
 import server/rules
 import ./assignment { Assignment }
+import ./run { Number, Receipt }
 import ./snapshot { Snapshot }
 import ./state { database }
-import ./student { Number, Receipt }
 import ./vault { Vault }
 
 pub data Arrival { number: Number, time: Moment }
@@ -35,7 +35,11 @@ pub fn accept(
     fail Failure.not_saved("{e}")
   }
 
-  outdated = database.change(rules.no_caller(), (state, _) => state.submit(name, receipt)) catch e {
+  plan = assignment.plan()
+  outdated = database.change(
+    rules.no_caller(),
+    (state, _) => state.submit(name, receipt, plan),
+  ) catch e {
     Log.line("receipt {receipt.number} for {name} may not have been saved: {e}")
     if not e.had_no_effect() { fail Failure.unconfirmed }
     vault.discard(arrival.number)
@@ -59,7 +63,7 @@ fn keep(assignment: Assignment, vault: Vault, arrival: Arrival, contents: Snapsh
   Receipt {
     number: arrival.number,
     received: arrival.time,
-    is_on_time: student.is_on_time(arrival.time, assignment.deadline),
+    is_on_time: run.is_on_time(arrival.time, assignment.deadline),
     files: saved.files.size,
     bytes: saved.size(),
     digest,

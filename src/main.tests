@@ -8,6 +8,11 @@ const assignment_file = `
   {
     "name": "hw1",
     "deadline": "2027-03-01T10:00:00Z",
+    "quick": [{"name": "build", "command": "build", "seconds": 10, "memory_mib": 64}],
+    "long": [
+      {"name": "small", "command": "small", "seconds": 120, "memory_mib": 64},
+      {"name": "large", "command": "large", "seconds": 120, "memory_mib": 64}
+    ],
     "students": [{"name": "ann", "user": 1001}, {"name": "bo", "user": 1002}]
   }
   `

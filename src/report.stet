@@ -1,6 +1,7 @@
 // The texts that people are shown.
 import ./assignment { Assignment }
-import ./student { Receipt, Student }
+import ./run { Receipt }
+import ./student { Student }
 
 pub fn receipt(issued: Receipt) -> Text {
   """

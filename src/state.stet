@@ -1,7 +1,8 @@
 // The saved state, and the rules that every change to it has to follow.
 import server/saved_state
 import server/store
-import ./student { Number, Receipt, Student }
+import ./run { Number, Plan, Receipt }
+import ./student { Student }
 
 pub type State {
   pub readonly students: store.Table<Text, Student> = store.Table(),
@@ -27,10 +28,10 @@ fn marked_number(student: Student?) -> Int { student?.marked?.receipt.number els
 pub fn State.student(self, name: Str) -> Student { @students.get(name) else Student.new() }
 
 // Returns the snapshots that are outdated now, which may include this one.
-pub fn State.submit(edit self, name: Str, receipt: Receipt) -> List<Number> {
+pub fn State.submit(edit self, name: Str, receipt: Receipt, plan: Plan) -> List<Number> {
   var student = @student(name)
   had = student.snapshots() + [receipt.number]
-  student.submit(receipt)
+  student.submit(receipt, plan)
   kept = student.snapshots()
   @students.put(name, student)
   @last_number = max(@last_number, receipt.number)

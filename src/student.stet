@@ -1,28 +1,7 @@
 // One student's submissions. Other modules can't write these fields, so the claims here hold for
 // the whole daemon.
 import server/store
-
-// Snapshots are numbered in the order that they arrive. The number is also their receipt's.
-pub type Number = Size where 1 <= it
-
-pub data Receipt {
-  number: Number,
-  received: Moment,
-  is_on_time: Bool,
-  files: Size,
-  bytes: Size,
-  digest: Text,
-}
-
-pub fn is_on_time(received: Moment, deadline: Moment) -> Bool {
-  claim result == not (received > deadline)
-
-  received <= deadline
-}
-
-// A snapshot that's being graded.
-pub type Run { pub readonly receipt: Receipt }
-pub Run is store.Row
+import ./run { Number, Plan, Receipt, Result, Run }
 
 pub type Student {
   pub readonly marked: Run? = none,  // the last on-time snapshot
@@ -42,24 +21,36 @@ pub fn Student.snapshots(self) -> List<Number> {
 
 // Two submissions can be saved in another order than they arrived in, so their numbers decide which
 // is the last.
-pub fn Student.submit(edit self, receipt: Receipt) {
+pub fn Student.submit(edit self, receipt: Receipt, plan: Plan) {
   // A late submission never displaces the one that counts, or its results.
   claim if not receipt.is_on_time { identical(@marked, old @marked) }
 
-  // Of the on-time submissions, the last to arrive counts.
+  // Of the on-time submissions, the last to arrive counts, and it starts with no results.
   claim if receipt.is_on_time and (old @marked?.receipt.number else 0) < receipt.number {
-    @marked?.receipt == receipt
+    @marked is some(run) and run.receipt == receipt and run.plan == plan and run.results.is_empty()
   } else {
     identical(@marked, old @marked)
   }
 
   if not is_before(@marked, receipt) { return }
   if receipt.is_on_time {
-    @marked = Run { receipt }
+    @marked = Run(receipt, plan)
     if is_before(@late, receipt) { @late = none }  // The deadline has been extended.
   } else if is_before(@late, receipt) {
-    @late = Run { receipt }
+    @late = Run(receipt, plan)
   }
 }
 
 fn is_before(run: Run?, receipt: Receipt) -> Bool { (run?.receipt.number else 0) < receipt.number }
+
+// Returns false, and drops the result, if its snapshot has been replaced.
+pub fn Student.record(edit self, outcome: Result) -> Bool {
+  claim @marked?.receipt == old @marked?.receipt and @marked?.plan == old @marked?.plan
+  claim if old @marked is some(was) and @marked is some(now) {
+    now.results.starts_with(was.results)
+  }
+
+  if edit @marked is some(run) and run.record(outcome) { return true }
+  edit practice = @late else return false
+  practice.record(outcome)
+}

@@ -1,19 +1,9 @@
-fn receipt(number: Number, is_on_time: Bool) -> Receipt {
-  Receipt { number, received: Moment.epoch(), is_on_time, files: 1, bytes: 1, digest: "" }
-}
-
-fn on_time(number: Number) -> Receipt { receipt(number, true) }
-fn late(number: Number) -> Receipt { receipt(number, false) }
+import ./fixtures { late, on_time, passed, plan }
 
 fn after(receipts: [Receipt]) -> Student {
   var student = Student.new()
-  for each in receipts { student.submit(each) }
+  for each in receipts { student.submit(each, plan) }
   student
-}
-
-test "the deadline itself is on time" {
-  expect is_on_time(Moment.epoch(), Moment.epoch())
-  expect not is_on_time(Moment.epoch() + 1us, Moment.epoch())
 }
 
 test "the last on-time snapshot and the last late one are kept, in whatever order they're saved" {
@@ -25,4 +15,13 @@ test "the last on-time snapshot and the last late one are kept, in whatever orde
 test "after an extension, an on-time snapshot outdates a late one" {
   expect after([on_time(1), late(2), on_time(3)]).snapshots() == [3]
   expect after([on_time(1), on_time(3), late(2)]).snapshots() == [3]
+}
+
+test "a result that comes after its snapshot was replaced is dropped" {
+  var student = after([on_time(1)])
+  expect student.record(passed(1, 0))
+  student.submit(on_time(2), plan)
+  student.submit(late(3), plan)
+  expect not student.record(passed(1, 1)) and student.record(passed(3, 0))
+  expect student.marked?.results.size == 0 and student.late?.results.size == 1
 }

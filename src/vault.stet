@@ -3,8 +3,8 @@
 import cores
 import error
 import io
+import ./run { Number }
 import ./snapshot { Snapshot }
-import ./student { Number }
 
 pub type Vault { folder: Path }
 
