@@ -1,14 +1,27 @@
-// One student's submissions. Other modules can't write these fields, so the claims here hold for
-// the whole daemon.
+// One student's snapshots, and their places in the two lines. Other modules can't write these
+// fields, so the claims here hold for the whole daemon.
 import server/store
+import ./rotation { Line, Position, Standing, Ticket }
 import ./run { Number, Plan, Receipt, Result, Run }
+
+// A place belongs to the student and not to a snapshot, which is why resubmitting can't move it. It
+// lasts until the turn is over, so a turn that a crash interrupts is still first in line.
+pub data Place { ticket: Ticket, is_running: Bool = false }
 
 pub type Student {
   pub readonly marked: Run? = none,  // the last on-time snapshot
   pub readonly late: Run? = none,    // the last snapshot, if it was late
+  pub readonly quick: Place? = none,
+  pub readonly long: Place? = none,
+  quick_round: Size? = none,  // the round of their last quick turn
 }
   claim if @marked is some(run) { run.receipt.is_on_time }
   claim if @late is some(run) { not run.receipt.is_on_time }
+
+  // Whoever still needs a check has a place in line for it.
+  claim if @marked is some(run) and run.results.size < run.plan.quick { @quick is not none }
+  claim if @marked is some(run) and run.results.size < run.plan.total { @long is not none }
+  claim if @late is some(run) and run.results.size < run.plan.quick { @quick is not none }
 
 pub Student is store.Row
 
@@ -19,11 +32,20 @@ pub fn Student.snapshots(self) -> List<Number> {
   [@marked, @late].filter_map(run => run?.receipt.number)
 }
 
-// Two submissions can be saved in another order than they arrived in, so their numbers decide which
-// is the last.
-pub fn Student.submit(edit self, receipt: Receipt, plan: Plan) {
-  // A late submission never displaces the one that counts, or its results.
-  claim if not receipt.is_on_time { identical(@marked, old @marked) }
+pub fn Student.place(self, line: Line) -> Place? {
+  match line {
+    :quick => @quick
+    :long => @long
+  }
+}
+
+// ## Submissions and results
+
+// `ticket` is used only in a line where the student has no place. Two submissions can be saved in
+// another order than they arrived in, so their numbers decide which is the last.
+pub fn Student.submit(edit self, receipt: Receipt, plan: Plan, ticket: Ticket) {
+  // A late submission never displaces the one that counts, its results or its place.
+  claim if not receipt.is_on_time { identical(@marked, old @marked) and @long == old @long }
 
   // Of the on-time submissions, the last to arrive counts, and it starts with no results.
   claim if receipt.is_on_time and (old @marked?.receipt.number else 0) < receipt.number {
@@ -32,13 +54,28 @@ pub fn Student.submit(edit self, receipt: Receipt, plan: Plan) {
     identical(@marked, old @marked)
   }
 
+  // Resubmitting neither loses a place nor makes a second turn look like a first.
+  claim every line: Line {
+    if (old self).place(line) is some(had) {
+      @place(line) == had
+    } else {
+      @place(line) is none or @place(line) == Place { ticket }
+    }
+  }
+
+  claim @quick_round == old @quick_round
+
   if not is_before(@marked, receipt) { return }
   if receipt.is_on_time {
     @marked = Run(receipt, plan)
+    @long = @long else Place { ticket }
     if is_before(@late, receipt) { @late = none }  // The deadline has been extended.
-  } else if is_before(@late, receipt) {
+  } else {
+    if not is_before(@late, receipt) { return }
     @late = Run(receipt, plan)
   }
+
+  @quick = @quick else Place { ticket }
 }
 
 fn is_before(run: Run?, receipt: Receipt) -> Bool { (run?.receipt.number else 0) < receipt.number }
@@ -53,4 +90,99 @@ pub fn Student.record(edit self, outcome: Result) -> Bool {
   if edit @marked is some(run) and run.record(outcome) { return true }
   edit practice = @late else return false
   practice.record(outcome)
+}
+
+// ## Turns
+
+// The checks from `first` up to `end`, on one snapshot.
+pub data Work { receipt: Receipt, first: Size, end: Size }
+
+// A quick turn runs all of a snapshot's quick checks, and a long turn runs one test.
+pub fn Student.next_work(self, line: Line) -> Work? {
+  // The snapshot that counts has a next check until it has had them all, and a late one can't get
+  // in front of it.
+  claim if @marked is some(run) and run.results.size < run.plan.total {
+    if (line is :quick) == (run.results.size < run.plan.quick) {
+      result is some(work)
+        and work.receipt == run.receipt
+        and work.first == run.results.size
+        and work.first < work.end <= run.plan.total
+    }
+  }
+
+  match line {
+    :quick => quick_work(@marked) else quick_work(@late)
+    :long => {
+      run = try @marked
+      if not run.has_quick_results() or run.is_complete() { return none }
+      Work { receipt: run.receipt, first: run.results.size, end: run.results.size + 1 }
+    }
+  }
+}
+
+fn quick_work(maybe_run: Run?) -> Work? {
+  run = try maybe_run
+  if run.has_quick_results() { return none }
+  Work { receipt: run.receipt, first: run.results.size, end: run.plan.quick }
+}
+
+// A round of the quick line lasts from the start of one long test to the start of the next.
+pub fn Student.standing(self, name: Str, round: Size) -> Standing {
+  // Until the snapshot that counts has had every check, its student is ready or is being served.
+  claim if @marked is some(run) and run.results.size < run.plan.total {
+    result.quick is :ready(_) | :running or result.long is :ready(_) | :running
+  }
+
+  Standing {
+    name,
+    quick: @position(:quick),
+    long: @position(:long),
+    had_quick_turn: @quick_round == round,
+  }
+}
+
+fn Student.position(self, line: Line) -> Position {
+  place = @place(line) else return :absent
+  if place.is_running { return :running }
+  if @next_work(line) is none { :held(place.ticket) } else { :ready(place.ticket) }
+}
+
+pub fn Student.start_turn(edit self, line: Line, round: Size) -> Work {
+  claim identical(@marked, old @marked)
+
+  work = @next_work(line) else panic("only a student who is ready gets a turn")
+  had = @place(line) else panic("a student who is ready has a place")
+  match line {
+    :quick => (@quick, @quick_round) = (Place { ..had, is_running: true }, round)
+    :long => @long = Place { ..had, is_running: true }
+  }
+
+  work
+}
+
+// However the turn went, the student gives up that place. If they need another, it has `ticket`.
+pub fn Student.end_turn(edit self, line: Line, ticket: Ticket) {
+  claim @place(line) is none or @place(line) == Place { ticket }
+  claim identical(@marked, old @marked)
+
+  needs_turn = match line {
+    :quick => @next_work(:quick) is not none
+    :long => @marked is some(run) and not run.is_complete()
+  }
+
+  edit place = if line is :quick { @quick } else { @long }
+  place = if needs_turn { Place { ticket } } else { none }
+}
+
+// After a restart nothing is running, and an interrupted turn waits in the place that it had.
+pub fn Student.resume(edit self) {
+  claim identical(@marked, old @marked)
+  claim every line: Line {
+    if @place(line) is some(place) {
+      not place.is_running and (old self).place(line)?.ticket == place.ticket
+    }
+  }
+
+  if @quick is some(place) and place.is_running { @end_turn(:quick, place.ticket) }
+  if @long is some(place) and place.is_running { @end_turn(:long, place.ticket) }
 }

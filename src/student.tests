@@ -2,7 +2,7 @@ import ./fixtures { late, on_time, passed, plan }
 
 fn after(receipts: [Receipt]) -> Student {
   var student = Student.new()
-  for each in receipts { student.submit(each, plan) }
+  for each in receipts { student.submit(each, plan, each.number) }
   student
 }
 
@@ -20,8 +20,28 @@ test "after an extension, an on-time snapshot outdates a late one" {
 test "a result that comes after its snapshot was replaced is dropped" {
   var student = after([on_time(1)])
   expect student.record(passed(1, 0))
-  student.submit(on_time(2), plan)
-  student.submit(late(3), plan)
+  student.submit(on_time(2), plan, 2)
+  student.submit(late(3), plan, 3)
   expect not student.record(passed(1, 1)) and student.record(passed(3, 0))
   expect student.marked?.results.size == 0 and student.late?.results.size == 1
+}
+
+test "a resubmission keeps the place in the long line while its quick checks run" {
+  var student = after([on_time(1)])
+  expect student.start_turn(:quick, 0) == Work { receipt: on_time(1), first: 0, end: 2 }
+  expect student.record(passed(1, 0)) and student.record(passed(1, 1))
+  student.end_turn(:quick, 5)
+  expect student.standing("ann", 1) == Standing { name: "ann", long: :ready(1) }
+
+  student.submit(on_time(2), plan, 6)
+  expect student.standing("ann", 1) == Standing { name: "ann", quick: :ready(6), long: :held(1) }
+}
+
+test "a turn that a restart interrupts goes on from its last result, in the same place" {
+  var student = after([on_time(3)])
+  _ = student.start_turn(:quick, 0)
+  expect student.record(passed(3, 0))
+  student.resume()
+  expect student.quick == Place { ticket: 3 }
+  expect student.next_work(:quick) == Work { receipt: on_time(3), first: 1, end: 2 }
 }
