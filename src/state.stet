@@ -1,19 +1,22 @@
 // The saved state, and the rules that every change to it has to follow.
 import server/saved_state
 import server/store
-import ./rotation { Ticket }
-import ./run { Number, Plan, Receipt }
-import ./student { Student }
+import ./rotation { Line, Standing, Ticket }
+import ./run { Number, Plan, Receipt, Result }
+import ./student { Place, Student, Work }
 
 pub type State {
   pub readonly students: store.Table<Text, Student> = store.Table(),
   pub readonly last_number: Size = 0,  // the highest number on a receipt
   next_ticket: Ticket = 0,
+  round: Size = 0,  // how many long tests have begun
 }
 
 pub State is store.Tables
 
 pub const database = saved_state.Database<State>.new()
+
+pub fn State.new() -> State { State {} }
 
 pub State is saved_state.Stored {
   fn rules(before: State, after: State, edit tx: saved_state.Tx) {
@@ -21,11 +24,31 @@ pub State is saved_state.Stored {
       before.students,
       (_, was, now) => marked_number(was) <= marked_number(now),
     )
-    tx.guard_rule("only a later on-time snapshot replaces the one that counts", marked_is_kept)
+    kept_marked =
+      tx.keeps_rule("only a later on-time snapshot replaces the one that counts", marked_is_kept)
+    proved require kept_marked
+
+    places_are_fair = after.students.all_changes(before.students, (_, was, now) => {
+      is_fair(was?.quick, now?.quick, before.next_ticket, after.next_ticket)
+        and is_fair(was?.long, now?.long, before.next_ticket, after.next_ticket)
+    })
+
+    kept_places = tx.keeps_rule(
+      "a student who is waiting keeps their place, and a new place is at the back",
+      places_are_fair and before.next_ticket <= after.next_ticket,
+    )
+    proved require kept_places
   }
 }
 
 fn marked_number(student: Student?) -> Int { student?.marked?.receipt.number else 0 }
+
+// The tickets from `first_new` up to `end_new` are those that the change has issued.
+fn is_fair(was: Place?, now: Place?, first_new: Ticket, end_new: Ticket) -> Bool {
+  if was is some(waiting) and not waiting.is_running { return now?.ticket == waiting.ticket }
+  place = now else return true
+  was?.ticket == place.ticket or first_new <= place.ticket < end_new
+}
 
 pub fn State.student(self, name: Str) -> Student { @students.get(name) else Student.new() }
 
@@ -47,4 +70,51 @@ pub fn State.submit(edit self, name: Str, receipt: Receipt, plan: Plan) -> List<
 
 pub fn State.snapshots(self) -> List<Number> {
   @students.all().values().flat_map(student => student.snapshots())
+}
+
+// ## Turns
+
+pub data Turn { student: Text, line: Line, work: Work }
+
+pub fn State.standings(self) -> List<Standing> {
+  var class = List<Standing>()
+  for row in @students.all() { class.push(row.value().standing(row.key(), @round)) }
+  class
+}
+
+pub fn State.has_turn(self, workers: Int) -> Bool {
+  rotation.next(@standings(), workers) is not none
+}
+
+pub fn State.start_turn(edit self, workers: Int) -> Turn? {
+  class = @standings()
+  choice = try rotation.next(class, workers)
+  name = class[choice.index].name
+  var student = @student(name)
+  work = student.start_turn(choice.line, @round)
+  @students.put(name, student)
+  if choice.line is :long { @round += 1 }
+  Turn { student: name, line: choice.line, work }
+}
+
+// Whether the turn's snapshot has been replaced, so that there's no point in going on.
+pub fn State.is_outdated(self, turn: Turn) -> Bool {
+  not @student(turn.student).snapshots().has(turn.work.receipt.number)
+}
+
+pub fn State.record(edit self, name: Str, outcome: Result) {
+  var student = @student(name)
+  if student.record(outcome) { @students.put(name, student) }
+}
+
+// It does nothing if the turn has already ended, so it's safe to repeat after a failed save.
+pub fn State.end_turn(edit self, turn: Turn) {
+  var student = @student(turn.student)
+  if student.place(turn.line)?.is_running != true { return }
+  student.end_turn(turn.line, @new_ticket())
+  @students.put(turn.student, student)
+}
+
+pub fn State.resume(edit self) {
+  for name in @students.all().keys() { _ = @students.update(name, student => student.resume()) }
 }

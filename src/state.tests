@@ -26,3 +26,16 @@ test "no change can lose the snapshot that counts" {
   expect not is_allowed(state => state.students.remove("ann"))
   expect not is_allowed(state => state.students.put("ann", Student.new()))
 }
+
+test "no change can send a waiting student to the back, or let one in at the front" {
+  var moved = Student.new()
+  moved.submit(on_time(3), plan, 1)
+  expect not is_allowed(state => {
+    _ = state.new_ticket()
+    state.students.put("ann", moved)
+  })
+
+  var early = Student.new()
+  early.submit(on_time(3), plan, 0)
+  expect not is_allowed(state => state.students.put("bo", early))
+}

@@ -180,6 +180,8 @@ pub fn Student.resume(edit self) {
   claim every line: Line {
     if @place(line) is some(place) {
       not place.is_running and (old self).place(line)?.ticket == place.ticket
+    } else {
+      (old self).place(line)?.is_running != false
     }
   }
 

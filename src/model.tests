@@ -1,0 +1,146 @@
+// Compares the state with a plain model, which keeps each line as a list of names.
+import ./fixtures { late, on_time, passed, plan }
+import ./state { State, Turn }
+
+type Who = ann | bo | cy
+type Workers = Int where 1 <= it <= 3
+
+type Step =
+  | submit(Who)
+  | submit_late(Who)
+  | start
+  | finish_check(turn: u8)
+  | give_up(turn: u8)
+  | restart
+
+// The fixtures' plan has two quick checks and two long tests.
+data Graded { number: Int, done: Int = 0 }
+
+type Model {
+  marked: Map<Text, Graded> = Map(),
+  practice: Map<Text, Graded> = Map(),
+  quick_line: List<Text> = [],
+  long_line: List<Text> = [],
+  running: List<(Text, Text)> = [],  // each a name and "quick" or "long"
+  quick_since_long: Set<Text> = Set(),
+}
+
+fn Model.submit(edit self, name: Str, number: Int, is_late: Bool) {
+  @quick_line.push_unique(name)
+  if is_late {
+    @practice[name] = Graded { number }
+  } else {
+    @marked[name] = Graded { number }
+    @practice.swap_remove(name)
+    @long_line.push_unique(name)
+  }
+}
+
+fn Model.done(self, name: Str) -> Int { @marked.get(name)?.done else 4 }
+
+// Returns the name, the line, the snapshot and the first check.
+fn Model.start(edit self, workers: Int) -> (Text, Text, Int, Int)? {
+  quick = copy @quick_line.first_where(name => not @running.has((name, "quick")))
+  long = copy @long_line.first_where(name => not @running.has((name, "long")) and @done(name) >= 2)
+  has_room = @running.count(turn => turn.1 == "long") < max(workers - 1, 1)
+  quick_is_first = quick is some(name) and not @quick_since_long.has(name)
+  if long is some(name) and has_room and not quick_is_first {
+    @quick_since_long.clear()
+    @running.push((name, "long"))
+    return (name, "long", @marked[name].number, @done(name))
+  }
+
+  name = try quick
+  @quick_since_long.add(name)
+  @running.push((name, "quick"))
+  graded = if @done(name) < 2 { @marked[name] } else { @practice[name] }
+  (name, "quick", graded.number, graded.done)
+}
+
+fn Model.count_result(edit self, name: Str, number: Int) {
+  if edit @marked.get(name) is some(graded) and graded.number == number { graded.done += 1 }
+  if edit @practice.get(name) is some(graded) and graded.number == number { graded.done += 1 }
+}
+
+fn Model.end(edit self, name: Str, line: Str) {
+  @running.retain(turn => turn.0 != name or turn.1 != line)
+  if line == "quick" {
+    @quick_line.retain(other => other != name)
+    if @done(name) < 2 or (@practice.get(name)?.done else 2) < 2 { @quick_line.push(name) }
+  } else {
+    @long_line.retain(other => other != name)
+    if @done(name) < 4 { @long_line.push(name) }
+  }
+}
+
+type Both { workers: Workers, state: State, model: Model = Model {}, turns: List<Turn> = [] }
+
+fn Both.submit(edit self, name: Str, is_late: Bool) {
+  number = @state.last_number + 1
+  _ = @state.submit(name, if is_late { late(number) } else { on_time(number) }, plan)
+  @model.submit(name, number, is_late)
+}
+
+fn Both.start(edit self) {
+  if @turns.size == @workers { return }
+  turn = @state.start_turn(@workers)
+  expect turn.map(
+    it => (it.student, copy it.line.name, Int(it.work.receipt.number), Int(it.work.first))
+  ) == @model.start(@workers)
+  if turn is some(started) { @turns.push(started) }
+}
+
+fn Both.finish_check(edit self, index: Int) {
+  turn = copy @turns[index]
+  @state.record(turn.student, passed(turn.work.receipt.number, turn.work.first))
+  @model.count_result(turn.student, turn.work.receipt.number)
+  @turns[index].work.first += 1
+  if @turns[index].work.first == turn.work.end { @end(index) }
+}
+
+fn Both.end(edit self, index: Int) {
+  turn = @turns.remove(index)
+  @state.end_turn(turn)
+  @model.end(turn.student, turn.line.name)
+}
+
+fn Both.step(edit self, step: Step) {
+  match step {
+    :submit(who) => @submit(who.name, false)
+    :submit_late(who) => @submit(who.name, true)
+    :start => @start()
+    :finish_check(n) => if not @turns.is_empty() { @finish_check(Int(n) % @turns.size) }
+    :give_up(n) => if not @turns.is_empty() { @end(Int(n) % @turns.size) }
+    :restart => {
+      @state.resume()
+      @turns.clear()
+      @model.running.clear()
+    }
+  }
+}
+
+test "turns follow the model, and the marks get done while late work pours in" (
+  workers: Workers,
+  steps: List<Step>,
+) {
+  var both = Both { workers, state: State.new() }
+  for step in steps {
+    both.step(step)
+    if step is not :restart { both.start() }
+  }
+
+  // At most 6 long tests are left. Before each, every student can have one quick turn.
+  for _ in 0..60 {
+    for who in Who.all { both.submit(who.name, true) }
+    for _ in 0..workers { both.start() }
+    both.finish_check(0)
+  }
+
+  for who in Who.all {
+    marked = both.state.student(who.name).marked
+    expect marked?.receipt.number == both.model.marked.get(who.name)?.number
+    if marked is some(run) {
+      expect run.results == [0, 1, 2, 3].map(i => passed(run.receipt.number, i))
+    }
+  }
+}
