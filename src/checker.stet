@@ -1,0 +1,84 @@
+// Runs one check as a tree of processes, under its limits.
+import error
+import exec
+import io
+import net
+import tasks
+import unix { Process }
+import ./assignment { Check }
+import ./run { Verdict }
+
+// Only the end of the output is kept, which is where a failure usually shows.
+const max_output_bytes = 2000
+
+pub data Outcome { verdict: Verdict, output: Text }
+
+// `folder` is where it runs, and `tests` is the folder of the staff's files. A failure means that
+// the check couldn't be tried or was canceled, which says nothing about the student's work.
+pub fn run(check: Check, folder: Path, tests: Str) -> Outcome {
+  child = start(check, folder, tests)
+  pipe = Exec.stream(child, :output) else panic("the output is a pipe")
+
+  var tail = List<u8>()
+  (_, breach) = tasks.race(
+    () => {
+      read_tail(pipe, edit tail)
+      _ = tasks.sleep(forever)  // A check may close its output and carry on.
+    },
+    () => watch(child, check),
+  )
+
+  // This kills the whole tree if it's still running.
+  ending = if Exec.has_ended(child) {
+    exec.wait_for_end(child)
+  } else {
+    exec.stop(child, :kill, 0s)
+  }
+
+  tasks.limit_waits(1s, () => read_tail(pipe, edit tail))
+  if tasks.is_canceled() { fail error.other("it was canceled") }
+
+  verdict: Verdict = breach else match ending {
+    :exited(0) => :passed
+    :exited(code) => :failed(code)
+    :killed(signal) => :killed(signal)
+    :gone | :timed_out => fail error.other("its end wasn't seen")
+  }
+
+  Outcome { verdict, output: tail.utf8_lossy() }
+}
+
+fn start(check: Check, folder: Path, tests: Str) -> exec.Child {
+  :ok(niceness) = Process.priority() else fail error.other("the daemon's priority is unknown")
+  home = io.real_path(folder)
+  options = exec.Start {
+    output: :pipe,
+    error: :same_as_output,
+    folder: folder.any_links(),
+    // A tree takes in even the processes that leave their group, and they all end with the check.
+    group: :tree(0s),
+    // Busy checks mustn't keep the daemon from stamping receipts.
+    priority: i8(min(niceness + 10, 19)),
+    inherits: false,
+    settings: [exec.unset("*"), exec.any_env("HOME", home), exec.any_env("TESTS", tests)],
+  }
+
+  match exec.start(exec.any_program("/bin/sh", ["-c", "--", check.command]), options) {
+    :started(child) => child
+    :not_runnable => fail error.other("the shell can't be run with this command")
+    :failed(cause) => fail error.other("the shell didn't start: {cause}")
+  }
+}
+
+// Waits until the check ends or breaks a limit, and returns the verdict for a broken limit.
+fn watch(child: exec.Child, check: Check) -> Verdict? {
+  _ = tasks.limit_waits(check.seconds, () => Exec.wait_without_reaping(child))
+  if Exec.has_ended(child) { none } else { :out_of_time }
+}
+
+fn read_tail(pipe: net.Conn, edit tail: List<u8>) {
+  while Net.read(pipe, edit tail, 64 << 10) is :ok(_) {
+    if tail.size > max_output_bytes { tail.remove_range(0, tail.size - max_output_bytes) }
+    if not tasks.yield_now() { return }
+  }
+}

@@ -1,0 +1,37 @@
+import exec { FakeExec, FakeStreams, Script, Scripts }
+import system { FakeDisk }
+import unix { FakeProcess }
+
+with Exec, Scripts = FakeExec.new(),
+  Net = FakeStreams.new(),
+  Process = FakeProcess.new(),
+  Fs, Disk, FileInfo, FileControl = FakeDisk.new()
+
+fn try_script(script: Script) -> Outcome {
+  Exec.register("/bin/sh", script)
+  run(Check { name: "build", command: "make", seconds: 10s, memory_mib: 64 }, ".", "/course")
+}
+
+test "the exit code decides a check that keeps to its limits" {
+  expect try_script(Script { steps: [:sleep(9s)] }) == Outcome { verdict: :passed, output: "" }
+  expect try_script(Script { code: 2, steps: [:stdout("a\n"), :stderr("b\n")] })
+    == Outcome { verdict: :failed(2), output: "a\nb\n" }
+  expect Exec.calls[0] == ["/bin/sh", "-c", "--", "make"]
+}
+
+test "a check is killed at its time limit, and its output so far is kept" {
+  began = Clock.monotonic()
+  expect try_script(Script { steps: [:stdout("thinking"), :sleep(1h)], ignores_signals: true })
+    == Outcome { verdict: :out_of_time, output: "thinking" }
+  expect 10s <= Clock.monotonic() - began < 11s and Exec.signals.has(:kill)
+}
+
+test "only the end of a long output is kept" {
+  output = try_script(Script { steps: [:stdout("x".repeat(200_000)), :stdout("end")] }).output
+  expect output.size == 2000 and output.ends_with("xend")
+}
+
+test "a check that can't start, or is canceled, has no verdict" {
+  expect try_script(Script { runnable: false }) fails _
+  expect tasks.limit_waits(1s, () => try_script(Script { steps: [:sleep(5s)] })) fails _
+}
