@@ -5,3 +5,5 @@ limits src/main.stet
   may listen on $--socket, $GRADEQ_SOCKET, /run/gradeq/socket
   may read $--socket, $BACKUP_SENT, args
   may edit $--data
+  may run /bin/sh -c -- *
+  only src/checker may use exec.any_program

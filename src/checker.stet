@@ -11,6 +11,9 @@ import ./run { Verdict }
 // Only the end of the output is kept, which is where a failure usually shows.
 const max_output_bytes = 2000
 
+// A loop that prints to a file would otherwise fill the disk that the receipts are saved on.
+const max_file_bytes = 1 << 30
+
 pub data Outcome { verdict: Verdict, output: Text }
 
 // `folder` is where it runs, and `tests` is the folder of the staff's files. A failure means that
@@ -59,6 +62,9 @@ fn start(check: Check, folder: Path, tests: Str) -> exec.Child {
     group: :tree(0s),
     // Busy checks mustn't keep the daemon from stamping receipts.
     priority: i8(min(niceness + 10, 19)),
+    limits: [
+      exec.ResourceLimit { resource: :file_size, soft: max_file_bytes, hard: max_file_bytes },
+    ],
     inherits: false,
     settings: [exec.unset("*"), exec.any_env("HOME", home), exec.any_env("TESTS", tests)],
   }

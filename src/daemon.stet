@@ -6,16 +6,19 @@ import settings
 import sockets { Descendants, Sockets }
 import system
 import server/listener
+import server/rules
 import server/saved_state
 import ./assignment { Assignment }
 import ./intake { Arrivals }
 import ./state { database }
 import ./talk
 import ./vault { Vault }
+import ./workers { Workers }
 
-pub fn serve(assignment_file: Path, data: Path, socket_path: Path) {
+pub fn serve(assignment_file: Path, data: Path, socket_path: Path, worker_count: Size) {
   system.private_file_modes()
   assignment = settings.json_file<Assignment>(assignment_file)
+  tests = io.real_path(assignment_file).cut_last('/').0
   io.make_private_folders(data)
 
   // Checks run as this same user, so without the mark a student's code would count as staff.
@@ -25,6 +28,15 @@ pub fn serve(assignment_file: Path, data: Path, socket_path: Path) {
   with saved_state.Store = database.open_in("{data}/store") {
     database.upkeep().run(() => {
       vault = Vault.open("{data}/snapshots", database.state().snapshots())
+      database.change(rules.no_caller(), (state, _) => state.resume())
+      workers = Workers {
+        count: worker_count,
+        checks: assignment.checks(),
+        vault,
+        scratch: "{data}/scratch",
+        tests,
+      }
+
       socket = listen_for_everyone(socket_path)
       Log.line("taking submissions for {assignment.name}, due {assignment.deadline}")
       with Arrivals = intake.Counter { last_number: database.state().last_number } {
@@ -34,6 +46,7 @@ pub fn serve(assignment_file: Path, data: Path, socket_path: Path) {
           () => Net.accept(socket),
           connection => talk.handle_connection(edit connection, assignment, vault),
           talk.send_goodbye,
+          background: () => workers.run(),
         )
       }
     })

@@ -1,6 +1,7 @@
 // The command line. `serve` is the daemon, and the other commands are its clients.
 import cli
 import settings
+import unix { Process }
 import ./client
 import ./daemon
 
@@ -16,8 +17,11 @@ type Command =
   | status(Subject)                     // show a student's submissions
 
 data Serve {
-  data: cli.File,  // where to keep the snapshots and the queue
+  data: cli.File,         // where to keep the snapshots and the queue
+  workers: WorkerCount?,  // how many checks to run at once (one for each processor by default)
 }
+
+type WorkerCount = Int where 1 <= it <= 4096
 
 data Subject {
   student: Text?,  // for the staff: whose work this is
@@ -34,7 +38,12 @@ fn main() -> u8 {
 
   match options.command {
     :serve(assignment, serve) => {
-      daemon.serve(assignment.path(), serve.data.path(), socket)
+      daemon.serve(
+        assignment.path(),
+        serve.data.path(),
+        socket,
+        serve.workers else Process.cpu_count(),
+      )
       0
     }
     :submit(folder, subject) => client.submit(socket, subject.student, folder.path())

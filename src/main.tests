@@ -1,7 +1,10 @@
 // These tests run the real daemon and the real client on a simulated machine.
+import exec { Script }
 import sockets { Credentials, Descendants, Sockets }
 import tasks
 import server/scenarios { CommandResult, checkpoint, main_host, run_command, wait, write_file }
+
+with scenarios
 
 // A scene begins just after 09:00 on this day.
 const assignment_file = `
@@ -17,14 +20,19 @@ const assignment_file = `
   }
   `
 
-fn with_daemon(scene: fn()) {
+fn script(command: Str, plays: Script) { Exec.register("/bin/sh", plays, [command]) }
+
+// Unless a test says otherwise, the quick check passes in 5 s, and each long test in a minute.
+fn with_daemon(workers: Int = 1, scene: fn()) {
   scenarios.run(
     main,
     autostart: false,
     settings: ["GRADEQ_SOCKET=socket"],
     files: [("hw1.json", assignment_file)],
     () => {
-      main_host().start_service("serve hw1.json --data queue")
+      script("build", Script { steps: [:sleep(5s)] })
+      for name in ["small", "large"] { script(name, Script { steps: [:sleep(1m)] }) }
+      main_host().start_service("serve hw1.json --data queue --workers {workers}")
       scene()
     },
   )
@@ -48,7 +56,7 @@ fn kept_answers() -> List<Text> {
     .sorted()
 }
 
-test "status knows who is enrolled" with scenarios {
+test "status knows who is enrolled" {
   with_daemon(() => {
     expect status("ann")
       == "ann, hw1, due 2027-03-01T10:00:00.000Z\n\nNothing has been submitted on time.\n"
@@ -57,7 +65,7 @@ test "status knows who is enrolled" with scenarios {
   })
 }
 
-test "a client says so when the daemon has stopped" with scenarios {
+test "a client says so when the daemon has stopped" {
   with_daemon(() => {
     since = checkpoint()
     main_host().send_sigterm()
@@ -73,7 +81,7 @@ fn run_as(user: Int, arguments: Str) -> CommandResult {
   run_command(arguments)
 }
 
-test "a student sees their own work only, and a stranger sees nothing" with scenarios {
+test "a student sees their own work only, and a stranger sees nothing" {
   with_daemon(() => {
     expect run_as(1001, "status").stdout.starts_with("ann,")
     expect run_as(1001, "status --student bo").stderr == "gradeq: only the staff may do that\n"
@@ -81,14 +89,14 @@ test "a student sees their own work only, and a stranger sees nothing" with scen
   })
 }
 
-test "a process that the daemon started isn't taken for the staff" with scenarios {
+test "a process that the daemon started isn't taken for the staff" {
   with_daemon(() => {
     Descendants.caller.answer_next(each(:marked, :unknown))
     expect run_command("status --student bo").stderr == "gradeq: you aren't enrolled for hw1\n"
   })
 }
 
-test "a snapshot isn't changed by later edits, and a newer one replaces it" with scenarios {
+test "a snapshot isn't changed by later edits, and a newer one replaces it" {
   with_daemon(() => {
     receipt = submit("ann", "first").stdout
     expect receipt.starts_with("Receipt 1: on time\n  received 2027-03-01T09:00:")
@@ -101,7 +109,7 @@ test "a snapshot isn't changed by later edits, and a newer one replaces it" with
   })
 }
 
-test "a late submission is kept beside the on-time one" with scenarios {
+test "a late submission is kept beside the on-time one" {
   with_daemon(() => {
     _ = submit("ann", "on time")
     main_host().move_clock(1h)
@@ -112,7 +120,7 @@ test "a late submission is kept beside the on-time one" with scenarios {
   })
 }
 
-test "a slow disk doesn't make a submission late" with scenarios {
+test "a slow disk doesn't make a submission late" {
   with_daemon(() => {
     main_host()
       .move_clock(Moment.from_seconds(1_803_895_200) - 1s - Moment.from_ms(checkpoint().at))
@@ -122,7 +130,7 @@ test "a slow disk doesn't make a submission late" with scenarios {
   })
 }
 
-test "a folder with no files doesn't replace a submission" with scenarios {
+test "a folder with no files doesn't replace a submission" {
   with_daemon(() => {
     _ = submit("ann", "work")
     write_file("empty/.git/HEAD", "")
@@ -132,7 +140,7 @@ test "a folder with no files doesn't replace a submission" with scenarios {
   })
 }
 
-test "of one student's submissions at the same time, the last to arrive counts" with scenarios {
+test "of one student's submissions at the same time, the last to arrive counts" {
   with_daemon(() => {
     for i in 0..3 { write_file("try{i}/answer", "{i}") }
     receipts = simulate(
@@ -144,7 +152,7 @@ test "of one student's submissions at the same time, the last to arrive counts" 
   })
 }
 
-test "whatever fails, a submission that has a receipt is kept" with scenarios {
+test "whatever fails, a submission that has a receipt is kept" {
   with_daemon(() => {
     _ = submit("ann", "old")
     write_file("ann/answer", "new")
@@ -155,5 +163,44 @@ test "whatever fails, a submission that has a receipt is kept" with scenarios {
     is_new = status("ann").contains("Receipt 2")
     expect is_new or (reply.exit_code != 0 and status("ann").contains("Receipt 1"))
     expect kept_answers() == [if is_new { "new" } else { "old" }]
+  })
+}
+
+// The checks that have been started, in order.
+fn started() -> Text { Exec.calls.map(words => copy words[3]).join(" ") }
+
+test "quick checks go first, and a waiting submission is replaced" {
+  with_daemon(() => {
+    for name in ["ann", "bo", "bo", "bo"] { _ = submit(name, "work") }
+    wait(5m)
+    expect started() == "build build small small large large"
+  })
+}
+
+test "a test that's running on an outdated snapshot is stopped" {
+  with_daemon(() => {
+    _ = submit("ann", "first")
+    wait(10s)
+    _ = submit("ann", "second")
+    wait(1s)
+    expect started() == "build small build" and Exec.signals.has(:kill)
+    wait(5m)
+    expect started() == "build small build small large"
+    expect main_host().edit_disk(disk => not disk.files.any((path, _) => path.contains("scratch")))
+  })
+}
+
+test "a snapshot that has been tampered with isn't graded until it's restored" {
+  with_daemon(() => {
+    _ = submit("ann", "work")
+    _ = submit("bo", "work")
+    write_file("queue/snapshots/2/answer", "spoiled")
+    since = checkpoint()
+    wait(5m)
+    expect started() == "build small large" and since.was_logged("it has changed since")
+
+    write_file("queue/snapshots/2/answer", "work")
+    wait(5m)
+    expect started() == "build small large build small large"
   })
 }

@@ -1,4 +1,5 @@
-// Compares the state with a plain model, which keeps each line as a list of names.
+// Compares the state with a plain model, which keeps each line as a list of names. The workers'
+// changes are all made twice, as they are after a save whose outcome is unknown.
 import ./fixtures { late, on_time, passed, plan }
 import ./state { State, Turn }
 
@@ -9,8 +10,8 @@ type Step =
   | submit(Who)
   | submit_late(Who)
   | start
-  | finish_check(turn: u8)
-  | give_up(turn: u8)
+  | finish_check(worker: u8)
+  | give_up(worker: u8)
   | restart
 
 // The fixtures' plan has two quick checks and two long tests.
@@ -73,7 +74,8 @@ fn Model.end(edit self, name: Str, line: Str) {
   }
 }
 
-type Both { workers: Workers, state: State, model: Model = Model {}, turns: List<Turn> = [] }
+// `turns` has each worker's turn, less the checks that it has finished.
+type Both { workers: Workers, state: State, model: Model = Model {}, turns: Map<Int, Turn> = Map() }
 
 fn Both.submit(edit self, name: Str, is_late: Bool) {
   number = @state.last_number + 1
@@ -82,25 +84,29 @@ fn Both.submit(edit self, name: Str, is_late: Bool) {
 }
 
 fn Both.start(edit self) {
-  if @turns.size == @workers { return }
-  turn = @state.start_turn(@workers)
+  worker = [0, 1, 2].find_where(n => n < @workers and not @turns.has(n)) else return
+  turn = @state.start_turn(worker, @workers)
+  expect @state.start_turn(worker, @workers) == turn
   expect turn.map(
     it => (it.student, copy it.line.name, Int(it.work.receipt.number), Int(it.work.first))
   ) == @model.start(@workers)
-  if turn is some(started) { @turns.push(started) }
+  if turn is some(started) { @turns[worker] = started }
 }
 
-fn Both.finish_check(edit self, index: Int) {
-  turn = copy @turns[index]
-  @state.record(turn.student, passed(turn.work.receipt.number, turn.work.first))
+fn Both.finish_check(edit self, worker: Int) {
+  turn = copy (@turns.get(worker) else return)
+  for _ in 0..2 {
+    @state.record(turn.student, passed(turn.work.receipt.number, turn.work.first))
+  }
+
   @model.count_result(turn.student, turn.work.receipt.number)
-  @turns[index].work.first += 1
-  if @turns[index].work.first == turn.work.end { @end(index) }
+  @turns[worker].work.first += 1
+  if @turns[worker].work.first == turn.work.end { @end(worker) }
 }
 
-fn Both.end(edit self, index: Int) {
-  turn = @turns.remove(index)
-  @state.end_turn(turn)
+fn Both.end(edit self, worker: Int) {
+  turn = @turns.swap_remove(worker) else return
+  for _ in 0..2 { @state.end_turn(worker) }
   @model.end(turn.student, turn.line.name)
 }
 
@@ -109,8 +115,8 @@ fn Both.step(edit self, step: Step) {
     :submit(who) => @submit(who.name, false)
     :submit_late(who) => @submit(who.name, true)
     :start => @start()
-    :finish_check(n) => if not @turns.is_empty() { @finish_check(Int(n) % @turns.size) }
-    :give_up(n) => if not @turns.is_empty() { @end(Int(n) % @turns.size) }
+    :finish_check(n) => @finish_check(Int(n) % @workers)
+    :give_up(n) => @end(Int(n) % @workers)
     :restart => {
       @state.resume()
       @turns.clear()
@@ -133,7 +139,7 @@ test "turns follow the model, and the marks get done while late work pours in" (
   for _ in 0..60 {
     for who in Who.all { both.submit(who.name, true) }
     for _ in 0..workers { both.start() }
-    both.finish_check(0)
+    for worker in 0..workers { both.finish_check(worker) }
   }
 
   for who in Who.all {

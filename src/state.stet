@@ -7,7 +7,8 @@ import ./student { Place, Student, Work }
 
 pub type State {
   pub readonly students: store.Table<Text, Student> = store.Table(),
-  pub readonly last_number: Size = 0,  // the highest number on a receipt
+  pub readonly last_number: Size = 0,             // the highest number on a receipt
+  turns: store.Table<Int, Turn> = store.Table(),  // what each worker is doing
   next_ticket: Ticket = 0,
   round: Size = 0,  // how many long tests have begun
 }
@@ -86,7 +87,9 @@ pub fn State.has_turn(self, workers: Int) -> Bool {
   rotation.next(@standings(), workers) is not none
 }
 
-pub fn State.start_turn(edit self, workers: Int) -> Turn? {
+// A worker that already has a turn gets the same one, so this is safe to repeat.
+pub fn State.start_turn(edit self, worker: Int, workers: Int) -> Turn? {
+  if @turns.get(worker) is some(started) { return started }
   class = @standings()
   choice = try rotation.next(class, workers)
   name = class[choice.index].name
@@ -94,7 +97,9 @@ pub fn State.start_turn(edit self, workers: Int) -> Turn? {
   work = student.start_turn(choice.line, @round)
   @students.put(name, student)
   if choice.line is :long { @round += 1 }
-  Turn { student: name, line: choice.line, work }
+  turn = Turn { student: name, line: choice.line, work }
+  @turns.insert(worker, turn)
+  turn
 }
 
 // Whether the turn's snapshot has been replaced, so that there's no point in going on.
@@ -107,14 +112,17 @@ pub fn State.record(edit self, name: Str, outcome: Result) {
   if student.record(outcome) { @students.put(name, student) }
 }
 
-// It does nothing if the turn has already ended, so it's safe to repeat after a failed save.
-pub fn State.end_turn(edit self, turn: Turn) {
+// It does nothing if the turn has already ended, so this is safe to repeat.
+pub fn State.end_turn(edit self, worker: Int) {
+  turn = @turns.get(worker) else return
+  @turns.remove(worker)
   var student = @student(turn.student)
-  if student.place(turn.line)?.is_running != true { return }
+  if student.place(turn.line)?.is_running != true { panic("a student with a turn is running") }
   student.end_turn(turn.line, @new_ticket())
   @students.put(turn.student, student)
 }
 
 pub fn State.resume(edit self) {
+  @turns.clear()
   for name in @students.all().keys() { _ = @students.update(name, student => student.resume()) }
 }

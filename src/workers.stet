@@ -1,0 +1,127 @@
+// The workers, each of which takes the next turn, runs its checks and saves their results.
+import codec
+import cores
+import error
+import io
+import tasks
+import server/listener
+import server/rules
+import ./assignment { Check }
+import ./checker { Outcome }
+import ./run { Receipt, Result }
+import ./state { State, Turn, database }
+import ./vault { Vault }
+
+// How long to wait after a failure of the machine's, such as a full disk.
+const retry_delay = 10s
+
+pub data Workers {
+  count: Size,
+  checks: List<Check>,
+  vault: Vault,
+  scratch: Path,  // where each check gets its own copy of the snapshot
+  tests: Text,    // the folder of the staff's files
+}
+
+// Works until the daemon stops. A turn that's cut short then is resumed at the next start.
+pub fn Workers.run(self) {
+  remove(@scratch)
+  tasks.each_index(@count, worker => @take_turns(worker) catch Stopping { .. } {})
+}
+
+fn Workers.take_turns(self, worker: Int) {
+  count = @count
+  loop {
+    wait_until(state => state.has_turn(count))
+    turn = save(state => state.start_turn(worker, count)) else continue
+    @run_checks(turn)
+    save(state => state.end_turn(worker))
+  }
+}
+
+fn Workers.run_checks(self, turn: Turn) {
+  receipt = turn.work.receipt
+  for index in turn.work.first..turn.work.end {
+    Outcome { verdict, output } = @run_unless_outdated(turn, @checks[index]) catch e {
+      check_not_stopping()
+      if database.state().is_outdated(turn) { return }
+
+      // That's no fault of the student's, so there's no result, and they get another turn.
+      Log.line("couldn't run {@checks[index].name} on snapshot {receipt.number}: {e}")
+      _ = tasks.sleep(retry_delay)
+      return
+    }
+
+    // Saving refuses once the daemon is stopping, when the signal may have hit the check as well.
+    result = Result { snapshot: receipt.number, check: index, verdict, output }
+    save(state => state.record(turn.student, result))
+  }
+}
+
+fn Workers.run_unless_outdated(self, turn: Turn, check: Check) -> Outcome {
+  // A new name each time means that a folder which can't be removed is in nobody's way.
+  folder: Path = "{@scratch}/{codec.hex(Random.bytes(8))}"
+  outcome = tasks.cancel_when(
+    () => {
+      @copy_snapshot(turn.work.receipt, folder)
+      checker.run(check, folder, @tests)
+    },
+    () => wait_until(state => state.is_outdated(turn)),
+  ) catch e {
+    remove(folder)
+    fail e
+  }
+
+  remove(folder)
+  outcome
+}
+
+fn Workers.copy_snapshot(self, receipt: Receipt, folder: Path) {
+  (contents, digest) = @vault.load(receipt.number)
+  if digest != receipt.digest {
+    fail error.other("it has changed since its receipt was issued")
+  }
+
+  io.make_folders(@scratch, durable: false)
+  cores.without_blocking(() => contents.write(folder, durable: false))
+}
+
+fn remove(folder: Path) {
+  io.remove_tree(folder, durable: false) catch e {
+    if not tasks.is_canceled() { Log.line("couldn't clean up: {e}") }
+  }
+}
+
+// ## The saved state
+
+data Stopping {}
+
+fn check_not_stopping() {
+  if tasks.is_canceled() or listener.is_stopping() { fail Stopping {} }
+}
+
+// Also returns if the task is canceled.
+fn wait_until(test: pure fn(State) -> Bool uses nothing) {
+  while not test(database.state()) and not tasks.is_canceled() {
+    news = database.watch(state => test(state)) catch e {
+      if tasks.sleep(retry_delay) is :woke { Log.line("couldn't watch the queue: {e}") }
+      continue
+    }
+
+    _ = news.key.wait_until(forever, () => news.is_due())
+  }
+}
+
+// Tries until the change is saved. One that failed may have been saved all the same, so it has to
+// be safe to repeat.
+fn save<T: Copy + Owned>(change: pure fn(edit State) -> T uses nothing) -> T {
+  loop {
+    check_not_stopping()
+    return database.change(rules.no_caller(), (state, _) => change(edit state)) catch e {
+      check_not_stopping()
+      Log.line("couldn't save the queue: {e}")
+      _ = tasks.sleep(retry_delay)
+      continue
+    }
+  }
+}
