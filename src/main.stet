@@ -14,7 +14,7 @@ data Options {
 type Command =
   | serve(assignment: cli.File, Serve)  // run the daemon for the assignment in this file
   | submit(folder: cli.File, Subject)   // hand in a folder, and print its receipt
-  | status(Subject)                     // show a student's submissions
+  | status(Subject)                     // show your place in line and your results so far
 
 data Serve {
   data: cli.File,         // where to keep the snapshots and the queue

@@ -16,7 +16,11 @@ const assignment_file = `
       {"name": "small", "command": "small", "seconds": 120, "memory_mib": 64},
       {"name": "large", "command": "large", "seconds": 120, "memory_mib": 64}
     ],
-    "students": [{"name": "ann", "user": 1001}, {"name": "bo", "user": 1002}]
+    "students": [
+      {"name": "ann", "user": 1001},
+      {"name": "bo", "user": 1002},
+      {"name": "cy", "user": 1003}
+    ]
   }
   `
 
@@ -202,5 +206,92 @@ test "a snapshot that has been tampered with isn't graded until it's restored" {
     write_file("queue/snapshots/2/answer", "work")
     wait(5m)
     expect started() == "build small large build small large"
+  })
+}
+
+// The last paragraph of a student's status.
+fn places(name: Str) -> Text { (status(name).split_text("\n\n").last() else "").trim() }
+
+fn count_passed(name: Str) -> Int { status(name).count(": passed") }
+
+test "status shows the results so far, with output that's safe to print" {
+  with_daemon(() => {
+    script("build", Script { code: 2, steps: [:stdout("oops\n\u{1b}[2Jagain\n")] })
+    receipt = submit("ann", "work").stdout
+    wait(90s)
+    expect status("ann") == """
+      ann, hw1, due 2027-03-01T10:00:00.000Z
+
+      Counts for marks. {receipt.trim()}
+        build: failed with exit code 2
+          | oops
+          | \u{fffd}[2Jagain
+        small: passed
+        large: no result yet
+
+      Long tests: running now
+
+      """
+  })
+}
+
+test "resubmitting keeps a student's place in both lines" {
+  with_daemon(() => {
+    for name in ["ann", "bo", "cy"] { _ = submit(name, "first") }
+    before = places("bo")
+    expect before
+      == "Quick checks: number 1 in line\nLong tests: number 2 in line, after your quick checks"
+    _ = submit("bo", "second")
+    expect places("bo") == before and places("cy").starts_with("Quick checks: number 2 in line")
+
+    wait(20s)  // Ann's first long test is running.
+    _ = submit("bo", "third")
+    expect places("bo").ends_with("Long tests: number 1 in line, after your quick checks")
+    wait(1m)
+    expect places("bo") == "Long tests: running now"
+  })
+}
+
+test "the on-time snapshots get their long tests while late ones keep coming" {
+  with_daemon(() => {
+    for name in ["ann", "bo"] { _ = submit(name, "on time") }
+    main_host().move_clock(2h)
+    for _ in 0..50 {
+      for name in ["ann", "cy"] { _ = submit(name, "late") }
+      wait(7s)
+    }
+
+    for name in ["ann", "bo"] {
+      expect status(name).contains("small: passed\n  large: passed")
+    }
+
+    wait(15s)
+    expect count_passed("ann") == 4 and count_passed("cy") == 1
+    expect places("cy") == "All checks are done."
+  })
+}
+
+test "a restart runs the interrupted test again, and no other" {
+  with_daemon(() => {
+    _ = submit("ann", "work")
+    wait(90s)
+    if each(true, false) { main_host().send_sigterm() } else { main_host().power_loss() }
+    main_host().start()
+    wait(2m)
+    expect started() == "build small large large" and count_passed("ann") == 3
+  })
+}
+
+test "whatever fails while it's being graded, the last snapshot gets every result" {
+  with_daemon(workers: 2, () => {
+    for name in ["build", "small", "large"] { script(name, Script { steps: [:sleep(200ms)] }) }
+    _ = submit("ann", "first")
+    simulate(() => {
+      _ = run_command("submit ann --student ann")
+      wait(1s)
+    })
+
+    wait(3m)  // A check that hangs has two minutes.
+    expect not status("ann").contains("no result yet") and places("ann") == "All checks are done."
   })
 }

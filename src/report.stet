@@ -1,7 +1,9 @@
 // The texts that people are shown.
+import printf
 import ./assignment { Assignment }
-import ./run { Receipt }
-import ./student { Student }
+import ./rotation { Line, Standing }
+import ./run { Receipt, Run, Verdict }
+import ./state { State }
 
 pub fn receipt(issued: Receipt) -> Text {
   """
@@ -13,13 +15,63 @@ pub fn receipt(issued: Receipt) -> Text {
     """
 }
 
-pub fn status(assignment: Assignment, name: Str, student: Student) -> Text {
+// The student's receipts, their results so far, and where they are in each line.
+pub fn status(assignment: Assignment, state: State, name: Str) -> Text {
+  student = state.student(name)
   var text = "{name}, {assignment.name}, due {assignment.deadline}\n"
   text.add(match student.marked {
-    some(run) => "\nCounts for marks. {receipt(run.receipt)}"
+    some(run) => "\nCounts for marks. {results(assignment, run)}"
     none => "\nNothing has been submitted on time.\n"
   })
 
-  if student.late is some(run) { text.add("\nPractice only. {receipt(run.receipt)}") }
+  if student.late is some(run) { text.add("\nPractice only. {results(assignment, run)}") }
+  text + places(state.standings(), name)
+}
+
+fn results(assignment: Assignment, run: Run) -> Text {
+  var text = receipt(run.receipt)
+  for index, check in assignment.checks()[..run.plan.total] {
+    result = run.results.get(index) else {
+      text.add("  {check.name}: no result yet\n")
+      continue
+    }
+
+    text.add("  {check.name}: {verdict(result.verdict)}\n")
+
+    // The staff read this too, so a student's program mustn't be able to control the terminal.
+    for line in result.output.replace("\t", "    ").lines() {
+      text.add("    | {printf.replace_control_chars(line)}\n")
+    }
+  }
+
   text
+}
+
+fn verdict(given: Verdict) -> Text {
+  match given {
+    :passed => "passed"
+    :failed(code) => "failed with exit code {code}"
+    :killed(signal) => "killed by signal {signal}"
+    :out_of_time => "out of time"
+    :out_of_memory => "out of memory"
+  }
+}
+
+fn places(class: [Standing], name: Str) -> Text {
+  own = class.first_where(standing => standing.name == name) else return ""
+  var text = ""
+  for (line, title) in [(Line.quick, "Quick checks"), (Line.long, "Long tests")] {
+    place = match own.position(line) {
+      :absent => continue
+      :running => "running now"
+      :ready(ticket) => "number {rotation.count_ahead(class, line, ticket) + 1} in line"
+      :held(ticket) => {
+        "number {rotation.count_ahead(class, line, ticket) + 1} in line, after your quick checks"
+      }
+    }
+
+    text.add("{title}: {place}\n")
+  }
+
+  if text.is_empty() { "\nAll checks are done.\n" } else { "\n{text}" }
 }

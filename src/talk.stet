@@ -68,7 +68,7 @@ fn answer(
     }
     :status(named) => {
       name = caller.acting_for(assignment, named) catch denial { return :refused(denial.message) }
-      :done(report.status(assignment, name, database.state().student(name)))
+      :done(report.status(assignment, database.state(), name))
     }
   }
 }
