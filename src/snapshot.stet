@@ -30,8 +30,8 @@ pub fn Snapshot.size(self) -> Int { @files.sum(file => file.contents.size) }
 
 // Anything named .git is left out. So is whatever isn't a file or a folder, such as a link, and
 // `on_left_out` is given its path.
-pub fn read(folder: Path, on_left_out: fn(Str)) -> Snapshot {
-  var snapshot = Snapshot {}, room = max_bytes
+pub fn read(folder: Path, byte_limit: Size = max_bytes, on_left_out: fn(Str)) -> Snapshot {
+  var snapshot = Snapshot {}, room: Int = byte_limit
   file_trees.walk_in(io.Folder.open_to_read(folder), entry => {
     path = system.decode_file_name(entry.relative_path)
     if path.is_empty() { return :enter }

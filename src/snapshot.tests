@@ -33,10 +33,10 @@ test "a made-up snapshot can't write outside its folder, or write a path twice" 
 }
 
 test "a folder over the limit isn't read" {
-  Fs.files["hw/a"] = List.filled(max_bytes, u8(0))
-  expect read_all("hw").size() == max_bytes
+  Fs.files["hw/a"] = List.filled(100, u8(0))
+  expect read("hw", byte_limit: 100, _ => {}).size() == 100
   Fs.files["hw/b"] = [0]
-  expect read_all("hw") fails TooLarge {}
+  expect read("hw", byte_limit: 100, _ => {}) fails TooLarge {}
 }
 
 test "the digest is that of sha256sum's listing, whatever the files' order" {
