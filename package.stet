@@ -3,7 +3,7 @@ stet 55 sha384:26ddffcae810c9e652173bd82c143449b901fbec22662ef3d37be99e9c436ea6b
 limits src/main.stet
   may connect to $--socket, $GRADEQ_SOCKET, /run/gradeq/socket
   may listen on $--socket, $GRADEQ_SOCKET, /run/gradeq/socket
-  may read $--socket, $BACKUP_SENT, args
+  may read $--socket, $BACKUP_SENT, args, /proc
   may edit $--data
   may run /bin/sh -c -- *
   only src/checker may use exec.any_program

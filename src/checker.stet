@@ -6,6 +6,7 @@ import net
 import tasks
 import unix { Process }
 import ./assignment { Check }
+import ./memory
 import ./run { Verdict }
 
 // Only the end of the output is kept, which is where a failure usually shows.
@@ -13,6 +14,8 @@ const max_output_bytes = 2000
 
 // A loop that prints to a file would otherwise fill the disk that the receipts are saved on.
 const max_file_bytes = 1 << 30
+
+const sample_interval = 50ms
 
 pub data Outcome { verdict: Verdict, output: Text }
 
@@ -23,13 +26,10 @@ pub fn run(check: Check, folder: Path, tests: Str) -> Outcome {
   pipe = Exec.stream(child, :output) else panic("the output is a pipe")
 
   var tail = List<u8>()
-  (_, breach) = tasks.race(
-    () => {
-      read_tail(pipe, edit tail)
-      _ = tasks.sleep(forever)  // A check may close its output and carry on.
-    },
-    () => watch(child, check),
-  )
+  breach = watch(child, check, pipe, edit tail) catch e {
+    _ = exec.stop(child, :kill, 0s)  // A drop wouldn't wait, and its folder is about to go.
+    fail e
+  }
 
   // This kills the whole tree if it's still running.
   ending = if Exec.has_ended(child) {
@@ -77,9 +77,32 @@ fn start(check: Check, folder: Path, tests: Str) -> exec.Child {
 }
 
 // Waits until the check ends or breaks a limit, and returns the verdict for a broken limit.
-fn watch(child: exec.Child, check: Check) -> Verdict? {
-  _ = tasks.limit_waits(check.seconds, () => Exec.wait_without_reaping(child))
-  if Exec.has_ended(child) { none } else { :out_of_time }
+fn watch(child: exec.Child, check: Check, pipe: net.Conn, edit tail: List<u8>) -> Verdict? {
+  began = Clock.monotonic()
+  limit = check.memory_mib << 20
+  var was_over = false
+  while not tasks.is_canceled() {
+    left = check.seconds - (Clock.monotonic() - began)
+    tasks.limit_waits(min(left, sample_interval), () => {
+      read_tail(pipe, edit tail)
+      _ = Exec.wait_without_reaping(child)
+    })
+
+    if Exec.has_ended(child) {
+      // The kernel's record of the largest process catches a spike between two samples.
+      has_spiked = Exec.resource_usage(child) is :ok(_, _, some(peak)) and peak > limit
+      return if has_spiked { :out_of_memory } else { none }
+    }
+
+    if Clock.monotonic() - began >= check.seconds { return :out_of_time }
+
+    // One sample isn't enough, since a process counts twice while it's starting another.
+    is_over = memory.is_over(Exec.pid(child), limit)
+    if is_over and was_over { return :out_of_memory }
+    was_over = is_over
+  }
+
+  none
 }
 
 fn read_tail(pipe: net.Conn, edit tail: List<u8>) {

@@ -35,3 +35,8 @@ test "a check that can't start, or is canceled, has no verdict" {
   expect try_script(Script { runnable: false }) fails _
   expect tasks.limit_waits(1s, () => try_script(Script { steps: [:sleep(5s)] })) fails _
 }
+
+test "a check that went over its memory limit doesn't pass, though it ended between samples" {
+  expect try_script(Script { resource_usage: (0, 0, 64 << 20) }).verdict is :passed
+  expect try_script(Script { resource_usage: (0, 0, 65 << 20) }).verdict is :out_of_memory
+}

@@ -10,6 +10,7 @@ import server/rules
 import server/saved_state
 import ./assignment { Assignment }
 import ./intake { Arrivals }
+import ./memory
 import ./state { database }
 import ./talk
 import ./vault { Vault }
@@ -19,6 +20,7 @@ pub fn serve(assignment_file: Path, data: Path, socket_path: Path, worker_count:
   system.private_file_modes()
   assignment = settings.json_file<Assignment>(assignment_file)
   tests = io.real_path(assignment_file).cut_last('/').0
+  memory.check_is_measurable()
   io.make_private_folders(data)
 
   // Checks run as this same user, so without the mark a student's code would count as staff.

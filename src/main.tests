@@ -32,7 +32,7 @@ fn with_daemon(workers: Int = 1, scene: fn()) {
     main,
     autostart: false,
     settings: ["GRADEQ_SOCKET=socket"],
-    files: [("hw1.json", assignment_file)],
+    files: [("hw1.json", assignment_file), ("/proc/thread-self/children", "")],
     () => {
       script("build", Script { steps: [:sleep(5s)] })
       for name in ["small", "large"] { script(name, Script { steps: [:sleep(1m)] }) }

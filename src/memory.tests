@@ -1,0 +1,22 @@
+import system { FakeDisk }
+import unix { FakeProcess }
+
+with Fs, Disk, FileInfo, FileControl = FakeDisk.new(), Process = FakeProcess.new()
+
+fn add_thread(pid: Int, thread: Int, status: Str, children: Str) {
+  Fs.files["/proc/{pid}/task/{thread}/status"] = copy "Name:\tx\n{status}\n".bytes
+  Fs.files["/proc/{pid}/task/{thread}/children"] = copy children.bytes
+}
+
+test "a check's orphans and its threads' children count, and its tracker doesn't" {
+  Fs.files["/proc/71/status"] = copy "Name:\tsh\nPPid:\t70\n".bytes
+  add_thread(70, 70, "VmRSS:\t 1000 kB", "71 72 ")
+  add_thread(71, 71, "VmRSS:\t 1 kB", "")
+  add_thread(71, 73, "VmRSS:\t 1 kB", "74 99 ")  // 99 has exited.
+  add_thread(72, 72, "VmRSS:\t 2 kB", "")
+  add_thread(74, 74, "State:\tZ", "")
+  add_thread(74, 75, "VmRSS:\t 4 kB", "")
+  expect not is_over(71, 7 * 1024) and is_over(71, 7 * 1024 - 1)
+}
+
+test "a check that has ended isn't over" { expect not is_over(71, 0) }

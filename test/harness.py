@@ -1,0 +1,84 @@
+"""What the scripts share: a real daemon in the current folder, and its clients."""
+import datetime
+import json
+import os
+import re
+import subprocess
+import time
+
+PROGRAM = os.environ["PROGRAM"]
+os.environ["GRADEQ_SOCKET"] = "socket"
+
+
+def check(name, command, seconds=60, memory_mib=256):
+    return {"name": name, "command": command, "seconds": seconds, "memory_mib": memory_mib}
+
+
+def write(path, contents):
+    os.makedirs(os.path.dirname(path), exist_ok=True)
+    with open(path, "wb") as file:
+        file.write(contents.encode() if isinstance(contents, str) else contents)
+
+
+def write_assignment(names, quick, long, due_in=3600):
+    due = datetime.datetime.fromtimestamp(time.time() + due_in, datetime.timezone.utc)
+    students = [{"name": name, "user": 70000 + i} for i, name in enumerate(names)]
+    write("course/hw.json", json.dumps({
+        "name": "hw", "deadline": due.isoformat(), "quick": quick, "long": long, "students": students,
+    }))
+
+
+def wait_until(condition, seconds=120):
+    end = time.monotonic() + seconds
+    while not condition():
+        assert time.monotonic() < end, "gave up waiting"
+        time.sleep(0.05)
+
+
+def gradeq(*arguments):
+    return subprocess.run([PROGRAM, *arguments], capture_output=True, text=True)
+
+
+def submit(name, folder):
+    """Returns the receipt's number, whether it's on time, and its digest."""
+    done = gradeq("submit", folder, "--student", name)
+    assert done.returncode == 0, done.stderr
+    number, timing, digest = re.match(r"Receipt (\d+): (.*?)\n.*digest (\w+)", done.stdout, re.S).groups()
+    return int(number), timing == "on time", digest
+
+
+def status(name):
+    return gradeq("status", "--student", name).stdout
+
+
+def final_status(name):
+    wait_until(lambda: "All checks are done" in status(name))
+    return status(name)
+
+
+class Daemon:
+    def __init__(self, workers):
+        self.workers = workers
+
+    def start(self):
+        with open("log", "a") as log:
+            self.process = subprocess.Popen(
+                [PROGRAM, "serve", "course/hw.json", "--data", "queue", "--workers", str(self.workers)],
+                stderr=log,
+            )
+        wait_until(lambda: "can't reach" not in gradeq("status").stderr, 30)
+
+    def kill(self):
+        self.process.kill()
+        self.process.wait()
+
+    def __enter__(self):
+        self.start()
+        return self
+
+    def __exit__(self, failure, *_):
+        self.process.terminate()
+        code = self.process.wait(30)
+        with open("log") as log:
+            trouble = [line for line in log if "couldn't" in line]
+        assert failure or (code == 0 and not trouble), (code, trouble[:5])

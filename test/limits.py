@@ -1,0 +1,60 @@
+#!/usr/bin/env python3
+"""Runs real checks that misbehave, and looks at their verdicts and at what they leave behind."""
+import os
+import sys
+from harness import PROGRAM, Daemon, check, final_status, submit, wait_until, write, write_assignment
+
+HERE = os.getcwd()
+
+
+def hog(mebibytes, seconds):
+    return f"{sys.executable} -c 'import time; x = b\"x\" * ({mebibytes} << 20); time.sleep({seconds})'"
+
+
+def is_running(pid_file):
+    with open(pid_file) as file:
+        return os.path.exists(f"/proc/{file.read().strip()}")
+
+
+cases = [
+    (check("files", './run && test -f "$TESTS/hw.json" && test -z "$SECRET" && rm run'), "passed"),
+    (check("fresh-copy", "./run"), "passed"),
+    (check("fails", "echo why >&2; exit 3"), "failed with exit code 3\n    | why"),
+    (check("crashes", "kill -SEGV $$"), "killed by signal 11"),
+    (check("spins", "trap '' TERM; while :; do :; done", seconds=0.5), "out of time"),
+    (check("floods", "yes", seconds=0.5), "out of time"),
+    (check("escapes", f"setsid sleep 600 & echo $! > {HERE}/escaped"), "passed"),
+    (check("fits", hog(40, 0.3), memory_mib=100), "passed"),
+    (check("hogs", hog(200, 600), memory_mib=100), "out of memory"),
+    (check("spikes", hog(120, 0), memory_mib=100), "out of memory"),
+    (check("orphans", f"for i in 1 2 3; do ({hog(40, 600)} &); done; sleep 600", memory_mib=100), "out of memory"),
+    (check("churns", "for i in 1 2 3; do for j in $(seq 700); do /bin/true; done & done; wait"), "passed"),
+    (check("fills-disk", "truncate -s 2G big 2>/dev/null"), "failed with exit code"),
+    (
+        check("poses", f"{PROGRAM} --socket {HERE}/socket status --student ann"),
+        "failed with exit code 1\n    | gradeq: you aren't enrolled",
+    ),
+]
+
+# The first time, this lasts until the daemon is killed.
+interrupted = f"test -e {HERE}/held || {{ setsid sleep 600 & echo $! > pid; mv pid {HERE}/held; wait; }}"
+write_assignment(["ann"], [case for case, _ in cases], [check("interrupted", interrupted)])
+write("work/run", "#!/bin/sh\n")
+os.chmod("work/run", 0o755)
+os.environ["SECRET"] = "the daemon's"
+
+with Daemon(workers=2) as daemon:
+    assert os.stat("socket").st_mode & 0o777 == 0o666 and os.stat("queue").st_mode & 0o077 == 0
+    submit("ann", "work")
+    wait_until(lambda: os.path.exists("held"))
+    assert not is_running("escaped")
+
+    daemon.kill()
+    wait_until(lambda: not is_running("held"), 20)
+    daemon.start()
+
+    report = final_status("ann")
+    for case, verdict in cases:
+        assert f"  {case['name']}: {verdict}" in report, (case["name"], report.replace("    | y\n", ""))
+    assert "  interrupted: passed" in report
+    assert os.listdir("queue/scratch") == []
