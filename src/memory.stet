@@ -41,13 +41,14 @@ fn children(pid: Int) -> List<Int> {
   })
 }
 
-// A process can exit at any moment, and then it has no threads, and its files are empty.
+// A process can exit at any moment, and then it has no threads, and its files are empty. If it
+// exits during the call, the error is ESRCH, which arrives as `:other`.
 fn threads(pid: Int) -> List<Text> {
-  io.list_names("/proc/{pid}/task") catch io.Error { reason: :missing, .. } { [] }
+  io.list_names("/proc/{pid}/task") catch io.Error { reason: :missing | :other, .. } { [] }
 }
 
 fn read(path: Path) -> Text {
-  io.read(path).utf8_lossy() catch io.Error { reason: :missing, .. } { "" }
+  io.read(path).utf8_lossy() catch io.Error { reason: :missing | :other, .. } { "" }
 }
 
 // Reads the number in a line such as "VmRSS:   1234 kB".

@@ -20,3 +20,16 @@ test "a check's orphans and its threads' children count, and its tracker doesn't
 }
 
 test "a check that has ended isn't over" { expect not is_over(71, 0) }
+
+test "a process that exits while it's being read counts for nothing" {
+  Fs.files["/proc/71/status"] = copy "Name:\tsh\nPPid:\t70\n".bytes
+  add_thread(70, 70, "VmRSS:\t 1000 kB", "71 ")
+  add_thread(71, 71, "VmRSS:\t 1 kB", "")
+  if each(true, false) {
+    Fs.read.answer_next(:failed(:other))
+  } else {
+    Fs.list.answer_next(:failed(:other))
+  }
+
+  expect not is_over(71, 0)
+}
