@@ -15,6 +15,7 @@ type Command =
   | serve(assignment: cli.File, Serve)  // run the daemon for the assignment in this file
   | submit(folder: cli.File, Subject)   // hand in a folder, and print its receipt
   | status(Subject)                     // show your place in line and your results so far
+  | marks                               // for the staff: print the results that count, as CSV
 
 data Serve {
   data: cli.File,         // where to keep the snapshots and the queue
@@ -48,5 +49,6 @@ fn main() -> u8 {
     }
     :submit(folder, subject) => client.submit(socket, subject.student, folder.path())
     :status(subject) => client.ask(socket, :status(subject.student))
+    :marks => client.ask(socket, :marks)
   }
 }

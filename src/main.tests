@@ -1,4 +1,5 @@
 // These tests run the real daemon and the real client on a simulated machine.
+import csv
 import exec { Script }
 import sockets { Credentials, Descendants, Sockets }
 import tasks
@@ -293,5 +294,28 @@ test "whatever fails while it's being graded, the last snapshot gets every resul
 
     wait(3m)  // A check that hangs has two minutes.
     expect not status("ann").contains("no result yet") and places("ann") == "All checks are done."
+  })
+}
+
+test "the marks are those of each last on-time snapshot, and are for the staff" {
+  with_daemon(() => {
+    _ = submit("ann", "first")
+    wait(5m)
+    script("small", Script { steps: [:sleep(1h)] })
+    for name in ["ann", "bo"] { _ = submit(name, "second") }
+    main_host().move_clock(1h)
+    for name in ["ann", "cy"] { _ = submit(name, "late") }
+    wait(330s)
+
+    rows = csv.rows(run_command("marks").stdout, ',')
+    expect rows[0].join(",") == "student,state,receipt,received,digest,build,small,large"
+    expect rows[1..].map(row => (row[..3] + row[5..]).join(",")) == [
+      "ann,done,2,passed,out of time,passed",
+      "bo,pending,3,passed,out of time,",
+      "cy,missing,,,,",
+    ]
+    expect status("ann").contains("received {rows[1][3]}") and status("ann").contains(rows[1][4])
+    expect run_as(1001, "marks")
+      == CommandResult { exit_code: 1, stderr: "gradeq: only the staff may do that\n" }
   })
 }

@@ -6,6 +6,7 @@ import json { Json }
 pub type Request =
   | submit(student: Text?, size: Size)  // That many bytes follow, which encode a Snapshot.
   | status(student: Text?)
+  | marks
 
 pub Request is Json
 

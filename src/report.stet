@@ -1,4 +1,5 @@
 // The texts that people are shown.
+import csv
 import printf
 import ./assignment { Assignment }
 import ./rotation { Line, Standing }
@@ -74,4 +75,37 @@ fn places(class: [Standing], name: Str) -> Text {
   }
 
   if text.is_empty() { "\nAll checks are done.\n" } else { "\n{text}" }
+}
+
+// A CSV row for each student, with the results of the snapshot that counts. Someone who has left
+// the roster is still listed if they submitted.
+pub fn marks(assignment: Assignment, state: State) -> Text {
+  checks = assignment.checks().map(check => "{check.name}")
+  var names = Set.of(assignment.students.map(student => "{student.name}"))
+  names.extend(state.students.all().keys())
+
+  var table = csv.Writer.for_programs(',', line_ending: :lf)
+  var header: List<Text> = ["student", "state", "receipt", "received", "digest"]
+  header.extend(checks)
+  table.write_row(header)
+  for name in names.keys().sorted() {
+    var row = marks_row(name, state.student(name).marked)
+    row.grow_to(header.size, "")
+    table.write_row(row)
+  }
+
+  table.take_text()
+}
+
+fn marks_row(name: Str, marked: Run?) -> List<Text> {
+  run = marked else return [name, "missing"]
+  var row: List<Text> = [
+    name,
+    if run.is_complete() { "done" } else { "pending" },
+    "{run.receipt.number}",
+    "{run.receipt.received}",
+    run.receipt.digest,
+  ]
+  row.extend(run.results.map(result => verdict(result.verdict)))
+  row
 }

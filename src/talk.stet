@@ -70,6 +70,10 @@ fn answer(
       name = caller.acting_for(assignment, named) catch denial { return :refused(denial.message) }
       :done(report.status(assignment, database.state(), name))
     }
+    :marks => {
+      if caller is not :staff { return :refused(access.Denial.not_staff.message) }
+      :done(report.marks(assignment, database.state()))
+    }
   }
 }
 
