@@ -44,6 +44,13 @@ pub fn Assignment.has_student(self, name: Str) -> Bool {
   @students.any(student => student.name == name)
 }
 
+// What results mean, which is saved beside them. The deadline and the roster are free to change.
+pub data Scheme { assignment: Text, quick: List<Check>, long: List<Check> }
+
+pub fn Assignment.scheme(self) -> Scheme {
+  Scheme { assignment: @name, quick: @quick, long: @long }
+}
+
 // In the order that a Plan numbers them.
 pub fn Assignment.checks(self) -> List<Check> { @quick + @long }
 

@@ -5,6 +5,7 @@ import net
 import settings
 import sockets { Descendants, Sockets }
 import system
+import server/config
 import server/listener
 import server/rules
 import server/saved_state
@@ -16,7 +17,9 @@ import ./talk
 import ./vault { Vault }
 import ./workers { Workers }
 
-pub fn serve(assignment_file: Path, data: Path, socket_path: Path, worker_count: Size) {
+pub data Options { workers: Size, regrade: Bool }
+
+pub fn serve(assignment_file: Path, data: Path, socket_path: Path, options: Options) {
   system.private_file_modes()
   assignment = settings.json_file<Assignment>(assignment_file)
   tests = io.real_path(assignment_file).cut_last('/').0
@@ -29,10 +32,9 @@ pub fn serve(assignment_file: Path, data: Path, socket_path: Path, worker_count:
   // The store's lock comes first, so that a second daemon stops before it touches anything.
   with saved_state.Store = database.open_in("{data}/store") {
     database.upkeep().run(() => {
-      vault = Vault.open("{data}/snapshots", database.state().snapshots())
-      database.change(rules.no_caller(), (state, _) => state.resume())
+      vault = recover(assignment, "{data}/snapshots", options.regrade)
       workers = Workers {
-        count: worker_count,
+        count: options.workers,
         checks: assignment.checks(),
         vault,
         scratch: "{data}/scratch",
@@ -53,6 +55,31 @@ pub fn serve(assignment_file: Path, data: Path, socket_path: Path, worker_count:
       }
     })
   }
+}
+
+// Picks up where the last daemon left off, if the saved data suits this assignment.
+fn recover(assignment: Assignment, snapshots: Path, regrade: Bool) -> Vault {
+  (scheme, plan) = (assignment.scheme(), assignment.plan())
+  if database.state().scheme is some(saved) {
+    if saved.assignment != scheme.assignment {
+      fail config.exit_error(2, "the data folder belongs to {saved.assignment}")
+    }
+
+    if saved != scheme and database.state().last_number > 0 and not regrade {
+      fail config.exit_error(2, "the checks have changed. To grade everyone again, pass --regrade")
+    }
+  } else if vault.has_snapshots(snapshots) {
+    // Opening the vault would remove them all, since they have no receipts.
+    fail config.exit_error(2, "the data folder has snapshots, but its store has been lost")
+  }
+
+  database.change(rules.no_caller(), (state, _) => {
+    state.scheme = scheme
+    state.resume()
+    if regrade { state.regrade(plan) }
+  })
+
+  Vault.open(snapshots, database.state().snapshots())
 }
 
 // Students are other users of this machine, so any user may connect.

@@ -20,6 +20,7 @@ type Command =
 data Serve {
   data: cli.File,         // where to keep the snapshots and the queue
   workers: WorkerCount?,  // how many checks to run at once (one for each processor by default)
+  regrade: Bool,          // drop all the results, and run every check again
 }
 
 type WorkerCount = Int where 1 <= it <= 4096
@@ -39,12 +40,12 @@ fn main() -> u8 {
 
   match options.command {
     :serve(assignment, serve) => {
-      daemon.serve(
-        assignment.path(),
-        serve.data.path(),
-        socket,
-        serve.workers else Process.cpu_count(),
-      )
+      workers = serve.workers else Process.cpu_count()
+      daemon.serve(assignment.path(), serve.data.path(), socket, daemon.Options {
+        workers,
+        regrade: serve.regrade,
+      })
+
       0
     }
     :submit(folder, subject) => client.submit(socket, subject.student, folder.path())

@@ -1,9 +1,12 @@
 // These tests run the real daemon and the real client on a simulated machine.
 import csv
 import exec { Script }
+import io
 import sockets { Credentials, Descendants, Sockets }
 import tasks
-import server/scenarios { CommandResult, checkpoint, main_host, run_command, wait, write_file }
+import server/scenarios {
+  CommandResult, HostProcess, checkpoint, main_host, run_command, start_command, wait, write_file,
+}
 
 with scenarios
 
@@ -317,5 +320,58 @@ test "the marks are those of each last on-time snapshot, and are for the staff" 
     expect status("ann").contains("received {rows[1][3]}") and status("ann").contains(rows[1][4])
     expect run_as(1001, "marks")
       == CommandResult { exit_code: 1, stderr: "gradeq: only the staff may do that\n" }
+  })
+}
+
+// Stops the daemon, and runs another on the same data until it exits or the time is up.
+fn serve_instead(assignment: Str, flags: Str = "", then: fn()) -> HostProcess {
+  main_host().send_sigterm()
+  write_file("new.json", assignment)
+  daemon = start_command("serve new.json --data queue {flags}")
+  wait(1s)
+  then()
+  daemon.signal(:term)
+  _ = daemon.wait_for_exit(10s)
+  daemon
+}
+
+test "after an extension, a receipt stays as it was and a new submission is on time" {
+  with_daemon(() => {
+    main_host().move_clock(1h)
+    _ = submit("ann", "late")
+    _ = serve_instead(assignment_file.replace("T10:00", "T12:00"), () => {
+      expect status("ann").contains("Nothing has been submitted on time")
+      expect submit("ann", "again").stdout.starts_with("Receipt 2: on time")
+      expect kept_answers() == ["again"]
+    })
+  })
+}
+
+test "changed checks are refused unless everyone is graded again" {
+  with_daemon(() => {
+    _ = submit("ann", "work")
+    wait(3m)
+    changed = assignment_file.replace(`"small"`, `"tiny"`)
+    refused = serve_instead(changed, () => {})
+    expect refused.exit_code() == 2 and refused.stderr().contains("pass --regrade")
+
+    script("tiny", Script { code: 1 })
+    _ = serve_instead(changed, "--regrade", () => {
+      wait(3m)
+      expect started() == "build small large build tiny large"
+      expect status("ann").contains("tiny: failed") and status("ann").contains("Receipt 1")
+    })
+  })
+}
+
+test "the daemon won't start on another assignment's data, or on snapshots without a store" {
+  with_daemon(() => {
+    _ = submit("ann", "work")
+    other = serve_instead(assignment_file.replace("hw1", "hw2"), "--regrade", () => {})
+    expect other.exit_code() == 2 and other.stderr().contains("belongs to hw1")
+
+    main_host().run_function(() => io.remove_tree("queue/store"))
+    expect serve_instead(assignment_file, () => {}).exit_code() == 2
+    expect kept_answers() == ["work"]
   })
 }

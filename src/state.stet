@@ -1,11 +1,13 @@
 // The saved state, and the rules that every change to it has to follow.
 import server/saved_state
 import server/store
+import ./assignment { Scheme }
 import ./rotation { Line, Standing, Ticket }
 import ./run { Number, Plan, Receipt, Result }
 import ./student { Place, Student, Work }
 
 pub type State {
+  pub scheme: Scheme? = none,  // none until the first start
   pub readonly students: store.Table<Text, Student> = store.Table(),
   pub readonly last_number: Size = 0,             // the highest number on a receipt
   turns: store.Table<Int, Turn> = store.Table(),  // what each worker is doing
@@ -125,4 +127,11 @@ pub fn State.end_turn(edit self, worker: Int) {
 pub fn State.resume(edit self) {
   @turns.clear()
   for name in @students.all().keys() { _ = @students.update(name, student => student.resume()) }
+}
+
+pub fn State.regrade(edit self, plan: Plan) {
+  for name in @students.all().keys() {
+    ticket = @new_ticket()
+    _ = @students.update(name, student => student.regrade(plan, ticket))
+  }
 }

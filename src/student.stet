@@ -92,6 +92,23 @@ pub fn Student.record(edit self, outcome: Result) -> Bool {
   practice.record(outcome)
 }
 
+// Drops every result, so that the snapshots are graded again from their first check.
+pub fn Student.regrade(edit self, plan: Plan, ticket: Ticket) {
+  claim @marked?.receipt == old @marked?.receipt
+  claim if @marked is some(run) { run.plan == plan and run.results.is_empty() }
+
+  if @marked is some(run) {
+    @marked = Run(run.receipt, plan)
+    @quick = @quick else Place { ticket }
+    @long = @long else Place { ticket }
+  }
+
+  if @late is some(run) {
+    @late = Run(run.receipt, plan)
+    @quick = @quick else Place { ticket }
+  }
+}
+
 // ## Turns
 
 // The checks from `first` up to `end`, on one snapshot.

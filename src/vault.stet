@@ -19,6 +19,10 @@ pub fn Vault.open(folder: Path, kept: [Number]) -> Vault {
   Vault { folder }
 }
 
+pub fn has_snapshots(folder: Path) -> Bool {
+  io.exists(folder) and not io.list_names(folder).is_empty()
+}
+
 fn Vault.path(self, number: Number) -> Path { "{@folder}/{number}" }
 
 // Returns once the snapshot would survive a power cut. Other threads make the calls on files, so
