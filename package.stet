@@ -6,4 +6,4 @@ limits src/main.stet
   may read $--socket, $BACKUP_SENT, args, /proc
   may edit $--data
   may run /bin/sh -c -- *
-  only src/checker may use exec.any_program
+  only src/checker, src/confine may use exec.any_program

@@ -53,6 +53,7 @@ pub fn run(check: Check, folder: Path, tests: Str) -> Outcome {
 
 fn start(check: Check, folder: Path, tests: Str) -> exec.Child {
   :ok(niceness) = Process.priority() else fail error.other("the daemon's priority is unknown")
+  :ok(program) = Process.program_path() else fail error.other("the daemon's own path is unknown")
   home = io.real_path(folder)
   options = exec.Start {
     output: :pipe,
@@ -66,7 +67,12 @@ fn start(check: Check, folder: Path, tests: Str) -> exec.Child {
       exec.ResourceLimit { resource: :file_size, soft: max_file_bytes, hard: max_file_bytes },
     ],
     inherits: false,
-    settings: [exec.unset("*"), exec.any_env("HOME", home), exec.any_env("TESTS", tests)],
+    settings: [
+      exec.unset("*"),
+      exec.any_env("HOME", home),
+      exec.any_env("TESTS", tests),
+      exec.any_env("GRADEQ", program),
+    ],
   }
 
   match exec.start(exec.any_program("/bin/sh", ["-c", "--", check.command]), options) {

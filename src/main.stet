@@ -3,6 +3,7 @@ import cli
 import settings
 import unix { Process }
 import ./client
+import ./confine
 import ./daemon
 
 // Takes students' submissions, and grades them in turn.
@@ -16,6 +17,7 @@ type Command =
   | submit(folder: cli.File, Subject)   // hand in a folder, and print its receipt
   | status(Subject)                     // show your place in line and your results so far
   | marks                               // for the staff: print the results that count, as CSV
+  | confine(Confine)                    // for a check: run a student's program in a sandbox
 
 data Serve {
   data: cli.File,         // where to keep the snapshots and the queue
@@ -29,9 +31,19 @@ data Subject {
   student: Text?,  // for the staff: whose work this is
 }
 
+data Confine {
+  read: List<Text>,  // a file or folder that it may read, besides the working folder
+  program: Text,
+  arguments: cli.Rest,
+}
+
 Options is cli.Cli { socket as "--socket PATH", command as "COMMAND" }
 Serve is cli.Cli { data as "--data FOLDER" }
 Subject is cli.Cli { student as "--student NAME" }
+
+Confine is cli.Cli {
+  read as "--read PATH", program as "PROGRAM", arguments as "ARGUMENT"
+}
 
 fn main() -> u8 {
   options = cli.read<Options>("gradeq") catch e { return cli.report(e) }
@@ -51,5 +63,6 @@ fn main() -> u8 {
     :submit(folder, subject) => client.submit(socket, subject.student, folder.path())
     :status(subject) => client.ask(socket, :status(subject.student))
     :marks => client.ask(socket, :marks)
+    :confine(sandbox) => confine.become(sandbox.program, sandbox.arguments.texts(), sandbox.read)
   }
 }
