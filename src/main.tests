@@ -2,6 +2,7 @@
 import csv
 import exec { Script }
 import io
+import net
 import sockets { Credentials, Descendants, Sockets }
 import tasks
 import server/scenarios {
@@ -82,10 +83,13 @@ test "a client says so when the daemon has stopped" {
   })
 }
 
-// The scene's own user is the daemon's, so its commands are the staff's unless they go through
-// here.
-fn run_as(user: Int, arguments: Str) -> CommandResult {
+// Says whose the next connection is. Otherwise it's the daemon's own user's, and so the staff's.
+fn be(user: Int) {
   Sockets.peer_credentials.answer_next(:known(Credentials { process: 77, user, group: user }))
+}
+
+fn run_as(user: Int, arguments: Str) -> CommandResult {
+  be(user)
   run_command(arguments)
 }
 
@@ -373,5 +377,31 @@ test "the daemon won't start on another assignment's data, or on snapshots witho
     main_host().run_function(() => io.remove_tree("queue/store"))
     expect serve_instead(assignment_file, () => {}).exit_code() == 2
     expect kept_answers() == ["work"]
+  })
+}
+
+test "one student's idle connections don't shut out anyone else" {
+  with_daemon(() => {
+    var idle = List<net.Conn>()
+    for _ in 0..4 {
+      be(1001)
+      idle.push(main_host().run_function(() => net.connect_at("socket")))
+      wait(10ms)
+    }
+
+    expect run_as(1001, "status").stderr == "gradeq: you have too many requests open\n"
+    expect run_as(1002, "status").exit_code == 0
+    idle.clear()
+    wait(10ms)
+    expect run_as(1001, "status").exit_code == 0
+  })
+}
+
+test "a student submits in their own name only" {
+  with_daemon(() => {
+    write_file("work/answer", "mine")
+    expect run_as(1001, "submit work --student bo").exit_code == 1 and kept_answers().is_empty()
+    expect run_as(1001, "submit work").exit_code == 0
+    expect status("ann").contains("Receipt 1") and not status("bo").contains("Receipt")
   })
 }

@@ -24,6 +24,9 @@ pub const options: listener.Options = listener.Options {
   request_read_timeout: 1m,
   shutdown_timeout: 10s,
   files_per_connection: 4,
+  // In a rush, the listener's own queue would hold submissions for seconds before their time was
+  // stamped, and could make them late.
+  queues_new_callers: false,
 }
 
 pub fn handle_connection(
