@@ -1,6 +1,7 @@
 // Takes a submission that has arrived, and issues its receipt once both are safely on disk.
 import error
 import server/rules
+import server/saved_state
 import ./assignment { Assignment }
 import ./run { Number, Receipt }
 import ./snapshot { Snapshot }
@@ -29,6 +30,17 @@ pub fn accept(
   arrival: Arrival,
   contents: Snapshot,
 ) -> Receipt {
+  // There's no receipt until the snapshot and the place in line have been saved, in that order.
+  claim if succeeds { saved_state.Database.change returned _ }
+  claim before saved_state.Database.change { Vault.save(number: arrival.number) returned _ }
+
+  // It has the time of arrival, and is on time exactly if that's by the deadline.
+  claim if succeeds {
+    result.number == arrival.number
+      and result.received == arrival.time
+      and result.is_on_time == (arrival.time <= assignment.deadline)
+  }
+
   receipt = keep(assignment, vault, arrival, contents) catch e {
     Log.line("a submission by {name} wasn't saved: {e}")
     vault.discard(arrival.number)

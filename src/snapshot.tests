@@ -44,3 +44,8 @@ test "the digest is that of sha256sum's listing, whatever the files' order" {
   expect Snapshot { files: [file("a", "1"), file("b/c", "2")] }.digest() == expected
   expect Snapshot { files: [file("b/c", "2"), file("a", "1")] }.digest() == expected
 }
+
+test "the folders that a path implies count toward the limit on names" {
+  files = List.filled_by(21, i => file("{i}/{"d/".repeat(99)}file", ""))
+  expect Snapshot { files }.write("out", false) fails _
+}

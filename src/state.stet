@@ -116,6 +116,13 @@ pub fn State.record(edit self, name: Str, outcome: Result) {
 
 // It does nothing if the turn has already ended, so this is safe to repeat.
 pub fn State.end_turn(edit self, worker: Int) {
+  // After a turn, the student is out of that line or at the back of it.
+  claim if (old @turns).row(worker) is some(ended) {
+    @students.row(ended.student) is some(served)
+      and (served.place(ended.line) is none
+        or served.place(ended.line) == Place { ticket: old @next_ticket })
+  }
+
   turn = @turns.get(worker) else return
   @turns.remove(worker)
   var student = @student(turn.student)
