@@ -12,3 +12,20 @@
 5. Resubmitting never costs me my place, and never gets me a second turn ahead of someone who was waiting.
 6. Quick checks go before long tests, and no check outlasts its time or memory limit.
 7. Nobody but me and the staff can submit in my name or see my results.
+
+## Other rules that a user would notice
+- A submission's time is when the daemon has read its last byte, by the machine's clock. The deadline itself is on time. If the daemon is short of memory, a large submission may wait to be read.
+- A receipt is final. Moving the deadline, or the clock, doesn't make it late or on time. After an extension, a student who was late has to submit again.
+- Receipts are numbered in order of arrival, and numbers can be skipped.
+- Only a student's last on-time snapshot and their last late one are kept. The daemon's log has a line for every receipt.
+- A submission can have 16 MiB, in 2,000 files and folders, with paths of up to 1,024 bytes and no control characters. One with no files is refused. A refused one changes nothing.
+- Anything named .git is left out. Links and special files are left out with a warning. Of a file's permissions, only whether it's executable is kept.
+- The digest is the SHA-256 of the lines "HASH  PATH" that sha256sum prints, for the files in order of their paths.
+- A failed quick check doesn't stop the other checks, or the long tests.
+- A place in the long line is held from the first on-time submission. Others pass it only while its student's quick checks are unfinished.
+- A check that the machine couldn't run, or that a restart interrupted, gets no result and is run again. So is one whose stored snapshot no longer matches its receipt, until the staff restore it. The log says why.
+- Memory is the resident memory of all of a check's processes, sampled every 50 ms, so a check can be over its limit briefly before it's killed. Pages that several of them share count for each.
+- No file that a check writes can be over 1 GiB. A check gets only the variables PATH, HOME, TESTS and GRADEQ, and runs at a lower priority than the daemon.
+- A student can have four requests open at once, and each has a minute to arrive. No process that a check started can use the socket.
+- Someone who is both staff and a student counts as staff.
+- A student who is taken off the roster is still graded, and stays in the marks.

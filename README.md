@@ -1,2 +1,63 @@
 # gradeq
-A grading daemon for deadline night, and the client that students submit with.
+A grading daemon for deadline night, on a Linux machine that the students log in to. A student hands in a folder over a Unix socket and gets a timed receipt. The daemon rotates among the students, runs quick checks before long tests, drops the work on any snapshot that has been replaced, and gives each student's last on-time snapshot all the tests, however late that is.
+
+## Try it
+    stet build    # writes the program to tmp/main
+
+    export GRADEQ_SOCKET=tmp/socket
+    tmp/main serve example/course/hw1.json --data tmp/hw1 &
+    sleep 1
+    tmp/main submit example/answer --student ann
+    sleep 5
+    tmp/main status --student ann
+    tmp/main marks
+    kill %1
+
+The example needs a C compiler, and its answer fails the long test on purpose.
+
+## Commands
+Install the program as `gradeq`. The socket is `--socket PATH`, or `$GRADEQ_SOCKET`, or /run/gradeq/socket. Put it in a folder that only the daemon's user can write to.
+
+| Command | Who | What it does |
+|-|-|-|
+| `submit FOLDER` | a student | Hands in the folder, and prints the receipt |
+| `status` | a student | Shows their receipts, their results so far and their place in line |
+| `serve FILE --data FOLDER` | the staff | Runs the daemon for one assignment. `--workers N` is how many checks run at once |
+| `marks` | the staff | Prints each student's last on-time receipt and its results, as CSV |
+| `confine PROGRAM …` | a check | Runs a student's program in a sandbox |
+
+A student is known by their Unix user id. The staff are the daemon's own user and those under `staff`, and they can act for a student with `--student NAME`.
+
+## The assignment
+[example/course/hw1.json](example/course/hw1.json) has every field. Each check is a shell line that passes by exiting with 0. It runs in a fresh copy of the snapshot, with `$TESTS` naming the assignment file's folder. It's killed, with all that it started, after `seconds` by the clock or once its processes hold more than `memory_mib` together. The student sees the last 2,000 bytes of its output.
+
+To change the deadline or the roster, restart the daemon. To change the checks, or to run them again after mending a script, restart it once with `--regrade`. The snapshots are plain folders in FOLDER/snapshots, named by their receipts' numbers.
+
+**A check has the daemon's rights, so run the student's program with `"$GRADEQ" confine`,** as the example does. It can then read only its own folder, the system's programs and libraries, and any `--read PATH`, and it can't change a file, start a process, send a signal or use the network. That needs Landlock (Linux 5.13). A step that has to write files, such as a compiler or the student's Makefile, can't be confined this way. Unless you wrap it in a container of your own, a hostile student can use it to read or damage the daemon's data.
+
+## Whose turn it is
+There's a line for the quick checks and a line for the long tests. A turn is all of one snapshot's quick checks, or one long test, and then the student goes to the back. A place belongs to the student, so a newer snapshot takes over the place of the one that it replaces.
+
+Quick checks go first, and long tests leave one worker free for them, unless there's only one. But if the student at the front of the quick line has already had a turn there since the last long test began, a long test that could start goes first. So resubmitting can't hold up the marks for ever.
+
+## What's proved
+- A late submission never changes the on-time snapshot, its results or its place in the long line. Of a student's on-time submissions, the last to arrive is the one that counts.
+- A receipt is on time exactly if its time of arrival is no later than the deadline. It's issued only after the calls that save the snapshot and the queue have succeeded.
+- A snapshot starts with no results, and takes only those that are labeled with its own number, one for each check.
+- Until the snapshot that counts has all its results, its student is ready for a turn or is having one.
+- No change moves a student who is waiting, and whoever joins a line or finishes a turn and needs another goes to the back.
+- Given where everyone stands, the turn goes to the first who is ready in a line, the choice of line follows the paragraph above, and a turn is found whenever one could start.
+- Given the caller's user id, a student can act only for themselves.
+
+Before each check, the snapshot's files are compared with the digest on its receipt. That's checked at run time.
+
+The rest is only tested. That includes that the marks do get finished under a stream of late submissions, and the tracking of who has had a quick turn (both against a plain model), that receipts and results survive crashes, power cuts and a failing disk (in simulation), and the time and memory limits, the sandbox, the reports and a rush of 300 students (with the built program, in test/). Telling students apart is tested with simulated user ids, and not with real accounts.
+
+## Where things are
+| In src/ | What |
+|-|-|
+| run, student, rotation, state | The rules, and the saved state |
+| assignment, access | The staff's file, and who may do what |
+| snapshot, vault, intake | Folders, where they're kept, and receipts |
+| workers, checker, memory, confine | Running the checks |
+| main, daemon, talk, protocol, report, client | The commands and the socket |
