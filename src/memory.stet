@@ -12,14 +12,14 @@ pub fn check_is_measurable() {
 }
 
 // Whether the check that began as `pid` has more than `limit` bytes resident, in all its processes.
-pub fn is_over(pid: Int, limit: Int) -> Bool {
+pub fn is_over(pid: Int, limit: Size) -> Bool {
   // The check's parent is the process that tracks its tree, which adopts any orphans.
   tracker = field(read("/proc/{pid}/status"), "PPid") else return false
   var waiting: List<Int> = if tracker == Process.pid() { [pid] } else { children(tracker) }
-  var total = 0
+  var room_kib: Int = limit / 1024
   while waiting.pop() is some(process) {
-    total += resident_bytes(process)
-    if total > limit { return true }
+    room_kib -= resident_kib(process)
+    if room_kib < 0 { return true }
     waiting.extend(children(process))
   }
 
@@ -27,9 +27,9 @@ pub fn is_over(pid: Int, limit: Int) -> Bool {
 }
 
 // Threads share their memory, but one that has exited reports none, even if it's the first.
-fn resident_bytes(pid: Int) -> Int {
+fn resident_kib(pid: Int) -> Int {
   for thread in threads(pid) {
-    if field(read("/proc/{pid}/task/{thread}/status"), "VmRSS") is some(kib) { return kib * 1024 }
+    if field(read("/proc/{pid}/task/{thread}/status"), "VmRSS") is some(kib) { return kib }
   }
 
   0
@@ -54,5 +54,5 @@ fn read(path: Path) -> Text {
 // Reads the number in a line such as "VmRSS:   1234 kB".
 fn field(status: Str, name: Str) -> Int? {
   (_, rest) = status.cut_text("\n{name}:")
-  (try (try rest).words().first()).to_int()
+  (try (try rest).words().first()).parse_digits(10)
 }
