@@ -50,6 +50,10 @@ pub fn Run.new(receipt: Receipt, plan: Plan) -> Run {
 pub fn Run.has_quick_results(self) -> Bool { @results.size >= @plan.quick }
 pub fn Run.is_complete(self) -> Bool { @results.size == @plan.total }
 
+pub spec fn Run.awaits(self, snapshot: Int, check: Int) -> Bool {
+  snapshot == @receipt.number and check == @results.size < @plan.total
+}
+
 // Adds the result if it's the one that this run is waiting for, and returns whether it was.
 pub fn Run.record(edit self, outcome: Result) -> Bool {
   claim result

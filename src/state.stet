@@ -4,7 +4,7 @@ import server/store
 import ./assignment { Scheme }
 import ./rotation { Line, Standing, Ticket }
 import ./run { Number, Plan, Receipt, Result }
-import ./student { Place, Student, Work }
+import ./student { Place, Student, Work, is_recorded }
 
 pub type State {
   pub scheme: Scheme? = none,  // none until the first start
@@ -54,6 +54,9 @@ fn is_fair(was: Place?, now: Place?, first_new: Ticket, end_new: Ticket) -> Bool
 }
 
 pub fn State.student(self, name: Str) -> Student { @students.get(name) else Student.new() }
+
+// A claim's version of `student`.
+pub spec fn State.row(self, name: Str) -> Student { @students.row(name) else Student.new() }
 
 fn State.new_ticket(edit self) -> Ticket {
   @next_ticket += 1
@@ -110,6 +113,14 @@ pub fn State.is_outdated(self, turn: Turn) -> Bool {
 }
 
 pub fn State.record(edit self, name: Str, outcome: Result) {
+  // The result reaches that student's row, and nothing else changes.
+  claim is_recorded((old self).row(name).marked, @row(name).marked, outcome)
+  claim if (old self).row(name).marked?.receipt.number != outcome.snapshot {
+    is_recorded((old self).row(name).late, @row(name).late, outcome)
+  }
+
+  claim @students.differs_only_at(old @students, name)
+
   var student = @student(name)
   if student.record(outcome) { @students.put(name, student) }
 }

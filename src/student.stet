@@ -27,8 +27,15 @@ pub Student is store.Row
 
 pub fn Student.new() -> Student { Student {} }
 
+pub spec fn Student.holds(self, number: Int) -> Bool {
+  (@marked is some(counted) and counted.receipt.number == number)
+    or (@late is some(practice) and practice.receipt.number == number)
+}
+
 // The numbers of the snapshots that have to be kept.
 pub fn Student.snapshots(self) -> List<Number> {
+  claim every number: Number { result.has(number) == @holds(number) }
+
   [@marked, @late].filter_map(run => run?.receipt.number)
 }
 
@@ -41,6 +48,12 @@ pub fn Student.place(self, line: Line) -> Place? {
 
 // ## Submissions and results
 
+// Whether no snapshot that arrived later outdates this one. A late one can't outdate one on time.
+pub spec fn Student.is_latest(self, receipt: Receipt) -> Bool {
+  (@marked?.receipt.number else 0) < receipt.number
+    and (receipt.is_on_time or (@late?.receipt.number else 0) < receipt.number)
+}
+
 // `ticket` is used only in a line where the student has no place. Two submissions can be saved in
 // another order than they arrived in, so their numbers decide which is the last.
 pub fn Student.submit(edit self, receipt: Receipt, plan: Plan, ticket: Ticket) {
@@ -52,6 +65,19 @@ pub fn Student.submit(edit self, receipt: Receipt, plan: Plan, ticket: Ticket) {
     @marked is some(run) and run.receipt == receipt and run.plan == plan and run.results.is_empty()
   } else {
     identical(@marked, old @marked)
+  }
+
+  // A late one that's the last to arrive is kept, and is due the quick checks. It stays until a
+  // later one of either kind arrives.
+  claim if not receipt.is_on_time and (old self).is_latest(receipt) {
+    @late is some(run)
+      and run.receipt == receipt
+      and run.plan.quick == run.plan.total == plan.quick
+      and run.results.is_empty()
+  } else if (old self).is_latest(receipt) and (old @late?.receipt.number else 0) < receipt.number {
+    @late is none
+  } else {
+    identical(@late, old @late)
   }
 
   // Resubmitting neither loses a place nor makes a second turn look like a first.
@@ -80,12 +106,35 @@ pub fn Student.submit(edit self, receipt: Receipt, plan: Plan, ticket: Ticket) {
 
 fn is_before(run: Run?, receipt: Receipt) -> Bool { (run?.receipt.number else 0) < receipt.number }
 
+// Whether `now` is `was` with the result added, if it was waiting for it, and otherwise unchanged.
+pub spec fn is_recorded(was: Run?, now: Run?, outcome: Result) -> Bool {
+  if was is some(earlier) and earlier.awaits(outcome.snapshot, outcome.check) {
+    now is some(later)
+      and later.receipt == earlier.receipt
+      and later.plan == earlier.plan
+      and later.results == earlier.results + [outcome]
+  } else {
+    identical(now, was)
+  }
+}
+
 // Returns false, and drops the result, if its snapshot has been replaced.
 pub fn Student.record(edit self, outcome: Result) -> Bool {
   claim @marked?.receipt == old @marked?.receipt and @marked?.plan == old @marked?.plan
   claim if old @marked is some(was) and @marked is some(now) {
     now.results.starts_with(was.results)
   }
+
+  // A result is kept by the snapshot that's waiting for it, and by no other.
+  claim is_recorded(old @marked, @marked, outcome)
+  claim if identical(@marked, old @marked) {
+    is_recorded(old @late, @late, outcome)
+  } else {
+    identical(@late, old @late)
+  }
+
+  claim result or identical(self, old self)
+  claim @quick == old @quick and @long == old @long and @quick_round == old @quick_round
 
   if edit @marked is some(run) and run.record(outcome) { return true }
   edit practice = @late else return false
@@ -94,8 +143,9 @@ pub fn Student.record(edit self, outcome: Result) -> Bool {
 
 // Drops every result, so that the snapshots are graded again from their first check.
 pub fn Student.regrade(edit self, plan: Plan, ticket: Ticket) {
-  claim @marked?.receipt == old @marked?.receipt
+  claim @marked?.receipt == old @marked?.receipt and @late?.receipt == old @late?.receipt
   claim if @marked is some(run) { run.plan == plan and run.results.is_empty() }
+  claim if @late is some(run) { run.plan.total == plan.quick and run.results.is_empty() }
 
   if @marked is some(run) {
     @marked = Run(run.receipt, plan)
@@ -127,6 +177,27 @@ pub fn Student.next_work(self, line: Line) -> Work? {
     }
   }
 
+  // After those quick checks, a late snapshot gets its own.
+  claim if line is :quick and @marked?.has_quick_results() != false {
+    if @late is some(run) and run.results.size < run.plan.quick {
+      result == Work { receipt: run.receipt, first: run.results.size, end: run.plan.quick }
+    } else {
+      result is none
+    }
+  }
+
+  // A long turn is one test, of a snapshot that counts and has had all its quick checks. No long
+  // test gets into a quick turn.
+  claim if result is some(work) {
+    match line {
+      :quick => work.end == @marked?.plan.quick or work.end == @late?.plan.quick
+      :long => @marked is some(run)
+        and work.receipt == run.receipt
+        and run.plan.quick <= run.results.size == work.first
+        and work.end == work.first + 1
+    }
+  }
+
   match line {
     :quick => quick_work(@marked) else quick_work(@late)
     :long => {
@@ -148,6 +219,11 @@ pub fn Student.standing(self, name: Str, round: Size) -> Standing {
   // Until the snapshot that counts has had every check, its student is ready or is being served.
   claim if @marked is some(run) and run.results.size < run.plan.total {
     result.quick is :ready(_) | :running or result.long is :ready(_) | :running
+  }
+
+  // So is a student whose late snapshot hasn't had its quick checks.
+  claim if @late is some(run) and run.results.size < run.plan.quick {
+    result.quick is :ready(_) | :running
   }
 
   Standing {
