@@ -12,7 +12,7 @@ import server/saved_state
 import ./assignment { Assignment }
 import ./intake { Arrivals }
 import ./memory
-import ./state { database }
+import ./state { State, database }
 import ./talk
 import ./vault { Vault }
 import ./workers { Workers }
@@ -59,6 +59,8 @@ pub fn serve(assignment_file: Path, data: Path, socket_path: Path, options: Opti
 
 // Picks up where the last daemon left off, if the saved data suits this assignment.
 fn recover(assignment: Assignment, snapshots: Path, regrade: Bool) -> Vault {
+  claim before Vault.open(_, kept) { last State.snapshots returned needed and kept == needed }
+
   (scheme, plan) = (assignment.scheme(), assignment.plan())
   if database.state().scheme is some(saved) {
     if saved.assignment != scheme.assignment {

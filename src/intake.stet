@@ -3,9 +3,9 @@ import error
 import server/rules
 import server/saved_state
 import ./assignment { Assignment }
-import ./run { Number, Receipt }
+import ./run { Number, Plan, Receipt }
 import ./snapshot { Snapshot }
-import ./state { database }
+import ./state { State, database }
 import ./vault { Vault }
 
 pub data Arrival { number: Number, time: Moment }
@@ -17,6 +17,9 @@ pub shared port Arrivals = Counter { stamp }
 pub type Counter { pub last_number: Size }
 
 pub fn Counter.stamp(edit self) -> Arrival {
+  // No number is given twice.
+  claim old @last_number < result.number == @last_number
+
   @last_number += 1
   Arrival { number: @last_number, time: Clock.now() }
 }
@@ -34,6 +37,27 @@ pub fn accept(
   claim if succeeds { saved_state.Database.change returned _ }
   claim before saved_state.Database.change { Vault.save(number: arrival.number) returned _ }
 
+  // What's saved is this folder, and this receipt in this student's name.
+  claim before Vault.save(_, number, saved) {
+    number == arrival.number and identical(saved, contents)
+  }
+
+  claim if succeeds {
+    any enter(student, saved, plan) returned _ {
+      student == name and saved == result and plan == assignment.plan()
+    }
+  }
+
+  // A snapshot is deleted only once a saved change has outdated it, or if it's this one and its
+  // receipt is known not to have been saved.
+  claim before Vault.discard(_, number) {
+    if enter returned _ {
+      any enter returned outdated { outdated.has(number) }
+    } else {
+      number == arrival.number and every enter failed e { e.had_no_effect() }
+    }
+  }
+
   // It has the time of arrival, and is on time exactly if that's by the deadline.
   claim if succeeds {
     result.number == arrival.number
@@ -47,11 +71,7 @@ pub fn accept(
     fail Failure.not_saved("{e}")
   }
 
-  plan = assignment.plan()
-  outdated = database.change(
-    rules.no_caller(),
-    (state, _) => state.submit(name, receipt, plan),
-  ) catch e {
+  outdated = enter(name, receipt, assignment.plan()) catch e {
     Log.line("receipt {receipt.number} for {name} may not have been saved: {e}")
     if not e.had_no_effect() { fail Failure.unconfirmed }
     vault.discard(arrival.number)
@@ -63,6 +83,17 @@ pub fn accept(
   for number in outdated { vault.discard(number) }
 
   receipt
+}
+
+// Saves the receipt, and returns the snapshots that it has outdated.
+fn enter(name: Str, receipt: Receipt, plan: Plan) -> List<Number> {
+  claim if succeeds {
+    any State.submit(_, student, saved, checks) returned outdated {
+      student == name and saved == receipt and checks == plan and outdated == result
+    }
+  }
+
+  database.change(rules.no_caller(), (state, _) => state.submit(name, receipt, plan))
 }
 
 // The receipt describes what was read back from the disk, since that's what will be graded.

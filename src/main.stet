@@ -5,6 +5,11 @@ import unix { Process }
 import ./client
 import ./confine
 import ./daemon
+import ./intake
+import ./vault { Vault }
+
+// The claims on `accept` say when a snapshot may be discarded, so nothing else may do it.
+claim never uses Vault.discard except [intake.accept]
 
 // Takes students' submissions, and grades them in turn.
 data Options {

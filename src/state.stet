@@ -3,7 +3,7 @@ import server/saved_state
 import server/store
 import ./assignment { Scheme }
 import ./rotation { Line, Standing, Ticket }
-import ./run { Number, Plan, Receipt, Result }
+import ./run { Number, Plan, Receipt, Result, Run }
 import ./student { Place, Student, Work, is_recorded }
 
 pub type State {
@@ -63,8 +63,50 @@ fn State.new_ticket(edit self) -> Ticket {
   @next_ticket - 1
 }
 
+// ## Snapshots
+
+// Whether the snapshot is some student's last on-time one, or their last late one.
+pub spec fn State.needs(self, number: Int) -> Bool {
+  any name: Text { @row(name).holds(number) }
+}
+
+// No two students have the same snapshot, and every number above `last_number` is free.
+pub spec fn State.has_own_numbers(self) -> Bool {
+  every name: Text {
+    every number: Number {
+      if @row(name).holds(number) {
+        number <= @last_number
+          and every other: Text { other == name or not @row(other).holds(number) }
+      }
+    }
+  }
+}
+
 // Returns the snapshots that are outdated now, which may include this one.
 pub fn State.submit(edit self, name: Str, receipt: Receipt, plan: Plan) -> List<Number> {
+  // The receipt reaches that student's row, unless one that arrived later has outdated it.
+  claim if not (old self).row(name).is_latest(receipt) {
+    identical(@row(name), (old self).row(name))
+  } else if receipt.is_on_time {
+    @row(name).marked == Run(receipt, plan)
+  } else {
+    @row(name).late == Run(receipt, plan) and @row(name).marked == (old self).row(name).marked
+  }
+
+  claim @students.differs_only_at(old @students, name)
+
+  // It hands back just the snapshots that this student has no more use for.
+  claim every number: Number {
+    result.has(number)
+      == ((number == receipt.number or (old self).row(name).holds(number))
+        and not @row(name).holds(number))
+  }
+
+  // Nobody else needs them either, so long as each receipt has a new number.
+  claim if (old self).has_own_numbers() and not (old self).needs(receipt.number) {
+    @has_own_numbers() and every number in result { not @needs(number) }
+  }
+
   var student = @student(name)
   had = student.snapshots() + [receipt.number]
   student.submit(receipt, plan, @new_ticket())
@@ -75,6 +117,8 @@ pub fn State.submit(edit self, name: Str, receipt: Receipt, plan: Plan) -> List<
 }
 
 pub fn State.snapshots(self) -> List<Number> {
+  claim every number: Number { result.has(number) == @needs(number) }
+
   @students.all().values().flat_map(student => student.snapshots())
 }
 

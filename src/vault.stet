@@ -10,14 +10,22 @@ pub type Vault { folder: Path }
 
 // Removes whatever isn't in `kept`, since a crash can leave a snapshot that has no receipt.
 pub fn Vault.open(folder: Path, kept: [Number]) -> Vault {
+  claim before remove_stray(_, name) {
+    every number in kept { name != "{number}" }
+  }
+
+  claim never uses files except [io.make_folders, io.list_names, remove_stray]
+
   io.make_folders(folder)
   names = Set.of(kept.map(number => "{number}"))
   for name in io.list_names(folder) {
-    if not names.has(name) { io.remove_tree("{folder}/{name}") }
+    if not names.has(name) { remove_stray(folder, name) }
   }
 
   Vault { folder }
 }
+
+fn remove_stray(folder: Path, name: Str) { io.remove_tree("{folder}/{name}") }
 
 pub fn has_snapshots(folder: Path) -> Bool {
   io.exists(folder) and not io.list_names(folder).is_empty()
@@ -28,6 +36,9 @@ fn Vault.path(self, number: Number) -> Path { "{@folder}/{number}" }
 // Returns once the snapshot would survive a power cut. Other threads make the calls on files, so
 // that a large snapshot doesn't delay the time on someone else's receipt.
 pub fn Vault.save(self, number: Number, contents: Snapshot) {
+  claim before Snapshot.write(_, _, durable) { durable }
+  claim if succeeds { Snapshot.write returned _ }
+
   path = @path(number)
   cores.without_blocking(() => contents.write(path, durable: true))
 }
