@@ -6,4 +6,5 @@ limits src/main.stet
   may read $--socket, $BACKUP_SENT, args, /proc
   may edit $--data
   may run /bin/sh -c -- *
+  nobody may use saved_state.Tx.skip_proof
   only src/checker, src/confine may use exec.any_program

@@ -20,6 +20,8 @@ import ./workers { Workers }
 pub data Options { workers: Size, regrade: Bool }
 
 pub fn serve(assignment_file: Path, data: Path, socket_path: Path, options: Options) {
+  claim before State.regrade { options.regrade }
+
   system.private_file_modes()
   assignment = settings.json_file<Assignment>(assignment_file)
   tests = io.real_path(assignment_file).cut_last('/').0
@@ -59,6 +61,7 @@ pub fn serve(assignment_file: Path, data: Path, socket_path: Path, options: Opti
 
 // Picks up where the last daemon left off, if the saved data suits this assignment.
 fn recover(assignment: Assignment, snapshots: Path, regrade: Bool) -> Vault {
+  claim before State.regrade { regrade }
   claim before Vault.open(_, kept) { last State.snapshots returned needed and kept == needed }
 
   (scheme, plan) = (assignment.scheme(), assignment.plan())

@@ -6,10 +6,14 @@ import ./client
 import ./confine
 import ./daemon
 import ./intake
+import ./state { State }
 import ./vault { Vault }
 
 // The claims on `accept` say when a snapshot may be discarded, so nothing else may do it.
 claim never uses Vault.discard except [intake.accept]
+
+// Nor may anything but `serve --regrade` drop the results.
+claim never uses State.regrade except [daemon.serve]
 
 // Takes students' submissions, and grades them in turn.
 data Options {

@@ -12,7 +12,8 @@ pub type State {
   pub readonly last_number: Size = 0,             // the highest number on a receipt
   turns: store.Table<Int, Turn> = store.Table(),  // what each worker is doing
   next_ticket: Ticket = 0,
-  round: Size = 0,  // how many long tests have begun
+  round: Size = 0,     // how many long tests have begun
+  regrades: Size = 0,  // how often the staff have had all the results dropped
 }
 
 pub State is store.Tables
@@ -31,6 +32,19 @@ pub State is saved_state.Stored {
       tx.keeps_rule("only a later on-time snapshot replaces the one that counts", marked_is_kept)
     proved require kept_marked
 
+    runs_are_kept = after.students.all_changes(before.students, (_, was, now) => {
+      is_regraded = before.regrades < after.regrades
+      (is_kept(was?.marked, now?.marked, is_regraded) or marked_number(was) < marked_number(now))
+        and (is_kept(was?.late, now?.late, is_regraded)
+          or late_number(was) < max(late_number(now), marked_number(now)))
+    })
+
+    kept_runs = tx.keeps_rule(
+      "a snapshot keeps its receipt until a later one replaces it, and its results until a regrade",
+      runs_are_kept,
+    )
+    proved require kept_runs
+
     places_are_fair = after.students.all_changes(before.students, (_, was, now) => {
       is_fair(was?.quick, now?.quick, before.next_ticket, after.next_ticket)
         and is_fair(was?.long, now?.long, before.next_ticket, after.next_ticket)
@@ -45,6 +59,14 @@ pub State is saved_state.Stored {
 }
 
 fn marked_number(student: Student?) -> Int { student?.marked?.receipt.number else 0 }
+fn late_number(student: Student?) -> Int { student?.late?.receipt.number else 0 }
+
+fn is_kept(was: Run?, now: Run?, is_regraded: Bool) -> Bool {
+  earlier = was else return true
+  later = now else return false
+  later.receipt == earlier.receipt
+    and (is_regraded or (later.plan == earlier.plan and later.results.starts_with(earlier.results)))
+}
 
 // The tickets from `first_new` up to `end_new` are those that the change has issued.
 fn is_fair(was: Place?, now: Place?, first_new: Ticket, end_new: Ticket) -> Bool {
@@ -192,6 +214,7 @@ pub fn State.resume(edit self) {
 }
 
 pub fn State.regrade(edit self, plan: Plan) {
+  @regrades += 1
   for name in @students.all().keys() {
     ticket = @new_ticket()
     _ = @students.update(name, student => student.regrade(plan, ticket))

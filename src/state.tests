@@ -1,4 +1,4 @@
-import ./fixtures { late, on_time, plan }
+import ./fixtures { late, on_time, passed, plan }
 
 test "a submission says which snapshots can go" {
   var state = State {}
@@ -14,7 +14,10 @@ test "a submission says which snapshots can go" {
 fn is_allowed(make_edit: fn(edit State)) -> Bool {
   var before = State {}
   _ = before.submit("ann", on_time(2), plan)
+  is_allowed_in(before, make_edit)
+}
 
+fn is_allowed_in(before: State, make_edit: fn(edit State)) -> Bool {
   var after = copy before, tx = saved_state.fake_tx("", Moment.epoch())
   make_edit(edit after)
   saved_state.run_rules(before, after, edit tx)
@@ -38,4 +41,38 @@ test "no change can send a waiting student to the back, or let one in at the fro
   var early = Student.new()
   early.submit(on_time(3), plan, 0)
   expect not is_allowed(state => state.students.put("bo", early))
+}
+
+// Whether Ann's row may be swapped for one with these receipts and results, and the same places.
+// She has snapshot 2 on time and snapshot 4 late, and each has passed its first check.
+fn may_become(receipts: [Receipt], results: [Result], is_regraded: Bool = false) -> Bool {
+  var before = State {}, ann = Student.new()
+  for receipt in [on_time(2), late(4)] {
+    _ = before.submit("ann", receipt, plan)
+    before.record("ann", passed(receipt.number, 0))
+  }
+
+  for receipt in receipts { ann.submit(receipt, plan, 0) }
+  for outcome in results { _ = ann.record(outcome) }
+  is_allowed_in(before, state => {
+    if is_regraded { state.regrade(plan) }
+    state.students.put("ann", ann)
+  })
+}
+
+test "only a regrade can drop or alter a result" {
+  receipts = [on_time(2), late(4)]
+  expect may_become(receipts, [passed(2, 0), passed(4, 0), passed(2, 1)])
+  expect not may_become(receipts, [passed(each(2, 4), 0)])
+  expect not may_become(receipts, [Result { ..passed(2, 0), verdict: :failed(1) }, passed(4, 0)])
+  expect may_become(receipts, [], is_regraded: true)
+}
+
+test "not even a regrade can alter a receipt, or lose a late snapshot" {
+  (results, is_regraded) = ([passed(2, 0), passed(4, 0)], each(true, false))
+  expect may_become([on_time(2), late(5)], results, is_regraded)
+  expect may_become([on_time(5)], results, is_regraded)
+  expect not may_become([Receipt { ..on_time(2), digest: "other" }, late(4)], results, is_regraded)
+  expect not may_become([on_time(each(2, 3))], results, is_regraded)
+  expect not may_become([on_time(2), late(3)], results, is_regraded)
 }
