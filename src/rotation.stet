@@ -27,7 +27,7 @@ pub fn Standing.position(self, line: Line) -> Position {
 
 pub data Choice { index: Size, line: Line }
 
-spec fn is_front(class: [Standing], line: Line, index: Int) -> Bool {
+pub spec fn is_front(class: [Standing], line: Line, index: Int) -> Bool {
   0 <= index < class.size and class[index].position(line) is :ready(own) and every other in class {
     if other.position(line) is :ready(ticket) { own <= ticket }
   }

@@ -148,9 +148,45 @@ pub fn State.snapshots(self) -> List<Number> {
 
 pub data Turn { student: Text, line: Line, work: Work }
 
+spec fn State.has_ready(self, line: Line) -> Bool {
+  any name: Text { @row(name).is_ready(line) }
+}
+
+spec fn State.has_running(self, line: Line) -> Bool {
+  any name: Text { @row(name).is_running(line) }
+}
+
+// Whether the student is ready in this line, and nobody who is ready has an earlier ticket.
+spec fn State.is_front(self, name: Str, line: Line) -> Bool {
+  @row(name).is_ready(line) and every other: Text {
+    if @row(other).is_ready(line) { @row(name).ticket(line) <= @row(other).ticket(line) }
+  }
+}
+
+// Whether they've had one since the last long test began.
+spec fn State.had_quick_turn(self, name: Str) -> Bool { @row(name).last_quick_round() == @round }
+
 pub fn State.standings(self) -> List<Standing> {
+  // Everyone is listed once, as their saved row has them.
+  claim result.size == @students.entries().size
+  claim every i, (name, student) in @students.entries() {
+    result[i] == student.standing(name, @round)
+  }
+
   var class = List<Standing>()
-  for row in @students.all() { class.push(row.value().standing(row.key(), @round)) }
+  for row in @students.all() {
+    invariant class.size + _rest.rows_left().size() == @students.entries().size
+    invariant every i, (name, _) in @students.entries() {
+      _rest.rows_left().has(name) == (class.size <= i)
+    }
+
+    invariant every i, (name, student) in @students.entries() {
+      if i < class.size { class[i] == student.standing(name, @round) }
+    }
+
+    class.push(row.value().standing(row.key(), @round))
+  }
+
   class
 }
 
@@ -160,8 +196,58 @@ pub fn State.has_turn(self, workers: Int) -> Bool {
 
 // A worker that already has a turn gets the same one, so this is safe to repeat.
 pub fn State.start_turn(edit self, worker: Int, workers: Int) -> Turn? {
+  spec is_free = (old @turns).row(worker) is none
+  claim result == @turns.row(worker) and @turns.differs_only_at(old @turns, worker)
+  claim if is_free { (result is not none) == (old self).has_turn(workers) }
+  claim if not is_free or result is none { identical(self, old self) }
+
+  // A new turn is the one that the rotation chose, and is for that student's next checks.
+  claim if is_free and result is some(turn) {
+    rotation.next((old self).standings(), workers) is some(choice)
+      and turn.student == (old self).standings()[choice.index].name
+      and turn.line == choice.line
+      and turn.work == (old self).row(turn.student).next_work(turn.line)
+  }
+
+  // Nobody who was ready is passed over, and nobody else's row changes.
+  claim if is_free and result is some(turn) {
+    (old self).is_front(turn.student, turn.line)
+      and @row(turn.student).is_running(turn.line)
+      and @students.differs_only_at(old @students, turn.student)
+  }
+
+  // Quick checks go first, unless the student at their front has had a turn in this round.
+  claim if is_free and (old self).has_ready(:quick) {
+    result is some(turn)
+      and (turn.line is :quick or any name: Text {
+        (old self).is_front(name, :quick) and (old self).had_quick_turn(name)
+      })
+  }
+
+  // Nobody gets a second one while the long tests are at a standstill.
+  claim if is_free and (old self).has_ready(:long) and not (old self).has_running(:long) {
+    result is some(turn) and (turn.line is :long or not (old self).had_quick_turn(turn.student))
+  }
+
+  // A quick turn is counted in this round, and a long one begins the next.
+  claim if is_free and result is some(turn) {
+    match turn.line {
+      :quick => @round == old @round and @had_quick_turn(turn.student)
+      :long => @round == old @round + 1
+    }
+  }
+
   if @turns.get(worker) is some(started) { return started }
   class = @standings()
+  prove every standing in class {
+    standing == @row(standing.name).standing(standing.name, @round)
+  }
+
+  prove @has_running(:long) or class.count(standing => standing.long is :running) == 0
+  prove every i in 0..class.size {
+    if rotation.is_front(class, :quick, i) { @is_front(class[i].name, :quick) }
+  }
+
   choice = try rotation.next(class, workers)
   name = class[choice.index].name
   var student = @student(name)

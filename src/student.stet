@@ -214,6 +214,15 @@ fn quick_work(maybe_run: Run?) -> Work? {
   Work { receipt: run.receipt, first: run.results.size, end: run.plan.quick }
 }
 
+// Whether they're waiting in this line, with work that could start now.
+pub spec fn Student.is_ready(self, line: Line) -> Bool {
+  @place(line)?.is_running == false and @next_work(line) is not none
+}
+
+pub spec fn Student.is_running(self, line: Line) -> Bool { @place(line)?.is_running == true }
+pub spec fn Student.ticket(self, line: Line) -> Int { @place(line)?.ticket else 0 }
+pub spec fn Student.last_quick_round(self) -> Size? { @quick_round }
+
 // A round of the quick line lasts from the start of one long test to the start of the next.
 pub fn Student.standing(self, name: Str, round: Size) -> Standing {
   // Until the snapshot that counts has had every check, its student is ready or is being served.
@@ -224,6 +233,16 @@ pub fn Student.standing(self, name: Str, round: Size) -> Standing {
   // So is a student whose late snapshot hasn't had its quick checks.
   claim if @late is some(run) and run.results.size < run.plan.quick {
     result.quick is :ready(_) | :running
+  }
+
+  claim result.name == name and result.had_quick_turn == (@quick_round == round)
+  claim every line: Line {
+    match result.position(line) {
+      :absent => @place(line) is none
+      :held(ticket) => @place(line) == Place { ticket } and not @is_ready(line)
+      :ready(ticket) => @place(line) == Place { ticket } and @is_ready(line)
+      :running => @is_running(line)
+    }
   }
 
   Standing {
@@ -241,7 +260,14 @@ fn Student.position(self, line: Line) -> Position {
 }
 
 pub fn Student.start_turn(edit self, line: Line, round: Size) -> Work {
-  claim identical(@marked, old @marked)
+  proved require @is_ready(line)
+  claim result == (old self).next_work(line)
+  claim identical(@marked, old @marked) and identical(@late, old @late)
+  claim @is_running(line) and @ticket(line) == (old self).ticket(line)
+  claim match line {
+    :quick => @long == old @long and @quick_round == round
+    :long => @quick == old @quick and @quick_round == old @quick_round
+  }
 
   work = @next_work(line) else panic("only a student who is ready gets a turn")
   had = @place(line) else panic("a student who is ready has a place")
