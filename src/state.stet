@@ -1,4 +1,6 @@
 // The saved state, and the rules that every change to it has to follow.
+part validity
+
 import server/saved_state
 import server/store
 import ./assignment { Scheme }
@@ -55,6 +57,10 @@ pub State is saved_state.Stored {
       places_are_fair and before.next_ticket <= after.next_ticket,
     )
     proved require kept_places
+
+    if not tx.skips_proof {
+      proved require if before.is_valid() { after.is_valid() }
+    }
   }
 }
 
@@ -128,6 +134,8 @@ pub fn State.submit(edit self, name: Str, receipt: Receipt, plan: Plan) -> List<
   claim if (old self).has_own_numbers() and not (old self).needs(receipt.number) {
     @has_own_numbers() and every number in result { not @needs(number) }
   }
+
+  claim if (old self).is_valid() { @is_valid() }
 
   var student = @student(name)
   had = student.snapshots() + [receipt.number]
@@ -237,6 +245,8 @@ pub fn State.start_turn(edit self, worker: Int, workers: Int) -> Turn? {
     }
   }
 
+  claim if (old self).is_valid() { @is_valid() }
+
   if @turns.get(worker) is some(started) { return started }
   class = @standings()
   prove every standing in class {
@@ -273,6 +283,8 @@ pub fn State.record(edit self, name: Str, outcome: Result) {
 
   claim @students.differs_only_at(old @students, name)
 
+  claim if (old self).is_valid() { @is_valid() }
+
   var student = @student(name)
   if student.record(outcome) { @students.put(name, student) }
 }
@@ -286,6 +298,8 @@ pub fn State.end_turn(edit self, worker: Int) {
         or served.place(ended.line) == Place { ticket: old @next_ticket })
   }
 
+  claim if (old self).is_valid() { @is_valid() }
+
   turn = @turns.get(worker) else return
   @turns.remove(worker)
   var student = @student(turn.student)
@@ -295,13 +309,30 @@ pub fn State.end_turn(edit self, worker: Int) {
 }
 
 pub fn State.resume(edit self) {
+  claim every worker: Int { @turns.row(worker) is none }
+  claim if (old self).is_valid() { @is_valid() }
+
   @turns.clear()
-  for name in @students.all().keys() { _ = @students.update(name, student => student.resume()) }
+  names = @students.all().keys()
+  for done, name in names {
+    invariant if (old self).has_valid_counters() { @has_valid_counters() }
+    invariant every other: Text {
+      if @row(other).is_running(:quick) or @row(other).is_running(:long) {
+        names[done..].has(other)
+      }
+    }
+
+    _ = @students.update(name, student => student.resume())
+  }
 }
 
 pub fn State.regrade(edit self, plan: Plan) {
+  claim if (old self).is_valid() { @is_valid() }
+
   @regrades += 1
   for name in @students.all().keys() {
+    invariant if (old self).is_valid() { @is_valid() }
+
     ticket = @new_ticket()
     _ = @students.update(name, student => student.regrade(plan, ticket))
   }
