@@ -1,5 +1,5 @@
 // The saved state, and the rules that every change to it has to follow.
-part validity
+part validity, progress, distance
 
 import server/saved_state
 import server/store

@@ -76,3 +76,23 @@ test "not even a regrade can alter a receipt, or lose a late snapshot" {
   expect not may_become([on_time(each(2, 3))], results, is_regraded)
   expect not may_become([on_time(2), late(3)], results, is_regraded)
 }
+
+// A claim says nothing about a call that panics, so this shows that such a night can be played out.
+test "the night that's proved in progress.stet runs to its end" {
+  night = Night { me: "ann", roster: ["ann", "bo", "cy"], workers: each(1..=3) }
+  var state = State {}
+  _ = state.submit("ann", on_time(1), plan)
+
+  stretches = List.filled_by(30, i => {
+    var events: List<Event> = [
+      :submit("ann", late(3 * i + 2), plan),
+      :submit("bo", on_time(3 * i + 3), plan),
+      :submit("cy", late(3 * i + 4), plan),
+    ]
+    for worker in 0..night.workers { events.push(:ask(worker)) }
+    events
+  })
+
+  marks_get_finished(edit state, night, stretches)
+  expect state.student("ann").marked?.results == [0, 1, 2, 3].map(check => passed(1, check))
+}

@@ -1,0 +1,152 @@
+// Proves that a student's marks get finished, whatever anyone submits. Nothing calls this code. It
+// makes the daemon's own changes to a State, in any order that the workers and clients could.
+part of state
+
+// One student, `me`, in a class where anyone on the roster may submit.
+pub data Night { me: Text, roster: List<Text>, workers: Size } where workers >= 1
+
+pub type Event =
+  | submit(name: Text, receipt: Receipt, plan: Plan)
+  | record(name: Text, outcome: Result)
+  | finish(worker: Int)  // The worker ends its turn, if it has one.
+  | ask(worker: Int)     // It does the same, and then asks for another.
+
+// Anything may happen, except that the student submits on time again, which starts their wait anew.
+spec fn Night.allows(self, event: Event) -> Bool {
+  match event {
+    :submit(name, receipt, _) => @roster.has(name) and not (name == @me and receipt.is_on_time)
+    :ask(worker) => 0 <= worker < @workers
+    :record(..) | :finish(_) => true
+  }
+}
+
+// A stretch is any number of events, during which every worker asks for a turn at least once.
+spec fn Night.is_stretch(self, events: [Event]) -> Bool {
+  events.all(event => @allows(event)) and every worker in 0..@workers { events.has(:ask(worker)) }
+}
+
+// A long test may wait for one of each student's, and each of those for a round of quick turns.
+spec fn stretches_per_check(students: Int) -> Int { 2 * students * (students + 1) + students + 3 }
+
+spec fn State.suits(self, night: Night) -> Bool {
+  are_enrolled = every name: Text { @students.row(name) is none or night.roster.has(name) }
+  are_workers = every worker: Int { @turns.row(worker) is none or 0 <= worker < night.workers }
+  @is_valid() and are_enrolled and are_workers
+}
+
+pub fn marks_get_finished(edit state: State, night: Night, stretches: [List<Event>]) {
+  proved require state.suits(night)
+  proved require every events in stretches { night.is_stretch(events) }
+
+  // After enough stretches, the snapshot that counted still does, and has every result.
+  claim if (old state).row(night.me).marked is some(was) {
+    if stretches.size >= was.plan.total * stretches_per_check(night.roster.size) {
+      state.row(night.me).marked is some(now)
+        and now.receipt == was.receipt
+        and now.results.size == was.plan.total
+    }
+  }
+
+  for done, events in stretches {
+    invariant state.suits(night) and keeps_snapshot(old state, state, night.me)
+    invariant state.distance(night.roster, night.me)
+      <= max((old state).distance(night.roster, night.me) - done, 0)
+
+    state.play_stretch(night, events)
+  }
+}
+
+// ## Each stretch brings the marks closer
+
+spec fn keeps_snapshot(before: State, after: State, me: Str) -> Bool {
+  (was, now) = (before.row(me).marked, after.row(me).marked)
+  now?.receipt == was?.receipt and now?.plan == was?.plan
+}
+
+// Whether the student gets closer to their marks when this worker next asks for a turn.
+spec fn State.waits_for(self, worker: Int, me: Str) -> Bool {
+  line = @line_of(me)
+  if @row(me).is_running(line) { return @serves(worker, me, line) }
+  not @has_running(line) or @turns.row(worker)?.line == line
+}
+
+spec fn gains(before: State, after: State, night: Night) -> Bool {
+  after.distance(night.roster, night.me) < max(before.distance(night.roster, night.me), 1)
+}
+
+// The student has gained, or is as far as they were and waits for the same workers.
+spec fn loses_nothing(before: State, after: State, night: Night) -> Bool {
+  after.distance(night.roster, night.me) <= before.distance(night.roster, night.me)
+    and keeps_snapshot(before, after, night.me)
+    and (gains(before, after, night) or every worker: Int {
+      if before.waits_for(worker, night.me) { after.waits_for(worker, night.me) }
+    })
+}
+
+fn State.play_stretch(edit self, night: Night, events: [Event]) {
+  proved require @suits(night) and night.is_stretch(events)
+  claim @suits(night) and keeps_snapshot(old self, self, night.me) and gains(old self, self, night)
+
+  prove if not @has_running(@line_of(night.me)) { @waits_for(0, night.me) }
+  prove any worker in 0..night.workers { @waits_for(worker, night.me) }
+  for done, event in events {
+    invariant @suits(night) and loses_nothing(old self, self, night)
+    invariant gains(old self, self, night) or every i in 0..done {
+      if events[i] is :ask(worker) { not (old self).waits_for(worker, night.me) }
+    }
+
+    match event {
+      :submit(name, receipt, plan) => @play_submit(night, name, receipt, plan)
+      :record(name, outcome) => @play_record(night, name, outcome)
+      :finish(worker) => @play_finish(night, worker)
+      :ask(worker) => {
+        @play_finish(night, worker)
+        @play_start(night, worker)
+      }
+    }
+  }
+}
+
+fn State.play_submit(edit self, night: Night, name: Text, receipt: Receipt, plan: Plan) {
+  proved require @suits(night) and night.allows(:submit(name, receipt, plan))
+  claim @suits(night) and loses_nothing(old self, self, night)
+
+  _ = @submit(name, receipt, plan)
+  proof compare(old self, self, night.roster, night.me)
+}
+
+fn State.play_record(edit self, night: Night, name: Str, outcome: Result) {
+  proved require @suits(night)
+  claim @suits(night) and loses_nothing(old self, self, night)
+
+  @record(name, outcome)
+  proof compare(old self, self, night.roster, night.me)
+}
+
+// This assumes that a turn of the student's gives a result for its first check. If an event has
+// recorded that already, with whatever verdict, it stands. Others' turns may end with none.
+fn State.play_finish(edit self, night: Night, worker: Int) {
+  proved require @suits(night)
+  claim @suits(night) and loses_nothing(old self, self, night) and @turns.row(worker) is none
+
+  turn = @turns.get(worker) else return
+  if turn.student == night.me {
+    @record(turn.student, Result {
+      snapshot: turn.work.receipt.number,
+      check: turn.work.first,
+      verdict: :passed,
+    })
+  }
+
+  @end_turn(worker)
+  proof compare(old self, self, night.roster, night.me)
+}
+
+fn State.play_start(edit self, night: Night, worker: Int) {
+  proved require @suits(night) and night.allows(:ask(worker)) and @turns.row(worker) is none
+  claim @suits(night) and loses_nothing(old self, self, night)
+  claim if (old self).waits_for(worker, night.me) { gains(old self, self, night) }
+
+  _ = @start_turn(worker, night.workers)
+  proof compare(old self, self, night.roster, night.me)
+}
