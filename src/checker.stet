@@ -22,6 +22,13 @@ pub data Outcome { verdict: Verdict, output: Text }
 // `folder` is where it runs, and `tests` is the folder of the staff's files. A failure means that
 // the check couldn't be tried or was canceled, which says nothing about the student's work.
 pub fn run(check: Check, folder: Path, tests: Str) -> Outcome {
+  // A check that was seen to break a limit gets that verdict, however it exited.
+  claim if succeeds {
+    any watch(_, watched, _, _) returned broken {
+      watched == check and (broken is none or broken == result.verdict)
+    }
+  }
+
   child = start(check, folder, tests)
   pipe = Exec.stream(child, :output) else panic("the output is a pipe")
 

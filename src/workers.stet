@@ -9,6 +9,7 @@ import server/rules
 import ./assignment { Check }
 import ./checker { Outcome }
 import ./run { Receipt, Result }
+import ./snapshot { Snapshot }
 import ./state { State, Turn, database }
 import ./vault { Vault }
 
@@ -40,6 +41,17 @@ fn Workers.take_turns(self, worker: Int) {
 }
 
 fn Workers.run_checks(self, turn: Turn) {
+  // A result is saved under the student, the snapshot and the check that it came from.
+  claim before State.record(_, name, saved) {
+    any Workers.run_unless_outdated(_, ran, check) returned outcome {
+      name == ran.student
+        and saved.snapshot == ran.work.receipt.number
+        and @checks.get(saved.check) == check
+        and saved.verdict == outcome.verdict
+        and saved.output == outcome.output
+    }
+  }
+
   receipt = turn.work.receipt
   for index in turn.work.first..turn.work.end {
     Outcome { verdict, output } = @run_unless_outdated(turn, @checks[index]) catch e {
@@ -59,6 +71,11 @@ fn Workers.run_checks(self, turn: Turn) {
 }
 
 fn Workers.run_unless_outdated(self, turn: Turn, check: Check) -> Outcome {
+  // The check runs in a copy of the turn's snapshot.
+  claim before checker.run(ran, place, _) {
+    ran == check and Workers.copy_snapshot(_, turn.work.receipt, place) returned _
+  }
+
   // A new name each time means that a folder which can't be removed is in nobody's way.
   folder: Path = "{@scratch}/{codec.hex(Random.bytes(8))}"
   outcome = tasks.cancel_when(
@@ -77,6 +94,13 @@ fn Workers.run_unless_outdated(self, turn: Turn, check: Check) -> Outcome {
 }
 
 fn Workers.copy_snapshot(self, receipt: Receipt, folder: Path) {
+  claim if succeeds { Snapshot.write(folder: folder) returned _ }
+  claim before Snapshot.write(written, _, _) {
+    any Vault.load(_, number) returned loaded {
+      number == receipt.number and loaded.0 == written and loaded.1 == receipt.digest
+    }
+  }
+
   (contents, digest) = @vault.load(receipt.number)
   if digest != receipt.digest {
     fail error.other("it has changed since its receipt was issued")
