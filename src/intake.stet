@@ -48,6 +48,9 @@ pub fn accept(
     }
   }
 
+  // It reads nobody else's files.
+  claim before Vault.load(_, number) { number == arrival.number }
+
   // A snapshot is deleted only once a saved change has outdated it, or if it's this one and its
   // receipt is known not to have been saved.
   claim before Vault.discard(_, number) {

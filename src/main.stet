@@ -6,6 +6,7 @@ import ./client
 import ./confine
 import ./daemon
 import ./intake
+import ./privacy
 import ./state { State }
 import ./vault { Vault }
 

@@ -405,3 +405,40 @@ test "a student submits in their own name only" {
     expect status("ann").contains("Receipt 1") and not status("bo").contains("Receipt")
   })
 }
+
+test "whatever Bo handed in, and however it did, Ann is told the same" {
+  (answer, code) = each(("right", 0), ("a wrong answer", 3))
+  with_daemon(() => {
+    script("build", Script { code, steps: [:stdout(answer), :sleep(5s)] })
+    _ = submit("bo", answer)
+    wait(10s)
+
+    write_file("work/answer", "right")
+    receipt = run_as(1001, "submit work").stdout
+    expect receipt.lines().filter(line => not line.contains("received")) == [
+      "Receipt 2: on time",
+      "  1 file, 5 bytes",
+      "  digest 699a7002819d6db634149ad18e8ffcbf0c7cd08407a576ad9347eec78c4a2273",
+    ]
+    expect run_as(1001, "status").stdout == """
+      ann, hw1, due 2027-03-01T10:00:00.000Z
+
+      Counts for marks. {receipt.trim()}
+        build: no result yet
+        small: no result yet
+        large: no result yet
+
+      Quick checks: number 1 in line
+      Long tests: number 1 in line, after your quick checks
+
+      """
+
+    // A refusal doesn't even say who is enrolled, or who has submitted.
+    refusal = CommandResult { exit_code: 1, stderr: "gradeq: only the staff may do that\n" }
+    expect run_as(1001, "marks") == refusal
+    for name in ["bo", "cy", "eve"] {
+      expect run_as(1001, "status --student {name}") == refusal
+      expect run_as(1001, "submit work --student {name}") == refusal
+    }
+  })
+}

@@ -171,6 +171,8 @@ spec fn State.is_front(self, name: Str, line: Line) -> Bool {
   }
 }
 
+pub spec fn State.current_round(self) -> Size { @round }
+
 // Whether they've had one since the last long test began.
 spec fn State.had_quick_turn(self, name: Str) -> Bool { @row(name).last_quick_round() == @round }
 

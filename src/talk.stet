@@ -5,11 +5,13 @@ import net
 import sockets { Descendants, Sockets }
 import unix { Process }
 import server/listener
+import server/saved_state
 import server/slots
 import ./access { Caller }
 import ./assignment { Assignment }
 import ./intake { Arrivals }
 import ./protocol { Reply, Request }
+import ./replies { Query }
 import ./report
 import ./snapshot { Snapshot }
 import ./state { database }
@@ -34,6 +36,12 @@ pub fn handle_connection(
   assignment: Assignment,
   vault: Vault,
 ) {
+  // Nothing is done for anyone but the caller that the socket shows.
+  claim before answer(_, _, _, caller) { last caller_of returned known and known == caller }
+
+  // A request has no other way to the saved state than these, whose claims say what they give out.
+  claim never uses saved_state.Store except [look_up, intake.enter]
+
   reply: Reply = match caller_of(connection.socket, assignment) {
     some(:staff) => answer(edit connection, assignment, vault, :staff)
     some(:student(name)) => {
@@ -50,9 +58,18 @@ pub fn handle_connection(
 }
 
 fn caller_of(socket: net.Conn, assignment: Assignment) -> Caller? {
+  // The user is the one that the kernel named, and a check can't pass for the daemon's own user.
+  claim if result is not none {
+    last Sockets.peer_credentials returned :known(peer)
+      and last Process.user returned own
+      and result == access.identify(assignment, peer.user, own)
+      and (peer.user != own or Descendants.caller returned :unmarked)
+  }
+
   :known(peer) = Sockets.peer_credentials(socket) else return none
-  if peer.user == Process.user() and Descendants.caller(socket) is not :unmarked { return none }
-  access.identify(assignment, peer.user, Process.user())
+  daemon_user = Process.user()
+  if peer.user == daemon_user and Descendants.caller(socket) is not :unmarked { return none }
+  access.identify(assignment, peer.user, daemon_user)
 }
 
 fn answer(
@@ -61,6 +78,11 @@ fn answer(
   vault: Vault,
   caller: Caller,
 ) -> Reply {
+  claim before look_up(_, asker, _) { asker == caller }
+  claim before intake.accept(_, _, name, _, _) {
+    if caller is :student(own) { name == own }
+  }
+
   connection.mark_idle()  // A shutdown doesn't wait for a client that hasn't asked for anything.
   line = connection.read_line(max_request_bytes)
   request = json.try_decode<Request>(line.utf8_lossy()) else return :refused("that isn't a request")
@@ -69,15 +91,15 @@ fn answer(
       name = caller.acting_for(assignment, named) catch denial { return :refused(denial.message) }
       submit(edit connection, assignment, vault, name, size)
     }
-    :status(named) => {
-      name = caller.acting_for(assignment, named) catch denial { return :refused(denial.message) }
-      :done(report.status(assignment, database.state(), name))
-    }
-    :marks => {
-      if caller is not :staff { return :refused(access.Denial.not_staff.message) }
-      :done(report.marks(assignment, database.state()))
-    }
+    :status(named) => look_up(assignment, caller, :status(named))
+    :marks => look_up(assignment, caller, :marks)
   }
+}
+
+fn look_up(assignment: Assignment, caller: Caller, query: Query) -> Reply {
+  claim replies.to_query(caller: caller, query: query) returned result
+
+  replies.to_query(assignment, database.state(), caller, query)
 }
 
 fn submit(
@@ -87,6 +109,17 @@ fn submit(
   name: Str,
   size: Size,
 ) -> Reply {
+  // Each submission has a stamp of its own, from after its last byte was read.
+  claim before Arrivals.stamp { listener.Connection.read_exact returned _ }
+  claim before intake.accept(_, _, student, stamped, _) {
+    student == name and not intake.accept called and last Arrivals.stamp returned stamped
+  }
+
+  // The only receipt that's sent is the one that was saved.
+  claim if succeeds and result is :done(text) {
+    any intake.accept returned issued { text == report.receipt(issued) }
+  }
+
   if size > snapshot.max_encoded_bytes { return :refused("{snapshot.TooLarge {}}") }
   encoded = connection.read_exact(size)
   arrival = Arrivals.stamp()

@@ -1,0 +1,44 @@
+// Proves that a student can't learn anyone else's receipts, output or verdicts by asking. Nothing
+// calls this code. Their place in line does depend on how far the others' checks have got.
+import ./assignment { Assignment }
+import ./replies { Query }
+import ./run { Run }
+import ./state { State }
+import ./student { Student }
+
+// The receipts, with their times, sizes and digests, may differ, and so may every result.
+spec fn are_as_far(one: Run?, other: Run?) -> Bool {
+  one?.plan == other?.plan and one?.results.size == other?.results.size
+}
+
+spec fn queue_alike(one: Student, other: Student) -> Bool {
+  are_as_far(one.marked, other.marked)
+    and are_as_far(one.late, other.late)
+    and one.quick == other.quick
+    and one.long == other.long
+    and one.last_quick_round() == other.last_quick_round()
+}
+
+spec fn differ_only_in_secrets(one: State, other: State, viewer: Str) -> Bool {
+  identical(one.row(viewer), other.row(viewer))
+    and one.current_round() == other.current_round()
+    and one.students.entries().map(row => row.0) == other.students.entries().map(row => row.0)
+    and every name: Text { queue_alike(one.row(name), other.row(name)) }
+}
+
+// A refusal is a Reply too, so it's compared like any other.
+pub fn secrets_change_no_reply(
+  assignment: Assignment,
+  one: State,
+  other: State,
+  viewer: Text,
+  query: Query,
+) -> Bool fails nothing {
+  proved require differ_only_in_secrets(one, other, viewer)
+  claim result
+
+  (class, other_class) = (one.standings(), other.standings())
+  prove class == other_class
+  replies.to_query(assignment, one, :student(viewer), query)
+    == replies.to_query(assignment, other, :student(viewer), query)
+}
