@@ -40,3 +40,15 @@ test "a check that went over its memory limit doesn't pass, though it ended betw
   expect try_script(Script { resource_usage: (0, 0, 64 << 20) }).verdict is :passed
   expect try_script(Script { resource_usage: (0, 0, 65 << 20) }).verdict is :out_of_memory
 }
+
+test "a check that stays over its memory limit is killed within three samples" {
+  kib = each(64 << 10, (64 << 10) + 1)
+  for _ in 0..3 { Exec.pid.answer_next(71) }
+  Fs.files["/proc/71/status"] = copy "Name:\tsh\nPPid:\t{Process.pid()}\n".bytes
+  Fs.files["/proc/71/task/71/status"] = copy "Name:\tsh\nVmRSS:\t{kib} kB\n".bytes
+
+  verdict = try_script(Script { steps: [:sleep(175ms)], ignores_signals: true }).verdict
+  is_over = kib > 64 << 10
+  expect verdict == if is_over { Verdict.out_of_memory } else { Verdict.passed }
+  expect Exec.signals.has(:kill) == is_over
+}

@@ -442,3 +442,84 @@ test "whatever Bo handed in, and however it did, Ann is told the same" {
     }
   })
 }
+
+test "a late snapshot's results are shown under its own receipt, and stay out of the marks" {
+  with_daemon(() => {
+    counted = submit("ann", "on time").stdout
+    wait(3m)
+    main_host().move_clock(1h)
+    script("build", Script { code: 1, steps: [:stdout("broken")] })
+    practice = submit("ann", "late").stdout
+    wait(10s)
+    expect status("ann") == """
+      ann, hw1, due 2027-03-01T10:00:00.000Z
+
+      Counts for marks. {counted.trim()}
+        build: passed
+        small: passed
+        large: passed
+
+      Practice only. {practice.trim()}
+        build: failed with exit code 1
+          | broken
+
+      All checks are done.
+
+      """
+    expect run_command("marks").stdout.lines()[1].ends_with(",passed,passed,passed")
+  })
+}
+
+test "a restart keeps each snapshot that has a receipt, and gives no receipt's number again" {
+  with_daemon(() => {
+    for name in ["ann", "bo"] { _ = submit(name, "{name} on time") }
+    main_host().move_clock(1h)
+    _ = submit("ann", "ann late")
+    main_host().power_loss()
+    write_file("queue/snapshots/4/answer", "saved, but with no receipt")
+    main_host().start()
+
+    expect submit("cy", "cy late").stdout.starts_with("Receipt 4: LATE")
+    expect kept_answers() == ["ann late", "ann on time", "bo on time", "cy late"]
+    wait(5m)
+    expect ["ann", "bo", "cy"].map(name => count_passed(name)) == [4, 3, 1]
+  })
+}
+
+test "a regrade in the middle of a turn starts every snapshot again, late ones too" {
+  with_daemon(() => {
+    for name in ["ann", "bo"] { _ = submit(name, "on time") }
+    main_host().move_clock(1h)
+    _ = submit("ann", "late")
+    wait(each(2s, 90s))
+
+    for name in ["build", "small", "large"] { script(name, Script { code: 1 }) }
+    _ = serve_instead(assignment_file, "--regrade", () => {
+      wait(10s)
+      expect ["ann", "bo"].map(name => status(name).count(": failed")) == [4, 3]
+    })
+  })
+}
+
+test "students who all resubmit at once, while checks run, each keep their own last snapshot" {
+  names = ["ann", "bo", "cy"]
+  with_daemon(workers: 3, () => {
+    for name in ["build", "small", "large"] { script(name, Script { steps: [:sleep(20ms)] }) }
+    for name in names {
+      for version in ["draft", "final"] {
+        write_file("{name}-{version}/answer", "{name} {version}")
+      }
+    }
+
+    receipts = simulate(only: [], () => tasks.map(names, name => {
+      expect run_command("submit {name}-draft --student {name}").exit_code == 0
+      run_command("submit {name}-final --student {name}").stdout
+    }))
+
+    wait(5s)
+    expect kept_answers() == ["ann final", "bo final", "cy final"]
+    for i, name in names {
+      expect status(name).contains("Counts for marks. {receipts[i]}") and count_passed(name) == 3
+    }
+  })
+}
