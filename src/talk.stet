@@ -39,8 +39,9 @@ pub fn handle_connection(
   // Nothing is done for anyone but the caller that the socket shows.
   claim before answer(_, _, _, caller) { last caller_of returned known and known == caller }
 
-  // A request has no other way to the saved state than these, whose claims say what they give out.
+  // A request reaches the saved state and the snapshots only by these, which have their own claims.
   claim never uses saved_state.Store except [look_up, intake.enter]
+  claim never uses files except [intake.accept]
 
   reply: Reply = match caller_of(connection.socket, assignment) {
     some(:staff) => answer(edit connection, assignment, vault, :staff)
