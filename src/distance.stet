@@ -116,21 +116,6 @@ proof fn less_lead(before: State, after: State, roster: [Text], me: Str) {
   claim after.leads(roster, me) < before.leads(roster, me)
 }
 
-proof fn fewer_detours(before: State, after: State, roster: [Text], me: Str) {
-  require has_fewer_detours(before, after, roster, me)
-
-  claim after.leads(roster, me) == before.leads(roster, me)
-  claim after.detours(roster, me) < before.detours(roster, me)
-}
-
-proof fn as_far(before: State, after: State, roster: [Text], me: Str) {
-  require is_as_far(before, after, me)
-
-  claim after.distance(roster, me) == before.distance(roster, me)
-
-  prove after.wait(roster, me) == before.wait(roster, me)
-}
-
 proof fn closer(before: State, after: State, roster: [Text], me: Str) {
   require before.checks_left(me) > 0 and is_closer(before, after, roster, me)
 
@@ -138,11 +123,11 @@ proof fn closer(before: State, after: State, roster: [Text], me: Str) {
 
   if after.checks_left(me) == before.checks_left(me) {
     if has_less_lead(before, after, roster, me) { less_lead(before, after, roster, me) }
-    if has_fewer_detours(before, after, roster, me) { fewer_detours(before, after, roster, me) }
     prove after.wait(roster, me) < before.wait(roster, me)
   }
 }
 
+// Each event is shown to meet this `require` one student at a time, with no arithmetic.
 proof fn compare(before: State, after: State, roster: [Text], me: Str) {
   require after.checks_left(me) == 0
     or is_as_far(before, after, me)
@@ -152,9 +137,7 @@ proof fn compare(before: State, after: State, roster: [Text], me: Str) {
   claim after.distance(roster, me) < max(before.distance(roster, me), 1)
     or is_as_far(before, after, me)
 
-  if is_as_far(before, after, me) {
-    as_far(before, after, roster, me)
-  } else if after.checks_left(me) > 0 {
+  if not is_as_far(before, after, me) and after.checks_left(me) > 0 {
     closer(before, after, roster, me)
   }
 }

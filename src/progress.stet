@@ -87,7 +87,6 @@ fn State.play_stretch(edit self, night: Night, events: [Event]) {
   proved require @suits(night) and night.is_stretch(events)
   claim @suits(night) and keeps_snapshot(old self, self, night.me) and gains(old self, self, night)
 
-  prove if not @has_running(@line_of(night.me)) { @waits_for(0, night.me) }
   prove any worker in 0..night.workers { @waits_for(worker, night.me) }
   for done, event in events {
     invariant @suits(night) and loses_nothing(old self, self, night)
