@@ -41,17 +41,42 @@ There's a line for the quick checks and a line for the long tests. A turn is all
 Quick checks go first, and long tests leave one worker free for them, unless there's only one. But if the student at the front of the quick line has already had a turn there since the last long test began, a long test that could start goes first. So resubmitting can't hold up the marks for ever.
 
 ## What's proved
-- A late submission never changes the on-time snapshot, its results or its place in the long line. Of a student's on-time submissions, the last to arrive is the one that counts.
-- A receipt is on time exactly if its time of arrival is no later than the deadline. It's issued only after the calls that save the snapshot and the queue have succeeded.
-- A snapshot starts with no results, and takes only those that are labeled with its own number, one for each check.
-- Until the snapshot that counts has all its results, its student is ready for a turn or is having one.
+The proofs take the libraries' word for what the store and the disk do. A claim about a result says nothing of a call that panics.
+
+**Receipts and snapshots**
+- A receipt is on time exactly if its time of arrival is no later than the deadline. It's issued only after two saves have succeeded: that folder's, and that receipt's in that student's name.
+- The submission becomes the student's on-time or late snapshot, unless one that arrived later has outdated it. No change alters its receipt or drops it, until a later one replaces it.
+- A late submission never changes the on-time snapshot, its results or its place in the long line.
+- A submission deletes only the snapshots that it has outdated, or itself if it's known not to have been saved. No other student needs those, so long as every receipt has a new number. The counter never repeats one, but where it resumes after a restart is only tested.
+- Starting the daemon removes no snapshot that a student has.
+
+**Results**
+- A snapshot starts with no results, and takes only those that are labeled with its own number, one for each check. It keeps each one that it was waiting for, and only `--regrade` drops them.
+- A worker labels a result with the student, the snapshot and the check that it ran, and runs the check in the folder that it copied that snapshot to.
+- A check that was seen to break a limit gets that verdict, however it exited. Seeing it, and killing it, are only tested.
+
+**Turns**
 - No change moves a student who is waiting, and whoever joins a line or finishes a turn and needs another goes to the back.
-- Given where everyone stands, the turn goes to the first who is ready in a line, the choice of line follows the paragraph above, and a turn is found whenever one could start.
-- Given the caller's user id, a student can act only for themselves.
+- A free worker's turn goes to the first who is ready in a line, and is for their next checks. The choice of line follows "Whose turn it is", every quick turn is counted, and a turn is found whenever one could start.
+- A snapshot gets no long test until it has all its quick results.
+- A student is running in a line exactly if one worker has their turn there.
+- Until a late snapshot has its quick results, its student is ready for a quick turn or is having one. That the turn comes is only tested.
 
-Before each check, the snapshot's files are compared with the digest on its receipt. That's checked at run time.
+**The marks get finished, whatever anyone submits** (src/progress.stet). Call it a stretch when every worker has asked for a turn at least once. With n students, a student's last on-time snapshot has all its results after at most 2n² + 3n + 3 stretches for each check. Others may submit as often as they like meanwhile, and the student may submit late. The bound is a worst case, in which a round of quick turns comes before each long test ahead of theirs.
 
-The rest is only tested. That includes that the marks do get finished under a stream of late submissions, and the tracking of who has had a quick turn (both against a plain model), that receipts and results survive crashes, power cuts and a failing disk (in simulation), and the time and memory limits, the sandbox, the reports and a rush of 300 students (with the built program, in test/). Telling students apart is tested with simulated user ids, and not with real accounts.
+That proof runs the daemon's own changes to the saved state, in any order. It assumes that the workers keep asking for turns, that each of the student's own turns gives a result, and that the daemon doesn't restart, after which the count begins again. That the workers do all that is only tested.
+
+**Privacy**
+- A request is answered for the user that the kernel names. A student can submit and ask only for themselves, and `marks` is for the staff alone.
+- What a student is told by `status` or `marks`, refusals included, doesn't depend on anyone else's files, receipts, output or verdicts (src/privacy.stet). Their place in line does depend on how far the others' checks have got, and the proof says nothing of timing.
+
+## What's checked at run time
+Before each check, the snapshot's files are compared with the digest on its receipt. The rules that receipts, results and places are kept are checked at every save, as well as proved.
+
+## What's only tested
+- In simulation: that receipts and results survive crashes, power cuts and a failing disk, that the workers finish the grading, the wording and layout of the reports, and the reasons that a submission is refused.
+- With the built program, in test/: the time and memory limits, the sandbox, that a snapshot has the folder's bytes, and a rush of 300 students.
+- Telling students apart is tested with simulated user ids, and not with real accounts.
 
 ## Where things are
 | In src/ | What |
@@ -60,4 +85,5 @@ The rest is only tested. That includes that the marks do get finished under a st
 | assignment, access | The staff's file, and who may do what |
 | snapshot, vault, intake | Folders, where they're kept, and receipts |
 | workers, checker, memory, confine | Running the checks |
-| main, daemon, talk, protocol, report, client | The commands and the socket |
+| main, daemon, talk, protocol, replies, report, client | The commands and the socket |
+| validity, progress, distance, privacy | Proofs, which the daemon doesn't run |
