@@ -58,7 +58,7 @@ The proofs take the libraries' word for what the store and the disk do. A claim 
 **Turns**
 - No change moves a student who is waiting, and whoever joins a line or finishes a turn and needs another goes to the back.
 - A free worker's turn goes to the first who is ready in a line, and is for their next checks. The choice of line follows "Whose turn it is", every quick turn is counted, and a turn is found whenever one could start.
-- A snapshot gets no long test until it has all its quick results.
+- No turn has a long test until its snapshot has all its quick results.
 - A student is running in a line exactly if one worker has their turn there.
 - Until a late snapshot has its quick results, its student is ready for a quick turn or is having one. That the turn comes is only tested.
 

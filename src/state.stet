@@ -248,6 +248,7 @@ pub fn State.start_turn(edit self, worker: Int, workers: Int) -> Turn? {
   }
 
   claim if (old self).is_valid() { @is_valid() }
+  claim if (old self).has_own_numbers() { @has_own_numbers() }
 
   if @turns.get(worker) is some(started) { return started }
   class = @standings()
@@ -286,6 +287,7 @@ pub fn State.record(edit self, name: Str, outcome: Result) {
   claim @students.differs_only_at(old @students, name)
 
   claim if (old self).is_valid() { @is_valid() }
+  claim if (old self).has_own_numbers() { @has_own_numbers() }
 
   var student = @student(name)
   if student.record(outcome) { @students.put(name, student) }
@@ -301,6 +303,7 @@ pub fn State.end_turn(edit self, worker: Int) {
   }
 
   claim if (old self).is_valid() { @is_valid() }
+  claim if (old self).has_own_numbers() { @has_own_numbers() }
 
   turn = @turns.get(worker) else return
   @turns.remove(worker)
@@ -313,11 +316,13 @@ pub fn State.end_turn(edit self, worker: Int) {
 pub fn State.resume(edit self) {
   claim every worker: Int { @turns.row(worker) is none }
   claim if (old self).is_valid() { @is_valid() }
+  claim if (old self).has_own_numbers() { @has_own_numbers() }
 
   @turns.clear()
   names = @students.all().keys()
   for done, name in names {
     invariant if (old self).has_valid_counters() { @has_valid_counters() }
+    invariant if (old self).has_own_numbers() { @has_own_numbers() }
     invariant every other: Text {
       if @row(other).is_running(:quick) or @row(other).is_running(:long) {
         names[done..].has(other)
@@ -330,10 +335,12 @@ pub fn State.resume(edit self) {
 
 pub fn State.regrade(edit self, plan: Plan) {
   claim if (old self).is_valid() { @is_valid() }
+  claim if (old self).has_own_numbers() { @has_own_numbers() }
 
   @regrades += 1
   for name in @students.all().keys() {
     invariant if (old self).is_valid() { @is_valid() }
+    invariant if (old self).has_own_numbers() { @has_own_numbers() }
 
     ticket = @new_ticket()
     _ = @students.update(name, student => student.regrade(plan, ticket))
