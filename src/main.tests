@@ -523,3 +523,40 @@ test "students who all resubmit at once, while checks run, each keep their own l
     }
   })
 }
+
+// Whether some file on the machine's disk, inside the daemon's data folder, has just this text.
+fn is_in_data_folder(text: Str) -> Bool {
+  main_host().edit_disk(disk => {
+    disk.files.any((path, contents) => path.starts_with("queue/") and contents == text.bytes)
+  })
+}
+
+test "starting on an older copy of the store destroys no work that was handed in since" {
+  with_daemon(() => {
+    _ = submit("ann", "ann draft")
+    main_host().send_sigterm()
+    backup = main_host().edit_disk(disk => {
+      disk.files.entry_list().filter(file => file.key.starts_with("queue/store/"))
+    })
+
+    main_host().start()
+    for name in ["ann", "bo"] { expect submit(name, "{name} final").exit_code == 0 }
+    main_host().send_sigterm()
+
+    main_host().run_function(() => io.remove_tree("queue/store"))
+    for file in backup { write_file(file.key, file.value) }
+    main_host().start()
+    expect status("ann").contains("Receipt 1") and not status("bo").contains("Receipt")
+    expect is_in_data_folder("ann final") and is_in_data_folder("bo final")
+  })
+}
+
+test "a folder named scratch that was already in the data folder keeps its files" {
+  with_daemon(() => {
+    main_host().send_sigterm()
+    write_file("queue/scratch/thesis.tex", "years of work")
+    main_host().start()
+    wait(1s)
+    expect is_in_data_folder("years of work")
+  })
+}
