@@ -1,5 +1,6 @@
 // The command line. `serve` is the daemon, and the other commands are its clients.
 import cli
+import io
 import settings
 import unix { Process }
 import ./client
@@ -9,11 +10,15 @@ import ./intake
 import ./privacy
 import ./state { State }
 import ./vault { Vault }
+import ./workers
 
 // The claims on `accept` say when a snapshot may be discarded, so nothing else may do it.
 claim never uses Vault.discard except [intake.accept]
 
-// Nor may anything but `serve --regrade` drop the results.
+// The only other folders that are ever deleted are the checks' own copies.
+claim never uses io.remove_tree except [Vault.discard, workers.remove]
+
+// Nothing but `serve --regrade` may drop the results.
 claim never uses State.regrade except [daemon.serve]
 
 // Takes students' submissions, and grades them in turn.

@@ -560,3 +560,32 @@ test "a folder named scratch that was already in the data folder keeps its files
     expect is_in_data_folder("years of work")
   })
 }
+
+type Area = snapshots | scratch | unclaimed | other
+type Shape = file | folder
+type FileName = number(u8) | word(u8)
+
+test "whatever files a start finds in the data folder, it destroys none that it didn't make" (
+  found: [(Area, FileName, Shape); 3],
+) {
+  var texts = Map<Text, Text>()
+  for i, (area, name, shape) in found {
+    entry = match name {
+      :number(n) => "{3 * Int(n) + i + 2}"
+      :word(n) => "notes{n}-{i}"
+    }
+
+    texts["queue/{area.name}/{entry}{if shape is :folder { "/answer" } else { "" }}"] = "text {i}"
+  }
+
+  with_daemon(() => {
+    _ = submit("ann", "work")
+    for _ in 0..2 {
+      main_host().send_sigterm()
+      for path, text in texts { write_file(path, text) }
+      main_host().start()
+      expect status("ann").contains("Receipt 1") and kept_answers().has("work")
+      for _, text in texts { expect is_in_data_folder(text) }
+    }
+  })
+}

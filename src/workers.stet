@@ -110,7 +110,7 @@ fn Workers.copy_snapshot(self, receipt: Receipt, folder: Path) {
   cores.without_blocking(() => contents.write(folder, durable: false))
 }
 
-fn remove(folder: Path) {
+pub fn remove(folder: Path) {
   io.remove_tree(folder, durable: false) catch e {
     if not tasks.is_canceled() { Log.line("couldn't clean up: {e}") }
   }
