@@ -16,7 +16,7 @@
 ## Other rules that a user would notice
 - A submission's time is when the daemon has read its last byte, by the machine's clock. The deadline itself is on time. If the daemon is short of memory, a large submission may wait to be read.
 - A receipt is final. Moving the deadline, or the clock, doesn't make it late or on time. After an extension, a student who was late has to submit again.
-- Receipts are numbered in order of arrival, and numbers can be skipped. From those and their place in line, a student can tell how busy the rest of the class is.
+- Receipts are numbered in order of arrival, and numbers can be skipped. They're given again only if the store goes back to a backup. From those and their place in line, a student can tell how busy the rest of the class is.
 - Only a student's last on-time snapshot and their last late one are kept, and after an extension an on-time one replaces an earlier late one too. The daemon's log has a line for every receipt.
 - A submission can have 16 MiB, in 2,000 files and folders, with paths of up to 1,024 bytes and no control characters. One with no files is refused. A refused one changes nothing.
 - Anything named .git is left out. Links and special files are left out with a warning. Of a file's permissions, only whether it's executable is kept.

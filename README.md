@@ -33,6 +33,8 @@ A student is known by their Unix user id. The staff are the daemon's own user an
 
 To change the deadline or the roster, restart the daemon. To change the checks, or to run them again after mending a script, restart it once with `--regrade`. The snapshots are plain folders in FOLDER/snapshots, named by their receipts' numbers.
 
+Back up the whole of FOLDER, since its store and its snapshots only make sense together. A start moves any snapshot that the store has no receipt for into FOLDER/unclaimed, and logs it. After a crash those can be deleted. After the store has been restored from a backup, they're the work that was handed in since, which the staff have to match with the log's receipts.
+
 **A check has the daemon's rights, so run the student's program with `"$GRADEQ" confine`,** as the example does. It can then read only its own folder, the system's programs and libraries, and any `--read PATH`, and it can't change a file, start a process, send a signal or use the network. That needs Landlock (Linux 5.13). A step that has to write files, such as a compiler or the student's Makefile, can't be confined this way. Unless you wrap it in a container of your own, a hostile student can use it to read or damage the daemon's data.
 
 ## Whose turn it is
@@ -48,7 +50,7 @@ The proofs take the libraries' word for what the store and the disk do. A claim 
 - The submission becomes the student's on-time or late snapshot, unless one that arrived later has outdated it. No change alters its receipt or drops it, until a later one replaces it.
 - A late submission never changes the on-time snapshot, its results or its place in the long line.
 - A submission deletes only the snapshots that it has outdated, or itself if it's known not to have been saved. No other student needs those, so long as every receipt has a new number. The counter never repeats one, but where it resumes after a restart is only tested.
-- Starting the daemon removes no snapshot that a student has.
+- Starting the daemon deletes no snapshot, and moves none that the store has a receipt for.
 
 **Results**
 - A snapshot starts with no results, and takes only those that are labeled with its own number, one for each check. It keeps each one that it was waiting for, and only `--regrade` drops them.
@@ -83,7 +85,7 @@ Before each check, the snapshot's files are compared with the digest on its rece
 |-|-|
 | run, student, rotation, state | The rules, and the saved state |
 | assignment, access | The staff's file, and who may do what |
-| snapshot, vault, intake | Folders, where they're kept, and receipts |
+| snapshot, vault, scratch, intake | Folders, where they're kept, and receipts |
 | workers, checker, memory, confine | Running the checks |
 | main, daemon, talk, protocol, replies, report, client | The commands and the socket |
 | validity, progress, distance, privacy | Proofs, which the daemon doesn't run |

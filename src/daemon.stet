@@ -12,6 +12,7 @@ import server/saved_state
 import ./assignment { Assignment }
 import ./intake { Arrivals }
 import ./memory
+import ./scratch { Scratch }
 import ./state { State, database }
 import ./talk
 import ./vault { Vault }
@@ -34,12 +35,12 @@ pub fn serve(assignment_file: Path, data: Path, socket_path: Path, options: Opti
   // The store's lock comes first, so that a second daemon stops before it touches anything.
   with saved_state.Store = database.open_in("{data}/store") {
     database.upkeep().run(() => {
-      vault = recover(assignment, "{data}/snapshots", options.regrade)
+      vault = recover(assignment, data, options.regrade)
       workers = Workers {
         count: options.workers,
         checks: assignment.checks(),
         vault,
-        scratch: "{data}/scratch",
+        scratch: Scratch.open("{data}/scratch"),
         tests,
       }
 
@@ -60,10 +61,11 @@ pub fn serve(assignment_file: Path, data: Path, socket_path: Path, options: Opti
 }
 
 // Picks up where the last daemon left off, if the saved data suits this assignment.
-fn recover(assignment: Assignment, snapshots: Path, regrade: Bool) -> Vault {
+fn recover(assignment: Assignment, data: Path, regrade: Bool) -> Vault {
   claim before State.regrade { regrade }
-  claim before Vault.open(_, kept) { last State.snapshots returned needed and kept == needed }
+  claim before Vault.open(_, kept, _) { last State.snapshots returned needed and kept == needed }
 
+  snapshots: Path = "{data}/snapshots"
   (scheme, plan) = (assignment.scheme(), assignment.plan())
   if database.state().scheme is some(saved) {
     if saved.assignment != scheme.assignment {
@@ -74,7 +76,7 @@ fn recover(assignment: Assignment, snapshots: Path, regrade: Bool) -> Vault {
       fail config.exit_error(2, "the checks have changed. To grade everyone again, pass --regrade")
     }
   } else if vault.has_snapshots(snapshots) {
-    // Opening the vault would remove them all, since they have no receipts.
+    // Opening the vault would set them all aside, since they have no receipts.
     fail config.exit_error(2, "the data folder has snapshots, but its store has been lost")
   }
 
@@ -84,7 +86,7 @@ fn recover(assignment: Assignment, snapshots: Path, regrade: Bool) -> Vault {
     if regrade { state.regrade(plan) }
   })
 
-  Vault.open(snapshots, database.state().snapshots())
+  Vault.open(snapshots, database.state().snapshots(), "{data}/unclaimed")
 }
 
 // Students are other users of this machine, so any user may connect.

@@ -8,15 +8,15 @@ import ./confine
 import ./daemon
 import ./intake
 import ./privacy
+import ./scratch
 import ./state { State }
 import ./vault { Vault }
-import ./workers
 
 // The claims on `accept` say when a snapshot may be discarded, so nothing else may do it.
 claim never uses Vault.discard except [intake.accept]
 
 // The only other folders that are ever deleted are the checks' own copies.
-claim never uses io.remove_tree except [Vault.discard, workers.remove]
+claim never uses io.remove_tree except [Vault.discard, scratch.remove]
 
 // Nothing but `serve --regrade` may drop the results.
 claim never uses State.regrade except [daemon.serve]

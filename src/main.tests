@@ -481,6 +481,7 @@ test "a restart keeps each snapshot that has a receipt, and gives no receipt's n
 
     expect submit("cy", "cy late").stdout.starts_with("Receipt 4: LATE")
     expect kept_answers() == ["ann late", "ann on time", "bo on time", "cy late"]
+    expect is_in_data_folder("saved, but with no receipt")
     wait(5m)
     expect ["ann", "bo", "cy"].map(name => count_passed(name)) == [4, 3, 1]
   })
@@ -587,5 +588,18 @@ test "whatever files a start finds in the data folder, it destroys none that it 
       expect status("ann").contains("Receipt 1") and kept_answers().has("work")
       for _, text in texts { expect is_in_data_folder(text) }
     }
+  })
+}
+
+test "a start clears away a snapshot that was half saved, and a check's copy" {
+  with_daemon(() => {
+    _ = submit("ann", "work")
+    wait(5m)
+    main_host().kill()
+    write_file("queue/snapshots/.partial-tree-of-2/answer", "half")
+    write_file("queue/scratch/0123456789abcdef/answer", "a copy")
+    main_host().start()
+    expect kept_answers() == ["work"] and not is_in_data_folder("a copy")
+    expect submit("bo", "work").stdout.starts_with("Receipt 2")
   })
 }

@@ -8,24 +8,32 @@ import ./snapshot { Snapshot }
 
 pub type Vault { folder: Path }
 
-// Removes whatever isn't in `kept`, since a crash can leave a snapshot that has no receipt.
-pub fn Vault.open(folder: Path, kept: [Number]) -> Vault {
-  claim before remove_stray(_, name) {
+// Moves whatever isn't in `kept` into a new folder in `unclaimed`. It's usually what a crash left,
+// but if the store was restored from a backup, it's the only copy of work that has a receipt.
+pub fn Vault.open(folder: Path, kept: [Number], unclaimed: Path) -> Vault {
+  claim before set_aside(_, name, _) {
     every number in kept { name != "{number}" }
   }
 
-  claim never uses files except [io.make_folders, io.list_names, remove_stray]
+  claim never uses files except [io.make_folders, io.list_names, set_aside]
 
   io.make_folders(folder)
   names = Set.of(kept.map(number => "{number}"))
+  now: Text = "{Clock.now()}"
   for name in io.list_names(folder) {
-    if not names.has(name) { remove_stray(folder, name) }
+    if not names.has(name) { set_aside(folder, name, "{unclaimed}/{now}") }
   }
 
   Vault { folder }
 }
 
-fn remove_stray(folder: Path, name: Str) { io.remove_tree("{folder}/{name}") }
+fn set_aside(folder: Path, name: Str, aside: Path) {
+  claim never uses files except [io.make_folders, io.rename_new]
+
+  io.make_folders(aside)
+  io.rename_new("{folder}/{name}", "{aside}/{name}")
+  Log.line("the store has no receipt for snapshot {name}, so it was moved to {aside}")
+}
 
 pub fn has_snapshots(folder: Path) -> Bool {
   io.exists(folder) and not io.list_names(folder).is_empty()
@@ -53,6 +61,6 @@ pub fn Vault.load(self, number: Number) -> (Snapshot, Text) {
 
 pub fn Vault.discard(self, number: Number) {
   io.remove_tree(@path(number), durable: false) catch e {
-    Log.line("snapshot {number} will be removed at the next start: {e}")
+    Log.line("snapshot {number} will be set aside at the next start: {e}")
   }
 }

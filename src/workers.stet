@@ -1,14 +1,13 @@
 // The workers, each of which takes the next turn, runs its checks and saves their results.
-import codec
 import cores
 import error
-import io
 import tasks
 import server/listener
 import server/rules
 import ./assignment { Check }
 import ./checker { Outcome }
 import ./run { Receipt, Result }
+import ./scratch { Scratch }
 import ./snapshot { Snapshot }
 import ./state { State, Turn, database }
 import ./vault { Vault }
@@ -20,13 +19,12 @@ pub data Workers {
   count: Size,
   checks: List<Check>,
   vault: Vault,
-  scratch: Path,  // where each check gets its own copy of the snapshot
-  tests: Text,    // the folder of the staff's files
+  scratch: Scratch,
+  tests: Text,  // the folder of the staff's files
 }
 
 // Works until the daemon stops. A turn that's cut short then is resumed at the next start.
 pub fn Workers.run(self) {
-  remove(@scratch)
   tasks.each_index(@count, worker => @take_turns(worker) catch Stopping { .. } {})
 }
 
@@ -76,8 +74,7 @@ fn Workers.run_unless_outdated(self, turn: Turn, check: Check) -> Outcome {
     ran == check and Workers.copy_snapshot(_, turn.work.receipt, place) returned _
   }
 
-  // A new name each time means that a folder which can't be removed is in nobody's way.
-  folder: Path = "{@scratch}/{codec.hex(Random.bytes(8))}"
+  folder = @scratch.new_path()
   outcome = tasks.cancel_when(
     () => {
       @copy_snapshot(turn.work.receipt, folder)
@@ -85,11 +82,11 @@ fn Workers.run_unless_outdated(self, turn: Turn, check: Check) -> Outcome {
     },
     () => wait_until(state => state.is_outdated(turn)),
   ) catch e {
-    remove(folder)
+    scratch.remove(folder)
     fail e
   }
 
-  remove(folder)
+  scratch.remove(folder)
   outcome
 }
 
@@ -106,14 +103,7 @@ fn Workers.copy_snapshot(self, receipt: Receipt, folder: Path) {
     fail error.other("it has changed since its receipt was issued")
   }
 
-  io.make_folders(@scratch, durable: false)
   cores.without_blocking(() => contents.write(folder, durable: false))
-}
-
-pub fn remove(folder: Path) {
-  io.remove_tree(folder, durable: false) catch e {
-    if not tasks.is_canceled() { Log.line("couldn't clean up: {e}") }
-  }
 }
 
 // ## The saved state

@@ -1,0 +1,30 @@
+// The folder where each check gets its own copy of a snapshot.
+import codec
+import io
+import tasks
+
+const name_bytes = 8
+
+pub type Scratch { folder: Path }
+
+// Removes the copies that the last daemon left behind. Anything else there belongs to the staff.
+pub fn Scratch.open(folder: Path) -> Scratch {
+  io.make_folders(folder, durable: false)
+  for name in io.list_names(folder) {
+    if codec.from_hex(name)?.size == name_bytes { remove("{folder}/{name}") }
+  }
+
+  Scratch { folder }
+}
+
+// A new name each time means that a copy which can't be removed is in nobody's way.
+pub fn Scratch.new_path(self) -> Path {
+  io.make_folders(@folder, durable: false)
+  "{@folder}/{codec.hex(Random.bytes(name_bytes))}"
+}
+
+pub fn remove(folder: Path) {
+  io.remove_tree(folder, durable: false) catch e {
+    if not tasks.is_canceled() { Log.line("couldn't clean up: {e}") }
+  }
+}
