@@ -603,3 +603,52 @@ test "a start clears away a snapshot that was half saved, and a check's copy" {
     expect submit("bo", "work").stdout.starts_with("Receipt 2")
   })
 }
+
+type Ending = silence | nonsense | long_line | status | marks | too_large | cut_short
+
+fn Ending.request(self) -> Text {
+  match self {
+    :silence => ""
+    :nonsense => "hello\n"
+    :long_line => "x".repeat(5000)
+    :status => "\{\"status\":null}\n"
+    :marks => "\"marks\"\n"
+    :too_large => "\{\"submit\":[null,1000000000]}\n"
+    :cut_short => "\{\"submit\":[null,1000]}\n"
+  }
+}
+
+test "whatever they send or leave unread, a student holds four connections and a stranger none" {
+  (user, allowed) = each((1001, 4), (1234, 0))
+  ending = each(Ending.all)
+
+  // Ann's status is too long for a socket to hold.
+  checks = List.filled_by(20, i => {
+    "\{\"name\": \"q{i}\", \"command\": \"noisy\", \"seconds\": 10, \"memory_mib\": 64}, "
+  })
+
+  with_daemon(() => {
+    script("noisy", Script { steps: [:stdout("\n".repeat(2000))] })
+    _ = serve_instead(assignment_file.replace(`"quick": [`, `"quick": [` + checks.join("")), () => {
+      _ = submit("ann", "work")
+      wait(1s)
+
+      var connections = List<net.Conn>()
+      for _ in 0..6 {
+        be(user)
+        connection = main_host().run_function(() => net.connect_at("socket"))
+        _ = Net.write(connection, ending.request())
+        connections.push(connection)
+        wait(10ms)
+      }
+
+      var still_open = 0
+      for _ in 0..3 {
+        still_open = connections.count(connection => Net.write(connection, "x") is :sent)
+        wait(100ms)
+      }
+
+      expect still_open <= allowed
+    })
+  })
+}
