@@ -29,6 +29,9 @@ pub const options: listener.Options = listener.Options {
   // In a rush, the listener's own queue would hold submissions for seconds before their time was
   // stamped, and could make them late.
   queues_new_callers: false,
+  // Otherwise a caller could keep any number of connections after their replies, by going on
+  // sending. On a Unix socket, closing at once doesn't lose the reply.
+  close_wait: 0s,
 }
 
 pub fn handle_connection(
@@ -43,19 +46,25 @@ pub fn handle_connection(
   claim never uses saved_state.Store except [look_up, intake.enter]
   claim never uses files except [intake.accept]
 
-  reply: Reply = match caller_of(connection.socket, assignment) {
-    some(:staff) => answer(edit connection, assignment, vault, :staff)
-    some(:student(name)) => {
-      slots.try_run(
-        connections_per_student,
-        name,
-        () => answer(edit connection, assignment, vault, :student(name)),
-      ) else :refused("you have too many requests open")
+  match caller_of(connection.socket, assignment) {
+    some(:staff) => {
+      reply = answer(edit connection, assignment, vault, :staff)
+      send(edit connection, reply)
     }
-    none => :refused("you aren't enrolled for {assignment.name}")
+    some(:student(name)) => {
+      // A long reply waits for its reader, so it's sent inside the slot too.
+      slots.try_run(connections_per_student, name, () => {
+        reply = answer(edit connection, assignment, vault, :student(name))
+        send(edit connection, reply)
+      }) else send(edit connection, :refused("you have too many requests open"))
+    }
+    none => send(edit connection, :refused("you aren't enrolled for {assignment.name}"))
   }
+}
 
+fn send(edit connection: listener.Connection, reply: Reply) {
   connection.send(line_of(reply))
+  connection.flush()
 }
 
 fn caller_of(socket: net.Conn, assignment: Assignment) -> Caller? {

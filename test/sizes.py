@@ -37,6 +37,9 @@ with Daemon(workers=2):
     for name in names:
         assert f"  digest: passed\n    | {digest}" in final_status(name)
 
+    # The reason arrives, though the daemon hangs up while the client is still sending.
+    assert gradeq("submit", "large", "--student", "nobody").stderr == "gradeq: there's no such student\n"
+
     before = status("s0")
     write("large/one-more", "")
     write("heavy/file", bytes(MAX_BYTES + 1))
