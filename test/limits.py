@@ -2,6 +2,7 @@
 """Runs real checks that misbehave, and looks at their verdicts and at what they leave behind."""
 import os
 import sys
+import time
 from harness import PROGRAM, Daemon, check, final_status, submit, wait_until, write, write_assignment
 
 HERE = os.getcwd()
@@ -19,6 +20,7 @@ def is_running(pid_file):
 cases = [
     (check("files", './run && test -f "$TESTS/hw.json" && test -z "$SECRET" && rm run'), "passed"),
     (check("fresh-copy", "./run"), "passed"),
+    (check("stale-object", "test sum.c -nt sum.o"), "passed"),
     (check("fails", "echo why >&2; exit 3"), "failed with exit code 3\n    | why"),
     (check("crashes", "kill -SEGV $$"), "killed by signal 11"),
     (check("spins", "trap '' TERM; while :; do :; done", seconds=0.5), "out of time"),
@@ -41,6 +43,9 @@ interrupted = f"test -e {HERE}/held || {{ setsid sleep 600 & echo $! > pid; mv p
 write_assignment(["ann"], [case for case, _ in cases], [check("interrupted", interrupted)])
 write("work/run", "#!/bin/sh\n")
 os.chmod("work/run", 0o755)
+write("work/sum.o", "built an hour ago")
+os.utime("work/sum.o", (0, time.time() - 3600))
+write("work/sum.c", "mended since")
 os.environ["SECRET"] = "the daemon's"
 
 with Daemon(workers=2) as daemon:
