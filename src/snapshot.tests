@@ -49,3 +49,34 @@ test "the folders that a path implies count toward the limit on names" {
   files = List.filled_by(21, i => file("{i}/{"d/".repeat(99)}file", ""))
   expect Snapshot { files }.write("out", false) fails _
 }
+
+data Original { contents: List<u8>, is_executable: Bool, micros: u32 }
+
+fn Original.time(self) -> system.FileTime {
+  system.FileTime.from_nanos(1_800_000_000_000_000_000 + 1000 * Int(@micros))
+}
+
+test "a check's copy of each file has the bytes, time and executable bit of the student's" (
+  originals: [Original; 3],
+) {
+  names = ["sum", "sum.c", "sum.o"]
+  for i, original in originals {
+    path: Path = "hw/src/{names[i]}"
+    io.make_folders("hw/src")
+    io.save(path, original.contents)
+    file_details.chmod(path, if original.is_executable { 0o755 } else { 0o644 })
+    file_details.set_times(path, original.time(), original.time())
+  }
+
+  sent = bytes.try_decode<Snapshot>(bytes.encode(read_all("hw"))) else panic("it didn't decode")
+  sent.write("kept", durable: true)
+  Disk.restart(each(0..3))
+  read_all("kept").write("copy", durable: false)
+
+  for i, original in originals {
+    now = file_details.metadata("copy/src/{names[i]}", false) else panic("it wasn't copied")
+    expect io.read("copy/src/{names[i]}") == original.contents
+    expect ((now.mode & 0o100) != 0) == original.is_executable
+    expect now.modified == original.time()
+  }
+}
