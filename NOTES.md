@@ -19,7 +19,7 @@
 - Receipts are numbered in order of arrival, and numbers can be skipped. They're given again only if the store goes back to a backup. From those and their place in line, a student can tell how busy the rest of the class is.
 - Only a student's last on-time snapshot and their last late one are kept, and after an extension an on-time one replaces an earlier late one too. The daemon's log has a line for every receipt.
 - A submission can have 16 MiB, in 2,000 files and folders, with paths of up to 1,024 bytes and no control characters. One with no files is refused. A refused one changes nothing.
-- Anything named .git is left out. Links and special files are left out with a warning. Of a file's permissions, only whether it's executable is kept.
+- Anything named .git is left out. Links and special files are left out with a warning. Of a file's permissions, only whether it's executable is kept. Its time of last change is kept too, as make needs, though the digest doesn't cover it.
 - The digest is the SHA-256 of the lines "HASH  PATH" that sha256sum prints, for the files in order of their paths.
 - A failed quick check doesn't stop the other checks, or the long tests.
 - A place in the long line is held from the first on-time submission. Others pass it only while its student's quick checks are unfinished.

@@ -2,6 +2,7 @@
 // writes it out: once to keep, and again for each check.
 import bytes { Bytes }
 import codec
+import file_details
 import file_trees
 import io
 import sha256
@@ -14,7 +15,15 @@ const max_path_bytes = 1024
 // Room for the largest snapshot with the longest names.
 pub const max_encoded_bytes = max_bytes + max_names * (max_path_bytes + 64)
 
-pub data File { path: Text, is_executable: Bool = false, contents: List<u8> }
+// Tools such as make go by `modified` to tell which files are out of date. An older client omits
+// it.
+pub data File {
+  path: Text,
+  is_executable: Bool = false,
+  modified: Moment? = none,
+  contents: List<u8>,
+}
+
 pub data Snapshot { folders: List<Text> = [], files: List<File> = [] }
 pub Snapshot is Bytes
 
@@ -59,11 +68,12 @@ fn read_file(entry: file_trees.WalkEntry, path: Str, room: Int) -> File {
   file = file_trees.open_entry(entry) else fail file_trees.error_at(entry, :changed)
   metadata = file_trees.metadata_of(entry) else fail file_trees.error_at(entry, :changed)
   contents = file.read_all(room) catch io.Error { reason: :too_large, .. } { fail TooLarge {} }
-  File { path, is_executable: (metadata.mode & 0o100) != 0, contents }
+  is_executable = (metadata.mode & 0o100) != 0
+  File { path, is_executable, modified: metadata.modified.moment(), contents }
 }
 
-// Creates the folder whole or not at all. Any client can make up a Snapshot, so this is also what
-// refuses one that's over the limits, or whose paths clash or lead out of the folder.
+// Creates the folder with all its files or not at all. Any client can make up a Snapshot, so this
+// also refuses one that's over the limits, or whose paths clash or lead out of the folder.
 pub fn Snapshot.write(self, folder: Path, durable: Bool) {
   options = system.TreeOptions {
     max_total_bytes: max_bytes,
@@ -80,6 +90,14 @@ pub fn Snapshot.write(self, folder: Path, durable: Bool) {
       tree.add_file(file.path, mode, add => add(file.contents))
     }
   })
+
+  top = io.Folder.open_to_edit(folder)
+  for file in @files {
+    modified = file.modified else continue
+    file_details.set_metadata(top, file.path, modified: system.FileTime.of(modified))
+  }
+
+  if durable { io.sync_tree(folder) }
 }
 
 // The SHA-256 of what sha256sum prints for the files in order of their paths, so that a student can

@@ -4,7 +4,10 @@ import unix
 
 with Fs, Disk, FileInfo, FileControl = FakeDisk.new(), unix.Process = unix.FakeProcess.new()
 
-fn file(path: Str, text: Str) -> File { File { path, contents: copy text.bytes } }
+fn file(path: Str, text: Str) -> File {
+  File { path, modified: Moment.epoch(), contents: copy text.bytes }
+}
+
 fn read_all(folder: Path) -> Snapshot { read(folder, path => panic("{path} was left out")) }
 
 test "a snapshot reads back as it was written" {
@@ -22,7 +25,8 @@ test "links and git's data are left out" {
 
   var left_out = List<Text>()
   snapshot = read("hw", path => left_out.push(path))
-  expect snapshot == Snapshot { folders: ["lib"], files: [file("a", "")] }
+  modified = (io.stat("hw/a") else panic("it exists")).modified.moment()
+  expect snapshot == Snapshot { folders: ["lib"], files: [File { ..file("a", ""), modified }] }
   expect left_out == ["link"]
 }
 
