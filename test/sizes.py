@@ -21,6 +21,11 @@ def reply_to(request):
         return json.loads(reply) if reply else None
 
 
+def peak_memory(process):
+    with open(f"/proc/{process.pid}/status") as file:
+        return int(file.read().split("VmHWM:")[1].split()[0]) << 10
+
+
 names = [f"s{i}" for i in range(8)]
 write_assignment(names, [check("digest", DIGEST)], [check("nothing", "true")])
 size = MAX_BYTES // MAX_NAMES
@@ -28,7 +33,12 @@ for i in range(MAX_NAMES):
     write(f"large/{i:0250}", os.urandom(size + (MAX_BYTES % MAX_NAMES if i == 0 else 0)))
 digest = subprocess.check_output(DIGEST, shell=True, cwd="large", text=True).split()[0]
 
-with Daemon(workers=2):
+with Daemon(workers=2) as daemon:
+    # A byte for each of millions of folders. The start is that of any encoded Snapshot with no files.
+    made_up = bytes.fromhex("82777ea2f7607b") + MAX_BYTES.to_bytes(4, "little") + b"\x40" * MAX_BYTES
+    assert "refused" in reply_to(b'{"submit":["s0",%d]}\n' % len(made_up) + made_up)
+    assert peak_memory(daemon.process) < 5 * MAX_BYTES, peak_memory(daemon.process)
+
     began = time.monotonic()
     with ThreadPoolExecutor(len(names)) as pool:
         receipts = list(pool.map(lambda name: submit(name, "large"), names))
