@@ -24,7 +24,12 @@ pub data File {
   contents: List<u8>,
 }
 
-pub data Snapshot { folders: List<Text> = [], files: List<File> = [] }
+// An item takes far more room in memory than it does encoded. With these limits, a longer list is
+// refused before it's decoded.
+type Folders = List<Text> where it.size <= max_names
+type Files = List<File> where it.size <= max_names
+
+pub data Snapshot { folders: Folders = [], files: Files = [] }
 pub Snapshot is Bytes
 
 pub data TooLarge {}
