@@ -50,7 +50,9 @@ pub fn read(folder: Path, byte_limit: Size = max_bytes, on_left_out: fn(Str)) ->
     path = system.decode_file_name(entry.relative_path)
     if path.is_empty() { return :enter }
     if path == ".git" or path.ends_with("/.git") { return :skip }
+    is_full = snapshot.folders.size + snapshot.files.size >= max_names
     match entry.event {
+      :found(:folder) | :found(:file) if is_full => fail TooLarge {}
       :found(:folder) => snapshot.folders.push(path)
       :found(:file) => {
         file = read_file(entry, path, room)
@@ -62,7 +64,6 @@ pub fn read(folder: Path, byte_limit: Size = max_bytes, on_left_out: fn(Str)) ->
       :leaving(..) => {}
     }
 
-    if snapshot.folders.size + snapshot.files.size > max_names { fail TooLarge {} }
     :enter
   })
 

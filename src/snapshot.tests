@@ -84,3 +84,12 @@ test "a check's copy of each file has the bytes, time and executable bit of the 
     expect now.modified == original.time()
   }
 }
+
+test "a folder may have 2,000 names of either kind, and no more" {
+  suffix = each("", "/.git")
+  for i in 0..2000 { Fs.files["hw/{i}{suffix}"] = [] }
+  snapshot = read_all("hw")
+  expect snapshot.folders.size + snapshot.files.size == 2000
+  Fs.files["hw/more{suffix}"] = []
+  expect read_all("hw") fails TooLarge {}
+}
