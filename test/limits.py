@@ -12,6 +12,16 @@ def hog(mebibytes, seconds):
     return f"{sys.executable} -c 'import time; x = b\"x\" * ({mebibytes} << 20); time.sleep({seconds})'"
 
 
+# Reading a byte in every 2 MiB takes 256 MiB of page tables, and no resident memory.
+write("course/sparse.py", """
+import mmap, time
+area = mmap.mmap(-1, 128 << 30, mmap.MAP_PRIVATE, mmap.PROT_READ)
+area.madvise(mmap.MADV_NOHUGEPAGE)
+area[::2 << 20]
+time.sleep(20)
+""")
+
+
 def is_running(pid_file):
     with open(pid_file) as file:
         return os.path.exists(f"/proc/{file.read().strip()}")
@@ -30,6 +40,7 @@ cases = [
     (check("hogs", hog(200, 600), memory_mib=100), "out of memory"),
     (check("spikes", hog(120, 0), memory_mib=100), "out of memory"),
     (check("orphans", f"for i in 1 2 3; do ({hog(40, 600)} &); done; sleep 600", memory_mib=100), "out of memory"),
+    (check("sparse", f"{sys.executable} {HERE}/course/sparse.py", memory_mib=100), "out of memory"),
     (check("churns", "for i in 1 2 3; do for j in $(seq 700); do /bin/true; done & done; wait"), "passed"),
     (check("fills-disk", "truncate -s 2G big 2>/dev/null"), "failed with exit code"),
     (
