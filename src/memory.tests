@@ -33,3 +33,18 @@ test "a process that exits while it's being read counts for nothing" {
 
   expect not is_over(71, 0)
 }
+
+test "all the memory that the kernel lists for a process counts, and mere addresses don't" (
+  resident: u16,
+  tables: u16,
+  swapped: u16,
+  addresses: u32,
+) {
+  Fs.files["/proc/71/status"] = copy "Name:\tsh\nPPid:\t{Process.pid()}\n".bytes
+  sizes =
+    "VmSize:\t{addresses} kB\nVmRSS:\t{resident} kB\nVmPTE:\t{tables} kB\nVmSwap:\t{swapped} kB"
+  add_thread(71, 71, sizes, "")
+
+  held = (Int(resident) + tables + swapped) * 1024
+  expect not is_over(71, held) and (held == 0 or is_over(71, held - 1))
+}
