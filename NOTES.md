@@ -24,7 +24,7 @@
 - A failed quick check doesn't stop the other checks, or the long tests.
 - A place in the long line is held from the first on-time submission. Others pass it only while its student's quick checks are unfinished.
 - A check that the machine couldn't run, or that a restart interrupted, gets no result and is run again. So is one whose stored snapshot no longer matches its receipt, until the staff restore it. The log says why.
-- Memory is the resident memory of all of a check's processes, sampled every 50 ms, so a check can be over its limit briefly before it's killed. Pages that several of them share count for each.
+- Memory is the resident memory, page tables and swap of all of a check's processes, sampled every 50 ms, so a check can be over its limit briefly before it's killed. Pages that several of them share count for each.
 - No file that a check writes can be over 1 GiB. A check gets only the variables PATH, HOME, TESTS and GRADEQ, and runs at a lower priority than the daemon.
 - A student can have four requests open at once, until their replies have been sent, and each has a minute to arrive. No process that a check started can use the socket.
 - Someone who is both staff and a student counts as staff.

@@ -11,14 +11,14 @@ pub fn check_is_measurable() {
   }
 }
 
-// Whether the check that began as `pid` has more than `limit` bytes resident, in all its processes.
+// Whether the check that began as `pid` holds more than `limit` bytes, in all its processes.
 pub fn is_over(pid: Int, limit: Size) -> Bool {
   // The check's parent is the process that tracks its tree, which adopts any orphans.
   tracker = field(read("/proc/{pid}/status"), "PPid") else return false
   var waiting: List<Int> = if tracker == Process.pid() { [pid] } else { children(tracker) }
   var room_kib: Int = limit / 1024
   while waiting.pop() is some(process) {
-    room_kib -= resident_kib(process)
+    room_kib -= held_kib(process)
     if room_kib < 0 { return true }
     waiting.extend(children(process))
   }
@@ -26,10 +26,13 @@ pub fn is_over(pid: Int, limit: Size) -> Bool {
   false
 }
 
+// A process's resident memory, its page tables and what's been swapped out.
 // Threads share their memory, but one that has exited reports none, even if it's the first.
-fn resident_kib(pid: Int) -> Int {
+fn held_kib(pid: Int) -> Int {
   for thread in threads(pid) {
-    if field(read("/proc/{pid}/task/{thread}/status"), "VmRSS") is some(kib) { return kib }
+    status = read("/proc/{pid}/task/{thread}/status")
+    resident = field(status, "VmRSS") else continue
+    return resident + (field(status, "VmPTE") else 0) + (field(status, "VmSwap") else 0)
   }
 
   0
