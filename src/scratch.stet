@@ -1,6 +1,9 @@
 // The folder where each check gets its own copy of a snapshot.
 import codec
+import file_details
+import file_trees
 import io
+import system
 import tasks
 
 const name_bytes = 8
@@ -24,7 +27,25 @@ pub fn Scratch.new_path(self) -> Path {
 }
 
 pub fn remove(folder: Path) {
-  io.remove_tree(folder, durable: false) catch e {
+  {
+    io.remove_tree(folder, durable: false) catch io.Error { reason: :denied, .. } {
+      unlock_folders(folder)
+      io.remove_tree(folder, durable: false)
+    }
+  } catch e {
     if not tasks.is_canceled() { Log.line("couldn't clean up: {e}") }
   }
+}
+
+// A check may have taken away its own right to enter or change a folder.
+fn unlock_folders(folder: Path) {
+  file_details.chmod(folder, 0o700)
+  top = io.Folder.open_to_edit(folder)
+  file_trees.walk_in(top, entry => {
+    if entry.event is :found(:folder) {
+      file_details.set_metadata(top, system.decode_file_name(entry.relative_path), mode: 0o700)
+    }
+
+    if tasks.yield_now() { :enter } else { :stop }
+  })
 }
