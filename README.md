@@ -31,11 +31,11 @@ A student is known by their Unix user id. The staff are the daemon's own user an
 ## The assignment
 [example/course/hw1.json](example/course/hw1.json) has every field. Each check is a shell line that passes by exiting with 0. It runs in a fresh copy of the snapshot, with `$TESTS` naming the assignment file's folder. It's killed, with all that it started, after `seconds` by the clock or once its processes hold more than `memory_mib` together. The student sees the last 2,000 bytes of its output.
 
-To change the deadline or the roster, restart the daemon. To change the checks, or to run them again after mending a script, restart it once with `--regrade`. The snapshots are plain folders in FOLDER/snapshots, named by their receipts' numbers.
+To change the deadline or the roster, or after installing a new `gradeq`, restart the daemon. To change the checks, or to run them again after mending a script, restart it once with `--regrade`. The snapshots are plain folders in FOLDER/snapshots, named by their receipts' numbers.
 
 Back up the whole of FOLDER, since its store and its snapshots only make sense together. A start moves any snapshot that the store has no receipt for into FOLDER/unclaimed, and logs it. After a crash those can be deleted. After the store has been restored from a backup, they're the work that was handed in since, which the staff have to match with the log's receipts.
 
-**A check has the daemon's rights, so run the student's program with `"$GRADEQ" confine`,** as the example does. It can then read only its own folder, the system's programs and libraries, and any `--read PATH`, and it can't change a file, start a process, send a signal or use the network. That needs Landlock (Linux 5.13). A step that has to write files, such as a compiler or the student's Makefile, can't be confined this way. Unless you wrap it in a container of your own, a hostile student can use it to read or damage the daemon's data.
+**A check has the daemon's rights, so run the student's program with `"$GRADEQ" confine`,** as the example does. It can then read only its own folder, the system's programs and libraries, and any `--read PATH`, and it can't change a file, start a process, send a signal or use the network. That needs Landlock (Linux 5.13). The system's files include /usr/local, so keep the tests and the data elsewhere. A step that has to write files, such as a compiler or the student's Makefile, can't be confined this way. Unless you wrap it in a container of your own, a hostile student can use it to read or damage the daemon's data. The example's `cc` is such a step: an `#include` can read another student's snapshot.
 
 ## Whose turn it is
 There's a line for the quick checks and a line for the long tests. A turn is all of one snapshot's quick checks, or one long test, and then the student goes to the back. A place belongs to the student, so a newer snapshot takes over the place of the one that it replaces.
@@ -76,8 +76,8 @@ That proof runs the daemon's own changes to the saved state, in any order. It as
 Before each check, the snapshot's files are compared with the digest on its receipt. The rules that receipts, results and places are kept are checked at every save, as well as proved.
 
 ## What's only tested
-- In simulation: that receipts and results survive crashes, power cuts and a failing disk, that the workers finish the grading, the wording and layout of the reports, and the reasons that a submission is refused.
-- With the built program, in test/: the time and memory limits, the sandbox, that a snapshot has the folder's bytes, and a rush of 300 students.
+- In simulation: that receipts and results survive crashes, power cuts and a failing disk, that the workers finish the grading, that a verdict follows its check's exit code, that a start leaves the staff's own files alone, the limit on a student's connections, the wording and layout of the reports, and the reasons that a submission is refused.
+- With the built program, in test/: the time and memory limits, the sandbox, that a snapshot has the folder's bytes and times, a flood of connections, and a rush of 300 students.
 - Telling students apart is tested with simulated user ids, and not with real accounts.
 
 ## Where things are
