@@ -18,8 +18,11 @@ pub fn is_over(pid: Int, limit: Size) -> Bool {
   var waiting: List<Int> = if tracker == Process.pid() { [pid] } else { children(tracker) }
   var room_kib: Int = limit / 1024
   while waiting.pop() is some(process) {
-    room_kib -= held_kib(process)
-    if room_kib < 0 { return true }
+    for kib in held_kib(process) {
+      room_kib -= kib
+      if room_kib < 0 { return true }
+    }
+
     waiting.extend(children(process))
   }
 
@@ -28,14 +31,14 @@ pub fn is_over(pid: Int, limit: Size) -> Bool {
 
 // A process's resident memory, its page tables and what's been swapped out.
 // Threads share their memory, but one that has exited reports none, even if it's the first.
-fn held_kib(pid: Int) -> Int {
+fn held_kib(pid: Int) -> List<Int> {
   for thread in threads(pid) {
     status = read("/proc/{pid}/task/{thread}/status")
-    resident = field(status, "VmRSS") else continue
-    return resident + (field(status, "VmPTE") else 0) + (field(status, "VmSwap") else 0)
+    figures = ["VmRSS", "VmPTE", "VmSwap"].filter_map(name => field(status, name))
+    if not figures.is_empty() { return figures }
   }
 
-  0
+  []
 }
 
 fn children(pid: Int) -> List<Int> {

@@ -48,3 +48,9 @@ test "all the memory that the kernel lists for a process counts, and mere addres
   held = (Int(resident) + tables + swapped) * 1024
   expect not is_over(71, held) and (held == 0 or is_over(71, held - 1))
 }
+
+test "figures that add up to more than an Int are over the limit" {
+  Fs.files["/proc/71/status"] = copy "Name:\tsh\nPPid:\t{Process.pid()}\n".bytes
+  add_thread(71, 71, "VmRSS:2\nVmSwap:9223372036854775807", "")
+  expect is_over(71, 1 << 50)
+}
