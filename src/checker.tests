@@ -52,3 +52,9 @@ test "a check that stays over its memory limit is killed within three samples" {
   expect verdict == if is_over { Verdict.out_of_memory } else { Verdict.passed }
   expect Exec.signals.has(:kill) == is_over
 }
+
+test "a memory limit that's meant as no limit doesn't stop a check" {
+  Exec.register("/bin/sh", Script { steps: [:sleep(1s)] })
+  check = Check { name: "build", command: "make", seconds: 10s, memory_mib: 999_999_999_999 }
+  expect run(check, ".", "/course").verdict is :passed
+}
