@@ -58,3 +58,9 @@ test "a memory limit that's meant as no limit doesn't stop a check" {
   check = Check { name: "build", command: "make", seconds: 10s, memory_mib: 999_999_999_999 }
   expect run(check, ".", "/course").verdict is :passed
 }
+
+test "a check that keeps to its limits passes, whatever limits the staff may set" (check: Check) {
+  Exec.register("/bin/sh", Script { steps: [:sleep(min(check.seconds / 2, 200ms))] })
+  if check.seconds < 1s { return }  // The fakes' own calls take time.
+  expect run(Check { ..check, command: "make" }, ".", "/course").verdict is :passed
+}
