@@ -12,7 +12,7 @@ pub fn check_is_measurable() {
 }
 
 // Whether the check that began as `pid` holds more than `limit` bytes, in all its processes.
-pub fn is_over(pid: Int, limit: Size) -> Bool {
+pub fn is_over(pid: Int, limit: Int) -> Bool {
   // The check's parent is the process that tracks its tree, which adopts any orphans.
   tracker = field(read("/proc/{pid}/status"), "PPid") else return false
   var waiting: List<Int> = if tracker == Process.pid() { [pid] } else { children(tracker) }
