@@ -1,14 +1,9 @@
 #!/usr/bin/env python3
 """A confined program can do its work, and can't reach the daemon, its data or the staff's tests."""
 import os
-import sys
-from harness import Daemon, check, final_status, gradeq, submit, write, write_assignment
+from harness import Daemon, check, final_status, needs_landlock, submit, write, write_assignment
 
-if "can't confine" in gradeq("confine", "true").stderr:
-    with open(os.environ["SKIP_FILE"], "w") as file:
-        file.write("this kernel has no Landlock")
-    sys.exit(0)
-
+needs_landlock(1)
 HERE = os.getcwd()
 CONFINE = '"$GRADEQ" confine'
 allowed = [

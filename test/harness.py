@@ -1,13 +1,16 @@
 """What the scripts share: a real daemon in the current folder, and its clients."""
+import ctypes
 import datetime
 import json
 import os
 import re
 import subprocess
+import sys
 import time
 
 PROGRAM = os.environ["PROGRAM"]
 os.environ["GRADEQ_SOCKET"] = "socket"
+LIBC = ctypes.CDLL(None)
 
 
 def check(name, command, seconds=60, memory_mib=256):
@@ -37,6 +40,17 @@ def wait_until(condition, seconds=120):
 
 def gradeq(*arguments):
     return subprocess.run([PROGRAM, *arguments], capture_output=True, text=True)
+
+
+def skip(reason):
+    with open(os.environ["SKIP_FILE"], "w") as file:
+        file.write(reason)
+    sys.exit(0)
+
+
+def needs_landlock(version):
+    if LIBC.syscall(444, None, ctypes.c_size_t(0), 1) < version:
+        skip(f"this kernel lacks version {version} of Landlock")
 
 
 def submit(name, folder):

@@ -1,0 +1,31 @@
+#!/usr/bin/env python3
+"""On the example course, a submission can't be built from another student's work or the staff's."""
+import json
+import os
+import shutil
+from harness import Daemon, final_status, needs_landlock, submit, write, write_assignment
+
+needs_landlock(6)
+EXAMPLE = os.path.join(os.path.dirname(os.path.abspath(__file__)), "..", "example")
+shutil.copytree(f"{EXAMPLE}/course", "course")
+with open("course/hw1.json") as file:
+    course = json.load(file)
+write_assignment(["ann", "bo"], course["quick"], course["long"])
+
+with open(f"{EXAMPLE}/answer/sum.c") as file:
+    write("ann/sum.c", file.read().replace("unsigned", "unsigned long").replace("%u", "%lu"))
+
+with Daemon(workers=2):
+    assert submit("ann", "ann")[0] == 1
+    assert final_status("ann").count(": passed") == 3, final_status("ann")
+
+    for included, secret in [
+        ("../../snapshots/1/sum.c", "ann/sum.c"),
+        (os.path.abspath("course/sum.sh"), "course/sum.sh"),
+    ]:
+        write("bo/sum.c", f'#include "{included}"\n')
+        submit("bo", "bo")
+        report = final_status("bo")
+        assert report.count(": failed") == 3, report
+        with open(secret) as file:
+            assert not [line for line in file if len(line) > 5 and line.strip() in report], report
