@@ -1,6 +1,7 @@
 """What the scripts share: a real daemon in the current folder, and its clients."""
 import ctypes
 import datetime
+import glob
 import json
 import os
 import re
@@ -11,6 +12,14 @@ import time
 PROGRAM = os.environ["PROGRAM"]
 os.environ["GRADEQ_SOCKET"] = "socket"
 LIBC = ctypes.CDLL(None)
+
+# What follows `confine` to run a Python file of the staff's.
+PYTHON = f'--read "$TESTS" --read {sys.base_prefix} {os.path.realpath(sys.executable)} -S'
+
+# Everything has to work without privileges, so a root that runs the tests passes none on.
+PR_CAPBSET_DROP = 24
+for capability in range(64):
+    LIBC.prctl(PR_CAPBSET_DROP, capability, 0, 0, 0)
 
 
 def check(name, command, seconds=60, memory_mib=256):
@@ -96,3 +105,21 @@ class Daemon:
         with open("log") as log:
             trouble = [line for line in log if "couldn't" in line]
         assert failure or (code == 0 and not trouble), (code, trouble[:5])
+
+
+def run_checks(cases, files):
+    """Grades one folder, and compares each check's report with the start that's given for it."""
+    write_assignment(["ann"], [case for case, _ in cases], [check("last", "true")])
+    for name, contents in files.items():
+        write(f"work/{name}", contents)
+    with Daemon(workers=1):
+        submit("ann", "work")
+        report = final_status("ann")
+    for case, expected in cases:
+        assert re.search(f"^  {case['name']}: {expected}", report, re.M), (case["name"], report)
+
+
+def fingerprint(folder):
+    """Any change to a file's bytes, mode, owner, times, links or attributes shows in its ctime."""
+    paths = [folder, *glob.glob(f"{folder}/**", recursive=True)]
+    return {path: (os.lstat(path).st_mode, os.lstat(path).st_ctime_ns) for path in paths}
