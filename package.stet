@@ -8,3 +8,5 @@ limits src/main.stet
   may run /bin/sh -c -- *
   nobody may use saved_state.Tx.skip_proof
   only src/checker, src/confine may use exec.any_program
+
+foreign src/kernel trusted

@@ -2,17 +2,42 @@
 // the daemon's own rights, so it uses this for the steps that the student controls.
 import exec
 import io
+import system
+import ./kernel { Kernel }
+
+// What a build may always read. std/exec's sandbox allows each of these too.
+const system_files: List<Text> = [
+  "/usr", "/bin", "/lib", "/lib64", "/nix/store", "/etc/ld.so.cache", "/etc/localtime",
+  "/dev/urandom", "/dev/zero",
+]
 
 // Returns only if the kernel has no sandbox. The program can read the working folder, `readable`
 // and the system's files, and can't change a file, start a process, send a signal or connect.
 pub fn become(program: Str, arguments: [Text], readable: [Text]) -> u8 {
-  // The shell looks the program up, and reports a missing one as it usually would.
-  words: List<Text> = ["-c", "--", `exec "$@"`, "confine", program]
   folders: List<Text> = ["."]
   reason = exec.replace_sandboxed(
-    exec.any_program("/bin/sh", words + arguments),
+    exec.any_program("/bin/sh", shell_arguments(program, arguments)),
     exec.Start {},
     exec.Sandbox { readable: :only(folders + readable) },
   )
-  io.report(126, "gradeq: can't confine the program: {reason}")
+  refuse("{reason}")
+}
+
+// Like `become`, but the program may start processes and change the working folder. Returns its
+// exit code.
+pub fn build(program: Str, arguments: [Text], readable: [Text]) -> u8 {
+  shell: List<Text> = ["/bin/sh"]
+  Kernel.run_build(shell + shell_arguments(program, arguments), system_files + readable) catch e {
+    refuse(e.message)
+  }
+}
+
+// The shell looks the program up, and reports a missing one as it usually would.
+fn shell_arguments(program: Str, arguments: [Text]) -> List<Text> {
+  words: List<Text> = ["-c", "--", `exec "$@"`, "confine", program]
+  words + arguments
+}
+
+fn refuse(reason: Str) -> u8 {
+  io.report(126, "gradeq: can't confine the program: {system.unquoted_line(reason)}")
 }

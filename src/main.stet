@@ -47,6 +47,7 @@ data Subject {
 }
 
 data Confine {
+  build: Bool,       // let it start processes, and change files in the working folder
   read: List<Text>,  // a file or folder that it may read, besides the working folder
   program: Text,
   arguments: cli.Rest,
@@ -78,6 +79,8 @@ fn main() -> u8 {
     :submit(folder, subject) => client.submit(socket, subject.student, folder.path())
     :status(subject) => client.ask(socket, :status(subject.student))
     :marks => client.ask(socket, :marks)
+    :confine(sandbox) if sandbox.build =>
+      confine.build(sandbox.program, sandbox.arguments.texts(), sandbox.read)
     :confine(sandbox) => confine.become(sandbox.program, sandbox.arguments.texts(), sandbox.read)
   }
 }
