@@ -26,8 +26,8 @@
 
 #include "kernel/filter.h"
 #include "kernel/landlock.h"
-#include "kernel/metadata.h"
 #include "kernel/rules.h"
+#include "kernel/supervised.h"
 
 typedef struct {
   char **command;

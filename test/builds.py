@@ -62,7 +62,7 @@ run_checks([
     (check("readable", f'{BUILD} --read "$TESTS/given.h" cp "$TESTS/given.h" .'), "passed"),
     (check("read-only", f"""{BUILD} --read "$TESTS" sh -c 'echo x >> "$TESTS/given.h"'"""), "failed"),
     (check("no-build", '"$GRADEQ" confine touch x'), "failed"),
-    (check("parallel", f"{BUILD} make -s -j4 sum && echo 1 2 | ./sum"), r"passed\n    \| 3"),
+    (check("parallel", f"{BUILD} make -s -j4 -O sum && echo 1 2 | ./sum"), r"passed\n    \| 3"),
     (recipe("library", "cc -c sum.c && ar rs a.a sum.o && cc -o sum a.a && strip sum"), "passed"),
     (recipe("modes", "install -D -m 750 sum.c a/b && sed -i s/a/b/ a/b && test -x a/b"), "passed"),
     (recipe("times", "touch -d 2001-01-01 a && cp -p a b && test sum.c -nt b"), "passed"),
