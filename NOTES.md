@@ -1,11 +1,7 @@
 # Notes
 
 ## Open questions
-- **Should each check run in a container of its own?** Today it doesn't, and `confine` can't hold a step that writes files. So with the example course, a sum.c of just `#include "../../snapshots/1/sum.c"` is graded as that other student's program. That breaks rule 7, and a student's Makefile could delete snapshots and break rule 1. Closing it takes a tool such as bubblewrap, or a second user, on the machine.
 - **Should each check have its own share of the machine?** Today they all share it, and time limits go by the clock. So one student's 100 busy threads can give another's 2 s program "out of time" at 10 s, and that verdict stands until they resubmit or the staff regrade. Socket buffers also aren't counted as memory, so a confined program can hold 900 MiB under a limit of 64. A cgroup for each check would close both, but needs privileges.
-- **Should there be a grace period after the deadline?** Today there's none, and a submission is timed by its last byte. If 150 students send 15 MiB at once on four cores, the last is stamped 6 s after they ran `submit`. For small folders it's well under a second.
-- **Should a late submission get the long tests?** The spec promises them only to the last on-time one. A late one gets just the quick checks, so a student who is only ever late has no marks.
-- **What happens to a check that is running when its snapshot is replaced?** It is stopped, since it's an outdated practice run. That turn counts as taken, and the student goes to the back as after any turn. Handing the turn to the new snapshot would let a student hold a worker for ever.
 
 ## Rules that must always hold
 1. If I got a receipt, my submission is kept, whatever happens to the daemon afterward.
@@ -15,20 +11,24 @@
 5. Resubmitting never costs me my place, and never gets me a second turn ahead of someone who was waiting.
 6. Quick checks go before long tests, and no check outlasts its time or memory limit.
 7. Nobody but me and the staff can submit in my name or see my results.
+8. Nothing that another student submits can read or damage my work through a confined step, a build included.
 
 ## Other rules that a user would notice
-- A submission's time is when the daemon has read its last byte, by the machine's clock. The deadline itself is on time. If the daemon is short of memory, a large submission may wait to be read.
+- There's no grace period, and a submission's time is when the daemon has read its last byte, by the machine's clock. The deadline itself is on time. If the daemon is short of memory, a large submission may wait to be read.
 - A receipt is final. Moving the deadline, or the clock, doesn't make it late or on time. After an extension, a student who was late has to submit again.
 - Receipts are numbered in order of arrival, and numbers can be skipped. They're given again only if the store goes back to a backup. From those and their place in line, a student can tell how busy the rest of the class is.
 - Only a student's last on-time snapshot and their last late one are kept, and after an extension an on-time one replaces an earlier late one too. The daemon's log has a line for every receipt.
 - A submission can have 16 MiB, in 2,000 files and folders, with paths of up to 1,024 bytes and 128 levels, and no control characters, apart from a Mac's Icon file. One with no files is refused. A refused one changes nothing.
 - Anything named .git is left out. Links and special files are left out with a warning. Of a file's permissions, only whether it's executable is kept. Its time of last change is kept too, as make needs, though the digest doesn't cover it.
 - The digest is the SHA-256 of the lines "HASH  PATH" that sha256sum prints, for the files in order of their paths. It differs from sha256sum's if a name has a backslash or isn't UTF-8.
+- Late work gets only the quick checks, so a student who is only ever late has no marks.
+- A running check on a replaced snapshot is stopped, and that turn counts as taken.
 - A failed quick check doesn't stop the other checks, or the long tests.
 - A place in the long line is held from the first on-time submission. Others pass it only while its student's quick checks are unfinished.
 - A check that the machine couldn't run, or that a restart interrupted, gets no result and is run again. So is one whose stored snapshot no longer matches its receipt, until the staff restore it. The log says why.
 - Memory is the resident memory, page tables and swap of all of a check's processes, sampled every 50 ms, so a check can be over its limit briefly before it's killed. Pages that several of them share count for each.
-- No file that a check writes can be over 1 GiB. A check gets only the variables PATH, HOME, TESTS and GRADEQ, and runs at a lower priority than the daemon.
+- No file that a check writes can be over 1 GiB. A check gets only the variables PATH, HOME, TESTS and GRADEQ, and a build TMPDIR as well. It runs at a lower priority than the daemon.
+- A build can't start a session of its own, change its priority, dump core, set extended attributes or map shared memory that has no file. It can't run 32-bit programs.
 - A student can have four requests open at once, until their replies have been sent, and each has a minute to arrive. No process that a check started can use the socket.
 - Someone who is both staff and a student counts as staff.
 - A student who is taken off the roster is still graded, and stays in the marks.

@@ -13,10 +13,10 @@ A grading daemon for deadline night, on a Linux machine that the students log in
     tmp/main marks
     kill %1
 
-The example needs a C compiler, and its answer fails the long test on purpose.
+Building needs a C compiler. So does the example, along with Linux 6.12, and its answer fails the long test on purpose.
 
 ## Commands
-Install the program as `gradeq`. The socket is `--socket PATH`, or `$GRADEQ_SOCKET`, or /run/gradeq/socket. Put it in a folder that only the daemon's user can write to.
+Install the program as `gradeq`, with the folder tmp/main.foreign beside it as `gradeq.foreign`, where the students can read it too. The socket is `--socket PATH`, or `$GRADEQ_SOCKET`, or /run/gradeq/socket. Put it in a folder that only the daemon's user can write to.
 
 | Command | Who | What it does |
 |-|-|-|
@@ -24,7 +24,7 @@ Install the program as `gradeq`. The socket is `--socket PATH`, or `$GRADEQ_SOCK
 | `status` | a student | Shows their receipts, their results so far and their place in line |
 | `serve FILE --data FOLDER` | the staff | Runs the daemon for one assignment. `--workers N` is how many checks run at once |
 | `marks` | the staff | Prints each student's last on-time receipt and its results, as CSV |
-| `confine PROGRAM …` | a check | Runs a student's program in a sandbox |
+| `confine PROGRAM …` | a check | Runs a student's program in a sandbox, or with `--build` their build |
 
 A student is known by their Unix user id. The staff are the daemon's own user and those under `staff`, and they can act for a student with `--student NAME`.
 
@@ -35,7 +35,17 @@ To change the deadline or the roster, or after installing a new `gradeq`, restar
 
 Back up the whole of FOLDER, since its store and its snapshots only make sense together. A start moves any snapshot that the store has no receipt for into FOLDER/unclaimed, and logs it. After a crash those can be deleted. After the store has been restored from a backup, they're the work that was handed in since, which the staff have to match with the log's receipts.
 
-**A check has the daemon's rights, so run the student's program with `"$GRADEQ" confine`,** as the example does. It can then read only its own folder, the system's programs and libraries, and any `--read PATH`, and it can't change a file, start a process, send a signal or use the network. That needs Landlock (Linux 5.13). The system's files include /usr/local, so keep the tests and the data elsewhere. A step that has to write files, such as a compiler or the student's Makefile, can't be confined this way. Unless you wrap it in a container of your own, a hostile student can use it to read or damage the daemon's data. The example's `cc` is such a step: an `#include` can read another student's snapshot.
+## Confining the student's steps
+**A check has the daemon's rights, so run each step that the student controls with `"$GRADEQ" confine`,** as the example does. That includes a compiler, since an `#include` can name any file. None of this needs privileges.
+
+| | It may | It needs |
+|-|-|-|
+| `confine PROGRAM …` | Read its working folder, the system's programs and libraries, and any `--read PATH`. Start threads | Landlock (Linux 5.13) |
+| `confine --build PROGRAM …` | Also start processes, and create, change and remove files in its working folder | Landlock 6 (Linux 6.12), and `kernel.yama.ptrace_scope` below 2 |
+
+Neither it nor anything that it starts can read or change any other file, signal a process outside the step, or use the network or the daemon's socket. Where the kernel can't enforce that, it runs nothing, says why and exits with 126. The system's files include /usr/local, so keep the tests and the data elsewhere.
+
+A build can't make a symbolic link or a named pipe, or change a file's owner. Its `$TMPDIR` is a hidden folder inside its working folder, and it can't write to /tmp. Whatever it leaves running is killed when the step ends. What it leaves in the folder is the student's, so confine any later step that runs it.
 
 ## Whose turn it is
 There's a line for the quick checks and a line for the long tests. A turn is all of one snapshot's quick checks, or one long test, and then the student goes to the back. A place belongs to the student, so a newer snapshot takes over the place of the one that it replaces.
@@ -43,7 +53,7 @@ There's a line for the quick checks and a line for the long tests. A turn is all
 Quick checks go first, and long tests leave one worker free for them, unless there's only one. But if the student at the front of the quick line has already had a turn there since the last long test began, a long test that could start goes first. So resubmitting can't hold up the marks for ever.
 
 ## What's proved
-The proofs take the libraries' word for what the store and the disk do. A claim about a result says nothing of a call that panics.
+The proofs take the libraries' word for what the store and the disk do. Nothing is proved about the C in src/kernel, which is loaded into the program, and which only `confine` calls. A claim about a result says nothing of a call that panics.
 
 **Receipts and snapshots**
 - A receipt is on time exactly if its time of arrival is no later than the deadline. It's issued only after two saves have succeeded: that folder's, and that receipt's in that student's name.
@@ -86,6 +96,7 @@ Before each check, the snapshot's files are compared with the digest on its rece
 | run, student, rotation, state | The rules, and the saved state |
 | assignment, access | The staff's file, and who may do what |
 | snapshot, vault, scratch, intake | Folders, where they're kept, and receipts |
-| workers, checker, memory, confine | Running the checks |
+| workers, checker, memory | Running the checks |
+| confine, kernel | The sandbox. kernel.c and kernel/ are C, for the system calls that Stet can't make |
 | main, daemon, talk, protocol, replies, report, client | The commands and the socket |
 | validity, progress, distance, privacy | Proofs, which the daemon doesn't run |

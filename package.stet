@@ -8,5 +8,6 @@ limits src/main.stet
   may run /bin/sh -c -- *
   nobody may use saved_state.Tx.skip_proof
   only src/checker, src/confine may use exec.any_program
+  only src/confine may use src/kernel.Kernel
 
 foreign src/kernel trusted

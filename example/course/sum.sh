@@ -1,8 +1,6 @@
 # Builds the student's program, and has it add up the numbers from 1 to $1.
-# cc isn't confined, so an #include can read other students' snapshots. A real course should run
-# it in a container (README.md).
 set -e
-cc -o sum sum.c
+"$GRADEQ" confine --build cc -o sum sum.c
 expected=$(($1 * ($1 + 1) / 2))
 actual=$(seq "$1" | "$GRADEQ" confine ./sum)
 echo "expected $expected, got $actual"
