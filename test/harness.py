@@ -1,6 +1,7 @@
 """What the scripts share: a real daemon in the current folder, and its clients."""
 import ctypes
 import datetime
+import fcntl
 import glob
 import json
 import os
@@ -20,6 +21,14 @@ PYTHON = f'--read "$TESTS" --read {sys.base_prefix} {os.path.realpath(sys.execut
 PR_CAPBSET_DROP = 24
 for capability in range(64):
     LIBC.prctl(PR_CAPBSET_DROP, capability, 0, 0, 0)
+
+# The scripts run side by side, and each holds this lock so that one can ask to run alone.
+MACHINE = open(__file__)
+fcntl.flock(MACHINE, fcntl.LOCK_SH)
+
+
+def wait_to_run_alone():
+    fcntl.flock(MACHINE, fcntl.LOCK_EX)
 
 
 def check(name, command, seconds=60, memory_mib=256):

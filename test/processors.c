@@ -1,0 +1,40 @@
+// The students' programs for processors.py.
+#define _GNU_SOURCE
+#include <pthread.h>
+#include <sched.h>
+#include <stdio.h>
+#include <stdlib.h>
+#include <string.h>
+#include <time.h>
+#include <unistd.h>
+
+static double seconds(clockid_t clock) {
+  struct timespec now;
+  clock_gettime(clock, &now);
+  return now.tv_sec + now.tv_nsec / 1e9;
+}
+
+static void *spin(void *unused) {
+  for (;;) {}
+}
+
+static void start_threads(int count, void *body(void *)) {
+  pthread_t thread;
+  for (int i = 0; i < count; i++) pthread_create(&thread, NULL, body, NULL);
+}
+
+int main(int count, char **words) {
+  if (!strcmp(words[1], "honest")) {
+    double began = seconds(CLOCK_MONOTONIC);
+    while (seconds(CLOCK_PROCESS_CPUTIME_ID) < 2) {}
+    printf("share %.2f\n", 2 / (seconds(CLOCK_MONOTONIC) - began));
+    return 0;
+  }
+
+  alarm(30);
+  cpu_set_t all;
+  memset(&all, 0xff, sizeof all);
+  sched_setaffinity(0, sizeof all, &all);
+  if (!strcmp(words[1], "threads")) start_threads(100, spin);
+  spin(NULL);
+}

@@ -1,0 +1,43 @@
+#!/usr/bin/env python3
+"""With a processor for each worker, ann's check gets about a whole one, whatever bo's is doing."""
+import os
+import re
+import subprocess
+import time
+from harness import (
+    Daemon, check, final_status, needs_landlock, skip, status, submit, wait_to_run_alone, wait_until,
+    write, write_assignment,
+)
+
+needs_landlock(6)
+processors = sorted(os.sched_getaffinity(0))
+if len(processors) < 2:
+    skip("this needs two processors")
+
+# With only two, there's no idle one to take up the slack.
+os.sched_setaffinity(0, processors[:2])
+source = os.path.join(os.path.dirname(os.path.abspath(__file__)), "processors.c")
+write_assignment(["ann", "bo"], [check("run", ". ./step", 10, 512)], [check("last", "true")])
+subprocess.run(["cc", "-pthread", "-o", "course/program", source], check=True)
+
+
+def hand_in(name, options, behavior):
+    write(f"{name}/step", f'"$GRADEQ" confine {options} --read "$TESTS" "$TESTS/program" {behavior}')
+    submit(name, name)
+
+
+def run_beside(options, behavior):
+    hand_in("bo", options, behavior)
+    time.sleep(1)
+    hand_in("ann", "", "honest")
+    wait_until(lambda: re.search("run: (passed|failed|out of|killed)", status("ann")))
+    report = status("ann")
+    assert "run: passed" in report, (behavior, report)
+    assert float(re.search(r"share (\S+)", report)[1]) > 0.7, (behavior, report)
+    assert "run: no result yet" in status("bo"), (behavior, status("bo"))
+
+
+wait_to_run_alone()
+with Daemon(workers=2):
+    run_beside("", "threads")
+    assert "run: out of time" in final_status("bo")
