@@ -525,6 +525,23 @@ test "students who all resubmit at once, while checks run, each keep their own l
   })
 }
 
+test "checks that run at once share no processor, and all run even if there are too few" {
+  workers = each(1..=6)
+  names = ["ann", "bo", "cy"]
+  with_daemon(workers, () => {
+    for name in names { _ = submit(name, "work") }
+    wait(1s)
+
+    // The machine has four.
+    allowed = Exec.start_settings.map(start => start.cpus else [0, 1, 2, 3])
+    expect allowed.size == min(workers, 3) and allowed.all(cpus => not cpus.is_empty())
+    expect workers > 4 or [0, 1, 2, 3].all(cpu => allowed.count(cpus => cpus.has(cpu)) <= 1)
+
+    wait(10m)
+    expect names.all(name => count_passed(name) == 3)
+  })
+}
+
 // Whether some file on the machine's disk, inside the daemon's data folder, has just this text.
 fn is_in_data_folder(text: Str) -> Bool {
   main_host().edit_disk(disk => {

@@ -3,7 +3,6 @@
 #include <pthread.h>
 #include <sched.h>
 #include <stdio.h>
-#include <stdlib.h>
 #include <string.h>
 #include <time.h>
 #include <unistd.h>
@@ -18,9 +17,16 @@ static void *spin(void *unused) {
   for (;;) {}
 }
 
+static void *rest(void *unused) {
+  for (;;) pause();
+}
+
 static void start_threads(int count, void *body(void *)) {
   pthread_t thread;
-  for (int i = 0; i < count; i++) pthread_create(&thread, NULL, body, NULL);
+  pthread_attr_t small;
+  pthread_attr_init(&small);
+  pthread_attr_setstacksize(&small, 64 << 10);
+  for (int i = 0; i < count; i++) pthread_create(&thread, &small, body, NULL);
 }
 
 int main(int count, char **words) {
@@ -36,5 +42,15 @@ int main(int count, char **words) {
   memset(&all, 0xff, sizeof all);
   sched_setaffinity(0, sizeof all, &all);
   if (!strcmp(words[1], "threads")) start_threads(100, spin);
+  if (!strcmp(words[1], "processes")) {
+    for (int i = 0; i < 100 && fork() > 0; i++) {}
+    setsid();
+  }
+
+  // These try to have the daemon take the processors for them, as it watches the check.
+  static char block[64 << 10];
+  if (!strcmp(words[1], "idle-threads")) start_threads(5000, rest);
+  while (!strcmp(words[1], "large-writes")) write(1, block, sizeof block);
+  while (!strcmp(words[1], "small-writes")) write(1, block, 1);
   spin(NULL);
 }

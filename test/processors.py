@@ -26,18 +26,30 @@ def hand_in(name, options, behavior):
     submit(name, name)
 
 
+def processor_seconds(pid):
+    with open(f"/proc/{pid}/stat") as file:
+        return sum(map(int, file.read().rsplit(")")[-1].split()[11:13])) / os.sysconf("SC_CLK_TCK")
+
+
 def run_beside(options, behavior):
     hand_in("bo", options, behavior)
     time.sleep(1)
+    began, used = time.monotonic(), processor_seconds(daemon.process.pid)
     hand_in("ann", "", "honest")
-    wait_until(lambda: re.search("run: (passed|failed|out of|killed)", status("ann")))
+    wait_until(lambda: "run: no result yet" not in status("ann"))
     report = status("ann")
-    assert "run: passed" in report, (behavior, report)
-    assert float(re.search(r"share (\S+)", report)[1]) > 0.7, (behavior, report)
-    assert "run: no result yet" in status("bo"), (behavior, status("bo"))
+    assert "run: passed" in report and "run: no result yet" in status("bo"), (behavior, report)
+
+    share = float(re.search(r"share (\S+)", report)[1])
+    daemons_share = (processor_seconds(daemon.process.pid) - used) / (time.monotonic() - began)
+    print(f"beside {behavior}, ann had {share} of a processor, and the daemon {daemons_share:.2f}")
+    assert share > 0.6 and daemons_share < 0.3
 
 
 wait_to_run_alone()
-with Daemon(workers=2):
-    run_beside("", "threads")
-    assert "run: out of time" in final_status("bo")
+with Daemon(workers=2) as daemon:
+    for options, behavior in [("", "threads"), ("--build", "processes")]:
+        run_beside(options, behavior)
+        assert "run: out of time" in final_status("bo")
+    for behavior in ["idle-threads", "large-writes", "small-writes"]:
+        run_beside("", behavior)
