@@ -19,9 +19,10 @@ const sample_interval = 50ms
 
 pub data Outcome { verdict: Verdict, output: Text }
 
-// `folder` is where it runs, and `tests` is the folder of the staff's files. A failure means that
-// the check couldn't be tried or was canceled, which says nothing about the student's work.
-pub fn run(check: Check, folder: Path, tests: Str) -> Outcome {
+// It runs in `folder` and on `cpus`, and `tests` is the folder of the staff's files. A failure
+// means that the check couldn't be tried or was canceled, which says nothing about the student's
+// work.
+pub fn run(check: Check, folder: Path, tests: Str, cpus: [Int]) -> Outcome {
   // A check that was seen to break a limit gets that verdict, however it exited.
   claim if succeeds {
     any watch(_, watched, _, _) returned broken {
@@ -29,7 +30,7 @@ pub fn run(check: Check, folder: Path, tests: Str) -> Outcome {
     }
   }
 
-  child = start(check, folder, tests)
+  child = start(check, folder, tests, cpus)
   pipe = Exec.stream(child, :output) else panic("the output is a pipe")
 
   var tail = List<u8>()
@@ -58,7 +59,7 @@ pub fn run(check: Check, folder: Path, tests: Str) -> Outcome {
   Outcome { verdict, output: tail.utf8_lossy() }
 }
 
-fn start(check: Check, folder: Path, tests: Str) -> exec.Child {
+fn start(check: Check, folder: Path, tests: Str, cpus: [Int]) -> exec.Child {
   :ok(niceness) = Process.priority() else fail error.other("the daemon's priority is unknown")
   :ok(program) = Process.program_path() else fail error.other("the daemon's own path is unknown")
   home = io.real_path(folder)
@@ -70,6 +71,7 @@ fn start(check: Check, folder: Path, tests: Str) -> exec.Child {
     group: :tree(0s),
     // Busy checks mustn't keep the daemon from stamping receipts.
     priority: i8(min(niceness + 10, 19)),
+    cpus: copy cpus,
     limits: [
       exec.ResourceLimit { resource: :file_size, soft: max_file_bytes, hard: max_file_bytes },
     ],

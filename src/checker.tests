@@ -9,7 +9,7 @@ with Exec, Scripts = FakeExec.new(),
 
 fn try_script(script: Script) -> Outcome {
   Exec.register("/bin/sh", script)
-  run(Check { name: "build", command: "make", seconds: 10s, memory_mib: 64 }, ".", "/course")
+  run(Check { name: "build", command: "make", seconds: 10s, memory_mib: 64 }, ".", "/course", [0])
 }
 
 test "the exit code decides a check that keeps to its limits" {
@@ -56,11 +56,11 @@ test "a check that stays over its memory limit is killed within three samples" {
 test "a memory limit that's meant as no limit doesn't stop a check" {
   Exec.register("/bin/sh", Script { steps: [:sleep(1s)] })
   check = Check { name: "build", command: "make", seconds: 10s, memory_mib: 999_999_999_999 }
-  expect run(check, ".", "/course").verdict is :passed
+  expect run(check, ".", "/course", [0]).verdict is :passed
 }
 
 test "a check that keeps to its limits passes, whatever limits the staff may set" (check: Check) {
   Exec.register("/bin/sh", Script { steps: [:sleep(min(check.seconds / 2, 200ms))] })
   if check.seconds < 1s { return }  // The fakes' own calls take time.
-  expect run(Check { ..check, command: "make" }, ".", "/course").verdict is :passed
+  expect run(Check { ..check, command: "make" }, ".", "/course", [0]).verdict is :passed
 }

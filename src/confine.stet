@@ -14,6 +14,7 @@ const system_files: List<Text> = [
 // Returns only if the kernel has no sandbox. The program can read the working folder, `readable`
 // and the system's files, and can't change a file, start a process, send a signal or connect.
 pub fn become(program: Str, arguments: [Text], readable: [Text]) -> u8 {
+  Kernel.hold_to_share() catch e { return refuse(e.message) }
   folders: List<Text> = ["."]
   reason = exec.replace_sandboxed(
     exec.any_program("/bin/sh", shell_arguments(program, arguments)),
@@ -26,6 +27,7 @@ pub fn become(program: Str, arguments: [Text], readable: [Text]) -> u8 {
 // Like `become`, but the program may start processes and change the working folder. Returns its
 // exit code.
 pub fn build(program: Str, arguments: [Text], readable: [Text]) -> u8 {
+  Kernel.hold_to_share() catch e { return refuse(e.message) }
   shell: List<Text> = ["/bin/sh"]
   Kernel.run_build(shell + shell_arguments(program, arguments), system_files + readable) catch e {
     refuse(e.message)

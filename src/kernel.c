@@ -132,6 +132,14 @@ static void die_of(int number) {
   raise(number);
 }
 
+static StetOutcome kernel_hold_to_share(StetOutcome ok(void)) {
+  if (add_filter(share_rules, COUNT(share_rules), SECCOMP_RET_ALLOW, 0) < 0) {
+    return stet_fail("the kernel refused a seccomp filter: %m");
+  }
+
+  return ok();
+}
+
 static StetOutcome kernel_run_build(TextList command, TextList readable, StetOutcome ok(uint8_t)) {
   if (!has_landlock()) return stet_fail("--build needs version 6 of Landlock (Linux 6.12)");
   if (!can_read_children()) return stet_fail("--build needs kernel.yama.ptrace_scope below 2");

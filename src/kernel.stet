@@ -3,6 +3,9 @@
 import glue
 
 pub port Kernel {
+  // Keeps this thread, and all that it starts or becomes, on the processors that it has now.
+  hold_to_share() fails glue.LibraryError
+
   // Runs `command` where it can change only the working folder, and read only that and `readable`.
   // Returns its exit code once all that it started has been killed, or dies of the signal that it
   // died of. A failure means that nothing was run.

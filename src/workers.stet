@@ -2,10 +2,12 @@
 import cores
 import error
 import tasks
+import unix { Process }
 import server/listener
 import server/rules
 import ./assignment { Check }
 import ./checker { Outcome }
+import ./processors
 import ./run { Receipt, Result }
 import ./scratch { Scratch }
 import ./snapshot { Snapshot }
@@ -33,15 +35,15 @@ fn Workers.take_turns(self, worker: Int) {
   loop {
     wait_until(state => state.has_turn(count))
     turn = save(state => state.start_turn(worker, count)) else continue
-    @run_checks(turn)
+    @run_checks(turn, processors.share(Process.cpus(), count, worker))
     save(state => state.end_turn(worker))
   }
 }
 
-fn Workers.run_checks(self, turn: Turn) {
+fn Workers.run_checks(self, turn: Turn, cpus: [Int]) {
   // A result is saved under the student, the snapshot and the check that it came from.
   claim before State.record(_, name, saved) {
-    any Workers.run_unless_outdated(_, ran, check) returned outcome {
+    any Workers.run_unless_outdated(_, ran, check, _) returned outcome {
       name == ran.student
         and saved.snapshot == ran.work.receipt.number
         and @checks.get(saved.check) == check
@@ -52,7 +54,7 @@ fn Workers.run_checks(self, turn: Turn) {
 
   receipt = turn.work.receipt
   for index in turn.work.first..turn.work.end {
-    Outcome { verdict, output } = @run_unless_outdated(turn, @checks[index]) catch e {
+    Outcome { verdict, output } = @run_unless_outdated(turn, @checks[index], cpus) catch e {
       check_not_stopping()
       if database.state().is_outdated(turn) { return }
 
@@ -68,9 +70,9 @@ fn Workers.run_checks(self, turn: Turn) {
   }
 }
 
-fn Workers.run_unless_outdated(self, turn: Turn, check: Check) -> Outcome {
+fn Workers.run_unless_outdated(self, turn: Turn, check: Check, cpus: [Int]) -> Outcome {
   // The check runs in a copy of the turn's snapshot.
-  claim before checker.run(ran, place, _) {
+  claim before checker.run(ran, place, _, _) {
     ran == check and Workers.copy_snapshot(_, turn.work.receipt, place) returned _
   }
 
@@ -78,7 +80,7 @@ fn Workers.run_unless_outdated(self, turn: Turn, check: Check) -> Outcome {
   outcome = tasks.cancel_when(
     () => {
       @copy_snapshot(turn.work.receipt, folder)
-      checker.run(check, folder, @tests)
+      checker.run(check, folder, @tests, cpus)
     },
     () => wait_until(state => state.is_outdated(turn)),
   ) catch e {

@@ -22,6 +22,7 @@ typedef struct { uint32_t call, action; Test tests[2]; } Rule;
 #define ALLOW(name, ...) {SYS_##name, SECCOMP_RET_ALLOW, {__VA_ARGS__}}
 #define SUPERVISE(name, ...) {SYS_##name, SECCOMP_RET_USER_NOTIF, {__VA_ARGS__}}
 #define REFUSE(name, error, ...) {SYS_##name, SECCOMP_RET_ERRNO | (error), {__VA_ARGS__}}
+#define IGNORE(name, ...) REFUSE(name, 0, __VA_ARGS__)  // It seems to succeed.
 
 #define LOAD(offset) (struct sock_filter)BPF_STMT(BPF_LD | BPF_W | BPF_ABS, offset)
 #define KEEP_BITS(mask) (struct sock_filter)BPF_STMT(BPF_ALU | BPF_AND | BPF_K, mask)
