@@ -1,7 +1,7 @@
 # Notes
 
 ## Open questions
-- **Should each check have its own share of the machine?** Today they all share it, and time limits go by the clock. So one student's 100 busy threads can give another's 2 s program "out of time" at 10 s, and that verdict stands until they resubmit or the staff regrade. Socket buffers also aren't counted as memory, so a confined program can hold 900 MiB under a limit of 64. A cgroup for each check would close both, but needs privileges.
+None.
 
 ## Rules that must always hold
 1. If I got a receipt, my submission is kept, whatever happens to the daemon afterward.
@@ -12,6 +12,7 @@
 6. Quick checks go before long tests, and no check outlasts its time or memory limit.
 7. Nobody but me and the staff can submit in my name or see my results.
 8. Nothing that another student submits can read or damage my work through a confined step, a build included.
+9. With a processor for each worker, another student's confined step can't run my check out of time by hogging the processors.
 
 ## Other rules that a user would notice
 - There's no grace period, and a submission's time is when the daemon has read its last byte, by the machine's clock. The deadline itself is on time. If the daemon is short of memory, a large submission may wait to be read.
@@ -26,7 +27,8 @@
 - A failed quick check doesn't stop the other checks, or the long tests.
 - A place in the long line is held from the first on-time submission. Others pass it only while its student's quick checks are unfinished.
 - A check that the machine couldn't run, or that a restart interrupted, gets no result and is run again. So is one whose stored snapshot no longer matches its receipt, until the staff restore it. The log says why.
-- Memory is the resident memory, page tables and swap of all of a check's processes, sampled every 50 ms, so a check can be over its limit briefly before it's killed. Pages that several of them share count for each.
+- Memory is the resident memory, page tables and swap of all of a check's processes, sampled every 50 ms, so a check can be over its limit briefly before it's killed. One with thousands of threads is sampled less often, so that it takes about a tenth of a processor to watch. Pages that several of them share count for each.
+- The output of a check that prints very often is read by the system's `tail`, on the check's own processors.
 - No file that a check writes can be over 1 GiB. A check gets only the variables PATH, HOME, TESTS and GRADEQ, and a build TMPDIR as well. It runs at a lower priority than the daemon.
 - A build can't start a session of its own, change its priority, dump core, set extended attributes or map shared memory that has no file. It can't run 32-bit programs.
 - A student can have four requests open at once, until their replies have been sent, and each has a minute to arrive. No process that a check started can use the socket.

@@ -47,6 +47,11 @@ Neither it nor anything that it starts can read or change any other file, signal
 
 A build can't make a symbolic link or a named pipe, or change a file's owner. Its `$TMPDIR` is a hidden folder inside its working folder, and it can't write to /tmp. Whatever it leaves running is killed when the step ends. What it leaves in the folder is the student's, so confine any later step that runs it.
 
+## Sharing the processors
+The daemon deals its processors out among its workers, and a check runs on its worker's, even if the others are idle. A confined step can't leave them, and its request for others is ignored. So with no more workers than processors, each check gets at least about one processor's time, whatever other students' confined steps do. **With more workers than processors, that promise is off:** all the checks still run, and share all the processors.
+
+Other programs on the machine still compete with the checks, and a container's CPU quota is shared by all of them. Give each daemon on one machine its own processors, with `taskset`.
+
 ## Whose turn it is
 There's a line for the quick checks and a line for the long tests. A turn is all of one snapshot's quick checks, or one long test, and then the student goes to the back. A place belongs to the student, so a newer snapshot takes over the place of the one that it replaces.
 
@@ -65,6 +70,7 @@ The proofs take the libraries' word for what the store and the disk do. Nothing 
 **Results**
 - A snapshot starts with no results, and takes only those that are labeled with its own number, one for each check. It keeps each one that it was waiting for, and only `--regrade` drops them.
 - A worker labels a result with the student, the snapshot and the check that it ran, and runs the check in the folder that it copied that snapshot to.
+- With no more workers than processors, the deal gives each worker a processor, and no two workers the same one. That a check starts there, stays there and gets its time is only tested.
 - A check that was seen to break a limit gets that verdict, however it exited. Seeing it, and killing it, are only tested.
 
 **Turns**
@@ -96,7 +102,7 @@ Before each check, the snapshot's files are compared with the digest on its rece
 | run, student, rotation, state | The rules, and the saved state |
 | assignment, access | The staff's file, and who may do what |
 | snapshot, vault, scratch, intake | Folders, where they're kept, and receipts |
-| workers, checker, memory | Running the checks |
+| workers, processors, checker, output, memory | Running the checks |
 | confine, kernel | The sandbox. kernel.c and kernel/ are C, for the system calls that Stet can't make |
 | main, daemon, talk, protocol, replies, report, client | The commands and the socket |
 | validity, progress, distance, privacy | Proofs, which the daemon doesn't run |

@@ -2,20 +2,21 @@
 import error
 import exec
 import io
-import net
 import tasks
 import unix { Process }
 import ./assignment { Check }
 import ./memory
+import ./output { Output }
 import ./run { Verdict }
-
-// Only the end of the output is kept, which is where a failure usually shows.
-const max_output_bytes = 2000
 
 // A loop that prints to a file would otherwise fill the disk that the receipts are saved on.
 const max_file_bytes = 1 << 30
 
 const sample_interval = 50ms
+
+// A sample takes time from the other checks' processors, and a check with thousands of threads
+// makes it slow. So the next one waits for at least this many times as long as the last one took.
+const rest_per_sample_time = 9
 
 pub data Outcome { verdict: Verdict, output: Text }
 
@@ -31,10 +32,8 @@ pub fn run(check: Check, folder: Path, tests: Str, cpus: [Int]) -> Outcome {
   }
 
   child = start(check, folder, tests, cpus)
-  pipe = Exec.stream(child, :output) else panic("the output is a pipe")
-
-  var tail = List<u8>()
-  breach = watch(child, check, pipe, edit tail) catch e {
+  var printed = Output.of(child)
+  breach = watch(child, check, cpus, edit printed) catch e {
     _ = exec.stop(child, :kill, 0s)  // A drop wouldn't wait, and its folder is about to go.
     fail e
   }
@@ -46,7 +45,7 @@ pub fn run(check: Check, folder: Path, tests: Str, cpus: [Int]) -> Outcome {
     exec.stop(child, :kill, 0s)
   }
 
-  tasks.limit_waits(1s, () => read_tail(pipe, edit tail))
+  tasks.limit_waits(1s, () => printed.read())
   if tasks.is_canceled() { fail error.other("it was canceled") }
 
   verdict: Verdict = breach else match ending {
@@ -56,7 +55,7 @@ pub fn run(check: Check, folder: Path, tests: Str, cpus: [Int]) -> Outcome {
     :gone | :timed_out => fail error.other("its end wasn't seen")
   }
 
-  Outcome { verdict, output: tail.utf8_lossy() }
+  Outcome { verdict, output: printed.text() }
 }
 
 fn start(check: Check, folder: Path, tests: Str, cpus: [Int]) -> exec.Child {
@@ -92,14 +91,14 @@ fn start(check: Check, folder: Path, tests: Str, cpus: [Int]) -> exec.Child {
 }
 
 // Waits until the check ends or breaks a limit, and returns the verdict for a broken limit.
-fn watch(child: exec.Child, check: Check, pipe: net.Conn, edit tail: List<u8>) -> Verdict? {
+fn watch(child: exec.Child, check: Check, cpus: [Int], edit printed: Output) -> Verdict? {
   began = Clock.monotonic()
   limit = check.memory_mib << 20
-  var was_over = false
+  var was_over = false, interval = sample_interval
   while not tasks.is_canceled() {
     left = check.seconds - (Clock.monotonic() - began)
-    tasks.limit_waits(min(left, sample_interval), () => {
-      read_tail(pipe, edit tail)
+    tasks.limit_waits(min(left, interval), () => {
+      printed.read()
       _ = Exec.wait_without_reaping(child)
     })
 
@@ -111,18 +110,19 @@ fn watch(child: exec.Child, check: Check, pipe: net.Conn, edit tail: List<u8>) -
 
     if Clock.monotonic() - began >= check.seconds { return :out_of_time }
 
-    // One sample isn't enough, since a process counts twice while it's starting another.
+    printed.hand_over_if_busy(cpus)
+
+    before = thread_time()
     is_over = memory.is_over(Exec.pid(child), limit)
+    rest = (thread_time() - before) * rest_per_sample_time
+
+    // One sample isn't enough, since a process counts twice while it's starting another.
     if is_over and was_over { return :out_of_memory }
     was_over = is_over
+    interval = if is_over { sample_interval } else { max(sample_interval, rest) }
   }
 
   none
 }
 
-fn read_tail(pipe: net.Conn, edit tail: List<u8>) {
-  while Net.read(pipe, edit tail, 64 << 10) is :ok(_) {
-    if tail.size > max_output_bytes { tail.remove_range(0, tail.size - max_output_bytes) }
-    if not tasks.yield_now() { return }
-  }
-}
+fn thread_time() -> Duration { 1us * (Process.read_clock(:thread) / 1000) }

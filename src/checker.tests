@@ -1,4 +1,4 @@
-import exec { FakeExec, FakeStreams, Script, Scripts }
+import exec { FakeExec, FakeStreams, Script, ScriptStep, Scripts }
 import system { FakeDisk }
 import unix { FakeProcess }
 
@@ -31,6 +31,13 @@ test "only the end of a long output is kept" {
   expect output.size == 2000 and output.ends_with("xend")
 }
 
+test "a check that prints very often is read by `tail`, on the check's own processors" {
+  Exec.register("tail", Script { steps: [:read_to_end, :stdout("end")] })
+  steps = List.filled_by(2400, i => if i % 2 == 0 { ScriptStep.stdout("x") } else { :sleep(1ms) })
+  expect try_script(Script { steps }).output.ends_with("xend")
+  expect Exec.calls[1..] == [["tail", "-c", "2000"]] and Exec.start_settings[1].cpus == [0]
+}
+
 test "a check that can't start, or is canceled, has no verdict" {
   expect try_script(Script { runnable: false }) fails _
   expect tasks.limit_waits(1s, () => try_script(Script { steps: [:sleep(5s)] })) fails _
@@ -51,6 +58,13 @@ test "a check that stays over its memory limit is killed within three samples" {
   is_over = kib > 64 << 10
   expect verdict == if is_over { Verdict.out_of_memory } else { Verdict.passed }
   expect Exec.signals.has(:kill) == is_over
+}
+
+test "a slow sample puts off the next, but not the time limit" {
+  for nanos in [0, 2_000_000_000] { Process.read_clock.answer_next(nanos) }
+  began = Clock.monotonic()
+  expect try_script(Script { steps: [:sleep(1h)] }).verdict is :out_of_time
+  expect Process.read_clock.calls.size == 2 and Clock.monotonic() - began < 11s
 }
 
 test "a memory limit that's meant as no limit doesn't stop a check" {

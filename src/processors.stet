@@ -15,6 +15,8 @@ pub fn share(processors: [Int], workers: Size, worker: Int) -> List<Int> {
   if workers > processors.size { return processors }
   var own = List<Int>()
   for i, number in processors {
+    invariant i <= worker or not own.is_empty()
+
     if i % workers == worker { own.push(number) }
   }
 

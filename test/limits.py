@@ -35,6 +35,7 @@ cases = [
     (check("crashes", "kill -SEGV $$"), "killed by signal 11"),
     (check("spins", "trap '' TERM; while :; do :; done", seconds=0.5), "out of time"),
     (check("floods", "yes", seconds=0.5), "out of time"),
+    (check("prints-much", "yes | head -c 200M; echo end; sleep 600", seconds=5), "out of time\n    | end"),
     (check("escapes", f"setsid sleep 600 & echo $! > {HERE}/escaped"), "passed"),
     (check("fits", hog(40, 0.3), memory_mib=100), "passed"),
     (check("hogs", hog(200, 600), memory_mib=100), "out of memory"),
@@ -70,7 +71,8 @@ with Daemon(workers=2) as daemon:
     daemon.start()
 
     report = final_status("ann")
+    report = report.replace("    | y\n", "")
     for case, verdict in cases:
-        assert f"  {case['name']}: {verdict}" in report, (case["name"], report.replace("    | y\n", ""))
+        assert f"  {case['name']}: {verdict}" in report, (case["name"], report)
     assert "  interrupted: passed" in report
     assert os.listdir("queue/scratch") == []

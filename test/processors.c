@@ -21,6 +21,10 @@ static void *rest(void *unused) {
   for (;;) pause();
 }
 
+static void *chatter(void *unused) {
+  for (;;) write(1, "x", 1);
+}
+
 static void start_threads(int count, void *body(void *)) {
   pthread_t thread;
   pthread_attr_t small;
@@ -51,6 +55,6 @@ int main(int count, char **words) {
   static char block[64 << 10];
   if (!strcmp(words[1], "idle-threads")) start_threads(5000, rest);
   while (!strcmp(words[1], "large-writes")) write(1, block, sizeof block);
-  while (!strcmp(words[1], "small-writes")) write(1, block, 1);
+  if (!strcmp(words[1], "small-writes")) start_threads(50, chatter);
   spin(NULL);
 }
