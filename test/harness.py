@@ -124,8 +124,8 @@ def run_checks(cases, files):
     with Daemon(workers=1):
         submit("ann", "work")
         report = final_status("ann")
-    for case, expected in cases:
-        assert re.search(f"^  {case['name']}: {expected}", report, re.M), (case["name"], report)
+    wrong = [case["name"] for case, start in cases if not re.search(f"^  {case['name']}: {start}", report, re.M)]
+    assert not wrong, f"{wrong}\n{report}"
 
 
 def fingerprint(folder):
