@@ -58,7 +58,7 @@ There's a line for the quick checks and a line for the long tests. A turn is all
 Quick checks go first, and long tests leave one worker free for them, unless there's only one. But if the student at the front of the quick line has already had a turn there since the last long test began, a long test that could start goes first. So resubmitting can't hold up the marks for ever.
 
 ## What's proved
-The proofs take the libraries' word for what the store and the disk do. Nothing is proved about the C in src/kernel, which is loaded into the program, and which only `confine` calls. A claim about a result says nothing of a call that panics.
+The proofs take the libraries' word for what the store and the disk do. Nothing is proved about the C in src/kernel, which is loaded into the program, and which sets up the sandbox and lists a process's descriptors. A claim about a result says nothing of a call that panics.
 
 **Receipts and snapshots**
 - A receipt is on time exactly if its time of arrival is no later than the deadline. It's issued only after two saves have succeeded: that folder's, and that receipt's in that student's name.
@@ -93,8 +93,8 @@ Before each check, the snapshot's files are compared with the digest on its rece
 
 ## What's only tested
 - In simulation: that receipts and results survive crashes, power cuts and a failing disk, that the workers finish the grading, that a verdict follows its check's exit code, that a start leaves the staff's own files alone, the limit on a student's connections, the wording and layout of the reports, and the reasons that a submission is refused.
-- With the built program, in test/: the time and memory limits, the sandbox, that a snapshot has the folder's bytes and times, a flood of connections, and a rush of 300 students.
-- Telling students apart is tested with simulated user ids, and not with real accounts.
+- With the built program, in test/: the time and memory limits, including pipes and sockets, the sandbox and builds in it, each check's share of the processors, the example course, that a snapshot has the folder's bytes and times, a flood of connections, and a rush of 300 students.
+- Telling students apart is tested with simulated user ids, and not with real accounts. The scripts run without root's capabilities, but as whoever starts them.
 
 ## Where things are
 | In src/ | What |

@@ -8,6 +8,6 @@ limits src/main.stet
   may run /bin/sh -c -- *, tail -c *
   nobody may use saved_state.Tx.skip_proof
   only src/checker, src/confine may use exec.any_program
-  only src/confine may use src/kernel.Kernel
+  only src/confine may use src/kernel.Kernel.hold_to_share, src/kernel.Kernel.run_build
 
 foreign src/kernel trusted

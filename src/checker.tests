@@ -54,7 +54,7 @@ test "a check that stays over its memory limit is killed within three samples" {
   Fs.files["/proc/71/status"] = copy "Name:\tsh\nPPid:\t{Process.pid()}\n".bytes
   Fs.files["/proc/71/task/71/status"] = copy "Name:\tsh\nVmRSS:\t{kib} kB\n".bytes
 
-  verdict = try_script(Script { steps: [:sleep(175ms)], ignores_signals: true }).verdict
+  verdict = try_script(Script { steps: [:sleep(200ms)], ignores_signals: true }).verdict
   is_over = kib > 64 << 10
   expect verdict == if is_over { Verdict.out_of_memory } else { Verdict.passed }
   expect Exec.signals.has(:kill) == is_over

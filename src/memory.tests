@@ -1,4 +1,3 @@
-import file_details
 import system { FakeDisk }
 import unix { FakeProcess }
 
@@ -63,29 +62,51 @@ fn add_check(is_confined: Bool) {
   Fs.files["/proc/sys/net/core/wmem_default"] = copy "212992\n".bytes
   add_thread(70, 70, "VmRSS:\t 1000 kB", "71 ")
   add_thread(71, 71, "VmRSS:\t 0 kB\nSeccomp_filters:\t{if is_confined { 2 } else { 1 }}", "")
-  io.make_folders("/proc/71/task/71/fd")
 }
-
-type Descriptor = pipe(u8) | socket(u8) | file
 
 test "a confined process is over a limit that its pipes and sockets could fill, and by little more" (
   descriptors: List<Descriptor>,
 ) {
   add_check(is_confined: true)
-  var capacities = Map<Descriptor, Int>()
-  for i, descriptor in descriptors {
-    (target, capacity) = match descriptor {
-      :pipe(inode) => (system.any_path("pipe:[{inode}]"), 65536)
-      :socket(inode) => (system.any_path("socket:[{inode}]"), 2 * 212992)
-      :file => (system.any_path("answer"), 0)
-    }
-
-    file_details.make_symlink(target, "/proc/71/task/71/fd/{i}")
-    capacities[descriptor] = capacity
-  }
+  for _ in 0..2 { Kernel.descriptors.answer_next(descriptors + descriptors) }
 
   // Several descriptors for one pipe or socket hold no more than one does.
-  held = capacities.values().sum()
-  expect held == 0 or is_over(71, held - 1)
+  held = Set.of(descriptors).keys().sum(descriptor => match descriptor {
+    :pipe(_) => 65536
+    :socket(_) => 2 * 212992
+    :other => 0
+  })
+
+  expect is_over(71, held + 1024)
   expect not is_over(71, held + (descriptors.size + 2) * (16 << 10))
+}
+
+test "a confined process that hides its descriptors is over any limit" {
+  add_check(is_confined: true)
+  Kernel.descriptors.answer_next(none)
+  expect is_over(71, 1 << 40)
+}
+
+// The process ends just as the daemon looks at its descriptors.
+type Exiting {}
+
+Exiting is Kernel {
+  forward hold_to_share, run_build
+
+  fn descriptors(self, _thread: Int, _most: Int) -> List<Descriptor>? {
+    add_thread(71, 71, "State:\tZ\nSeccomp_filters:\t2", "")
+    none
+  }
+}
+
+test "one that has just ended isn't" {
+  add_check(is_confined: true)
+  with Kernel = Exiting {} { expect not is_over(71, 1 << 20) }
+}
+
+test "each thread counts, but only in a confined process" {
+  is_confined = each(true, false)
+  add_check(is_confined)
+  for thread in 72..171 { add_thread(71, thread, "", "") }
+  expect is_over(71, 100 * (24 << 10)) == is_confined
 }
