@@ -2,6 +2,7 @@
 """Ordinary builds work under `confine --build`, within their check's limits, and hostile ones fail."""
 import glob
 import os
+import time
 from harness import (
     PYTHON, Daemon, check, final_status, fingerprint, needs_landlock, run_checks, submit, write,
     write_assignment,
@@ -57,6 +58,21 @@ os.fork(), os.fork()
 held = b"x" * (25 << 20)
 time.sleep(30)
 """)
+write("course/nest.py", """
+import os, time
+end = time.monotonic() + 8
+while time.monotonic() < end:
+    os.mkdir("a")
+    os.chdir("a")
+os.open("file", os.O_CREAT)
+time.sleep(0.2)
+os.mkdir("locked", 0)
+""")
+began = time.monotonic()
+run_checks([(check("nested", f'{BUILD} {PYTHON} "$TESTS/nest.py"'), "passed")], {"sum.c": SUM})
+assert time.monotonic() - began < 30 and os.listdir("queue/scratch") == []
+
+os.rename("queue", "second-queue")
 run_checks([
     (check("unreadable", f'{BUILD} cp "$TESTS/given.h" .'), "failed"),
     (check("readable", f'{BUILD} --read "$TESTS/given.h" cp "$TESTS/given.h" .'), "passed"),
