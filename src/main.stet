@@ -1,5 +1,6 @@
 // The command line. `serve` is the daemon, and the other commands are its clients.
 import cli
+import exec
 import io
 import settings
 import unix { Process }
@@ -17,6 +18,7 @@ claim never uses Vault.discard except [intake.accept]
 
 // The only other folders that are ever deleted are the checks' own copies.
 claim never uses io.remove_tree except [Vault.discard, scratch.remove]
+claim never uses exec.run except [scratch.remove]
 
 // Nothing but `serve --regrade` may drop the results.
 claim never uses State.regrade except [daemon.serve]

@@ -41,6 +41,9 @@ fn with_daemon(workers: Int = 1, scene: fn()) {
     () => {
       script("build", Script { steps: [:sleep(5s)] })
       for name in ["small", "large"] { script(name, Script { steps: [:sleep(1m)] }) }
+
+      // These are only run when the disk has failed to remove a copy, and they fail too.
+      for program in ["chmod", "rm"] { Exec.register(program, Script { code: 1 }) }
       main_host().start_service("serve hw1.json --data queue --workers {workers}")
       scene()
     },

@@ -1,5 +1,6 @@
 // The folder where each check gets its own copy of a snapshot.
 import codec
+import exec
 import file_details
 import file_trees
 import io
@@ -7,6 +8,9 @@ import system
 import tasks
 
 const name_bytes = 8
+
+// std's removal can take minutes for the thousands of levels that a build can nest in seconds.
+const max_removal_time = 2s
 
 pub type Scratch { folder: Path }
 
@@ -27,13 +31,23 @@ pub fn Scratch.new_path(self) -> Path {
 }
 
 pub fn remove(folder: Path) {
-  {
+  tasks.limit_waits(max_removal_time, () => {
     io.remove_tree(folder, durable: false) catch io.Error { reason: :denied, .. } {
       unlock_folders(folder)
       io.remove_tree(folder, durable: false)
     }
-  } catch e {
-    if not tasks.is_canceled() { Log.line("couldn't clean up: {e}") }
+  }) catch e {
+    if not tasks.is_canceled() and not remove_with_rm(folder) { Log.line("couldn't clean up: {e}") }
+  }
+}
+
+// Neither program follows a link inside the folder. Returns whether it's gone.
+fn remove_with_rm(folder: Path) -> Bool {
+  {
+    _ = exec.run("chmod -Rf u+rwx -- {exec.any_argument(folder)}")
+    exec.run("rm -rf -- {exec.any_argument(folder)}").status is :exited(0)
+  } catch _ {
+    false
   }
 }
 

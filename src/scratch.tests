@@ -1,14 +1,27 @@
+import exec { FakeExec, FakeStreams, Script, Scripts }
 import file_details
 import system { FakeDisk }
 import unix
 
-with Fs, Disk, FileInfo, FileControl = FakeDisk.new(), unix.Process = unix.FakeProcess.new()
+with Exec, Scripts = FakeExec.new(),
+  Net = FakeStreams.new(),
+  Fs, Disk, FileInfo, FileControl = FakeDisk.new(),
+  unix.Process = unix.FakeProcess.new()
 
 test "a copy is removed though its check left a read-only folder in it" {
   Fs.files["copy/cache/module"] = []
   file_details.chmod("copy/cache", 0o555)
   remove("copy")
   expect not io.exists("copy")
+}
+
+test "a copy that the daemon fails to remove is left to `rm`" {
+  Fs.files["scratch/copy/file"] = []
+  for program in ["chmod", "rm"] { Exec.register(program, Script {}) }
+  file_details.chmod("scratch", 0o555)
+  remove("scratch/copy")
+  expect Exec.calls
+    == [["chmod", "-Rf", "u+rwx", "--", "scratch/copy"], ["rm", "-rf", "--", "scratch/copy"]]
 }
 
 type Mode = Int where 0 <= it <= 0o777
