@@ -1,7 +1,7 @@
 # Notes
 
 ## Open questions
-None.
+- **Is it acceptable that a program can still hide socket and pipe buffers on purpose?** Those that it has open are counted. But one thread can keep them alive in `poll` while another closes them, and then nothing that an ordinary user can read ties them to the check. A cgroup for each check would close that, and most of README.md's "What a student can still do", but it has to be delegated by root.
 
 ## Rules that must always hold
 1. If I got a receipt, my submission is kept, whatever happens to the daemon afterward.
@@ -32,7 +32,7 @@ None.
 - A confined step can't enlarge a pipe's or a socket's buffer, give a thread its own descriptors, or call `sendmsg`, `splice` or `sendfile`. Its requests for a larger socket buffer, or to be undumpable, are ignored.
 - The output of a check that prints very often is read by the system's `tail`, on the check's own processors. A copy that the daemon can't remove in 2 s is left to the system's `chmod` and `rm`.
 - No file that a check writes can be over 1 GiB. A check gets only the variables PATH, HOME, TESTS and GRADEQ, and a build TMPDIR as well. It runs at a lower priority than the daemon.
-- A build can't start a session of its own, change its priority, dump core, set extended attributes or map shared memory that has no file. It can't run 32-bit programs.
+- A build can't start a session of its own, change its priority, dump core, set extended attributes or map shared memory that has no file. It can't run 32-bit programs. The process that supervises it counts toward its memory, for about 5 MiB.
 - A student can have four requests open at once, until their replies have been sent, and each has a minute to arrive. No process that a check started can use the socket.
 - Someone who is both staff and a student counts as staff.
 - A student who is taken off the roster is still graded, and stays in the marks.

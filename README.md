@@ -29,7 +29,7 @@ Install the program as `gradeq`, with the folder tmp/main.foreign beside it as `
 A student is known by their Unix user id. The staff are the daemon's own user and those under `staff`, and they can act for a student with `--student NAME`.
 
 ## The assignment
-[example/course/hw1.json](example/course/hw1.json) has every field. Each check is a shell line that passes by exiting with 0. It runs in a fresh copy of the snapshot, with `$TESTS` naming the assignment file's folder. It's killed, with all that it started, after `seconds` by the clock or once its processes hold more than `memory_mib` together. The student sees the last 2,000 bytes of its output.
+[example/course/hw1.json](example/course/hw1.json) has every field. Each check is a shell line that passes by exiting with 0. It runs in a fresh copy of the snapshot, with `$TESTS` naming the assignment file's folder. It's killed, with all that it started, after `seconds` by the clock or once its processes hold more than `memory_mib` together, counting a confined step's pipes and sockets as if they were full. The student sees the last 2,000 bytes of its output.
 
 To change the deadline or the roster, or after installing a new `gradeq`, restart the daemon. To change the checks, or to run them again after mending a script, restart it once with `--regrade`. The snapshots are plain folders in FOLDER/snapshots, named by their receipts' numbers.
 
@@ -51,6 +51,17 @@ A build can't make a symbolic link or a named pipe, or change a file's owner. It
 The daemon deals its processors out among its workers, and a check runs on its worker's, even if the others are idle. A confined step can't leave them, and its request for others is ignored. So with no more workers than processors, each check gets at least about one processor's time, whatever other students' confined steps do. **With more workers than processors, that promise is off:** all the checks still run, and share all the processors.
 
 Other programs on the machine still compete with the checks, and a container's CPU quota is shared by all of them. Give each daemon on one machine its own processors, with `taskset`.
+
+## What a student can still do
+Stopping these takes a cgroup, a disk quota or a second account. A confined step can:
+- **Hold kernel memory that isn't counted.** If one thread waits in `poll` on full pipes or sockets and another closes them, their buffers stay but appear nowhere in /proc. A program written to do that passed with 266 MiB under a limit of 64, and could hold more. Epoll watches, file locks, timers and queued signals aren't counted either, nor are a build's files if the data folder is on a tmpfs.
+- **Be over its memory limit between samples.** That's usually for a tenth of a second, but for a second or two if it has tens of thousands of threads or descriptors. A spike in resident memory is still caught when the check ends, but one in pipes or sockets isn't.
+- **Fill the disk, with `--build`,** or keep it busy. Each file can have 1 GiB, and only the time limit bounds how many there are. Until that check ends, submissions are then refused, and other builds may fail.
+- **Use up process ids.** A limit of 512 MiB has room for about 16,000 threads. If the machine or the daemon's user has fewer to spare, other checks fail to start processes and threads. In the same way, holding many pipes makes the kernel give other checks smaller ones.
+- **Learn the size, times and permissions of any file** whose path it can guess, such as another student's sum.c, but not its contents.
+- **Lock a file that it may read,** which holds up any other step that locks the same file.
+
+A step that isn't confined has the daemon's rights. `$HOME` is the student's folder, so such a step also mustn't load settings or code from there, as `python3` does without `-I`.
 
 ## Whose turn it is
 There's a line for the quick checks and a line for the long tests. A turn is all of one snapshot's quick checks, or one long test, and then the student goes to the back. A place belongs to the student, so a newer snapshot takes over the place of the one that it replaces.
