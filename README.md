@@ -13,7 +13,7 @@ A grading daemon for deadline night, on a Linux machine that the students log in
     tmp/main marks
     kill %1
 
-Building needs a C compiler. So does the example, along with Linux 6.12, and its answer fails the long test on purpose.
+Building needs a C compiler. The example needs one too, and Linux 6.12. Its answer fails the long test on purpose.
 
 ## Commands
 Install the program as `gradeq`, with the folder tmp/main.foreign beside it as `gradeq.foreign`, where the students can read it too. The socket is `--socket PATH`, or `$GRADEQ_SOCKET`, or /run/gradeq/socket. Put it in a folder that only the daemon's user can write to.
@@ -54,7 +54,7 @@ Other programs on the machine still compete with the checks, and a container's C
 
 ## What a student can still do
 Stopping these takes a cgroup, a disk quota or a second account. A confined step can:
-- **Hold kernel memory that isn't counted.** If one thread waits in `poll` on full pipes or sockets and another closes them, their buffers stay but appear nowhere in /proc. A program written to do that passed with 266 MiB under a limit of 64, and could hold more. Epoll watches, file locks, timers and queued signals aren't counted either, nor are a build's files if the data folder is on a tmpfs.
+- **Hold kernel memory that isn't counted.** If one thread waits in `poll` on full pipes or sockets and another closes them, their buffers stay but belong to no process that /proc shows. A program written to do that passed with 266 MiB under a limit of 64, and could hold more. Epoll watches, file locks, timers and queued signals aren't counted either, nor are a build's files if the data folder is on a tmpfs.
 - **Be over its memory limit between samples.** That's usually for a tenth of a second, but for a second or two if it has tens of thousands of threads or descriptors. A spike in resident memory is still caught when the check ends, but one in pipes or sockets isn't.
 - **Fill the disk, with `--build`,** or keep it busy. Each file can have 1 GiB, and only the time limit bounds how many there are. Until that check ends, submissions are then refused, and other builds may fail.
 - **Use up process ids.** A limit of 512 MiB has room for about 16,000 threads. If the machine or the daemon's user has fewer to spare, other checks fail to start processes and threads. In the same way, holding many pipes makes the kernel give other checks smaller ones.
@@ -103,7 +103,7 @@ That proof runs the daemon's own changes to the saved state, in any order. It as
 Before each check, the snapshot's files are compared with the digest on its receipt. The rules that receipts, results and places are kept are checked at every save, as well as proved.
 
 ## What's only tested
-- In simulation: that receipts and results survive crashes, power cuts and a failing disk, that the workers finish the grading, that a verdict follows its check's exit code, that a start leaves the staff's own files alone, the limit on a student's connections, the wording and layout of the reports, and the reasons that a submission is refused.
+- In simulation: that receipts and results survive crashes, power cuts and a failing disk, that the workers finish the grading, that a verdict follows its check's exit code, that a start leaves the staff's own files alone, how memory is added up, the limit on a student's connections, the wording and layout of the reports, and the reasons that a submission is refused.
 - With the built program, in test/: the time and memory limits, including pipes and sockets, the sandbox and builds in it, each check's share of the processors, the example course, that a snapshot has the folder's bytes and times, a flood of connections, and a rush of 300 students.
 - Telling students apart is tested with simulated user ids, and not with real accounts. The scripts run without root's capabilities, but as whoever starts them.
 

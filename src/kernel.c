@@ -134,7 +134,9 @@ static void die_of(int number) {
   raise(number);
 }
 
-static StetOutcome kernel_descriptors(int64_t thread, int64_t most, StetOutcome ok(DescriptorListOrNone)) {
+static StetOutcome kernel_descriptors(
+  int64_t thread, int64_t most, StetOutcome ok(DescriptorListOrNone)
+) {
   char path[64];
   snprintf(path, sizeof path, "/proc/%" PRId64 "/fd", thread);
   DIR *folder = opendir(path);
@@ -149,15 +151,16 @@ static StetOutcome kernel_descriptors(int64_t thread, int64_t most, StetOutcome 
 
     // It may also fail because it has just been closed, or is a file whose path is too long.
     char target[64] = "";
-    if (readlinkat(dirfd(folder), entry->d_name, target, sizeof target - 1) < 0 && errno == EACCES) {
+    ssize_t size = readlinkat(dirfd(folder), entry->d_name, target, sizeof target - 1);
+    if (size < 0 && errno == EACCES) {
       found = (DescriptorListOrNone){false};
       break;
     }
 
-    Descriptor descriptor = {Descriptor_other};
-    if (sscanf(target, "pipe:[%" SCNu64, &descriptor.pipe) == 1) descriptor.kind = Descriptor_pipe;
-    if (sscanf(target, "socket:[%" SCNu64, &descriptor.socket) == 1) descriptor.kind = Descriptor_socket;
-    stet_push(&found.value, descriptor);
+    Descriptor next = {Descriptor_other};
+    if (sscanf(target, "pipe:[%" SCNu64, &next.pipe) == 1) next.kind = Descriptor_pipe;
+    if (sscanf(target, "socket:[%" SCNu64, &next.socket) == 1) next.kind = Descriptor_socket;
+    stet_push(&found.value, next);
   }
 
   closedir(folder);

@@ -109,8 +109,8 @@ static int change_metadata(const char *folder, const struct seccomp_notif *call)
   return result;
 }
 
-// The C library's tmpfile, which `make -O` needs, always asks for an unnamed file in /tmp. This gives
-// it one in the build's folder. Returns the caller's new descriptor, or a negative number.
+// The C library's tmpfile, which `make -O` needs, always asks for an unnamed file in /tmp. This
+// gives it one in the build's folder. Returns the caller's new descriptor, or a negative number.
 static int redirect_tmpfile(int listener, const char *folder, const struct seccomp_notif *call) {
   char name[sizeof "/tmp"] = "";
   read_memory(call->pid, call->data.args[1], name, sizeof name);
