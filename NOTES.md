@@ -1,7 +1,7 @@
 # Notes
 
 ## Open questions
-- **Is it acceptable that a program can still hide socket and pipe buffers on purpose?** Those that it has open are counted. But one thread can keep them alive in `poll` while another closes them, and then nothing that an ordinary user can read ties them to the check. A cgroup for each check would close that, and most of README.md's "What a student can still do", but it has to be delegated by root.
+None.
 
 ## Rules that must always hold
 1. If I got a receipt, my submission is kept, whatever happens to the daemon afterward.
@@ -13,26 +13,31 @@
 7. Nobody but me and the staff can submit in my name or see my results.
 8. Nothing that another student submits can read or damage my work through a confined step, a build included.
 9. With a processor for each worker, another student's confined step can't run my check out of time by hogging the processors.
+10. When I'm given an extension, the last of my kept snapshots that arrived by my new deadline counts and gets every check, whether I submitted before or after the staff's command.
+11. My snapshot that counts is replaced only by my own later on-time submission, or by the staff's `--replace` in my name.
+12. Another student's extension never changes my deadline, snapshots or results, never moves them ahead of me in a line where I was waiting, and can't be seen by me except through my place in line.
 
 ## Other rules that a user would notice
 - There's no grace period, and a submission's time is when the daemon has read its last byte, by the machine's clock. The deadline itself is on time. If the daemon is short of memory, a large submission may wait to be read.
-- A receipt is final. Moving the deadline, or the clock, doesn't make it late or on time. After an extension, a student who was late has to submit again.
+- Only `extend NAME TIME` makes a late receipt on time, and only one that was received by TIME. Moving the assignment's deadline or the clock doesn't. Nothing makes an on-time receipt late.
+- A submission is judged by the student's deadline as its receipt is saved, so one that's still being saved during an `extend` comes wholly after it. Among the student's own submissions, the order of arrival still decides.
 - Receipts are numbered in order of arrival, and numbers can be skipped. They're given again only if the store goes back to a backup. From those and their place in line, a student can tell how busy the rest of the class is.
-- Only a student's last on-time snapshot and their last late one are kept, and after an extension an on-time one replaces an earlier late one too. The daemon's log has a line for every receipt.
+- A student's last on-time snapshot is kept, and up to five late ones: the four earliest and the latest. An on-time one drops all that arrived before it. The daemon's log has a line for every receipt and every extension.
 - A submission can have 16 MiB, in 2,000 files and folders, with paths of up to 1,024 bytes and 128 levels, and no control characters, apart from a Mac's Icon file. One with no files is refused. A refused one changes nothing.
 - Anything named .git is left out. Links and special files are left out with a warning. Of a file's permissions, only whether it's executable is kept. Its time of last change is kept too, as make needs, though the digest doesn't cover it.
 - The digest is the SHA-256 of the lines "HASH  PATH" that sha256sum prints, for the files in order of their paths. It differs from sha256sum's if a name has a backslash or isn't UTF-8.
-- Late work gets only the quick checks, so a student who is only ever late has no marks.
-- A running check on a replaced snapshot is stopped, and that turn counts as taken.
+- Only the latest late snapshot gets checks, and only the quick ones, so a student who is only ever late has no marks. An earlier one keeps the results that it had, in case it's made to count.
+- A running check is stopped if its snapshot is replaced, or is late and no longer the latest. That turn counts as taken.
+- When an extension makes a snapshot count, the student keeps any place that they have, and joins the back of any other line that they need. If that leaves them a place with no quick checks to run, it lasts until their turn, which runs nothing.
 - A failed quick check doesn't stop the other checks, or the long tests.
 - A place in the long line is held from the first on-time submission. Others pass it only while its student's quick checks are unfinished.
 - A check that the machine couldn't run, or that a restart interrupted, gets no result and is run again. So is one whose stored snapshot no longer matches its receipt, until the staff restore it. The log says why.
 - Memory is the resident memory, page tables and swap of all of a check's processes, sampled every 50 ms, so a check can be over its limit briefly before it's killed. One with thousands of threads or descriptors is sampled less often, so that it takes about a tenth of a processor to watch. Pages that several of them share count for each.
-- In a confined step, each pipe and socket also counts for all that it could hold, even if it's empty: 64 KiB for a pipe, and twice `net.core.wmem_default` for a socket, which is usually 416 KiB. Each thread counts for 32 KiB, and each descriptor for 8 KiB. A process that runs a file which it can't read can't be measured, and is out of memory.
+- In a confined step, each pipe and socket also counts for all that it could hold, even if it's empty: 64 KiB for a pipe, and twice `net.core.wmem_default` for a socket, which is usually 416 KiB. Each thread counts for 32 KiB, and each descriptor for 8 KiB. A process that runs a file which it can't read can't be measured, and is out of memory. Buffers that a program hides on purpose aren't counted, which is an accepted limit.
 - A confined step can't enlarge a pipe's or a socket's buffer, give a thread its own descriptors, or call `sendmsg`, `splice` or `sendfile`. Its requests for a larger socket buffer, or to be undumpable, are ignored.
 - The output of a check that prints very often is read by the system's `tail`, on the check's own processors. A copy that the daemon can't remove in 2 s is left to the system's `chmod` and `rm`.
 - No file that a check writes can be over 1 GiB. A check gets only the variables PATH, HOME, TESTS and GRADEQ, and a build TMPDIR as well. It runs at a lower priority than the daemon.
 - A build can't start a session of its own, change its priority, dump core, set extended attributes or map shared memory that has no file. It can't run 32-bit programs. The process that supervises it counts toward its memory, for about 5 MiB.
 - A student can have four requests open at once, until their replies have been sent, and each has a minute to arrive. No process that a check started can use the socket.
 - Someone who is both staff and a student counts as staff.
-- A student who is taken off the roster is still graded, and stays in the marks.
+- A student who is taken off the roster is still graded, and stays in the marks if they submitted.
