@@ -135,6 +135,31 @@ test "a late submission is kept beside the on-time one" {
   })
 }
 
+// The time on a receipt, as it's printed.
+fn time_of(receipt: Str) -> Text { receipt.lines()[1].trim_prefix("  received ") }
+
+test "of seven late submissions, the four earliest and the latest are kept" {
+  with_daemon(() => {
+    main_host().move_clock(1h)
+    receipts = [1, 2, 3, 4, 5, 6, 7].map(number => submit("ann", "{number}").stdout)
+    main_host().kill()
+    main_host().start()
+    wait(1m)
+    expect kept_answers() == ["1", "2", "3", "4", "7"]
+    expect status("ann").ends_with("""
+      Practice only. {receipts[6].trim()}
+        build: passed
+      Also kept: receipt 1, received {time_of(receipts[0])}
+      Also kept: receipt 2, received {time_of(receipts[1])}
+      Also kept: receipt 3, received {time_of(receipts[2])}
+      Also kept: receipt 4, received {time_of(receipts[3])}
+
+      All checks are done.
+
+      """)
+  })
+}
+
 test "a slow disk doesn't make a submission late" {
   with_daemon(() => {
     main_host()
@@ -202,6 +227,20 @@ test "a test that's running on an outdated snapshot is stopped" {
     wait(5m)
     expect started() == "build small build small large"
     expect main_host().edit_disk(disk => not disk.files.any((path, _) => path.contains("scratch")))
+  })
+}
+
+test "a practice check is stopped when a later snapshot arrives, though its own is kept" {
+  with_daemon(() => {
+    main_host().move_clock(1h)
+    for answer in ["first", "second"] {
+      _ = submit("ann", answer)
+      wait(1s)
+    }
+
+    expect started() == "build build" and Exec.signals.has(:kill)
+    wait(5m)
+    expect started() == "build build" and kept_answers() == ["first", "second"]
   })
 }
 

@@ -13,7 +13,7 @@ spec fn are_as_far(one: Run?, other: Run?) -> Bool {
 
 spec fn queue_alike(one: Student, other: Student) -> Bool {
   are_as_far(one.marked, other.marked)
-    and are_as_far(one.late, other.late)
+    and are_as_far(one.practice(), other.practice())
     and one.quick == other.quick
     and one.long == other.long
     and one.last_quick_round() == other.last_quick_round()

@@ -25,7 +25,13 @@ pub fn status(assignment: Assignment, state: State, name: Str) -> Text {
     none => "\nNothing has been submitted on time.\n"
   })
 
-  if student.late is some(run) { text.add("\nPractice only. {results(assignment, run)}") }
+  if student.practice() is some(run) {
+    text.add("\nPractice only. {results(assignment, run)}")
+    for kept in student.late[..student.late.size - 1] {
+      text.add("Also kept: receipt {kept.receipt.number}, received {kept.receipt.received}\n")
+    }
+  }
+
   text + places(state.standings(), name)
 }
 

@@ -6,7 +6,7 @@ import server/store
 import ./assignment { Scheme }
 import ./rotation { Line, Standing, Ticket }
 import ./run { Number, Plan, Receipt, Result, Run }
-import ./student { Place, Student, Work, is_recorded }
+import ./student { Place, Student, Work, is_crowded_out, is_recorded }
 
 pub type State {
   pub scheme: Scheme? = none,  // none until the first start
@@ -37,8 +37,7 @@ pub State is saved_state.Stored {
     runs_are_kept = after.students.all_changes(before.students, (_, was, now) => {
       is_regraded = before.regrades < after.regrades
       (is_kept(was?.marked, now?.marked, is_regraded) or marked_number(was) < marked_number(now))
-        and (is_kept(was?.late, now?.late, is_regraded)
-          or late_number(was) < max(late_number(now), marked_number(now)))
+        and late_is_kept(was, now, is_regraded)
     })
 
     kept_runs = tx.keeps_rule(
@@ -65,7 +64,16 @@ pub State is saved_state.Stored {
 }
 
 fn marked_number(student: Student?) -> Int { student?.marked?.receipt.number else 0 }
-fn late_number(student: Student?) -> Int { student?.late?.receipt.number else 0 }
+
+fn late_is_kept(was: Student?, now: Student?, is_regraded: Bool) -> Bool {
+  earlier = was else return true
+  later = now else return earlier.late.is_empty()
+  earlier.late.all(run => {
+    later.late.any(kept => is_kept(run, kept, is_regraded))
+      or run.receipt.number < marked_number(now)
+      or is_crowded_out(run.receipt.number, later.late)
+  })
+}
 
 fn is_kept(was: Run?, now: Run?, is_regraded: Bool) -> Bool {
   earlier = was else return true
@@ -93,7 +101,7 @@ fn State.new_ticket(edit self) -> Ticket {
 
 // ## Snapshots
 
-// Whether the snapshot is some student's last on-time one, or their last late one.
+// Whether the snapshot is some student's last on-time one, or a late one that they keep.
 pub spec fn State.needs(self, number: Int) -> Bool {
   any name: Text { @row(name).holds(number) }
 }
@@ -113,12 +121,13 @@ pub spec fn State.has_own_numbers(self) -> Bool {
 // Returns the snapshots that are outdated now, which may include this one.
 pub fn State.submit(edit self, name: Str, receipt: Receipt, plan: Plan) -> List<Number> {
   // The receipt reaches that student's row, unless one that arrived later has outdated it.
-  claim if not (old self).row(name).is_latest(receipt) {
+  claim if (old self).row(name).outdates(receipt) {
     identical(@row(name), (old self).row(name))
   } else if receipt.is_on_time {
     @row(name).marked == Run(receipt, plan)
   } else {
-    @row(name).late == Run(receipt, plan) and @row(name).marked == (old self).row(name).marked
+    (@row(name).late.has(Run(receipt, plan)) or is_crowded_out(receipt.number, @row(name).late))
+      and @row(name).marked == (old self).row(name).marked
   }
 
   claim @students.differs_only_at(old @students, name)
@@ -272,16 +281,16 @@ pub fn State.start_turn(edit self, worker: Int, workers: Int) -> Turn? {
   turn
 }
 
-// Whether the turn's snapshot has been replaced, so that there's no point in going on.
+// Whether a later snapshot has taken over from the turn's, so that there's no point in going on.
 pub fn State.is_outdated(self, turn: Turn) -> Bool {
-  not @student(turn.student).snapshots().has(turn.work.receipt.number)
+  not @student(turn.student).is_grading(turn.work.receipt.number)
 }
 
 pub fn State.record(edit self, name: Str, outcome: Result) {
   // The result reaches that student's row, and nothing else changes.
   claim is_recorded((old self).row(name).marked, @row(name).marked, outcome)
   claim if (old self).row(name).marked?.receipt.number != outcome.snapshot {
-    is_recorded((old self).row(name).late, @row(name).late, outcome)
+    is_recorded((old self).row(name).practice(), @row(name).practice(), outcome)
   }
 
   claim @students.differs_only_at(old @students, name)

@@ -52,8 +52,11 @@ fn may_become(receipts: [Receipt], results: [Result], is_regraded: Bool = false)
     before.record("ann", passed(receipt.number, 0))
   }
 
-  for receipt in receipts { ann.submit(receipt, plan, 0) }
-  for outcome in results { _ = ann.record(outcome) }
+  for receipt in receipts {
+    ann.submit(receipt, plan, 0)
+    for outcome in results { _ = ann.record(outcome) }
+  }
+
   is_allowed_in(before, state => {
     if is_regraded { state.regrade(plan) }
     state.students.put("ann", ann)
@@ -70,11 +73,11 @@ test "only a regrade can drop or alter a result" {
 
 test "not even a regrade can alter a receipt, or lose a late snapshot" {
   (results, is_regraded) = ([passed(2, 0), passed(4, 0)], each(true, false))
-  expect may_become([on_time(2), late(5)], results, is_regraded)
+  expect may_become([on_time(2), late(4), late(5)], results, is_regraded)
   expect may_become([on_time(5)], results, is_regraded)
   expect not may_become([Receipt { ..on_time(2), digest: "other" }, late(4)], results, is_regraded)
   expect not may_become([on_time(each(2, 3))], results, is_regraded)
-  expect not may_become([on_time(2), late(3)], results, is_regraded)
+  expect not may_become([on_time(2), late(each(3, 5))], results, is_regraded)
 }
 
 // A claim says nothing about a call that panics, so this shows that such a night can be played out.

@@ -8,35 +8,83 @@ import ./run { Number, Plan, Receipt, Result, Run }
 // lasts until the turn is over, so a turn that a crash interrupts is still first in line.
 pub data Place { ticket: Ticket, is_running: Bool = false }
 
+// How many late snapshots a student keeps, in case an extension makes one of them count.
+pub const max_late = 5
+
 pub type Student {
-  pub readonly marked: Run? = none,  // the last on-time snapshot
-  pub readonly late: Run? = none,    // the last snapshot, if it was late
+  pub readonly marked: Run? = none,   // the last on-time snapshot
+  pub readonly late: List<Run> = [],  // the late ones that are kept, oldest first
   pub readonly quick: Place? = none,
   pub readonly long: Place? = none,
   quick_round: Size? = none,  // the round of their last quick turn
 }
   claim if @marked is some(run) { run.receipt.is_on_time }
-  claim if @late is some(run) { not run.receipt.is_on_time }
+  claim every run in @late { not run.receipt.is_on_time }
+  claim @late.size <= max_late
+
+  // The late ones arrived after the one that counts, and are in order of arrival.
+  claim every run in @late { (@marked?.receipt.number else 0) < run.receipt.number }
+  // allow(slow-guard): there are at most five
+  claim every i, run in @late {
+    every j in 0..i { @late[j].receipt.number < run.receipt.number }
+  }
 
   // Whoever still needs a check has a place in line for it.
   claim if @marked is some(run) and run.results.size < run.plan.quick { @quick is not none }
   claim if @marked is some(run) and run.results.size < run.plan.total { @long is not none }
+  claim if @late.last() is some(run) and run.results.size < run.plan.quick { @quick is not none }
+
+pub Student is store.Row {
+  version = 2
+
+  fn upgrade(take old: StudentV1) -> Student {
+    Student {
+      marked: old.marked,
+      late: if old.late is some(run) { [run] } else { [] },
+      quick: old.quick,
+      long: old.long,
+      quick_round: old.quick_round,
+    }
+  }
+}
+
+// A Student as it was saved when only the last late snapshot was kept.
+type StudentV1 {
+  marked: Run? = none,
+  late: Run? = none,
+  quick: Place? = none,
+  long: Place? = none,
+  quick_round: Size? = none,
+}
+  claim if @marked is some(run) { run.receipt.is_on_time }
+  claim if @late is some(run) { not run.receipt.is_on_time }
+  claim if @late is some(run) { (@marked?.receipt.number else 0) < run.receipt.number }
+  claim if @marked is some(run) and run.results.size < run.plan.quick { @quick is not none }
+  claim if @marked is some(run) and run.results.size < run.plan.total { @long is not none }
   claim if @late is some(run) and run.results.size < run.plan.quick { @quick is not none }
 
-pub Student is store.Row
+pub StudentV1 is store.Row
 
 pub fn Student.new() -> Student { Student {} }
 
 pub spec fn Student.holds(self, number: Int) -> Bool {
   (@marked is some(counted) and counted.receipt.number == number)
-    or (@late is some(practice) and practice.receipt.number == number)
+    or any run in @late { run.receipt.number == number }
 }
 
 // The numbers of the snapshots that have to be kept.
 pub fn Student.snapshots(self) -> List<Number> {
   claim every number: Number { result.has(number) == @holds(number) }
 
-  [@marked, @late].filter_map(run => run?.receipt.number)
+  numbers = @late.map(run => run.receipt.number)
+  if @marked is some(counted) { [counted.receipt.number] + numbers } else { numbers }
+}
+
+// Of the late snapshots, only the latest gets checks.
+pub fn Student.practice(self) -> read Run? { @late.last() }
+
+pub fn Student.is_grading(self, number: Number) -> Bool {
+  @marked?.receipt.number == number or @practice()?.receipt.number == number
 }
 
 pub fn Student.place(self, line: Line) -> Place? {
@@ -48,10 +96,15 @@ pub fn Student.place(self, line: Line) -> Place? {
 
 // ## Submissions and results
 
-// Whether no snapshot that arrived later outdates this one. A late one can't outdate one on time.
-pub spec fn Student.is_latest(self, receipt: Receipt) -> Bool {
-  (@marked?.receipt.number else 0) < receipt.number
-    and (receipt.is_on_time or (@late?.receipt.number else 0) < receipt.number)
+// Whether an on-time snapshot that arrived later outdates this one.
+pub fn Student.outdates(self, receipt: Receipt) -> Bool {
+  receipt.number <= (@marked?.receipt.number else 0)
+}
+
+// Whether there's no room for this snapshot, between the earliest that are kept and the latest.
+pub fn is_crowded_out(number: Number, late: [Run]) -> Bool {
+  late.size == max_late
+    and late[max_late - 2].receipt.number < number < late[max_late - 1].receipt.number
 }
 
 // `ticket` is used only in a line where the student has no place. Two submissions can be saved in
@@ -67,18 +120,23 @@ pub fn Student.submit(edit self, receipt: Receipt, plan: Plan, ticket: Ticket) {
     identical(@marked, old @marked)
   }
 
-  // A late one that's the last to arrive is kept, and is due the quick checks. It stays until a
-  // later one of either kind arrives.
-  claim if not receipt.is_on_time and (old self).is_latest(receipt) {
-    @late is some(run)
-      and run.receipt == receipt
-      and run.plan.quick == run.plan.total == plan.quick
-      and run.results.is_empty()
-  } else if (old self).is_latest(receipt) and (old @late?.receipt.number else 0) < receipt.number {
-    @late is none
-  } else {
-    identical(@late, old @late)
+  // That drops the late ones before it, and no others.
+  claim if receipt.is_on_time {
+    @late == (old @late).filter(run => receipt.number < run.receipt.number)
   }
+
+  // A late one is kept with those that were there, unless one of them is crowded out.
+  claim if not receipt.is_on_time and not (old self).outdates(receipt) {
+    if not (old self).holds(receipt.number) {
+      every run: Run {
+        @late.has(run)
+          == (((old @late).has(run) or run == Run(receipt, plan))
+            and not is_crowded_out(run.receipt.number, @late))
+      }
+    }
+  }
+
+  claim if (old self).outdates(receipt) { identical(self, old self) }
 
   // Resubmitting neither loses a place nor makes a second turn look like a first.
   claim every line: Line {
@@ -91,20 +149,26 @@ pub fn Student.submit(edit self, receipt: Receipt, plan: Plan, ticket: Ticket) {
 
   claim @quick_round == old @quick_round
 
-  if not is_before(@marked, receipt) { return }
+  if @outdates(receipt) { return }
   if receipt.is_on_time {
     @marked = Run(receipt, plan)
     @long = @long else Place { ticket }
-    if is_before(@late, receipt) { @late = none }  // The deadline has been extended.
+    @late.retain(run => receipt.number < run.receipt.number)
   } else {
-    if not is_before(@late, receipt) { return }
-    @late = Run(receipt, plan)
+    keep_late(edit @late, Run(receipt, plan))
+    if @late.last()?.receipt != receipt { return }
   }
 
   @quick = @quick else Place { ticket }
 }
 
-fn is_before(run: Run?, receipt: Receipt) -> Bool { (run?.receipt.number else 0) < receipt.number }
+// With one too many, the last but one goes, so that the earliest ones and the latest stay.
+fn keep_late(edit late: List<Run>, take new: Run) {
+  at = late.find_where(run => new.receipt.number <= run.receipt.number) else late.size
+  if late.get(at)?.receipt.number == new.receipt.number { panic("each receipt has a new number") }
+  late.insert(at, new)
+  if late.size > max_late { _ = late.remove(max_late - 1) }
+}
 
 // Whether `now` is `was` with the result added, if it was waiting for it, and otherwise unchanged.
 pub spec fn is_recorded(was: Run?, now: Run?, outcome: Result) -> Bool {
@@ -118,7 +182,7 @@ pub spec fn is_recorded(was: Run?, now: Run?, outcome: Result) -> Bool {
   }
 }
 
-// Returns false, and drops the result, if its snapshot has been replaced.
+// Returns false, and drops the result, if its snapshot is no longer being graded.
 pub fn Student.record(edit self, outcome: Result) -> Bool {
   claim @marked?.receipt == old @marked?.receipt and @marked?.plan == old @marked?.plan
   claim if old @marked is some(was) and @marked is some(now) {
@@ -128,24 +192,29 @@ pub fn Student.record(edit self, outcome: Result) -> Bool {
   // A result is kept by the snapshot that's waiting for it, and by no other.
   claim is_recorded(old @marked, @marked, outcome)
   claim if identical(@marked, old @marked) {
-    is_recorded(old @late, @late, outcome)
+    is_recorded((old self).practice(), @practice(), outcome)
   } else {
     identical(@late, old @late)
   }
 
+  claim @late.size == old @late.size and every i in 0..@late.size - 1 { @late[i] == (old @late)[i] }
   claim result or identical(self, old self)
   claim @quick == old @quick and @long == old @long and @quick_round == old @quick_round
 
   if edit @marked is some(run) and run.record(outcome) { return true }
-  edit practice = @late else return false
+  edit practice = @late.last() else return false
   practice.record(outcome)
 }
 
 // Drops every result, so that the snapshots are graded again from their first check.
 pub fn Student.regrade(edit self, plan: Plan, ticket: Ticket) {
-  claim @marked?.receipt == old @marked?.receipt and @late?.receipt == old @late?.receipt
+  claim @marked?.receipt == old @marked?.receipt and @late.size == old @late.size
   claim if @marked is some(run) { run.plan == plan and run.results.is_empty() }
-  claim if @late is some(run) { run.plan.total == plan.quick and run.results.is_empty() }
+  claim every i, run in @late {
+    run.receipt == (old @late)[i].receipt
+      and run.plan.total == plan.quick
+      and run.results.is_empty()
+  }
 
   if @marked is some(run) {
     @marked = Run(run.receipt, plan)
@@ -153,8 +222,8 @@ pub fn Student.regrade(edit self, plan: Plan, ticket: Ticket) {
     @long = @long else Place { ticket }
   }
 
-  if @late is some(run) {
-    @late = Run(run.receipt, plan)
+  if not @late.is_empty() {
+    @late = @late.map(run => Run(run.receipt, plan))
     @quick = @quick else Place { ticket }
   }
 }
@@ -177,9 +246,9 @@ pub fn Student.next_work(self, line: Line) -> Work? {
     }
   }
 
-  // After those quick checks, a late snapshot gets its own.
+  // After those quick checks, the latest late snapshot gets its own.
   claim if line is :quick and @marked?.has_quick_results() != false {
-    if @late is some(run) and run.results.size < run.plan.quick {
+    if @practice() is some(run) and run.results.size < run.plan.quick {
       result == Work { receipt: run.receipt, first: run.results.size, end: run.plan.quick }
     } else {
       result is none
@@ -190,7 +259,7 @@ pub fn Student.next_work(self, line: Line) -> Work? {
   // test gets into a quick turn.
   claim if result is some(work) {
     match line {
-      :quick => work.end == @marked?.plan.quick or work.end == @late?.plan.quick
+      :quick => work.end == @marked?.plan.quick or work.end == @practice()?.plan.quick
       :long => @marked is some(run)
         and work.receipt == run.receipt
         and run.plan.quick <= run.results.size == work.first
@@ -199,7 +268,7 @@ pub fn Student.next_work(self, line: Line) -> Work? {
   }
 
   match line {
-    :quick => quick_work(@marked) else quick_work(@late)
+    :quick => quick_work(@marked) else quick_work(@practice())
     :long => {
       run = try @marked
       if not run.has_quick_results() or run.is_complete() { return none }
@@ -230,8 +299,8 @@ pub fn Student.standing(self, name: Str, round: Size) -> Standing {
     result.quick is :ready(_) | :running or result.long is :ready(_) | :running
   }
 
-  // So is a student whose late snapshot hasn't had its quick checks.
-  claim if @late is some(run) and run.results.size < run.plan.quick {
+  // So is a student whose latest late snapshot hasn't had its quick checks.
+  claim if @practice() is some(run) and run.results.size < run.plan.quick {
     result.quick is :ready(_) | :running
   }
 

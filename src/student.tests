@@ -6,15 +6,38 @@ fn after(receipts: [Receipt]) -> Student {
   student
 }
 
-test "the last on-time snapshot and the last late one are kept, in whatever order they're saved" {
+test "the last on-time snapshot and the late ones are kept, in whatever order they're saved" {
   var receipts = [on_time(1), on_time(2), late(3), late(4)]
   for i in 0..3 { receipts.swap(i, each(i..4)) }
-  expect after(receipts).snapshots() == [2, 4]
+  expect after(receipts).snapshots() == [2, 3, 4]
+}
+
+test "the four earliest late snapshots and the latest are kept, in whatever order they're saved" {
+  var receipts = [1, 2, 3, 4, 5, 6, 7].map(number => late(number))
+  for i in 2..6 { receipts.swap(i, each(i..7)) }
+  expect after(receipts).snapshots() == [1, 2, 3, 4, 7]
+}
+
+test "an earlier late snapshot keeps its results, and gets no more checks" {
+  var student = after([late(1)])
+  expect student.record(passed(1, 0))
+  student.submit(late(3), plan, 3)
+  expect not student.record(passed(1, 1)) and student.late[0].results == [passed(1, 0)]
+  expect student.start_turn(:quick, 0).receipt == late(3)
+  expect student.record(passed(3, 0)) and student.record(passed(3, 1))
+  student.end_turn(:quick, 4)
+
+  student.submit(late(2), plan, 5)
+  expect student.snapshots() == [1, 2, 3] and student.quick is none
+
+  student.regrade(plan, 6)
+  expect student.late.all(run => run.results.is_empty())
 }
 
 test "after an extension, an on-time snapshot outdates a late one" {
   expect after([on_time(1), late(2), on_time(3)]).snapshots() == [3]
   expect after([on_time(1), on_time(3), late(2)]).snapshots() == [3]
+  expect after([late(1), late(2), late(4), on_time(3)]).snapshots() == [3, 4]
 }
 
 test "a result that comes after its snapshot was replaced is dropped" {
@@ -23,7 +46,7 @@ test "a result that comes after its snapshot was replaced is dropped" {
   student.submit(on_time(2), plan, 2)
   student.submit(late(3), plan, 3)
   expect not student.record(passed(1, 1)) and student.record(passed(3, 0))
-  expect student.marked?.results.size == 0 and student.late?.results.size == 1
+  expect student.marked?.results.size == 0 and student.practice()?.results.size == 1
 }
 
 test "a resubmission keeps the place in the long line while its quick checks run" {
