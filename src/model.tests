@@ -1,7 +1,9 @@
 // Compares the state with a plain model, which keeps each line as a list of names. The workers'
 // changes are all made twice, as they are after a save whose outcome is unknown.
-import ./fixtures { late, on_time, passed, plan }
+import ./fixtures { late, on_time, passed, plan, time_of }
+import ./run { Run }
 import ./state { State, Turn }
+import ./student { Extension }
 
 type Who = ann | bo | cy
 type Workers = Int where 1 <= it <= 3
@@ -9,6 +11,8 @@ type Workers = Int where 1 <= it <= 3
 type Step =
   | submit(Who)
   | submit_late(Who)
+  | submit_late_often(Who)
+  | extend(Who, receipts_ago: u8, may_replace: Bool)
   | start
   | finish_check(worker: u8)
   | give_up(worker: u8)
@@ -20,6 +24,7 @@ data Graded { number: Int, done: Int = 0 }
 type Model {
   marked: Map<Text, Graded> = Map(),
   practice: Map<Text, Graded> = Map(),
+  also_kept: Map<Text, List<Graded>> = Map(),
   quick_line: List<Text> = [],
   long_line: List<Text> = [],
   running: List<(Text, Text)> = [],  // each a name and "quick" or "long"
@@ -29,12 +34,33 @@ type Model {
 fn Model.submit(edit self, name: Str, number: Int, is_late: Bool) {
   @quick_line.push_unique(name)
   if is_late {
+    edit earlier = @also_kept.get_or_insert(name, [])
+    if @practice.get(name) is some(previous) and earlier.size < 4 { earlier.push(previous) }
     @practice[name] = Graded { number }
   } else {
     @marked[name] = Graded { number }
     @practice.swap_remove(name)
+    @also_kept.swap_remove(name)
     @long_line.push_unique(name)
   }
+}
+
+fn Model.late(self, name: Str) -> List<Graded> {
+  latest = @practice.get(name) else return []
+  @also_kept[name] + [latest]
+}
+
+// The extension lasts until the time of receipt `until`. Returns false if it's refused.
+fn Model.extend(edit self, name: Str, until: Int, may_replace: Bool) -> Bool {
+  kept = @late(name)
+  chosen = kept.last_where(graded => graded.number <= until) else return true
+  if @marked.has(name) and not may_replace { return false }
+  @marked[name] = chosen
+  @also_kept[name].retain(graded => graded.number > until)
+  if @practice[name] == chosen { @practice.swap_remove(name) }
+  if chosen.done < 2 { @quick_line.push_unique(name) }
+  @long_line.push_unique(name)
+  true
 }
 
 fn Model.done(self, name: Str) -> Int { @marked.get(name)?.done else 4 }
@@ -83,6 +109,28 @@ fn Both.submit(edit self, name: Str, is_late: Bool) {
   @model.submit(name, number, is_late)
 }
 
+fn Both.extend(edit self, name: Str, until: Int, may_replace: Bool) {
+  is_accepted = @model.extend(name, until, may_replace)
+  _ = @state.extend(name, Extension { until: time_of(until), may_replace }, plan) catch _ {
+    expect not is_accepted
+    return
+  }
+
+  expect is_accepted
+}
+
+fn Both.compare_snapshots(self) {
+  for who in Who.all {
+    saved = @state.student(who.name)
+    expect saved.marked.map(run => graded_of(run)) == @model.marked.get(who.name)
+    expect saved.late.map(run => graded_of(run)) == @model.late(who.name)
+  }
+}
+
+fn graded_of(run: Run) -> Graded {
+  Graded { number: run.receipt.number, done: run.results.size }
+}
+
 fn Both.start(edit self) {
   worker = [0, 1, 2].find_where(n => n < @workers and not @turns.has(n)) else return
   turn = @state.start_turn(worker, @workers)
@@ -114,6 +162,9 @@ fn Both.step(edit self, step: Step) {
   match step {
     :submit(who) => @submit(who.name, false)
     :submit_late(who) => @submit(who.name, true)
+    :submit_late_often(who) => for _ in 0..3 { @submit(who.name, true) }
+    :extend(who, ago, may_replace) =>
+      @extend(who.name, @state.last_number - Int(ago) % 8, may_replace)
     :start => @start()
     :finish_check(n) => @finish_check(Int(n) % @workers)
     :give_up(n) => @end(Int(n) % @workers)
@@ -132,6 +183,7 @@ test "turns follow the model, and the marks get done while late work pours in" (
   var both = Both { workers, state: State.new() }
   for step in steps {
     both.step(step)
+    both.compare_snapshots()
     if step is not :restart { both.start() }
   }
 

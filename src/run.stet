@@ -47,6 +47,15 @@ pub fn Run.new(receipt: Receipt, plan: Plan) -> Run {
   Run { receipt, plan: if receipt.is_on_time { plan } else { Plan { ..plan, total: plan.quick } } }
 }
 
+// What a late run becomes when an extension covers it. It's now due all of the plan's checks.
+pub fn Run.made_on_time(self, plan: Plan) -> Run {
+  require @results.size <= plan.total
+  claim result.receipt == Receipt { ..@receipt, is_on_time: true }
+  claim result.plan == plan and result.results == @results
+
+  Run { receipt: Receipt { ..@receipt, is_on_time: true }, plan, results: @results }
+}
+
 pub fn Run.has_quick_results(self) -> Bool { @results.size >= @plan.quick }
 pub fn Run.is_complete(self) -> Bool { @results.size == @plan.total }
 

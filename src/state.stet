@@ -6,7 +6,7 @@ import server/store
 import ./assignment { Scheme }
 import ./rotation { Line, Standing, Ticket }
 import ./run { Number, Plan, Receipt, Result, Run }
-import ./student { Place, Student, Work, is_crowded_out, is_recorded }
+import ./student { Extension, Place, Student, Work, is_crowded_out, is_recorded }
 
 pub type State {
   pub scheme: Scheme? = none,  // none until the first start
@@ -70,9 +70,16 @@ fn late_is_kept(was: Student?, now: Student?, is_regraded: Bool) -> Bool {
   later = now else return earlier.late.is_empty()
   earlier.late.all(run => {
     later.late.any(kept => is_kept(run, kept, is_regraded))
+      or now_counts(run, later.marked)
       or run.receipt.number < marked_number(now)
       or is_crowded_out(run.receipt.number, later.late)
   })
+}
+
+fn now_counts(late: Run, marked: Run?) -> Bool {
+  counted = marked else return false
+  counted.receipt == Receipt { ..late.receipt, is_on_time: true }
+    and counted.results == late.results
 }
 
 fn is_kept(was: Run?, now: Run?, is_regraded: Bool) -> Bool {
@@ -153,6 +160,58 @@ pub fn State.submit(edit self, name: Str, receipt: Receipt, plan: Plan) -> List<
   @students.put(name, student)
   @last_number = max(@last_number, receipt.number)
   had.filter(number => not kept.has(number))
+}
+
+// Returns the snapshots that are outdated now.
+pub fn State.extend(edit self, name: Str, extension: Extension, plan: Plan) -> List<Number> {
+  // It changes no other student's row, and a refusal changes nobody's.
+  claim @students.differs_only_at(old @students, name)
+  claim if fails {
+    identical(@row(name), (old self).row(name))
+  } else {
+    @row(name).extension == extension.until
+  }
+
+  // Without `may_replace`, nobody loses the snapshot that counts, or its results.
+  claim if (old self).row(name).marked is some(counted) and not extension.may_replace {
+    @row(name).marked == counted
+  }
+
+  // The student gets ahead of nobody who was in a line.
+  claim if (old self).is_valid() {
+    every other: Text {
+      every line: Line {
+        if @is_ahead(name, other, line) { (old self).is_ahead(name, other, line) }
+      }
+    }
+  }
+
+  // It hands back just the snapshots that this student has no more use for, and nor has anyone.
+  claim if succeeds {
+    every number: Number {
+      result.has(number) == ((old self).row(name).holds(number) and not @row(name).holds(number))
+    }
+  }
+
+  claim if succeeds and (old self).has_own_numbers() {
+    @has_own_numbers() and every number in result { not @needs(number) }
+  }
+
+  claim if (old self).is_valid() { @is_valid() }
+
+  var student = @student(name)
+  had = student.snapshots()
+  student.extend(extension, plan, @new_ticket())
+  kept = student.snapshots()
+  @students.put(name, student)
+  had.filter(number => not kept.has(number))
+}
+
+spec fn State.is_ahead(self, name: Str, other: Str, line: Line) -> Bool {
+  @row(name).place(line) is some(own)
+    and @row(other).place(line) is some(theirs)
+    and own.ticket <= theirs.ticket
+    and name != other
 }
 
 pub fn State.snapshots(self) -> List<Number> {

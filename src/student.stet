@@ -2,7 +2,7 @@
 // fields, so the claims here hold for the whole daemon.
 import server/store
 import ./rotation { Line, Position, Standing, Ticket }
-import ./run { Number, Plan, Receipt, Result, Run }
+import ./run { Number, Plan, Receipt, Result, Run, is_on_time }
 
 // A place belongs to the student and not to a snapshot, which is why resubmitting can't move it. It
 // lasts until the turn is over, so a turn that a crash interrupts is still first in line.
@@ -17,6 +17,7 @@ pub type Student {
   pub readonly quick: Place? = none,
   pub readonly long: Place? = none,
   quick_round: Size? = none,  // the round of their last quick turn
+  pub readonly extension: Moment? = none,
 }
   claim if @marked is some(run) { run.receipt.is_on_time }
   claim every run in @late { not run.receipt.is_on_time }
@@ -147,7 +148,7 @@ pub fn Student.submit(edit self, receipt: Receipt, plan: Plan, ticket: Ticket) {
     }
   }
 
-  claim @quick_round == old @quick_round
+  claim @quick_round == old @quick_round and @extension == old @extension
 
   if @outdates(receipt) { return }
   if receipt.is_on_time {
@@ -226,6 +227,74 @@ pub fn Student.regrade(edit self, plan: Plan, ticket: Ticket) {
     @late = @late.map(run => Run(run.receipt, plan))
     @quick = @quick else Place { ticket }
   }
+}
+
+// ## Extensions
+
+// What the staff ask for. With no time, it removes the student's extension.
+pub data Extension { until: Moment?, may_replace: Bool = false }
+
+// An extension was refused, since it would have put one snapshot in another's place.
+pub data WouldReplace { marked: Number, late: Number }
+
+pub fn Student.deadline(self, assignment_deadline: Moment) -> Moment {
+  claim result == assignment_deadline or result == @extension
+  claim result >= assignment_deadline and result >= (@extension else result)
+
+  max(@extension else assignment_deadline, assignment_deadline)
+}
+
+// Whether this is the last of the late snapshots that were received by `until`.
+pub spec fn Student.is_last_covered(self, at: Int, until: Moment?) -> Bool {
+  until is some(time)
+    and 0 <= at < @late.size
+    and @late[at].receipt.received <= time
+    and every later in at + 1..@late.size { @late[later].receipt.received > time }
+}
+
+// `ticket` is used only in a line that the student now needs, and where they have no place.
+pub fn Student.extend(edit self, extension: Extension, plan: Plan, ticket: Ticket) {
+  spec covers_some =
+    extension.until is some(time) and (old @late).any(run => run.receipt.received <= time)
+
+  // A snapshot that counts is replaced only on request, and a refusal changes nothing.
+  claim fails == (covers_some and old @marked is not none and not extension.may_replace)
+  claim if fails { identical(self, old self) } else { @extension == extension.until }
+  claim if not covers_some {
+    identical(self, Student { ..old self, extension: extension.until })
+  }
+
+  // The last one that's covered counts, as it was. Those before it go, and those after it stay.
+  claim every at, was in old @late {
+    if succeeds and (old self).is_last_covered(at, extension.until) {
+      @marked == was.made_on_time(plan) and @late == (old @late)[at + 1..]
+    }
+  }
+
+  claim every line: Line {
+    if (old self).place(line) is some(had) {
+      @place(line) == had
+    } else {
+      @place(line) is none or @place(line) == Place { ticket }
+    }
+  }
+
+  claim @quick_round == old @quick_round
+
+  if extension.until is some(until)
+      and @late.find_last_where(run => is_on_time(run.receipt.received, until)) is some(at) {
+    if @marked is some(counted) and not extension.may_replace {
+      fail WouldReplace { marked: counted.receipt.number, late: @late[at].receipt.number }
+    }
+
+    run = @late[at].made_on_time(plan)
+    if not run.has_quick_results() { @quick = @quick else Place { ticket } }
+    if not run.is_complete() { @long = @long else Place { ticket } }
+    @marked = run
+    @late.remove_range(0, at + 1)
+  }
+
+  @extension = extension.until
 }
 
 // ## Turns

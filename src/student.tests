@@ -1,4 +1,4 @@
-import ./fixtures { late, on_time, passed, plan }
+import ./fixtures { late, on_time, passed, plan, time_of }
 
 fn after(receipts: [Receipt]) -> Student {
   var student = Student.new()
@@ -67,4 +67,47 @@ test "a turn that a restart interrupts goes on from its last result, in the same
   student.resume()
   expect student.quick == Place { ticket: 3 }
   expect student.next_work(:quick) == Work { receipt: on_time(3), first: 1, end: 2 }
+}
+
+test "an extension makes the last late snapshot that it covers count, and drops those before it" {
+  var student = after([late(1), late(2), late(3)])
+  student.extend(Extension { until: time_of(1) - 1us }, plan, 4)
+  expect student.marked is none and student.snapshots() == [1, 2, 3] and student.long is none
+
+  student.extend(Extension { until: time_of(2) }, plan, 5)
+  expect student.marked?.receipt == on_time(2) and student.snapshots() == [2, 3]
+  expect student.quick == Place { ticket: 1 } and student.long == Place { ticket: 5 }
+
+  student.extend(Extension { until: if each(true, false) { time_of(1) } else { none } }, plan, 6)
+  expect student.marked?.receipt == on_time(2) and student.snapshots() == [2, 3]
+}
+
+test "if the clock stood still or went back, it's still the last to arrive that counts" {
+  var student = after([late(1), late(2), Receipt { ..late(3), received: time_of(each(0, 1)) }])
+  student.extend(Extension { until: time_of(1) }, plan, 4)
+  expect student.marked?.receipt.number == 3 and student.late.is_empty()
+}
+
+test "a snapshot that's made to count keeps its results, and needs only the long line" {
+  var student = after([late(1)])
+  _ = student.start_turn(:quick, 0)
+  expect student.record(passed(1, 0)) and student.record(passed(1, 1))
+  student.end_turn(:quick, 2)
+  student.extend(Extension { until: time_of(9) }, plan, 3)
+  expect student.standing("ann", 1) == Standing { name: "ann", long: :ready(3) }
+  expect student.next_work(:long) == Work { receipt: on_time(1), first: 2, end: 3 }
+}
+
+test "an extension replaces the snapshot that counts only on request" {
+  before = after([on_time(1), late(2)])
+  var student = copy before
+  expect student.extend(Extension { until: time_of(2) }, plan, 3) fails WouldReplace {
+    marked: 1,
+    late: 2,
+  }
+
+  expect student == before
+
+  student.extend(Extension { until: time_of(2), may_replace: true }, plan, 3)
+  expect student.snapshots() == [2] and student.long == before.long
 }
