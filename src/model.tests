@@ -65,6 +65,10 @@ fn Model.extend(edit self, name: Str, until: Int, may_replace: Bool) -> Bool {
 
 fn Model.done(self, name: Str) -> Int { @marked.get(name)?.done else 4 }
 
+fn Model.needs_quick(self, name: Str) -> Bool {
+  @done(name) < 2 or (@practice.get(name)?.done else 2) < 2
+}
+
 // Returns the name, the line, the snapshot and the first check.
 fn Model.start(edit self, workers: Int) -> (Text, Text, Int, Int)? {
   quick = copy @quick_line.first_where(name => not @running.has((name, "quick")))
@@ -80,6 +84,7 @@ fn Model.start(edit self, workers: Int) -> (Text, Text, Int, Int)? {
   name = try quick
   @quick_since_long.add(name)
   @running.push((name, "quick"))
+  if not @needs_quick(name) { return (name, "quick", @marked[name].number, 0) }
   graded = if @done(name) < 2 { @marked[name] } else { @practice[name] }
   (name, "quick", graded.number, graded.done)
 }
@@ -93,7 +98,7 @@ fn Model.end(edit self, name: Str, line: Str) {
   @running.retain(turn => turn.0 != name or turn.1 != line)
   if line == "quick" {
     @quick_line.retain(other => other != name)
-    if @done(name) < 2 or (@practice.get(name)?.done else 2) < 2 { @quick_line.push(name) }
+    if @needs_quick(name) { @quick_line.push(name) }
   } else {
     @long_line.retain(other => other != name)
     if @done(name) < 4 { @long_line.push(name) }
@@ -143,6 +148,7 @@ fn Both.start(edit self) {
 
 fn Both.finish_check(edit self, worker: Int) {
   turn = copy (@turns.get(worker) else return)
+  if turn.work.first == turn.work.end { return @end(worker) }
   for _ in 0..2 {
     @state.record(turn.student, passed(turn.work.receipt.number, turn.work.first))
   }

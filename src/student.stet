@@ -320,7 +320,7 @@ pub fn Student.next_work(self, line: Line) -> Work? {
     if @practice() is some(run) and run.results.size < run.plan.quick {
       result == Work { receipt: run.receipt, first: run.results.size, end: run.plan.quick }
     } else {
-      result is none
+      result == @empty_turn()
     }
   }
 
@@ -328,7 +328,8 @@ pub fn Student.next_work(self, line: Line) -> Work? {
   // test gets into a quick turn.
   claim if result is some(work) {
     match line {
-      :quick => work.end == @marked?.plan.quick or work.end == @practice()?.plan.quick
+      :quick =>
+        work.end == 0 or work.end == @marked?.plan.quick or work.end == @practice()?.plan.quick
       :long => @marked is some(run)
         and work.receipt == run.receipt
         and run.plan.quick <= run.results.size == work.first
@@ -337,7 +338,7 @@ pub fn Student.next_work(self, line: Line) -> Work? {
   }
 
   match line {
-    :quick => quick_work(@marked) else quick_work(@practice())
+    :quick => quick_work(@marked) else quick_work(@practice()) else @empty_turn()
     :long => {
       run = try @marked
       if not run.has_quick_results() or run.is_complete() { return none }
@@ -350,6 +351,15 @@ fn quick_work(maybe_run: Run?) -> Work? {
   run = try maybe_run
   if run.has_quick_results() { return none }
   Work { receipt: run.receipt, first: run.results.size, end: run.plan.quick }
+}
+
+// An extension can replace the snapshot that a student was waiting for with one that has its quick
+// results. They keep their place, so it takes a turn with no checks to get them out of the line.
+fn Student.empty_turn(self) -> Work? {
+  claim if result is some(work) { work.first == work.end == 0 and @quick?.is_running == false }
+
+  if @quick?.is_running != false { return none }
+  Work { receipt: (try @marked).receipt, first: 0, end: 0 }
 }
 
 // Whether they're waiting in this line, with work that could start now.

@@ -111,3 +111,17 @@ test "an extension replaces the snapshot that counts only on request" {
   student.extend(Extension { until: time_of(2), may_replace: true }, plan, 3)
   expect student.snapshots() == [2] and student.long == before.long
 }
+
+test "a place that an extension leaves with nothing to run is kept until its turn" {
+  var student = after([late(1), late(2)])
+  _ = student.start_turn(:quick, 0)
+  expect student.record(passed(2, 0)) and student.record(passed(2, 1))
+  student.end_turn(:quick, 3)
+  student.extend(Extension { until: time_of(1) }, plan, 4)
+  student.extend(Extension { until: time_of(2), may_replace: true }, plan, 5)
+  expect student.standing("ann", 1).quick == :ready(4)
+
+  expect student.start_turn(:quick, 1) == Work { receipt: on_time(2), first: 0, end: 0 }
+  student.end_turn(:quick, 6)
+  expect student.standing("ann", 2) == Standing { name: "ann", long: :ready(4) }
+}
