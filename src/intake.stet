@@ -3,7 +3,7 @@ import error
 import server/rules
 import server/saved_state
 import ./assignment { Assignment }
-import ./run { Number, Plan, Receipt }
+import ./run { Number, Receipt }
 import ./snapshot { Snapshot }
 import ./state { State, database }
 import ./vault { Vault }
@@ -43,8 +43,8 @@ pub fn accept(
   }
 
   claim if succeeds {
-    any enter(student, saved, plan) returned _ {
-      student == name and saved == result and plan == assignment.plan()
+    any enter(course, student, _) returned saved {
+      student == name and saved.receipt == result and course == assignment
     }
   }
 
@@ -55,27 +55,25 @@ pub fn accept(
   // receipt is known not to have been saved.
   claim before Vault.discard(_, number) {
     if enter returned _ {
-      any enter returned outdated { outdated.has(number) }
+      any enter returned saved { saved.outdated.has(number) }
     } else {
       number == arrival.number and every enter failed e { e.had_no_effect() }
     }
   }
 
-  // It has the time of arrival, and is on time exactly if that's by the deadline.
+  // It has the time of arrival, which is what `enter` judges it by.
   claim if succeeds {
-    result.number == arrival.number
-      and result.received == arrival.time
-      and result.is_on_time == (arrival.time <= assignment.deadline)
+    result.number == arrival.number and result.received == arrival.time
   }
 
-  receipt = keep(assignment, vault, arrival, contents) catch e {
+  submission = keep(vault, arrival, contents) catch e {
     Log.line("a submission by {name} wasn't saved: {e}")
     vault.discard(arrival.number)
     fail Failure.not_saved("{e}")
   }
 
-  outdated = enter(name, receipt, assignment.plan()) catch e {
-    Log.line("receipt {receipt.number} for {name} may not have been saved: {e}")
+  Saved { receipt, outdated } = enter(assignment, name, submission) catch e {
+    Log.line("receipt {arrival.number} for {name} may not have been saved: {e}")
     if not e.had_no_effect() { fail Failure.unconfirmed }
     vault.discard(arrival.number)
     fail Failure.not_saved("{e}")
@@ -88,30 +86,58 @@ pub fn accept(
   receipt
 }
 
-// Saves the receipt, and returns the snapshots that it has outdated.
-fn enter(name: Str, receipt: Receipt, plan: Plan) -> List<Number> {
+// A snapshot that's on disk, and has no receipt yet.
+data Submission { arrival: Arrival, files: Size, bytes: Size, digest: Text }
+
+// A receipt, and the snapshots that it has outdated.
+data Saved { receipt: Receipt, outdated: List<Number> }
+
+fn enter(assignment: Assignment, name: Str, submission: Submission) -> Saved {
   claim if succeeds {
-    any State.submit(_, student, saved, checks) returned outdated {
-      student == name and saved == receipt and checks == plan and outdated == result
+    any issue(_, course, student, entered) returned saved {
+      course == assignment and student == name and entered == submission and saved == result
     }
   }
 
-  database.change(rules.no_caller(), (state, _) => state.submit(name, receipt, plan))
+  database.change(rules.no_caller(), (state, _) => issue(edit state, assignment, name, submission))
+}
+
+// The deadline is read in the change that saves the receipt, or an extension could come between the
+// two and miss this snapshot.
+fn issue(edit state: State, assignment: Assignment, name: Str, submission: Submission) -> Saved {
+  // It's on time exactly if it arrived by the assignment's deadline, or by this student's
+  // extension.
+  claim result.receipt.is_on_time
+    == (submission.arrival.time <= assignment.deadline
+      or ((old state).row(name).extension is some(until) and submission.arrival.time <= until))
+
+  claim any State.submit(_, student, saved, plan) returned outdated {
+    student == name
+      and saved == result.receipt
+      and plan == assignment.plan()
+      and outdated == result.outdated
+  }
+
+  Submission { arrival, files, bytes, digest } = submission
+  is_on_time = run.is_on_time(arrival.time, state.student(name).deadline(assignment.deadline))
+  receipt = Receipt {
+    number: arrival.number,
+    received: arrival.time,
+    is_on_time,
+    files,
+    bytes,
+    digest,
+  }
+
+  Saved { receipt, outdated: state.submit(name, receipt, assignment.plan()) }
 }
 
 // The receipt describes what was read back from the disk, since that's what will be graded.
-fn keep(assignment: Assignment, vault: Vault, arrival: Arrival, contents: Snapshot) -> Receipt {
+fn keep(vault: Vault, arrival: Arrival, contents: Snapshot) -> Submission {
   vault.save(arrival.number, contents)
   (saved, digest) = vault.load(arrival.number)
 
   // A wrong folder by mistake would otherwise replace real work with nothing.
   if saved.files.is_empty() { fail error.other("it has no files") }
-  Receipt {
-    number: arrival.number,
-    received: arrival.time,
-    is_on_time: run.is_on_time(arrival.time, assignment.deadline),
-    files: saved.files.size,
-    bytes: saved.size(),
-    digest,
-  }
+  Submission { arrival, files: saved.files.size, bytes: saved.size(), digest }
 }

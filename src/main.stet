@@ -7,14 +7,15 @@ import unix { Process }
 import ./client
 import ./confine
 import ./daemon
+import ./extensions
 import ./intake
 import ./privacy
 import ./scratch
 import ./state { State }
 import ./vault { Vault }
 
-// The claims on `accept` say when a snapshot may be discarded, so nothing else may do it.
-claim never uses Vault.discard except [intake.accept]
+// The claims on these say when a snapshot may be discarded, so nothing else may do it.
+claim never uses Vault.discard except [intake.accept, extensions.grant]
 
 // The only other folders that are ever deleted are the checks' own copies.
 claim never uses io.remove_tree except [Vault.discard, scratch.remove]
@@ -22,6 +23,9 @@ claim never uses exec.run except [scratch.remove]
 
 // Nothing but `serve --regrade` may drop the results.
 claim never uses State.regrade except [daemon.serve]
+
+// Only the staff's `extend` gives an extension.
+claim never uses State.extend except [extensions.grant]
 
 // Takes students' submissions, and grades them in turn.
 data Options {
@@ -34,6 +38,7 @@ type Command =
   | submit(folder: cli.File, Subject)   // hand in a folder, and print its receipt
   | status(Subject)                     // show your place in line and your results so far
   | marks                               // for the staff: print the results that count, as CSV
+  | extend(Extend)                      // for the staff: give one student a later deadline
   | confine(Confine)                    // for a check: run a student's program in a sandbox
 
 data Serve {
@@ -48,6 +53,12 @@ data Subject {
   student: Text?,  // for the staff: whose work this is
 }
 
+data Extend {
+  name: Text,
+  time: Text,     // such as 2030-03-02T23:59:00-05:00, or none to remove the extension
+  replace: Bool,  // let a late snapshot take the place of one that already counts
+}
+
 data Confine {
   build: Bool,       // let it start processes, and change files in the working folder
   read: List<Text>,  // a file or folder that it may read, besides the working folder
@@ -58,6 +69,7 @@ data Confine {
 Options is cli.Cli { socket as "--socket PATH", command as "COMMAND" }
 Serve is cli.Cli { data as "--data FOLDER" }
 Subject is cli.Cli { student as "--student NAME" }
+Extend is cli.Cli { name as "NAME", time as "TIME" }
 
 Confine is cli.Cli {
   read as "--read PATH", program as "PROGRAM", arguments as "ARGUMENT"
@@ -81,6 +93,7 @@ fn main() -> u8 {
     :submit(folder, subject) => client.submit(socket, subject.student, folder.path())
     :status(subject) => client.ask(socket, :status(subject.student))
     :marks => client.ask(socket, :marks)
+    :extend(asked) => client.ask(socket, :extend(asked.name, asked.time, asked.replace))
     :confine(sandbox) if sandbox.build =>
       confine.build(sandbox.program, sandbox.arguments.texts(), sandbox.read)
     :confine(sandbox) => confine.become(sandbox.program, sandbox.arguments.texts(), sandbox.read)

@@ -5,6 +5,7 @@ import io
 import net
 import sockets { Credentials, Descendants, Sockets }
 import tasks
+import time
 import server/scenarios {
   CommandResult, HostProcess, checkpoint, main_host, run_command, start_command, wait, write_file,
 }
@@ -381,7 +382,7 @@ fn serve_instead(assignment: Str, flags: Str = "", then: fn()) -> HostProcess {
   daemon
 }
 
-test "after an extension, a receipt stays as it was and a new submission is on time" {
+test "after the deadline moves, a receipt stays as it was and a new submission is on time" {
   with_daemon(() => {
     main_host().move_clock(1h)
     _ = submit("ann", "late")
@@ -709,5 +710,118 @@ test "whatever they send or leave unread, a student holds four connections and a
 
       expect still_open <= allowed
     })
+  })
+}
+
+// ## Extensions
+
+const far = "2100-01-01T00:00:00-05:00"
+
+// The second line of the reply to `extend`.
+fn extend(arguments: Str) -> Text { run_command("extend {arguments}").stdout.lines()[1] }
+
+test "an extension is one student's, survives a crash, and takes nothing back when it's removed" {
+  with_daemon(() => {
+    main_host().move_clock(1h)
+    since = checkpoint()
+    expect run_command("extend ann {far}") == CommandResult {
+      stdout: "ann is due 2100-01-01T05:00:00.000Z\nNothing counts for marks yet.\n",
+    }
+
+    expect since.was_logged("extension for ann")
+    main_host().power_loss()
+    main_host().start()
+
+    expect submit("ann", "work").stdout.starts_with("Receipt 1: on time")
+    expect submit("bo", "work").stdout.starts_with("Receipt 2: LATE")
+    expect status("ann").starts_with("ann, hw1, due 2100-01-01T05:00:00.000Z (extended)\n")
+    expect status("bo").starts_with("bo, hw1, due 2027-03-01T10:00:00.000Z\n")
+    wait(5m)
+    expect count_passed("ann") == 3
+
+    expect run_command("extend ann none").stdout
+      == "ann is due 2027-03-01T10:00:00.000Z\nReceipt 1 counts for marks.\n"
+    expect submit("ann", "more").stdout.starts_with("Receipt 3: LATE")
+    expect status("ann").contains("Counts for marks. Receipt 1: on time")
+  })
+}
+
+test "an extension to a receipt's own time makes it count, and runs only its remaining checks" {
+  with_daemon(() => {
+    main_host().move_clock(1h)
+    receipts = ["1", "2", "3"].map(answer => {
+      receipt = submit("ann", answer).stdout
+      wait(10s)
+      receipt
+    })
+
+    first = time.parse(time_of(receipts[0])) else panic("a receipt has a time")
+    expect extend("ann {first - 1us}") == "Nothing counts for marks yet."
+    for _ in 0..2 {
+      expect extend("ann {time_of(receipts[1])}") == "Receipt 2 counts for marks."
+      wait(5m)
+      expect started() == "build build build small large" and kept_answers() == ["2", "3"]
+      expect status("ann").contains("Counts for marks. {receipts[1].replace("LATE", "on time")}")
+      expect status("ann").contains("Practice only. {receipts[2]}")
+    }
+  })
+}
+
+test "an extension to a receipt that was crowded out makes the one before it count" {
+  with_daemon(() => {
+    main_host().move_clock(1h)
+    receipts = [1, 2, 3, 4, 5, 6, 7].map(number => {
+      wait(1s)
+      submit("ann", "{number}").stdout
+    })
+
+    expect extend("ann {time_of(receipts[5])}") == "Receipt 4 counts for marks."
+    wait(5m)
+    expect kept_answers() == ["4", "7"] and count_passed("ann") == 4
+  })
+}
+
+test "an extension needs --replace to displace the snapshot that counts" {
+  with_daemon(() => {
+    _ = submit("ann", "on time")
+    wait(5m)
+    main_host().move_clock(1h)
+    _ = submit("ann", "late")
+    wait(10s)
+    before = status("ann")
+    expect run_command("extend ann {far}") == CommandResult {
+      exit_code: 1,
+      stderr: "gradeq: receipt 2 would replace receipt 1, which counts for ann. "
+        + "To do that, pass --replace\n",
+    }
+
+    expect status("ann") == before and kept_answers() == ["late", "on time"]
+
+    expect extend("ann {far} --replace") == "Receipt 2 counts for marks."
+    expect status("ann").contains("small: no result yet") and kept_answers() == ["late"]
+    wait(5m)
+    expect started() == "build small large build small large" and count_passed("ann") == 3
+  })
+}
+
+test "an extension that's refused says why, and changes nothing" {
+  (user, arguments, reason) = each(
+    (1001, "ann {far}", "only the staff"),
+    (1001, "nobody friday", "only the staff"),
+    (0, "nobody {far}", "no such student"),
+    (0, "ann friday", "with its offset"),
+    (0, "ann 2100-01-01T00:00:00", "with its offset"),
+    (0, "ann 2027-03-01T09:59:59.999999Z", "before the assignment's deadline"),
+  )
+
+  with_daemon(() => {
+    main_host().move_clock(1h)
+    _ = submit("ann", "late")
+    wait(10s)
+    before = (status("ann"), run_command("marks"))
+    if user != 0 { be(user) }
+    reply = run_command("extend {arguments}")
+    expect reply.exit_code == 1 and reply.stdout == "" and reply.stderr.contains(reason)
+    expect (status("ann"), run_command("marks")) == before
   })
 }

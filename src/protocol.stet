@@ -7,6 +7,7 @@ pub type Request =
   | submit(student: Text?, size: Size)  // That many bytes follow, which encode a Snapshot.
   | status(student: Text?)
   | marks
+  | extend(student: Text, time: Text, may_replace: Bool)  // The time is as the staff typed it.
 
 pub Request is Json
 

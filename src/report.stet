@@ -5,6 +5,7 @@ import ./assignment { Assignment }
 import ./rotation { Line, Standing }
 import ./run { Receipt, Run, Verdict }
 import ./state { State }
+import ./student { Student }
 
 pub fn receipt(issued: Receipt) -> Text {
   """
@@ -16,10 +17,19 @@ pub fn receipt(issued: Receipt) -> Text {
     """
 }
 
+pub fn extension(assignment: Assignment, name: Str, student: Student) -> Text {
+  "{name} is due {student.deadline(assignment.deadline)}\n" + match student.marked {
+    some(run) => "Receipt {run.receipt.number} counts for marks.\n"
+    none => "Nothing counts for marks yet.\n"
+  }
+}
+
 // The student's receipts, their results so far, and where they are in each line.
 pub fn status(assignment: Assignment, state: State, name: Str) -> Text {
   student = state.student(name)
-  var text = "{name}, {assignment.name}, due {assignment.deadline}\n"
+  deadline = student.deadline(assignment.deadline)
+  remark = if deadline > assignment.deadline { " (extended)" } else { "" }
+  var text = "{name}, {assignment.name}, due {deadline}{remark}\n"
   text.add(match student.marked {
     some(run) => "\nCounts for marks. {results(assignment, run)}"
     none => "\nNothing has been submitted on time.\n"

@@ -9,6 +9,7 @@ import server/saved_state
 import server/slots
 import ./access { Caller }
 import ./assignment { Assignment }
+import ./extensions
 import ./intake { Arrivals }
 import ./protocol { Reply, Request }
 import ./replies { Query }
@@ -43,8 +44,8 @@ pub fn handle_connection(
   claim before answer(_, _, _, caller) { last caller_of returned known and known == caller }
 
   // A request reaches the saved state and the snapshots only by these, which have their own claims.
-  claim never uses saved_state.Store except [look_up, intake.enter]
-  claim never uses files except [intake.accept]
+  claim never uses saved_state.Store except [look_up, intake.enter, extensions.grant]
+  claim never uses files except [intake.accept, extensions.grant]
 
   match caller_of(connection.socket, assignment) {
     some(:staff) => {
@@ -89,6 +90,7 @@ fn answer(
   caller: Caller,
 ) -> Reply {
   claim before look_up(_, asker, _) { asker == caller }
+  claim before extensions.grant(_, _, asker, _, _, _) { asker == caller }
   claim before intake.accept(_, _, name, _, _) {
     if caller is :student(own) { name == own }
   }
@@ -103,6 +105,8 @@ fn answer(
     }
     :status(named) => look_up(assignment, caller, :status(named))
     :marks => look_up(assignment, caller, :marks)
+    :extend(name, time, may_replace) =>
+      extensions.grant(assignment, vault, caller, name, time, may_replace)
   }
 }
 
