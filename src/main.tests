@@ -358,11 +358,12 @@ test "the marks are those of each last on-time snapshot, and are for the staff" 
     wait(330s)
 
     rows = csv.rows(run_command("marks").stdout, ',')
-    expect rows[0].join(",") == "student,state,receipt,received,digest,build,small,large"
+    expect rows[0].join(",")
+      == "student,state,receipt,received,digest,build,small,large,extension,late"
     expect rows[1..].map(row => (row[..3] + row[5..]).join(",")) == [
-      "ann,done,2,passed,out of time,passed",
-      "bo,pending,3,passed,out of time,",
-      "cy,missing,,,,",
+      "ann,done,2,passed,out of time,passed,,1",
+      "bo,pending,3,passed,out of time,,,0",
+      "cy,missing,,,,,,1",
     ]
     expect status("ann").contains("received {rows[1][3]}") and status("ann").contains(rows[1][4])
     expect run_as(1001, "marks")
@@ -509,7 +510,7 @@ test "a late snapshot's results are shown under its own receipt, and stay out of
       All checks are done.
 
       """
-    expect run_command("marks").stdout.lines()[1].ends_with(",passed,passed,passed")
+    expect run_command("marks").stdout.lines()[1].ends_with(",passed,passed,passed,,1")
   })
 }
 
@@ -720,6 +721,10 @@ const far = "2100-01-01T00:00:00-05:00"
 // The second line of the reply to `extend`.
 fn extend(arguments: Str) -> Text { run_command("extend {arguments}").stdout.lines()[1] }
 
+fn marks_row(name: Str) -> Text {
+  run_command("marks").stdout.lines().first_where(row => row.starts_with("{name},")) else ""
+}
+
 test "an extension is one student's, survives a crash, and takes nothing back when it's removed" {
   with_daemon(() => {
     main_host().move_clock(1h)
@@ -737,12 +742,15 @@ test "an extension is one student's, survives a crash, and takes nothing back wh
     expect status("ann").starts_with("ann, hw1, due 2100-01-01T05:00:00.000Z (extended)\n")
     expect status("bo").starts_with("bo, hw1, due 2027-03-01T10:00:00.000Z\n")
     wait(5m)
-    expect count_passed("ann") == 3
+    expect marks_row("ann").ends_with("passed,passed,passed,2100-01-01T05:00:00.000Z,0")
+    expect marks_row("bo") == "bo,missing,,,,,,,,1"
 
     expect run_command("extend ann none").stdout
       == "ann is due 2027-03-01T10:00:00.000Z\nReceipt 1 counts for marks.\n"
     expect submit("ann", "more").stdout.starts_with("Receipt 3: LATE")
     expect status("ann").contains("Counts for marks. Receipt 1: on time")
+    expect marks_row("ann").starts_with("ann,done,1,")
+    expect marks_row("ann").ends_with("passed,passed,passed,,1")
   })
 }
 
@@ -775,9 +783,11 @@ test "an extension to a receipt that was crowded out makes the one before it cou
       submit("ann", "{number}").stdout
     })
 
+    expect marks_row("ann") == "ann,missing,,,,,,,,5"
     expect extend("ann {time_of(receipts[5])}") == "Receipt 4 counts for marks."
     wait(5m)
     expect kept_answers() == ["4", "7"] and count_passed("ann") == 4
+    expect marks_row("ann").ends_with("passed,passed,passed,{time_of(receipts[5])},1")
   })
 }
 
@@ -823,5 +833,16 @@ test "an extension that's refused says why, and changes nothing" {
     reply = run_command("extend {arguments}")
     expect reply.exit_code == 1 and reply.stdout == "" and reply.stderr.contains(reason)
     expect (status("ann"), run_command("marks")) == before
+  })
+}
+
+test "an extension alone doesn't keep someone who has left the roster in the marks" {
+  with_daemon(() => {
+    main_host().move_clock(1h)
+    _ = extend("ann {far}")
+    _ = submit("bo", "late")
+    _ = serve_instead(assignment_file.replace(`"ann"`, `"al"`).replace(`"bo"`, `"bea"`), () => {
+      expect marks_row("ann") == "" and marks_row("bo") == "bo,missing,,,,,,,,1"
+    })
   })
 }

@@ -98,15 +98,20 @@ fn places(class: [Standing], name: Str) -> Text {
 pub fn marks(assignment: Assignment, state: State) -> Text {
   checks = assignment.checks().map(check => "{check.name}")
   var names = Set.of(assignment.students.map(student => "{student.name}"))
-  names.extend(state.students.all().keys())
+  for row in state.students.all() {
+    if not row.value().snapshots().is_empty() { names.add(row.key()) }
+  }
 
   var table = csv.Writer.for_programs(',', line_ending: :lf)
   var header: List<Text> = ["student", "state", "receipt", "received", "digest"]
   header.extend(checks)
-  table.write_row(header)
+  table.write_row(header + ["extension", "late"])
   for name in names.keys().sorted() {
-    var row = marks_row(name, state.student(name).marked)
+    student = state.student(name)
+    var row = marks_row(name, student.marked)
     row.grow_to(header.size, "")
+    row.push(student.extension.map(until => "{until}") else "")
+    row.push("{student.late.size}")
     table.write_row(row)
   }
 
