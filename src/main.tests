@@ -7,7 +7,8 @@ import sockets { Credentials, Descendants, Sockets }
 import tasks
 import time
 import server/scenarios {
-  CommandResult, HostProcess, checkpoint, main_host, run_command, start_command, wait, write_file,
+  CommandResult, HostProcess, checkpoint, main_host, run_command, start_command, wait, wait_for,
+  write_file,
 }
 
 with scenarios
@@ -844,5 +845,119 @@ test "an extension alone doesn't keep someone who has left the roster in the mar
     _ = serve_instead(assignment_file.replace(`"ann"`, `"al"`).replace(`"bo"`, `"bea"`), () => {
       expect marks_row("ann") == "" and marks_row("bo") == "bo,missing,,,,,,,,1"
     })
+  })
+}
+
+test "an extension survives a regrade, and a later deadline for everyone outranks it" {
+  with_daemon(() => {
+    main_host().move_clock(2h)
+    for answer in ["first", "second"] {
+      _ = submit("ann", answer)
+      wait(1m)
+    }
+
+    expect extend("ann 2027-03-01T10:00:00Z") == "Nothing counts for marks yet."
+    script("build", Script { code: 1 })
+    moved = assignment_file.replace("T10:00:00", "T11:00:30")
+    _ = serve_instead(moved, "--regrade", () => {
+      expect status("ann").starts_with("ann, hw1, due 2027-03-01T11:00:30.000Z\n")
+      expect marks_row("ann") == "ann,missing,,,,,,,2027-03-01T10:00:00.000Z,2"
+      expect extend("ann none") == "Nothing counts for marks yet."
+
+      // The regrade has dropped this snapshot's result too.
+      expect extend("ann 2027-03-01T11:00:30Z") == "Receipt 1 counts for marks."
+      wait(5m)
+      expect marks_row("ann").contains("failed with exit code 1,passed,passed")
+    })
+  })
+}
+
+test "an extension keeps a place or joins the back, and interrupts nobody else" {
+  four_students = assignment_file.replace(`1003}`, `1003}, {"name": "di", "user": 1004}`)
+  with_daemon(() => {
+    _ = serve_instead(four_students, "--workers 2", () => {
+      for i, name in ["cy", "bo", "di", "ann", "bo"] {
+        if i == 3 { main_host().move_clock(1h) }
+        _ = submit(name, "work")
+        wait(6s)
+      }
+
+      before = status("di")
+      expect extend("ann {far}") == "Receipt 4 counts for marks."
+      expect extend("bo {far} --replace") == "Receipt 5 counts for marks."
+      for i, name in ["bo", "di", "ann"] {
+        expect places(name) == "Long tests: number {i + 1} in line"
+      }
+
+      expect status("di") == before
+      wait(10m)
+      expect started().count("small") == 4 and started().count("build") == 5
+    })
+  })
+}
+
+test "a check that's running on a snapshot goes on when it's made to count" {
+  with_daemon(() => {
+    main_host().move_clock(1h)
+    _ = submit("ann", "late")
+    wait(1s)
+    _ = extend("ann {far}")
+    wait(5m)
+    expect started() == "build small large" and count_passed("ann") == 3
+  })
+}
+
+test "a submission that's still being saved during an extension counts" {
+  with_daemon(() => {
+    main_host().move_clock(1h)
+    for i in 0..20 { write_file("ann/{i}", "work") }
+    main_host().set_disk_fault(:slow(100ms))
+    submission = start_command("submit ann --student ann")
+    wait_for(1m, () => not kept_answers().is_empty())
+    expect extend("ann {far}") == "Nothing counts for marks yet."
+    expect submission.wait_for_exit(1m) == 0
+      and submission.stdout().starts_with("Receipt 1: on time")
+    wait(5m)
+    expect marks_row("ann").ends_with("passed,passed,passed,2100-01-01T05:00:00.000Z,0")
+  })
+}
+
+test "in whatever order submissions and extensions are saved, the last to arrive counts" {
+  with_daemon(workers: 2, () => {
+    for name in ["build", "small", "large"] { script(name, Script { steps: [:sleep(20ms)] }) }
+    main_host().move_clock(1h)
+    for i in 0..2 { write_file("try{i}/answer", "{i}") }
+    commands: List<Text> = [
+      "submit try0 --student ann",
+      "submit try1 --student ann",
+      "extend ann {far}",
+      "extend bo {far}",
+    ]
+    replies = simulate(only: [], () => tasks.map(commands, command => run_command(command)))
+    expect replies.all(reply => reply.exit_code == 0)
+
+    wait(5s)
+    expect kept_answers() == [if replies[0].stdout.starts_with("Receipt 2") { "0" } else { "1" }]
+    expect marks_row("ann").starts_with("ann,done,2,") and marks_row("ann").ends_with(",0")
+  })
+}
+
+test "whatever fails, an extension is saved whole or not at all, and a confirmed one is kept" {
+  with_daemon(() => {
+    for name in ["build", "small", "large"] { script(name, Script {}) }
+    _ = submit("ann", "on time")
+    main_host().move_clock(1h)
+    _ = submit("ann", "late")
+    wait(1s)
+    reply = simulate(() => run_command("extend ann {far} --replace"))
+    main_host().power_loss()
+    main_host().start()
+
+    is_extended = status("ann").contains("(extended)")
+    expect is_extended or reply.exit_code != 0
+    expect not (is_extended and reply.stderr.contains("nothing was changed"))
+    expect kept_answers().join(", ") == if is_extended { "late" } else { "late, on time" }
+    wait(5s)
+    expect marks_row("ann").starts_with(if is_extended { "ann,done,2," } else { "ann,done,1," })
   })
 }
