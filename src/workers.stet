@@ -56,7 +56,7 @@ fn Workers.run_checks(self, turn: Turn, cpus: [Int]) {
   for index in turn.work.first..turn.work.end {
     Outcome { verdict, output } = @run_unless_outdated(turn, @checks[index], cpus) catch e {
       check_not_stopping()
-      if database.state().is_outdated(turn) { return }
+      if e is Outdated(_) or database.state().is_outdated(turn) { return }
 
       // That's no fault of the student's, so there's no result, and they get another turn.
       Log.line("couldn't run {@checks[index].name} on snapshot {receipt.number}: {e}")
@@ -70,6 +70,10 @@ fn Workers.run_checks(self, turn: Turn, cpus: [Int]) {
   }
 }
 
+// A check was stopped for a later snapshot. The state may not show that by the time its copy has
+// been removed, since an extension can make its snapshot count meanwhile.
+data Outdated {}
+
 fn Workers.run_unless_outdated(self, turn: Turn, check: Check, cpus: [Int]) -> Outcome {
   // The check runs in a copy of the turn's snapshot.
   claim before checker.run(ran, place, _, _) {
@@ -81,6 +85,9 @@ fn Workers.run_unless_outdated(self, turn: Turn, check: Check, cpus: [Int]) -> O
     () => {
       @copy_snapshot(turn.work.receipt, folder)
       checker.run(check, folder, @tests, cpus)
+    } catch e {
+      if tasks.is_canceled() { fail Outdated {} }
+      fail e
     },
     () => wait_until(state => state.is_outdated(turn)),
   ) catch e {
