@@ -125,3 +125,11 @@ test "a place that an extension leaves with nothing to run is kept until its tur
   student.end_turn(:quick, 6)
   expect student.standing("ann", 2) == Standing { name: "ann", long: :ready(4) }
 }
+
+test "a late snapshot that was saved before there were extensions can be made to count" {
+  var run = Run(late(2), plan)
+  expect run.record(passed(2, 0))
+  var student = Student.upgrade(StudentV1 { late: run, quick: Place { ticket: 1 } })
+  student.extend(Extension { until: time_of(2) }, plan, 3)
+  expect student.marked?.results == [passed(2, 0)] and student.quick == Place { ticket: 1 }
+}
