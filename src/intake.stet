@@ -108,8 +108,8 @@ fn issue(edit state: State, assignment: Assignment, name: Str, submission: Submi
   // It's on time exactly if it arrived by the assignment's deadline, or by this student's
   // extension.
   claim result.receipt.is_on_time
-    == (submission.arrival.time <= assignment.deadline
-      or ((old state).row(name).extension is some(until) and submission.arrival.time <= until))
+    == (result.receipt.received <= assignment.deadline
+      or ((old state).row(name).extension is some(until) and result.receipt.received <= until))
 
   claim any State.submit(_, student, saved, plan) returned outdated {
     student == name

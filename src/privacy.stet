@@ -1,7 +1,9 @@
-// Proves that a student can't learn anyone else's receipts, output or verdicts by asking. Nothing
-// calls this code. Their place in line does depend on how far the others' checks have got.
+// Proves that a student can't learn anyone else's receipts, output, verdicts or extension by
+// asking. Nothing calls this code. Their place in line does depend on how far the others' checks
+// have got.
 import ./assignment { Assignment }
 import ./replies { Query }
+import ./report
 import ./run { Run }
 import ./state { State }
 import ./student { Student }
@@ -41,4 +43,21 @@ pub fn secrets_change_no_reply(
   prove class == other_class
   replies.to_query(assignment, one, :student(viewer), query)
     == replies.to_query(assignment, other, :student(viewer), query)
+}
+
+// An extension can also give someone a row, a place or more checks. Whatever else differs between
+// two states, only the paragraph about the viewer's place in line can show it.
+pub fn only_places_show_others(
+  assignment: Assignment,
+  one: State,
+  other: State,
+  viewer: Text,
+  query: Query,
+) -> Bool fails nothing {
+  proved require identical(one.row(viewer), other.row(viewer))
+  claim result
+
+  report.places(one.standings(), viewer) != report.places(other.standings(), viewer)
+    or replies.to_query(assignment, one, :student(viewer), query)
+      == replies.to_query(assignment, other, :student(viewer), query)
 }

@@ -7,14 +7,17 @@ pub data Night { me: Text, roster: List<Text>, workers: Size } where workers >= 
 
 pub type Event =
   | submit(name: Text, receipt: Receipt, plan: Plan)
+  | extend(name: Text, extension: Extension, plan: Plan)
   | record(name: Text, outcome: Result)
   | finish(worker: Int)  // The worker ends its turn, if it has one.
   | ask(worker: Int)     // It does the same, and then asks for another.
 
-// Anything may happen, except that the student submits on time again, which starts their wait anew.
+// Anything may happen, except that the student submits on time again or is given an extension,
+// either of which can start their wait anew.
 spec fn Night.allows(self, event: Event) -> Bool {
   match event {
     :submit(name, receipt, _) => @roster.has(name) and not (name == @me and receipt.is_on_time)
+    :extend(name, _, _) => @roster.has(name) and name != @me
     :ask(worker) => 0 <= worker < @workers
     :record(..) | :finish(_) => true
   }
@@ -96,6 +99,7 @@ fn State.play_stretch(edit self, night: Night, events: [Event]) {
 
     match event {
       :submit(name, receipt, plan) => @play_submit(night, name, receipt, plan)
+      :extend(name, extension, plan) => @play_extend(night, name, extension, plan)
       :record(name, outcome) => @play_record(night, name, outcome)
       :finish(worker) => @play_finish(night, worker)
       :ask(worker) => {
@@ -111,6 +115,14 @@ fn State.play_submit(edit self, night: Night, name: Text, receipt: Receipt, plan
   claim @suits(night) and loses_nothing(old self, self, night)
 
   _ = @submit(name, receipt, plan)
+  proof compare(old self, self, night.roster, night.me)
+}
+
+fn State.play_extend(edit self, night: Night, name: Text, extension: Extension, plan: Plan) {
+  proved require @suits(night) and night.allows(:extend(name, extension, plan))
+  claim @suits(night) and loses_nothing(old self, self, night)
+
+  _ = @extend(name, extension, plan) catch _ {}
   proof compare(old self, self, night.roster, night.me)
 }
 

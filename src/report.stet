@@ -74,7 +74,7 @@ fn verdict(given: Verdict) -> Text {
   }
 }
 
-fn places(class: [Standing], name: Str) -> Text {
+pub fn places(class: [Standing], name: Str) -> Text {
   own = class.first_where(standing => standing.name == name) else return ""
   var text = ""
   for (line, title) in [(Line.quick, "Quick checks"), (Line.long, "Long tests")] {

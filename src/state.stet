@@ -46,6 +46,14 @@ pub State is saved_state.Stored {
     )
     proved require kept_runs
 
+    extensions_are_honored = after.students.all_changes(
+      before.students,
+      (_, was, now) => is_overlooked(was) or not is_overlooked(now),
+    )
+    kept_extensions =
+      tx.keeps_rule("no snapshot that an extension covers is left late", extensions_are_honored)
+    proved require kept_extensions
+
     places_are_fair = after.students.all_changes(before.students, (_, was, now) => {
       is_fair(was?.quick, now?.quick, before.next_ticket, after.next_ticket)
         and is_fair(was?.long, now?.long, before.next_ticket, after.next_ticket)
@@ -87,6 +95,12 @@ fn is_kept(was: Run?, now: Run?, is_regraded: Bool) -> Bool {
   later = now else return false
   later.receipt == earlier.receipt
     and (is_regraded or (later.plan == earlier.plan and later.results.starts_with(earlier.results)))
+}
+
+// Whether one of their late snapshots arrived by the time of their extension.
+fn is_overlooked(row: Student?) -> Bool {
+  student = row else return false
+  student.extension is some(until) and student.late.any(run => run.receipt.received <= until)
 }
 
 // The tickets from `first_new` up to `end_new` are those that the change has issued.
@@ -139,6 +153,13 @@ pub fn State.submit(edit self, name: Str, receipt: Receipt, plan: Plan) -> List<
 
   claim @students.differs_only_at(old @students, name)
 
+  // A late snapshot goes only if a later one is on time, or if it's crowded out.
+  claim every run in (old self).row(name).late {
+    @row(name).late.has(run)
+      or run.receipt.number < marked_number(@row(name))
+      or is_crowded_out(run.receipt.number, @row(name).late)
+  }
+
   // It hands back just the snapshots that this student has no more use for.
   claim every number: Number {
     result.has(number)
@@ -157,6 +178,12 @@ pub fn State.submit(edit self, name: Str, receipt: Receipt, plan: Plan) -> List<
   had = student.snapshots() + [receipt.number]
   student.submit(receipt, plan, @new_ticket())
   kept = student.snapshots()
+  prove every number: Number {
+    if student.holds(number) {
+      number == receipt.number or (old self).row(name).holds(number)
+    }
+  }
+
   @students.put(name, student)
   @last_number = max(@last_number, receipt.number)
   had.filter(number => not kept.has(number))
@@ -391,6 +418,8 @@ pub fn State.resume(edit self) {
   for done, name in names {
     invariant if (old self).has_valid_counters() { @has_valid_counters() }
     invariant if (old self).has_own_numbers() { @has_own_numbers() }
+    invariant every other: Text { identical(@row(other).late, (old self).row(other).late) }
+    invariant every other in names[done..] { identical(@row(other), (old self).row(other)) }
     invariant every other: Text {
       if @row(other).is_running(:quick) or @row(other).is_running(:long) {
         names[done..].has(other)
@@ -401,6 +430,10 @@ pub fn State.resume(edit self) {
   }
 }
 
+spec fn has_same_receipts(was: [Run], now: [Run]) -> Bool {
+  was.size == now.size and every i, run in was { run.receipt == now[i].receipt }
+}
+
 pub fn State.regrade(edit self, plan: Plan) {
   claim if (old self).is_valid() { @is_valid() }
   claim if (old self).has_own_numbers() { @has_own_numbers() }
@@ -409,6 +442,9 @@ pub fn State.regrade(edit self, plan: Plan) {
   for name in @students.all().keys() {
     invariant if (old self).is_valid() { @is_valid() }
     invariant if (old self).has_own_numbers() { @has_own_numbers() }
+    invariant every other: Text {
+      has_same_receipts((old self).row(other).late, @row(other).late)
+    }
 
     ticket = @new_ticket()
     _ = @students.update(name, student => student.regrade(plan, ticket))

@@ -1,4 +1,4 @@
-import ./fixtures { late, on_time, passed, plan }
+import ./fixtures { late, on_time, passed, plan, time_of }
 
 test "a submission says which snapshots can go" {
   var state = State {}
@@ -41,6 +41,13 @@ test "no change can send a waiting student to the back, or let one in at the fro
   var early = Student.new()
   early.submit(on_time(3), plan, 0)
   expect not is_allowed(state => state.students.put("bo", early))
+}
+
+test "no change can save a snapshot as late if an extension covers it" {
+  var before = State {}
+  _ = before.extend("ann", Extension { until: time_of(2) }, plan)
+  expect not is_allowed_in(before, state => { _ = state.submit("ann", late(2), plan) })
+  expect is_allowed_in(before, state => { _ = state.submit("ann", late(3), plan) })
 }
 
 // Whether Ann's row may be swapped for one with these receipts and results, and the same places.
@@ -91,6 +98,7 @@ test "the night that's proved in progress.stet runs to its end" {
       :submit("ann", late(3 * i + 2), plan),
       :submit("bo", on_time(3 * i + 3), plan),
       :submit("cy", late(3 * i + 4), plan),
+      :extend("cy", Extension { until: time_of(3 * i + 4), may_replace: i % 2 == 0 }, plan),
     ]
     for worker in 0..night.workers { events.push(:ask(worker)) }
     events

@@ -98,7 +98,7 @@ pub fn Student.place(self, line: Line) -> Place? {
 // ## Submissions and results
 
 // Whether an on-time snapshot that arrived later outdates this one.
-pub fn Student.outdates(self, receipt: Receipt) -> Bool {
+pub spec fn Student.outdates(self, receipt: Receipt) -> Bool {
   receipt.number <= (@marked?.receipt.number else 0)
 }
 
@@ -128,12 +128,10 @@ pub fn Student.submit(edit self, receipt: Receipt, plan: Plan, ticket: Ticket) {
 
   // A late one is kept with those that were there, unless one of them is crowded out.
   claim if not receipt.is_on_time and not (old self).outdates(receipt) {
-    if not (old self).holds(receipt.number) {
-      every run: Run {
-        @late.has(run)
-          == (((old @late).has(run) or run == Run(receipt, plan))
-            and not is_crowded_out(run.receipt.number, @late))
-      }
+    every run: Run {
+      @late.has(run)
+        == (((old @late).has(run) or run == Run(receipt, plan))
+          and not is_crowded_out(run.receipt.number, @late))
     }
   }
 
@@ -150,7 +148,11 @@ pub fn Student.submit(edit self, receipt: Receipt, plan: Plan, ticket: Ticket) {
 
   claim @quick_round == old @quick_round and @extension == old @extension
 
-  if @outdates(receipt) { return }
+  if @marked is some(counted) and receipt.number <= counted.receipt.number { return }
+  if @late.any(run => run.receipt.number == receipt.number) {
+    panic("each receipt's number is new")
+  }
+
   if receipt.is_on_time {
     @marked = Run(receipt, plan)
     @long = @long else Place { ticket }
@@ -165,8 +167,7 @@ pub fn Student.submit(edit self, receipt: Receipt, plan: Plan, ticket: Ticket) {
 
 // With one too many, the last but one goes, so that the earliest ones and the latest stay.
 fn keep_late(edit late: List<Run>, take new: Run) {
-  at = late.find_where(run => new.receipt.number <= run.receipt.number) else late.size
-  if late.get(at)?.receipt.number == new.receipt.number { panic("each receipt has a new number") }
+  at = late.find_where(run => new.receipt.number < run.receipt.number) else late.size
   late.insert(at, new)
   if late.size > max_late { _ = late.remove(max_late - 1) }
 }
@@ -443,7 +444,7 @@ pub fn Student.end_turn(edit self, line: Line, ticket: Ticket) {
 
 // After a restart nothing is running, and an interrupted turn waits in the place that it had.
 pub fn Student.resume(edit self) {
-  claim identical(@marked, old @marked)
+  claim identical(@marked, old @marked) and identical(@late, old @late)
   claim every line: Line {
     if @place(line) is some(place) {
       not place.is_running and (old self).place(line)?.ticket == place.ticket
