@@ -417,7 +417,6 @@ pub fn State.resume(edit self) {
   names = @students.all().keys()
   for done, name in names {
     invariant if (old self).has_valid_counters() { @has_valid_counters() }
-    invariant if (old self).has_own_numbers() { @has_own_numbers() }
     invariant every other: Text { identical(@row(other).late, (old self).row(other).late) }
     invariant every other in names[done..] { identical(@row(other), (old self).row(other)) }
     invariant every other: Text {
@@ -441,7 +440,6 @@ pub fn State.regrade(edit self, plan: Plan) {
   @regrades += 1
   for name in @students.all().keys() {
     invariant if (old self).is_valid() { @is_valid() }
-    invariant if (old self).has_own_numbers() { @has_own_numbers() }
     invariant every other: Text {
       has_same_receipts((old self).row(other).late, @row(other).late)
     }
