@@ -20,7 +20,7 @@ None.
 ## Other rules that a user would notice
 - There's no grace period, and a submission's time is when the daemon has read its last byte, by the machine's clock. The deadline itself is on time. If the daemon is short of memory, a large submission may wait to be read.
 - Only `extend NAME TIME` makes a late receipt on time, and only one that was received by TIME. Moving the assignment's deadline or the clock doesn't. Nothing makes an on-time receipt late.
-- A submission is judged by the student's deadline as its receipt is saved, so one that's still being saved during an `extend` comes wholly after it. Among the student's own submissions, the order of arrival still decides.
+- `extend` first waits for those of the student's submissions that have arrived and are still being saved. One that arrives after the command is judged by the student's deadline as its receipt is saved.
 - Receipts are numbered in order of arrival, and numbers can be skipped. They're given again only if the store goes back to a backup. From those and their place in line, a student can tell how busy the rest of the class is.
 - A student's last on-time snapshot is kept, and up to five late ones: the four earliest and the latest. An on-time one drops all that arrived before it. The daemon's log has a line for every receipt and every extension.
 - A submission can have 16 MiB, in 2,000 files and folders, with paths of up to 1,024 bytes and 128 levels, and no control characters, apart from a Mac's Icon file. One with no files is refused. A refused one changes nothing.

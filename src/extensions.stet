@@ -1,9 +1,11 @@
 // Carries out the staff's `extend`, and replies once it's safely on disk.
 import error
+import tasks
 import time
 import server/rules
 import ./access { Caller, Denial }
 import ./assignment { Assignment }
+import ./intake
 import ./protocol { Reply }
 import ./report
 import ./run { Number, Plan }
@@ -57,6 +59,10 @@ pub fn grant(
   if until is some(moment) and moment < assignment.deadline {
     return :refused("that's before the assignment's deadline, {assignment.deadline}")
   }
+
+  // A late snapshot needs --replace to displace an on-time one, even one that's still being saved.
+  intake.wait_for_submissions(name)
+  if tasks.is_canceled() { return :refused("nothing was changed: it was interrupted") }
 
   saved = enter(name, Extension { until, may_replace }, assignment.plan()) catch e {
     return :refused(match e {

@@ -1,5 +1,6 @@
 // Takes a submission that has arrived, and issues its receipt once both are safely on disk.
 import error
+import tasks
 import server/rules
 import server/saved_state
 import ./assignment { Assignment }
@@ -12,9 +13,12 @@ pub data Arrival { number: Number, time: Moment }
 
 // A submission's time and order are settled as its last byte arrives, so a slow disk can't make it
 // late, and an early connection can't make it on time.
-pub shared port Arrivals = Counter { stamp }
+pub shared port Arrivals = Counter { stamp, begin_saving, end_saving, being_saved }
 
-pub type Counter { pub last_number: Size }
+pub data Counter {
+  last_number: Size,
+  saving: Map<Number, Text> = Map(),  // whose each submission is, until it has been saved
+}
 
 pub fn Counter.stamp(edit self) -> Arrival {
   // No number is given twice.
@@ -22,6 +26,33 @@ pub fn Counter.stamp(edit self) -> Arrival {
 
   @last_number += 1
   Arrival { number: @last_number, time: Clock.now() }
+}
+
+const save_ended = tasks.Notify.new()
+
+pub unique type Saving { number: Number } cleanup Arrivals.end_saving(number)
+
+pub fn Counter.begin_saving(edit self, name: Str, number: Number) -> Saving {
+  @saving[number] = name
+  Saving { number }
+}
+
+pub fn Counter.end_saving(edit self, number: Number) {
+  @saving.swap_remove(number)
+  save_ended.wake_all()
+}
+
+pub fn Counter.being_saved(self, name: Str) -> List<Number> {
+  @saving.filter_map((number, student) => if student == name { number } else { none })
+}
+
+// Waits until the student's submissions that have already arrived are saved or refused.
+pub fn wait_for_submissions(name: Str) {
+  arrived = Arrivals.being_saved(name)
+  _ = save_ended.wait_until(
+    forever,
+    () => not Arrivals.being_saved(name).any(number => arrived.has(number)),
+  )
 }
 
 pub type Failure = not_saved(Text) | unconfirmed
@@ -66,6 +97,7 @@ pub fn accept(
     result.number == arrival.number and result.received == arrival.time
   }
 
+  _saving = Arrivals.begin_saving(name, arrival.number)
   submission = keep(vault, arrival, contents) catch e {
     Log.line("a submission by {name} wasn't saved: {e}")
     vault.discard(arrival.number)

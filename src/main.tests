@@ -907,18 +907,42 @@ test "a check that's running on a snapshot goes on when it's made to count" {
   })
 }
 
+// Ann's submission arrives, and then isn't saved until the disk's fault is changed.
+fn start_stalled_submission() -> HostProcess {
+  for i in 0..20 { write_file("slow/{i}", "work") }
+  main_host().set_disk_fault(:slow(100ms))
+  submission = start_command("submit slow --student ann")
+  wait_for(1m, () => not kept_answers().is_empty())
+  main_host().set_disk_fault(:stalled("queue/snapshots/.partial-tree-of-1"))
+  wait(1s)
+  submission
+}
+
 test "a submission that's still being saved during an extension counts" {
   with_daemon(() => {
     main_host().move_clock(1h)
-    for i in 0..20 { write_file("ann/{i}", "work") }
-    main_host().set_disk_fault(:slow(100ms))
-    submission = start_command("submit ann --student ann")
-    wait_for(1m, () => not kept_answers().is_empty())
-    expect extend("ann {far}") == "Nothing counts for marks yet."
-    expect submission.wait_for_exit(1m) == 0
-      and submission.stdout().starts_with("Receipt 1: on time")
+    submission = start_stalled_submission()
+    extension = start_command("extend ann {far}")
+    expect extend("bo {far}") == "Nothing counts for marks yet."
+    main_host().set_disk_fault(:ok)
+    expect submission.wait_for_exit(1m) == 0 and submission.stdout().starts_with("Receipt 1: LATE")
+    expect extension.wait_for_exit(1m) == 0 and extension.stdout().contains("Receipt 1 counts")
     wait(5m)
     expect marks_row("ann").ends_with("passed,passed,passed,2100-01-01T05:00:00.000Z,0")
+  })
+}
+
+test "an on-time submission that's still being saved isn't displaced without --replace" {
+  with_daemon(() => {
+    submission = start_stalled_submission()
+    main_host().move_clock(1h)
+    expect submit("ann", "late").stdout.starts_with("Receipt 2: LATE")
+    extension = start_command("extend ann {far}")
+    wait(1s)
+    main_host().set_disk_fault(:ok)
+
+    expect submission.wait_for_exit(1m) == 0 and extension.wait_for_exit(1m) == 1
+    expect status("ann").contains("Counts for marks. Receipt 1: on time")
   })
 }
 
