@@ -199,6 +199,13 @@ pub fn State.extend(edit self, name: Str, extension: Extension, plan: Plan) -> L
     @row(name).extension == extension.until
   }
 
+  // The last late snapshot that it covers is the one that counts.
+  claim every at, run in (old self).row(name).late {
+    if succeeds and (old self).row(name).is_last_covered(at, extension.until) {
+      @row(name).marked == run.made_on_time(plan)
+    }
+  }
+
   // Without `may_replace`, nobody loses the snapshot that counts, or its results.
   claim if (old self).row(name).marked is some(counted) and not extension.may_replace {
     @row(name).marked == counted
@@ -244,7 +251,14 @@ spec fn State.is_ahead(self, name: Str, other: Str, line: Line) -> Bool {
 pub fn State.snapshots(self) -> List<Number> {
   claim every number: Number { result.has(number) == @needs(number) }
 
-  @students.all().values().flat_map(student => student.snapshots())
+  students = @students.all().values()
+
+  // This keeps the proof quick.
+  prove every student in students {
+    any name: Text { identical(@row(name), student) }
+  }
+
+  students.flat_map(student => student.snapshots())
 }
 
 // ## Turns
