@@ -23,7 +23,8 @@ Install the program as `gradeq`, with the folder tmp/main.foreign beside it as `
 | `submit FOLDER` | a student | Hands in the folder, and prints the receipt |
 | `status` | a student | Shows their receipts, their results so far and their place in line |
 | `serve FILE --data FOLDER` | the staff | Runs the daemon for one assignment. `--workers N` is how many checks run at once |
-| `marks` | the staff | Prints each student's last on-time receipt and its results, as CSV |
+| `marks` | the staff | Prints each student's last on-time receipt and its results, their extension and how many late snapshots they have, as CSV |
+| `extend NAME TIME` | the staff | Gives one student a later deadline, before or after they submit |
 | `confine PROGRAM …` | a check | Runs a student's program in a sandbox, or with `--build` their build |
 
 A student is known by their Unix user id. The staff are the daemon's own user and those under `staff`, and they can act for a student with `--student NAME`.
@@ -31,9 +32,20 @@ A student is known by their Unix user id. The staff are the daemon's own user an
 ## The assignment
 [example/course/hw1.json](example/course/hw1.json) has every field. Each check is a shell line that passes by exiting with 0. It runs in a fresh copy of the snapshot, with `$TESTS` naming the assignment file's folder. It's killed, with all that it started, after `seconds` by the clock or once its processes hold more than `memory_mib` together, counting a confined step's pipes and sockets as if they were full. The student sees the last 2,000 bytes of its output.
 
-To change the deadline or the roster, or after installing a new `gradeq`, restart the daemon. To change the checks, or to run them again after mending a script, restart it once with `--regrade`. The snapshots are plain folders in FOLDER/snapshots, named by their receipts' numbers.
+To change everyone's deadline or the roster, or after installing a new `gradeq`, restart the daemon. To change the checks, or to run them again after mending a script, restart it once with `--regrade`. The snapshots are plain folders in FOLDER/snapshots, named by their receipts' numbers.
 
 Back up the whole of FOLDER, since its store and its snapshots only make sense together. A start moves any snapshot that the store has no receipt for into FOLDER/unclaimed, and logs it. After a crash those can be deleted. After the store has been restored from a backup, they're the work that was handed in since, which the staff have to match with the log's receipts.
+
+## Extensions and late work
+    gradeq extend ann 2030-03-02T23:59:00-05:00
+
+TIME is written like the assignment's deadline. It may be in the past, but not before that deadline. It replaces any earlier extension, and `none` removes one. A student's deadline is the later of the assignment's and their extension.
+
+**Each student keeps up to five late snapshots: the four earliest and the latest.** Only the latest gets practice checks, and `status` lists the others. An on-time submission drops all the earlier ones.
+
+The last kept late snapshot that was received by TIME becomes on time, keeps its results and gets its remaining checks. Those before it are dropped. So to choose one, give the time on its receipt. If another snapshot already counts, the command is refused unless it has `--replace`. Shortening or removing an extension takes nothing back.
+
+Data from before there were extensions still opens. Once this version has used it, an older `gradeq` can't.
 
 ## Confining the student's steps
 **A check has the daemon's rights, so run each step that the student controls with `"$GRADEQ" confine`,** as the example does. That includes a compiler, since an `#include` can name any file. None of this needs privileges.
@@ -72,14 +84,20 @@ Quick checks go first, and long tests leave one worker free for them, unless the
 The proofs take the libraries' word for what the store and the disk do. Nothing is proved about the C in src/kernel, which is loaded into the program, and which sets up the sandbox and lists a process's descriptors. A claim about a result says nothing of a call that panics.
 
 **Receipts and snapshots**
-- A receipt is on time exactly if its time of arrival is no later than the deadline. It's issued only after two saves have succeeded: that folder's, and that receipt's in that student's name.
-- The submission becomes the student's on-time or late snapshot, unless one that arrived later has outdated it. No change alters its receipt or drops it, until a later one replaces it.
+- A new receipt is on time exactly if its time of arrival is no later than the assignment's deadline or the student's extension. It's issued only after two saves have succeeded: that folder's, and that receipt's in that student's name.
+- The submission becomes the student's on-time snapshot or one of their late ones. It's dropped only for a later one that's on time, or if it's late and falls between the four earliest that are kept and the latest. No change alters its receipt, except from late to on time.
 - A late submission never changes the on-time snapshot, its results or its place in the long line.
 - A submission deletes only the snapshots that it has outdated, or itself if it's known not to have been saved. No other student needs those, so long as every receipt has a new number. The counter never repeats one, but where it resumes after a restart is only tested.
 - Starting the daemon deletes no snapshot, and moves none that the store has a receipt for.
 
+**Extensions**
+- Only the staff's `extend` is saved, and only for the student whom they named, who is on the roster, with the time that they typed. The reply comes after the save.
+- The last kept late snapshot that was received by that time then counts, with its number, time, digest and results, and has a place in line for its remaining checks. No change leaves a snapshot late if its student's extension covers it.
+- Without `--replace`, the snapshot that counts and its results stay as they were. If that refuses the extension, the student's deadline and late snapshots do too.
+- It changes nobody else's extension, snapshots, results or places, and puts the student ahead of nobody in a line. It deletes only the snapshots that it has outdated.
+
 **Results**
-- A snapshot starts with no results, and takes only those that are labeled with its own number, one for each check. It keeps each one that it was waiting for, and only `--regrade` drops them.
+- A snapshot starts with no results, and takes only those that are labeled with its own number, one for each check. While it counts or is the latest late one, it keeps each one that it was waiting for, and only `--regrade` drops them.
 - A worker labels a result with the student, the snapshot and the check that it ran, and runs the check in the folder that it copied that snapshot to.
 - With no more workers than processors, the deal gives each worker a processor, and no two workers the same one. That a check starts there, stays there and gets its time is only tested.
 - A check that was seen to break a limit gets that verdict, however it exited. Seeing it, and killing it, are only tested.
@@ -89,22 +107,22 @@ The proofs take the libraries' word for what the store and the disk do. Nothing 
 - A free worker's turn goes to the first who is ready in a line, and is for their next checks. The choice of line follows "Whose turn it is", every quick turn is counted, and a turn is found whenever one could start.
 - No turn has a long test until its snapshot has all its quick results.
 - A student is running in a line exactly if one worker has their turn there.
-- Until a late snapshot has its quick results, its student is ready for a quick turn or is having one. That the turn comes is only tested.
+- Until their latest late snapshot has its quick results, a student is ready for a quick turn or is having one. That the turn comes is only tested.
 
-**The marks get finished, whatever anyone submits** (src/progress.stet). Call it a stretch when every worker has asked for a turn at least once. With n students, a student's last on-time snapshot has all its results after at most 2n² + 3n + 3 stretches for each check. Others may submit as often as they like meanwhile, and the student may submit late. The bound is a worst case, in which a round of quick turns comes before each long test ahead of theirs.
+**The marks get finished, whatever anyone submits** (src/progress.stet). Call it a stretch when every worker has asked for a turn at least once. With n students, a student's last on-time snapshot has all its results after at most 2n² + 3n + 3 stretches for each check. Others may submit and be given extensions as often as they like meanwhile, and the student may submit late. An extension of their own starts the count again. The bound is a worst case, in which a round of quick turns comes before each long test ahead of theirs.
 
 That proof runs the daemon's own changes to the saved state, in any order. It assumes that the workers keep asking for turns, that each of the student's own turns gives a result, and that the daemon doesn't restart, after which the count begins again. That the workers do all that is only tested.
 
 **Privacy**
 - A request is answered for the user that the kernel names. A student can submit and ask only for themselves, and `marks` is for the staff alone.
-- What a student is told by `status` or `marks`, refusals included, doesn't depend on anyone else's files, receipts, output or verdicts (src/privacy.stet). Their place in line does depend on how far the others' checks have got, and the proof says nothing of timing.
+- What a student is told by `status` or `marks`, refusals included, doesn't depend on anyone else's files, receipts, output or verdicts (src/privacy.stet). Another's extension can show only in their place in line, which also depends on how far the others' checks have got. The proof says nothing of timing.
 
 ## What's checked at run time
-Before each check, the snapshot's files are compared with the digest on its receipt. The rules that receipts, results and places are kept are checked at every save, as well as proved.
+Before each check, the snapshot's files are compared with the digest on its receipt. The rules that receipts, results and places are kept, and that no snapshot which an extension covers is left late, are checked at every save, as well as proved.
 
 ## What's only tested
-- In simulation: that receipts and results survive crashes, power cuts and a failing disk, that the workers finish the grading, that a verdict follows its check's exit code, that a start leaves the staff's own files alone, how memory is added up, the limit on a student's connections, the wording and layout of the reports, and the reasons that a submission is refused.
-- With the built program, in test/: the time and memory limits, including pipes and sockets, the sandbox and builds in it, each check's share of the processors, the example course, that a snapshot has the folder's bytes and times, a flood of connections, and a rush of 300 students.
+- In simulation: that receipts, results and extensions survive crashes, power cuts and a failing disk, that an extension survives `--regrade` and waits for a submission that's being saved, that the workers finish the grading, that a verdict follows its check's exit code, that a start leaves the staff's own files alone, how memory is added up, the limit on a student's connections, the wording and layout of the reports, and the reasons that a submission is refused.
+- With the built program, in test/: the time and memory limits, including pipes and sockets, the sandbox and builds in it, each check's share of the processors, the example course, that a snapshot has the folder's bytes and times, extensions over the largest snapshots, a flood of connections, and a rush of 300 students.
 - Telling students apart is tested with simulated user ids, and not with real accounts. The scripts run without root's capabilities, but as whoever starts them.
 
 ## Where things are
@@ -112,7 +130,7 @@ Before each check, the snapshot's files are compared with the digest on its rece
 |-|-|
 | run, student, rotation, state | The rules, and the saved state |
 | assignment, access | The staff's file, and who may do what |
-| snapshot, vault, scratch, intake | Folders, where they're kept, and receipts |
+| snapshot, vault, scratch, intake, extensions | Folders, where they're kept, receipts and extensions |
 | workers, processors, checker, output, memory | Running the checks |
 | confine, kernel | The sandbox. kernel.c and kernel/ are C, for the system calls that Stet can't make |
 | main, daemon, talk, protocol, replies, report, client | The commands and the socket |
