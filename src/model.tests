@@ -89,9 +89,10 @@ fn Model.start(edit self, workers: Int) -> (Text, Text, Int, Int)? {
   (name, "quick", graded.number, graded.done)
 }
 
-fn Model.count_result(edit self, name: Str, number: Int) {
-  if edit @marked.get(name) is some(graded) and graded.number == number { graded.done += 1 }
-  if edit @practice.get(name) is some(graded) and graded.number == number { graded.done += 1 }
+fn Model.count_result(edit self, name: Str, number: Int, check: Int) {
+  waiting = Graded { number, done: check }
+  if edit @marked.get(name) is some(graded) and graded == waiting { graded.done += 1 }
+  if edit @practice.get(name) is some(graded) and graded == waiting { graded.done += 1 }
 }
 
 fn Model.end(edit self, name: Str, line: Str) {
@@ -153,7 +154,7 @@ fn Both.finish_check(edit self, worker: Int) {
     @state.record(turn.student, passed(turn.work.receipt.number, turn.work.first))
   }
 
-  @model.count_result(turn.student, turn.work.receipt.number)
+  @model.count_result(turn.student, turn.work.receipt.number, turn.work.first)
   @turns[worker].work.first += 1
   if @turns[worker].work.first == turn.work.end { @end(worker) }
 }

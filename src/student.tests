@@ -133,3 +133,14 @@ test "a late snapshot that was saved before there were extensions can be made to
   student.extend(Extension { until: time_of(2) }, plan, 3)
   expect student.marked?.results == [passed(2, 0)] and student.quick == Place { ticket: 1 }
 }
+
+test "a snapshot that missed a result before it was made to count gets that check again" {
+  var student = after([late(1)])
+  _ = student.start_turn(:quick, 0)
+  student.submit(late(2), plan, 2)
+  expect not student.record(passed(1, 0))
+  student.extend(Extension { until: time_of(1) }, plan, 3)
+  expect not student.record(passed(1, 1))
+  student.end_turn(:quick, 4)
+  expect student.next_work(:quick) == Work { receipt: on_time(1), first: 0, end: 2 }
+}
