@@ -106,6 +106,15 @@ fn Model.end(edit self, name: Str, line: Str) {
   }
 }
 
+// An interrupted turn keeps its place, unless it had nothing left to run.
+fn Model.restart(edit self) {
+  for (name, line) in copy @running {
+    if line == "quick" and not @needs_quick(name) { @end(name, line) }
+  }
+
+  @running.clear()
+}
+
 // `turns` has each worker's turn, less the checks that it has finished.
 type Both { workers: Workers, state: State, model: Model = Model {}, turns: Map<Int, Turn> = Map() }
 
@@ -178,7 +187,7 @@ fn Both.step(edit self, step: Step) {
     :restart => {
       @state.resume()
       @turns.clear()
-      @model.running.clear()
+      @model.restart()
     }
   }
 }
