@@ -1,7 +1,7 @@
 # Notes
 
 ## Open questions
-None.
+- **Should work that failed a quick check get its long tests once the deadline has passed?** The ticket on skipping sets no end to it, but SPEC.md and rules 2 and 10 give the last on-time snapshot every check, and the ticket doesn't withdraw them. So for now it does: the tests are skipped only until that student's deadline, while they can still hand in a fix. To skip them for good, the owner would have to change the spec and those rules.
 
 ## Rules that must always hold
 1. If I got a receipt, my submission is kept, whatever happens to the daemon afterward.
@@ -16,6 +16,8 @@ None.
 10. When I'm given an extension, the last of my kept snapshots that arrived by my new deadline counts and gets every check, whether I submitted before or after the staff's command.
 11. My snapshot that counts is replaced only by my own later on-time submission, or by the staff's `--replace` in my name.
 12. Another student's extension never changes my deadline, snapshots or results, never moves them ahead of me in a line where I was waiting, and can't be seen by me except through my place in line.
+13. While I'm still fixing work that failed a quick check, its long tests keep nobody waiting.
+14. If my snapshot that counts passed all its quick checks, none of its long tests is skipped.
 
 ## Other rules that a user would notice
 - There's no grace period, and a submission's time is when the daemon has read its last byte, by the machine's clock. The deadline itself is on time. If the daemon is short of memory, a large submission may wait to be read.
@@ -29,8 +31,10 @@ None.
 - Only the latest late snapshot gets checks, and only the quick ones, so a student who is only ever late has no marks. An earlier one keeps the results that it had, in case it's made to count.
 - A running check is stopped if its snapshot is replaced, or is late and no longer the latest. That turn counts as taken.
 - When an extension makes a snapshot count, the student keeps any place that they have, and joins the back of any other line that they need. If that leaves them a place with no quick checks to run, it lasts until their turn, which runs nothing.
-- A failed quick check doesn't stop the other checks, or the long tests.
-- A place in the long line is held from the first on-time submission. Others pass it only while its student's quick checks are unfinished.
+- If the snapshot that counts has any verdict but `passed` for a quick check, its long tests are skipped up to and including its student's deadline, by the machine's clock. Its other quick checks still run. A failed long test stops nothing, and nor does a practice snapshot's failure.
+- After that deadline, the skipped tests run from the place that the student kept. They first wait for any submission that arrived by then and is still being saved, since it may be the fix.
+- If an extension or a new deadline gives the student time again, the remaining long tests are skipped again. One that's running is finished, and the results that are in are kept. A snapshot that has them all is `done`.
+- A place in the long line is held from the first on-time submission. Others pass it only while its student's quick checks are unfinished or their long tests are being skipped, and it still counts in the numbers that others see.
 - A check that the machine couldn't run, or that a restart interrupted, gets no result and is run again. So is one whose stored snapshot no longer matches its receipt, until the staff restore it. The log says why.
 - Memory is the resident memory, page tables and swap of all of a check's processes, sampled every 50 ms, so a check can be over its limit briefly before it's killed. One with thousands of threads or descriptors is sampled less often, so that it takes about a tenth of a processor to watch. Pages that several of them share count for each.
 - In a confined step, each pipe and socket also counts for all that it could hold, even if it's empty: 64 KiB for a pipe, and twice `net.core.wmem_default` for a socket, which is usually 416 KiB. Each thread counts for 32 KiB, and each descriptor for 8 KiB. A process that runs a file which it can't read can't be measured, and is out of memory. Buffers that a program hides on purpose aren't counted, which is an accepted limit.
