@@ -39,6 +39,7 @@ pub fn serve(assignment_file: Path, data: Path, socket_path: Path, options: Opti
       workers = Workers {
         count: options.workers,
         checks: assignment.checks(),
+        deadline: assignment.deadline,
         vault,
         scratch: Scratch.open("{data}/scratch"),
         tests,

@@ -34,12 +34,12 @@ const assignment_file = `
 fn script(command: Str, plays: Script) { Exec.register("/bin/sh", plays, [command]) }
 
 // Unless a test says otherwise, the quick check passes in 5 s, and each long test in a minute.
-fn with_daemon(workers: Int = 1, scene: fn()) {
+fn with_daemon(workers: Int = 1, assignment: Str = assignment_file, scene: fn()) {
   scenarios.run(
     main,
     autostart: false,
     settings: ["GRADEQ_SOCKET=socket"],
-    files: [("hw1.json", assignment_file), ("/proc/thread-self/children", "")],
+    files: [("hw1.json", assignment), ("/proc/thread-self/children", "")],
     () => {
       script("build", Script { steps: [:sleep(5s)] })
       for name in ["small", "large"] { script(name, Script { steps: [:sleep(1m)] }) }
@@ -56,6 +56,8 @@ fn submit(name: Str, answer: Str) -> CommandResult {
   write_file("{name}/answer", answer)
   run_command("submit {name} --student {name}")
 }
+
+fn pass_deadline() { main_host().move_clock(1h) }
 
 fn status(name: Str) -> Text { run_command("status --student {name}").stdout }
 
@@ -268,17 +270,17 @@ fn count_passed(name: Str) -> Int { status(name).count(": passed") }
 
 test "status shows the results so far, with output that's safe to print" {
   with_daemon(() => {
-    script("build", Script { code: 2, steps: [:stdout("oops\n\u{1b}[2Jagain\n")] })
+    script("small", Script { code: 2, steps: [:sleep(1m), :stdout("oops\n\u{1b}[2Jagain\n")] })
     receipt = submit("ann", "work").stdout
     wait(90s)
     expect status("ann") == """
       ann, hw1, due 2027-03-01T10:00:00.000Z
 
       Counts for marks. {receipt.trim()}
-        build: failed with exit code 2
+        build: passed
+        small: failed with exit code 2
           | oops
           | \u{fffd}[2Jagain
-        small: passed
         large: no result yet
 
       Long tests: running now
@@ -344,6 +346,14 @@ test "whatever fails while it's being graded, the last snapshot gets every resul
     })
 
     wait(3m)  // A check that hangs has two minutes.
+
+    // If a fault killed the quick check or ran it out of time, the rest wait for the deadline.
+    if not status("ann").contains("build: passed") {
+      expect places("ann").starts_with("Long tests: number 1 in line, ")
+      pass_deadline()
+      wait(5s)
+    }
+
     expect not status("ann").contains("no result yet") and places("ann") == "All checks are done."
   })
 }
@@ -453,7 +463,9 @@ test "a student submits in their own name only" {
 
 test "whatever Bo handed in, and however it did, Ann is told the same" {
   (answer, code) = each(("right", 0), ("a wrong answer", 3))
-  with_daemon(() => {
+  with_daemon(workers: 2, () => {
+    _ = submit("cy", "right")
+    wait(10s)  // Bo will wait behind this long test, whether or not his are skipped.
     script("build", Script { code, steps: [:stdout(answer), :sleep(5s)] })
     _ = submit("bo", answer)
     wait(10s)
@@ -461,10 +473,11 @@ test "whatever Bo handed in, and however it did, Ann is told the same" {
     write_file("work/answer", "right")
     receipt = run_as(1001, "submit work").stdout
     expect receipt.lines().filter(line => not line.contains("received")) == [
-      "Receipt 2: on time",
+      "Receipt 3: on time",
       "  1 file, 5 bytes",
       "  digest 699a7002819d6db634149ad18e8ffcbf0c7cd08407a576ad9347eec78c4a2273",
     ]
+    wait(1s)
     expect run_as(1001, "status").stdout == """
       ann, hw1, due 2027-03-01T10:00:00.000Z
 
@@ -473,8 +486,8 @@ test "whatever Bo handed in, and however it did, Ann is told the same" {
         small: no result yet
         large: no result yet
 
-      Quick checks: number 1 in line
-      Long tests: number 1 in line, after your quick checks
+      Quick checks: running now
+      Long tests: number 2 in line, after your quick checks
 
       """
 
@@ -983,5 +996,135 @@ test "whatever fails, an extension is saved whole or not at all, and a confirmed
     expect kept_answers().join(", ") == if is_extended { "late" } else { "late, on time" }
     wait(5s)
     expect marks_row("ann").starts_with(if is_extended { "ann,done,2," } else { "ann,done,1," })
+  })
+}
+
+// ## Skipping long tests
+
+// It has the example course's checks.
+const example_course = `
+  {
+    "name": "hw1",
+    "deadline": "2027-03-01T10:00:00Z",
+    "quick": [
+      {"name": "builds", "command": "builds", "seconds": 20, "memory_mib": 512},
+      {"name": "sample", "command": "sample", "seconds": 20, "memory_mib": 512}
+    ],
+    "long": [{"name": "large", "command": "large", "seconds": 120, "memory_mib": 512}],
+    "students": [
+      {"name": "ann", "user": 1001},
+      {"name": "bo", "user": 1002},
+      {"name": "cy", "user": 1003},
+      {"name": "di", "user": 1004}
+    ]
+  }
+  `
+
+type Quality = correct | broken
+
+// Submits to the example course, and leaves time for the quick checks.
+fn hand_in(name: Str, quality: Quality) -> Text {
+  for check in ["builds", "sample"] {
+    script(check, Script { code: if quality is :broken { 1 } else { 0 } })
+  }
+
+  receipt = submit(name, quality.name).stdout
+  wait(2s)
+  receipt
+}
+
+test "others pass broken work in the long line, and its fix is tested from the same place" {
+  with_daemon(workers: 2, example_course, () => {
+    for name in ["cy", "ann", "bo", "di"] {
+      _ = hand_in(name, if name == "ann" { :broken } else { :correct })
+    }
+
+    expect places("cy") == "Long tests: running now"
+    for i, name in ["ann", "bo", "di"] {
+      expect places(name).starts_with("Long tests: number {i + 1} in line")
+    }
+
+    wait(1m)
+    expect places("bo") == "Long tests: running now"
+    _ = hand_in("ann", :correct)
+    wait(1m)
+    expect places("ann") == "Long tests: running now"
+    expect places("di") == "Long tests: number 1 in line"
+  })
+}
+
+test "a failed long test doesn't stop the next" {
+  two_long = example_course.replace(
+    `"long": [`,
+    `"long": [{"name": "small", "command": "small", "seconds": 120, "memory_mib": 512}, `,
+  )
+
+  with_daemon(assignment: two_long, () => {
+    script("small", Script { code: 1 })
+    _ = hand_in("ann", :correct)
+    wait(2m)
+    expect marks_row("ann").starts_with("ann,done,1,")
+    expect marks_row("ann").ends_with(",passed,passed,failed with exit code 1,passed,,0")
+  })
+}
+
+test "broken practice doesn't hold up the long tests of the snapshot that counts" {
+  with_daemon(workers: 2, example_course, () => {
+    for name in ["bo", "ann"] { _ = hand_in(name, :correct) }
+    expect places("bo") == "Long tests: running now"
+    pass_deadline()
+    expect hand_in("ann", :broken).starts_with("Receipt 3: LATE")
+    expect status("ann").count("failed with exit code 1") == 2
+    wait(2m)
+    expect marks_row("ann").starts_with("ann,done,2,")
+    expect marks_row("ann").ends_with(",passed,passed,passed,,1")
+  })
+}
+
+// Sets the machine's clock to this long after the assignment's deadline.
+fn set_clock(offset: Duration) {
+  main_host()
+    .move_clock(Moment.from_seconds(1_803_895_200) + offset - Moment.from_ms(checkpoint().at))
+}
+
+test "broken work that was never fixed gets its long tests after the deadline, unprompted" {
+  with_daemon(workers: each(1, 3), example_course, () => {
+    set_clock(-1m)
+    _ = hand_in("ann", :broken)
+    wait(55s)
+    expect started() == "builds sample"
+
+    // The deadline may also pass while the daemon is down.
+    is_down = each(true, false)
+    if is_down { main_host().kill() }
+    wait(4s)
+    if is_down { main_host().start() }
+    wait(1s)
+    expect started() == "builds sample large"
+    wait(1m)
+    expect marks_row("ann").starts_with("ann,done,1,")
+    expect marks_row("ann").ends_with("exit code 1,passed,,0")
+  })
+}
+
+test "each student's long tests are skipped until their own deadline, as the staff change it" {
+  with_daemon(workers: 2, example_course, () => {
+    script("large", Script {})
+    names = ["ann", "bo", "cy", "di"]
+    for name in names { _ = hand_in(name, :broken) }
+    for name in ["bo", "cy", "di"] { _ = extend("{name} {far}") }
+    pass_deadline()
+    wait(2s)
+    expect names.map(name => count_passed(name)) == [1, 0, 0, 0]
+
+    _ = extend("bo 2027-03-01T10:01:00Z")
+    wait(10s)
+    expect names.map(name => count_passed(name)) == [1, 0, 0, 0]
+    wait(1m)
+    expect names.map(name => count_passed(name)) == [1, 1, 0, 0]
+
+    _ = extend("cy {each("none", "2027-03-01T10:00:30Z")}")
+    wait(2s)
+    expect names.map(name => count_passed(name)) == [1, 1, 1, 0]
   })
 }

@@ -1,9 +1,9 @@
 // Compares the state with a plain model, which keeps each line as a list of names. The workers'
 // changes are all made twice, as they are after a save whose outcome is unknown.
-import ./fixtures { late, on_time, passed, plan, time_of }
+import ./fixtures { failed, late, on_time, passed, plan, time_of }
 import ./run { Run }
 import ./state { State, Turn }
-import ./student { Extension }
+import ./student { Extension, Timing }
 
 type Who = ann | bo | cy
 type Workers = Int where 1 <= it <= 3
@@ -15,11 +15,16 @@ type Step =
   | extend(Who, receipts_ago: u8, may_replace: Bool)
   | start
   | finish_check(worker: u8)
+  | fail_check(worker: u8)
+  | set_clock(u8)
   | give_up(worker: u8)
   | restart
 
 // The fixtures' plan has two quick checks and two long tests.
-data Graded { number: Int, done: Int = 0 }
+data Graded { number: Int, done: Int = 0, failures: List<Int> = [] }
+
+// Times are in seconds, as for `time_of`.
+const deadline = 2
 
 type Model {
   marked: Map<Text, Graded> = Map(),
@@ -29,6 +34,8 @@ type Model {
   long_line: List<Text> = [],
   running: List<(Text, Text)> = [],  // each a name and "quick" or "long"
   quick_since_long: Set<Text> = Set(),
+  extensions: Map<Text, Int> = Map(),
+  now: Int = 0,
 }
 
 fn Model.submit(edit self, name: Str, number: Int, is_late: Bool) {
@@ -53,8 +60,12 @@ fn Model.late(self, name: Str) -> List<Graded> {
 // The extension lasts until the time of receipt `until`. Returns false if it's refused.
 fn Model.extend(edit self, name: Str, until: Int, may_replace: Bool) -> Bool {
   kept = @late(name)
+  if kept.any(graded => graded.number <= until) and @marked.has(name) and not may_replace {
+    return false
+  }
+
+  @extensions[name] = until
   chosen = kept.last_where(graded => graded.number <= until) else return true
-  if @marked.has(name) and not may_replace { return false }
   @marked[name] = chosen
   @also_kept[name].retain(graded => graded.number > until)
   if @practice[name] == chosen { @practice.swap_remove(name) }
@@ -69,10 +80,16 @@ fn Model.needs_quick(self, name: Str) -> Bool {
   @done(name) < 2 or (@practice.get(name)?.done else 2) < 2
 }
 
+fn Model.may_start_long(self, name: Str) -> Bool {
+  can_fix = @now <= deadline or @now <= (@extensions.get(name) else deadline)
+  @done(name) >= 2 and not (can_fix and @marked[name].failures.any(check => check < 2))
+}
+
 // Returns the name, the line, the snapshot and the first check.
 fn Model.start(edit self, workers: Int) -> (Text, Text, Int, Int)? {
   quick = copy @quick_line.first_where(name => not @running.has((name, "quick")))
-  long = copy @long_line.first_where(name => not @running.has((name, "long")) and @done(name) >= 2)
+  long =
+    copy @long_line.first_where(name => not @running.has((name, "long")) and @may_start_long(name))
   has_room = @running.count(turn => turn.1 == "long") < max(workers - 1, 1)
   quick_is_first = quick is some(name) and not @quick_since_long.has(name)
   if long is some(name) and has_room and not quick_is_first {
@@ -89,10 +106,15 @@ fn Model.start(edit self, workers: Int) -> (Text, Text, Int, Int)? {
   (name, "quick", graded.number, graded.done)
 }
 
-fn Model.count_result(edit self, name: Str, number: Int, check: Int) {
-  waiting = Graded { number, done: check }
-  if edit @marked.get(name) is some(graded) and graded == waiting { graded.done += 1 }
-  if edit @practice.get(name) is some(graded) and graded == waiting { graded.done += 1 }
+fn Model.count_result(edit self, name: Str, number: Int, check: Int, passes: Bool) {
+  if edit @marked.get(name) is some(graded) { graded.count_result(number, check, passes) }
+  if edit @practice.get(name) is some(graded) { graded.count_result(number, check, passes) }
+}
+
+fn Graded.count_result(edit self, number: Int, check: Int, passes: Bool) {
+  if @number != number or @done != check { return }
+  @done += 1
+  if not passes { @failures.push(check) }
 }
 
 fn Model.end(edit self, name: Str, line: Str) {
@@ -143,27 +165,28 @@ fn Both.compare_snapshots(self) {
 }
 
 fn graded_of(run: Run) -> Graded {
-  Graded { number: run.receipt.number, done: run.results.size }
+  failures = run.results.filter(it => it.verdict is not :passed).map(it => Int(it.check))
+  Graded { number: run.receipt.number, done: run.results.size, failures }
 }
 
 fn Both.start(edit self) {
   worker = [0, 1, 2].find_where(n => n < @workers and not @turns.has(n)) else return
-  turn = @state.start_turn(worker, @workers)
-  expect @state.start_turn(worker, @workers) == turn
+  timing = Timing { now: time_of(@model.now), deadline: time_of(deadline) }
+  turn = @state.start_turn(worker, @workers, timing)
+  expect @state.start_turn(worker, @workers, timing) == turn
   expect turn.map(
     it => (it.student, copy it.line.name, Int(it.work.receipt.number), Int(it.work.first))
   ) == @model.start(@workers)
   if turn is some(started) { @turns[worker] = started }
 }
 
-fn Both.finish_check(edit self, worker: Int) {
+fn Both.finish_check(edit self, worker: Int, passes: Bool = true) {
   turn = copy (@turns.get(worker) else return)
   if turn.work.first == turn.work.end { return @end(worker) }
-  for _ in 0..2 {
-    @state.record(turn.student, passed(turn.work.receipt.number, turn.work.first))
-  }
-
-  @model.count_result(turn.student, turn.work.receipt.number, turn.work.first)
+  (number, check) = (turn.work.receipt.number, turn.work.first)
+  outcome = if passes { passed(number, check) } else { failed(number, check) }
+  for _ in 0..2 { @state.record(turn.student, outcome) }
+  @model.count_result(turn.student, number, check, passes)
   @turns[worker].work.first += 1
   if @turns[worker].work.first == turn.work.end { @end(worker) }
 }
@@ -183,6 +206,8 @@ fn Both.step(edit self, step: Step) {
       @extend(who.name, @state.last_number - Int(ago) % 8, may_replace)
     :start => @start()
     :finish_check(n) => @finish_check(Int(n) % @workers)
+    :fail_check(n) => @finish_check(Int(n) % @workers, passes: false)
+    :set_clock(n) => @model.now = Int(n) % 6
     :give_up(n) => @end(Int(n) % @workers)
     :restart => {
       @state.resume()
@@ -203,6 +228,9 @@ test "turns follow the model, and the marks get done while late work pours in" (
     if step is not :restart { both.start() }
   }
 
+  // Everyone's deadline passes.
+  both.model.now = deadline + both.state.last_number + 1
+
   // At most 6 long tests are left. Before each, every student can have one quick turn.
   for _ in 0..60 {
     for who in Who.all { both.submit(who.name, true) }
@@ -214,7 +242,12 @@ test "turns follow the model, and the marks get done while late work pours in" (
     marked = both.state.student(who.name).marked
     expect marked?.receipt.number == both.model.marked.get(who.name)?.number
     if marked is some(run) {
-      expect run.results == [0, 1, 2, 3].map(i => passed(run.receipt.number, i))
+      (number, failures) = (run.receipt.number, both.model.marked[who.name].failures)
+      expect run.results == [0, 1, 2, 3].map(i => if failures.has(i) {
+        failed(number, i)
+      } else {
+        passed(number, i)
+      })
     }
   }
 }

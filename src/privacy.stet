@@ -6,7 +6,7 @@ import ./replies { Query }
 import ./report
 import ./run { Run }
 import ./state { State }
-import ./student { Student }
+import ./student { Student, Timing }
 
 // The receipts, with their times, sizes and digests, may differ, and so may every result.
 spec fn are_as_far(one: Run?, other: Run?) -> Bool {
@@ -35,14 +35,16 @@ pub fn secrets_change_no_reply(
   other: State,
   viewer: Text,
   query: Query,
+  now: Moment,
 ) -> Bool fails nothing {
   proved require differ_only_in_secrets(one, other, viewer)
   claim result
 
-  (class, other_class) = (one.standings(), other.standings())
+  timing = Timing { now, deadline: assignment.deadline }
+  (class, other_class) = (one.standings(timing), other.standings(timing))
   prove class == other_class
-  replies.to_query(assignment, one, :student(viewer), query)
-    == replies.to_query(assignment, other, :student(viewer), query)
+  replies.to_query(assignment, one, :student(viewer), query, now)
+    == replies.to_query(assignment, other, :student(viewer), query, now)
 }
 
 // An extension can also give someone a row, a place or more checks. Whatever else differs between
@@ -53,11 +55,13 @@ pub fn only_places_show_others(
   other: State,
   viewer: Text,
   query: Query,
+  now: Moment,
 ) -> Bool fails nothing {
   proved require identical(one.row(viewer), other.row(viewer))
   claim result
 
-  report.places(one.standings(), viewer) != report.places(other.standings(), viewer)
-    or replies.to_query(assignment, one, :student(viewer), query)
-      == replies.to_query(assignment, other, :student(viewer), query)
+  timing = Timing { now, deadline: assignment.deadline }
+  report.places(one.standings(timing), viewer) != report.places(other.standings(timing), viewer)
+    or replies.to_query(assignment, one, :student(viewer), query, now)
+      == replies.to_query(assignment, other, :student(viewer), query, now)
 }

@@ -3,14 +3,14 @@
 part of state
 
 // One student, `me`, in a class where anyone on the roster may submit.
-pub data Night { me: Text, roster: List<Text>, workers: Size } where workers >= 1
+pub data Night { me: Text, roster: List<Text>, workers: Size, deadline: Moment } where workers >= 1
 
 pub type Event =
   | submit(name: Text, receipt: Receipt, plan: Plan)
   | extend(name: Text, extension: Extension, plan: Plan)
   | record(name: Text, outcome: Result)
-  | finish(worker: Int)  // The worker ends its turn, if it has one.
-  | ask(worker: Int)     // It does the same, and then asks for another.
+  | finish(worker: Int)            // The worker ends its turn, if it has one.
+  | ask(worker: Int, now: Moment)  // It does the same, and then asks for another.
 
 // Anything may happen, except that the student submits on time again or is given an extension,
 // either of which can start their wait anew.
@@ -18,14 +18,16 @@ spec fn Night.allows(self, event: Event) -> Bool {
   match event {
     :submit(name, receipt, _) => @roster.has(name) and not (name == @me and receipt.is_on_time)
     :extend(name, _, _) => @roster.has(name) and name != @me
-    :ask(worker) => 0 <= worker < @workers
+    :ask(worker, _) => 0 <= worker < @workers
     :record(..) | :finish(_) => true
   }
 }
 
 // A stretch is any number of events, during which every worker asks for a turn at least once.
 spec fn Night.is_stretch(self, events: [Event]) -> Bool {
-  events.all(event => @allows(event)) and every worker in 0..@workers { events.has(:ask(worker)) }
+  events.all(event => @allows(event)) and every worker in 0..@workers {
+    any event in events { event is :ask(asker, _) and asker == worker }
+  }
 }
 
 // A long test may wait for one of each student's, and each of those for a round of quick turns.
@@ -94,7 +96,7 @@ fn State.play_stretch(edit self, night: Night, events: [Event]) {
   for done, event in events {
     invariant @suits(night) and loses_nothing(old self, self, night)
     invariant gains(old self, self, night) or every i in 0..done {
-      if events[i] is :ask(worker) { not (old self).waits_for(worker, night.me) }
+      if events[i] is :ask(worker, _) { not (old self).waits_for(worker, night.me) }
     }
 
     match event {
@@ -102,9 +104,9 @@ fn State.play_stretch(edit self, night: Night, events: [Event]) {
       :extend(name, extension, plan) => @play_extend(night, name, extension, plan)
       :record(name, outcome) => @play_record(night, name, outcome)
       :finish(worker) => @play_finish(night, worker)
-      :ask(worker) => {
+      :ask(worker, now) => {
         @play_finish(night, worker)
-        @play_start(night, worker)
+        @play_start(night, worker, now)
       }
     }
   }
@@ -153,11 +155,11 @@ fn State.play_finish(edit self, night: Night, worker: Int) {
   proof compare(old self, self, night.roster, night.me)
 }
 
-fn State.play_start(edit self, night: Night, worker: Int) {
-  proved require @suits(night) and night.allows(:ask(worker)) and @turns.row(worker) is none
+fn State.play_start(edit self, night: Night, worker: Int, now: Moment) {
+  proved require @suits(night) and night.allows(:ask(worker, now)) and @turns.row(worker) is none
   claim @suits(night) and loses_nothing(old self, self, night)
   claim if (old self).waits_for(worker, night.me) { gains(old self, self, night) }
 
-  _ = @start_turn(worker, night.workers)
+  _ = @start_turn(worker, night.workers, Timing { now, deadline: night.deadline })
   proof compare(old self, self, night.roster, night.me)
 }

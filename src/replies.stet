@@ -7,14 +7,20 @@ import ./state { State }
 
 pub type Query = status(student: Text?) | marks
 
-pub fn to_query(assignment: Assignment, state: State, caller: Caller, query: Query) -> Reply {
+pub fn to_query(
+  assignment: Assignment,
+  state: State,
+  caller: Caller,
+  query: Query,
+  now: Moment,
+) -> Reply {
   // The marks are for the staff alone.
   claim if query is :marks { (result is :done(_)) == (caller is :staff) }
 
   // A student gets their own status, and nobody else's.
   claim if query is :status(named) and caller is :student(own) {
     if named is none or named == own {
-      result is :done(text) and text == report.status(assignment, state, own)
+      result is :done(text) and text == report.status(assignment, state, own, now)
     } else {
       result is :refused(_)
     }
@@ -23,7 +29,7 @@ pub fn to_query(assignment: Assignment, state: State, caller: Caller, query: Que
   match query {
     :status(named) => {
       name = caller.acting_for(assignment, named) catch denial { return :refused(denial.message) }
-      :done(report.status(assignment, state, name))
+      :done(report.status(assignment, state, name, now))
     }
     :marks => {
       if caller is not :staff { return :refused(Denial.not_staff.message) }

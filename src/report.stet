@@ -5,7 +5,7 @@ import ./assignment { Assignment }
 import ./rotation { Line, Standing }
 import ./run { Receipt, Run, Verdict }
 import ./state { State }
-import ./student { Student }
+import ./student { Student, Timing }
 
 pub fn receipt(issued: Receipt) -> Text {
   """
@@ -25,7 +25,8 @@ pub fn extension(assignment: Assignment, name: Str, student: Student) -> Text {
 }
 
 // The student's receipts, their results so far, and where they are in each line.
-pub fn status(assignment: Assignment, state: State, name: Str) -> Text {
+pub fn status(assignment: Assignment, state: State, name: Str, now: Moment) -> Text {
+  timing = Timing { now, deadline: assignment.deadline }
   student = state.student(name)
   deadline = student.deadline(assignment.deadline)
   remark = if deadline > assignment.deadline { " (extended)" } else { "" }
@@ -42,7 +43,7 @@ pub fn status(assignment: Assignment, state: State, name: Str) -> Text {
     }
   }
 
-  text + places(state.standings(), name)
+  text + places(state.standings(timing), name)
 }
 
 fn results(assignment: Assignment, run: Run) -> Text {

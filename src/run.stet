@@ -59,6 +59,10 @@ pub fn Run.made_on_time(self, plan: Plan) -> Run {
 pub fn Run.has_quick_results(self) -> Bool { @results.size >= @plan.quick }
 pub fn Run.is_complete(self) -> Bool { @results.size == @plan.total }
 
+pub fn Run.has_failed_quick_check(self) -> Bool {
+  @results.any(result => result.check < @plan.quick and result.verdict is not :passed)
+}
+
 pub spec fn Run.awaits(self, snapshot: Int, check: Int) -> Bool {
   snapshot == @receipt.number and check == @results.size < @plan.total
 }

@@ -6,7 +6,7 @@ import server/store
 import ./assignment { Scheme }
 import ./rotation { Line, Standing, Ticket }
 import ./run { Number, Plan, Receipt, Result, Run }
-import ./student { Extension, Place, Student, Work, is_crowded_out, is_recorded }
+import ./student { Extension, Place, Student, Timing, Work, is_crowded_out, is_recorded }
 
 pub type State {
   pub scheme: Scheme? = none,  // none until the first start
@@ -265,8 +265,8 @@ pub fn State.snapshots(self) -> List<Number> {
 
 pub data Turn { student: Text, line: Line, work: Work }
 
-spec fn State.has_ready(self, line: Line) -> Bool {
-  any name: Text { @row(name).is_ready(line) }
+spec fn State.has_ready(self, line: Line, timing: Timing) -> Bool {
+  any name: Text { @row(name).is_ready(line, timing) }
 }
 
 spec fn State.has_running(self, line: Line) -> Bool {
@@ -274,9 +274,9 @@ spec fn State.has_running(self, line: Line) -> Bool {
 }
 
 // Whether the student is ready in this line, and nobody who is ready has an earlier ticket.
-spec fn State.is_front(self, name: Str, line: Line) -> Bool {
-  @row(name).is_ready(line) and every other: Text {
-    if @row(other).is_ready(line) { @row(name).ticket(line) <= @row(other).ticket(line) }
+spec fn State.is_front(self, name: Str, line: Line, timing: Timing) -> Bool {
+  @row(name).is_ready(line, timing) and every other: Text {
+    if @row(other).is_ready(line, timing) { @row(name).ticket(line) <= @row(other).ticket(line) }
   }
 }
 
@@ -285,11 +285,11 @@ pub spec fn State.current_round(self) -> Size { @round }
 // Whether they've had one since the last long test began.
 spec fn State.had_quick_turn(self, name: Str) -> Bool { @row(name).last_quick_round() == @round }
 
-pub fn State.standings(self) -> List<Standing> {
+pub fn State.standings(self, timing: Timing) -> List<Standing> {
   // Everyone is listed once, as their saved row has them.
   claim result.size == @students.entries().size
   claim every i, (name, student) in @students.entries() {
-    result[i] == student.standing(name, @round)
+    result[i] == student.standing(name, @round, timing)
   }
 
   var class = List<Standing>()
@@ -300,51 +300,62 @@ pub fn State.standings(self) -> List<Standing> {
     }
 
     invariant every i, (name, student) in @students.entries() {
-      if i < class.size { class[i] == student.standing(name, @round) }
+      if i < class.size { class[i] == student.standing(name, @round, timing) }
     }
 
-    class.push(row.value().standing(row.key(), @round))
+    class.push(row.value().standing(row.key(), @round, timing))
   }
 
   class
 }
 
-pub fn State.has_turn(self, workers: Int) -> Bool {
-  rotation.next(@standings(), workers) is not none
+pub fn State.has_turn(self, workers: Int, timing: Timing) -> Bool {
+  rotation.next(@standings(timing), workers) is not none
+}
+
+// The earliest deadline that hasn't passed. Until it does, time alone gives nobody a turn.
+pub fn State.next_deadline(self, timing: Timing) -> Moment? {
+  if timing.now <= timing.deadline { return timing.deadline }
+  var extensions = List<Moment>()
+  for row in @students.all() {
+    if row.value().extension is some(until) and timing.now <= until { extensions.push(until) }
+  }
+
+  extensions.min()
 }
 
 // A worker that already has a turn gets the same one, so this is safe to repeat.
-pub fn State.start_turn(edit self, worker: Int, workers: Int) -> Turn? {
+pub fn State.start_turn(edit self, worker: Int, workers: Int, timing: Timing) -> Turn? {
   spec is_free = (old @turns).row(worker) is none
   claim result == @turns.row(worker) and @turns.differs_only_at(old @turns, worker)
-  claim if is_free { (result is not none) == (old self).has_turn(workers) }
+  claim if is_free { (result is not none) == (old self).has_turn(workers, timing) }
   claim if not is_free or result is none { identical(self, old self) }
 
   // A new turn is the one that the rotation chose, and is for that student's next checks.
   claim if is_free and result is some(turn) {
-    rotation.next((old self).standings(), workers) is some(choice)
-      and turn.student == (old self).standings()[choice.index].name
+    rotation.next((old self).standings(timing), workers) is some(choice)
+      and turn.student == (old self).standings(timing)[choice.index].name
       and turn.line == choice.line
       and turn.work == (old self).row(turn.student).next_work(turn.line)
   }
 
   // Nobody who was ready is passed over, and nobody else's row changes.
   claim if is_free and result is some(turn) {
-    (old self).is_front(turn.student, turn.line)
+    (old self).is_front(turn.student, turn.line, timing)
       and @row(turn.student).is_running(turn.line)
       and @students.differs_only_at(old @students, turn.student)
   }
 
   // Quick checks go first, unless the student at their front has had a turn in this round.
-  claim if is_free and (old self).has_ready(:quick) {
+  claim if is_free and (old self).has_ready(:quick, timing) {
     result is some(turn)
       and (turn.line is :quick or any name: Text {
-        (old self).is_front(name, :quick) and (old self).had_quick_turn(name)
+        (old self).is_front(name, :quick, timing) and (old self).had_quick_turn(name)
       })
   }
 
   // Nobody gets a second one while the long tests are at a standstill.
-  claim if is_free and (old self).has_ready(:long) and not (old self).has_running(:long) {
+  claim if is_free and (old self).has_ready(:long, timing) and not (old self).has_running(:long) {
     result is some(turn) and (turn.line is :long or not (old self).had_quick_turn(turn.student))
   }
 
@@ -360,14 +371,14 @@ pub fn State.start_turn(edit self, worker: Int, workers: Int) -> Turn? {
   claim if (old self).has_own_numbers() { @has_own_numbers() }
 
   if @turns.get(worker) is some(started) { return started }
-  class = @standings()
+  class = @standings(timing)
   prove every standing in class {
-    standing == @row(standing.name).standing(standing.name, @round)
+    standing == @row(standing.name).standing(standing.name, @round, timing)
   }
 
   prove @has_running(:long) or class.count(standing => standing.long is :running) == 0
   prove every i in 0..class.size {
-    if rotation.is_front(class, :quick, i) { @is_front(class[i].name, :quick) }
+    if rotation.is_front(class, :quick, i) { @is_front(class[i].name, :quick, timing) }
   }
 
   choice = try rotation.next(class, workers)

@@ -1,4 +1,4 @@
-import ./fixtures { late, on_time, passed, plan, time_of }
+import ./fixtures { before_deadline, late, on_time, passed, plan, time_of }
 
 test "a submission says which snapshots can go" {
   var state = State {}
@@ -89,7 +89,13 @@ test "not even a regrade can alter a receipt, or lose a late snapshot" {
 
 // A claim says nothing about a call that panics, so this shows that such a night can be played out.
 test "the night that's proved in progress.stet runs to its end" {
-  night = Night { me: "ann", roster: ["ann", "bo", "cy"], workers: each(1..=3) }
+  night = Night {
+    me: "ann",
+    roster: ["ann", "bo", "cy"],
+    workers: each(1..=3),
+    deadline: before_deadline.deadline,
+  }
+
   var state = State {}
   _ = state.submit("ann", on_time(1), plan)
 
@@ -100,7 +106,7 @@ test "the night that's proved in progress.stet runs to its end" {
       :submit("cy", late(3 * i + 4), plan),
       :extend("cy", Extension { until: time_of(3 * i + 4), may_replace: i % 2 == 0 }, plan),
     ]
-    for worker in 0..night.workers { events.push(:ask(worker)) }
+    for worker in 0..night.workers { events.push(:ask(worker, before_deadline.now)) }
     events
   })
 

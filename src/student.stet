@@ -298,6 +298,22 @@ pub fn Student.extend(edit self, extension: Extension, plan: Plan, ticket: Ticke
   @extension = extension.until
 }
 
+// ## Skipping long tests
+
+// The time, and the assignment's deadline.
+pub data Timing { now: Moment, deadline: Moment }
+
+// Work that failed a quick check gets no long tests while its student can still replace it. After
+// their deadline it's their last on-time snapshot, which is owed every check.
+pub fn Student.is_skipping(self, timing: Timing) -> Bool {
+  run = @marked else return false
+  run.has_quick_results()
+    and run.has_failed_quick_check()
+    and not run.is_complete()
+    and @long?.is_running == false
+    and is_on_time(timing.now, @deadline(timing.deadline))
+}
+
 // ## Turns
 
 // The checks from `first` up to `end`, on one snapshot.
@@ -363,9 +379,13 @@ fn Student.empty_turn(self) -> Work? {
   Work { receipt: (try @marked).receipt, first: 0, end: 0 }
 }
 
-// Whether they're waiting in this line, with work that could start now.
-pub spec fn Student.is_ready(self, line: Line) -> Bool {
+spec fn Student.is_waiting_with_work(self, line: Line) -> Bool {
   @place(line)?.is_running == false and @next_work(line) is not none
+}
+
+// Whether they're waiting in this line, with work that could start now.
+pub spec fn Student.is_ready(self, line: Line, timing: Timing) -> Bool {
+  @is_waiting_with_work(line) and not (line is :long and @is_skipping(timing))
 }
 
 pub spec fn Student.is_running(self, line: Line) -> Bool { @place(line)?.is_running == true }
@@ -373,9 +393,10 @@ pub spec fn Student.ticket(self, line: Line) -> Int { @place(line)?.ticket else 
 pub spec fn Student.last_quick_round(self) -> Size? { @quick_round }
 
 // A round of the quick line lasts from the start of one long test to the start of the next.
-pub fn Student.standing(self, name: Str, round: Size) -> Standing {
-  // Until the snapshot that counts has had every check, its student is ready or is being served.
-  claim if @marked is some(run) and run.results.size < run.plan.total {
+pub fn Student.standing(self, name: Str, round: Size, timing: Timing) -> Standing {
+  // Until the snapshot that counts has had every check, its student is ready or is being served,
+  // unless its long tests are being skipped.
+  claim if @marked is some(run) and run.results.size < run.plan.total and not @is_skipping(timing) {
     result.quick is :ready(_) | :running or result.long is :ready(_) | :running
   }
 
@@ -388,28 +409,29 @@ pub fn Student.standing(self, name: Str, round: Size) -> Standing {
   claim every line: Line {
     match result.position(line) {
       :absent => @place(line) is none
-      :held(ticket) => @place(line) == Place { ticket } and not @is_ready(line)
-      :ready(ticket) => @place(line) == Place { ticket } and @is_ready(line)
+      :held(ticket) => @place(line) == Place { ticket } and not @is_ready(line, timing)
+      :ready(ticket) => @place(line) == Place { ticket } and @is_ready(line, timing)
       :running => @is_running(line)
     }
   }
 
   Standing {
     name,
-    quick: @position(:quick),
-    long: @position(:long),
+    quick: @position(:quick, timing),
+    long: @position(:long, timing),
     had_quick_turn: @quick_round == round,
   }
 }
 
-fn Student.position(self, line: Line) -> Position {
+fn Student.position(self, line: Line, timing: Timing) -> Position {
   place = @place(line) else return :absent
   if place.is_running { return :running }
-  if @next_work(line) is none { :held(place.ticket) } else { :ready(place.ticket) }
+  is_held = @next_work(line) is none or (line is :long and @is_skipping(timing))
+  if is_held { :held(place.ticket) } else { :ready(place.ticket) }
 }
 
 pub fn Student.start_turn(edit self, line: Line, round: Size) -> Work {
-  proved require @is_ready(line)
+  proved require @is_waiting_with_work(line)
   claim result == (old self).next_work(line)
   claim identical(@marked, old @marked) and identical(@late, old @late)
   claim @is_running(line) and @ticket(line) == (old self).ticket(line)

@@ -1,4 +1,5 @@
-import ./fixtures { late, on_time, passed, plan, time_of }
+import ./fixtures { before_deadline, failed, late, on_time, passed, plan, time_of }
+import ./run { Verdict }
 
 fn after(receipts: [Receipt]) -> Student {
   var student = Student.new()
@@ -54,10 +55,11 @@ test "a resubmission keeps the place in the long line while its quick checks run
   expect student.start_turn(:quick, 0) == Work { receipt: on_time(1), first: 0, end: 2 }
   expect student.record(passed(1, 0)) and student.record(passed(1, 1))
   student.end_turn(:quick, 5)
-  expect student.standing("ann", 1) == Standing { name: "ann", long: :ready(1) }
+  expect student.standing("ann", 1, before_deadline) == Standing { name: "ann", long: :ready(1) }
 
   student.submit(on_time(2), plan, 6)
-  expect student.standing("ann", 1) == Standing { name: "ann", quick: :ready(6), long: :held(1) }
+  expect student.standing("ann", 1, before_deadline)
+    == Standing { name: "ann", quick: :ready(6), long: :held(1) }
 }
 
 test "a turn that a restart interrupts goes on from its last result, in the same place" {
@@ -94,7 +96,7 @@ test "a snapshot that's made to count keeps its results, and needs only the long
   expect student.record(passed(1, 0)) and student.record(passed(1, 1))
   student.end_turn(:quick, 2)
   student.extend(Extension { until: time_of(9) }, plan, 3)
-  expect student.standing("ann", 1) == Standing { name: "ann", long: :ready(3) }
+  expect student.standing("ann", 1, before_deadline) == Standing { name: "ann", long: :ready(3) }
   expect student.next_work(:long) == Work { receipt: on_time(1), first: 2, end: 3 }
 }
 
@@ -119,11 +121,11 @@ test "a place that an extension leaves with nothing to run is kept until its tur
   student.end_turn(:quick, 3)
   student.extend(Extension { until: time_of(1) }, plan, 4)
   student.extend(Extension { until: time_of(2), may_replace: true }, plan, 5)
-  expect student.standing("ann", 1).quick == :ready(4)
+  expect student.standing("ann", 1, before_deadline).quick == :ready(4)
 
   expect student.start_turn(:quick, 1) == Work { receipt: on_time(2), first: 0, end: 0 }
   student.end_turn(:quick, 6)
-  expect student.standing("ann", 2) == Standing { name: "ann", long: :ready(4) }
+  expect student.standing("ann", 2, before_deadline) == Standing { name: "ann", long: :ready(4) }
 }
 
 test "a late snapshot that was saved before there were extensions can be made to count" {
@@ -143,4 +145,51 @@ test "a snapshot that missed a result before it was made to count gets that chec
   expect not student.record(passed(1, 1))
   student.end_turn(:quick, 4)
   expect student.next_work(:quick) == Work { receipt: on_time(1), first: 0, end: 2 }
+}
+
+fn Student.long_position(self, timing: Timing = before_deadline) -> Position {
+  @standing("ann", 0, timing).long
+}
+
+test "any verdict but passed on either quick check holds the long tests, and no other check" {
+  verdict = each(Verdict.failed(1), :killed(9), :out_of_time, :out_of_memory)
+  failing = each(0, 1)
+  var student = after([on_time(1)])
+  for check in 0..2 {
+    expect not student.is_skipping(before_deadline) and student.next_work(:quick)?.first == check
+    expect student.record(Result {
+      snapshot: 1,
+      check,
+      verdict: if check == failing { verdict } else { :passed },
+    })
+  }
+
+  expect student.is_skipping(before_deadline) and student.long_position() == :held(1)
+}
+
+test "neither a failed long test nor failed practice holds the long tests" {
+  var student = after([on_time(1), late(2)])
+  for outcome in [passed(1, 0), passed(1, 1), failed(1, 2), failed(2, 0), failed(2, 1)] {
+    expect student.record(outcome)
+  }
+
+  expect student.long_position() == :ready(1)
+}
+
+test "the long tests are skipped up to the later of the deadline and the extension" {
+  var student = after([on_time(1)])
+  expect student.record(failed(1, 0)) and student.record(passed(1, 1))
+  (until, last) = each((time_of(3), time_of(5)), (time_of(5), time_of(5)), (time_of(8), time_of(8)))
+  student.extend(Extension { until }, plan, 2)
+  expect student.long_position(Timing { now: last, deadline: time_of(5) }) == :held(1)
+  expect student.long_position(Timing { now: last + 1us, deadline: time_of(5) }) == :ready(1)
+}
+
+test "a row that was saved in the middle of its long tests keeps its results, and skips the rest" {
+  var student = after([on_time(1)])
+  for outcome in [failed(1, 0), passed(1, 1), passed(1, 2)] { expect student.record(outcome) }
+  _ = student.start_turn(:long, 0)
+  student.resume()
+  expect student.marked?.results.size == 3 and student.long_position() == :held(1)
+  expect student.record(passed(1, 3)) and not student.is_skipping(before_deadline)
 }

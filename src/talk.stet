@@ -113,7 +113,7 @@ fn answer(
 fn look_up(assignment: Assignment, caller: Caller, query: Query) -> Reply {
   claim replies.to_query(caller: caller, query: query) returned result
 
-  replies.to_query(assignment, database.state(), caller, query)
+  replies.to_query(assignment, database.state(), caller, query, Clock.now())
 }
 
 fn submit(

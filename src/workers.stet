@@ -1,4 +1,5 @@
 // The workers, each of which takes the next turn, runs its checks and saves their results.
+import clock
 import cores
 import error
 import tasks
@@ -12,6 +13,7 @@ import ./run { Receipt, Result }
 import ./scratch { Scratch }
 import ./snapshot { Snapshot }
 import ./state { State, Turn, database }
+import ./student { Timing }
 import ./vault { Vault }
 
 // How long to wait after a failure of the machine's, such as a full disk.
@@ -20,6 +22,7 @@ const retry_delay = 10s
 pub data Workers {
   count: Size,
   checks: List<Check>,
+  deadline: Moment,
   vault: Vault,
   scratch: Scratch,
   tests: Text,  // the folder of the staff's files
@@ -33,10 +36,31 @@ pub fn Workers.run(self) {
 fn Workers.take_turns(self, worker: Int) {
   count = @count
   loop {
-    wait_until(state => state.has_turn(count))
-    turn = save(state => state.start_turn(worker, count)) else continue
+    @wait_for_turn()
+    timing = @timing()
+    turn = save(state => state.start_turn(worker, count, timing)) else continue
     @run_checks(turn, processors.share(Process.cpus(), count, worker))
     save(state => state.end_turn(worker))
+  }
+}
+
+fn Workers.timing(self) -> Timing { Timing { now: Clock.now(), deadline: @deadline } }
+
+// Also returns when the next deadline passes or changes, since it may end someone's skipping.
+fn Workers.wait_for_turn(self) {
+  (count, timing) = (@count, @timing())
+  next = database.state().next_deadline(timing)
+  tasks.cancel_when(
+    () => wait_until(state => state.has_turn(count, timing) or state.next_deadline(timing) != next),
+    () => wait_until_past(next),
+  )
+}
+
+fn wait_until_past(deadline: Moment?) {
+  if deadline is some(moment) {
+    _ = clock.sleep_until(moment + 1us, check_every: 1s)
+  } else {
+    _ = tasks.sleep(forever)
   }
 }
 
