@@ -349,7 +349,7 @@ test "whatever fails while it's being graded, the last snapshot gets every resul
 
     // If a fault killed the quick check or ran it out of time, the rest wait for the deadline.
     if not status("ann").contains("build: passed") {
-      expect places("ann").starts_with("Long tests: number 1 in line, ")
+      expect places("ann") == "Long tests: number 1 in line, once your quick checks pass"
       pass_deadline()
       wait(5s)
     }
@@ -1033,6 +1033,98 @@ fn hand_in(name: Str, quality: Quality) -> Text {
   receipt
 }
 
+test "broken work shows its long test as skipped, through a crash, until it's fixed" {
+  with_daemon(workers: each(1, 2), example_course, () => {
+    receipt = hand_in("ann", :broken)
+    wait(5m)
+    (shown, row) = (status("ann"), marks_row("ann"))
+    expect shown == """
+      ann, hw1, due 2027-03-01T10:00:00.000Z
+
+      Counts for marks. {receipt.trim()}
+        builds: failed with exit code 1
+        sample: failed with exit code 1
+        large: skipped
+
+      Long tests: number 1 in line, once your quick checks pass
+
+      """
+    expect row.starts_with("ann,skipped,1,")
+    expect row.ends_with(",failed with exit code 1,failed with exit code 1,,,0")
+
+    main_host().kill()
+    main_host().start()
+    wait(5m)
+    expect status("ann") == shown and marks_row("ann") == row and started() == "builds sample"
+
+    _ = hand_in("ann", :correct)
+    wait(1m)
+    expect marks_row("ann").starts_with("ann,done,2,")
+    expect marks_row("ann").ends_with(",passed,passed,passed,,0")
+  })
+}
+
+test "a quick check that breaks a limit skips the long test, once all the quick results are in" {
+  (build_time, sample_mib, cells) =
+    each((1h, 1, "out of time,passed"), (19s, 513, "passed,out of memory"))
+
+  with_daemon(assignment: example_course, () => {
+    script("builds", Script { steps: [:sleep(build_time)] })
+    script("sample", Script { steps: [:sleep(10s)], resource_usage: (0, 0, sample_mib << 20) })
+    _ = submit("ann", "work")
+    wait(25s)
+    expect status("ann").contains("sample: no result yet\n  large: no result yet")
+    expect places("ann").ends_with("after your quick checks")
+    expect marks_row("ann").starts_with("ann,pending,1,")
+
+    wait(5m)
+    expect started() == "builds sample" and status("ann").contains("large: skipped")
+    expect marks_row("ann").starts_with("ann,skipped,1,")
+      and marks_row("ann").ends_with("{cells},,,0")
+  })
+}
+
+test "after a regrade, the new quick results decide" {
+  with_daemon(assignment: example_course, () => {
+    script("builds", Script {})
+    script("sample", Script { code: 1 })
+    _ = submit("ann", "correct")
+    wait(2m)
+    expect marks_row("ann").starts_with("ann,skipped,1,")
+
+    script("sample", Script {})
+    _ = serve_instead(example_course, "--regrade", () => wait(2m))
+    main_host().start()
+    expect marks_row("ann").starts_with("ann,done,1,") and count_passed("ann") == 3
+
+    script("builds", Script { code: 1 })
+    _ = serve_instead(example_course, "--regrade", () => {
+      wait(2m)
+      expect marks_row("ann").starts_with("ann,skipped,1,") and count_passed("ann") == 1
+    })
+  })
+}
+
+test "an extension starts the skipping again, and a long test that's running keeps its result" {
+  with_daemon(() => {
+    script("build", Script { code: 1 })
+    _ = submit("ann", "broken")
+    pass_deadline()
+    wait(10s)
+    _ = extend("ann {far}")
+    expect marks_row("ann").starts_with("ann,pending,1,")
+      and places("ann") == "Long tests: running now"
+    wait(5m)
+    expect started() == "build small" and status("ann").contains("small: passed\n  large: skipped")
+    expect marks_row("ann").starts_with("ann,skipped,1,")
+
+    _ = extend("ann none")
+    wait(2m)
+    _ = extend("ann {far}")
+    expect marks_row("ann").starts_with("ann,done,1,") and places("ann") == "All checks are done."
+  })
+}
+
 test "others pass broken work in the long line, and its fix is tested from the same place" {
   with_daemon(workers: 2, example_course, () => {
     for name in ["cy", "ann", "bo", "di"] {
@@ -1092,7 +1184,7 @@ test "broken work that was never fixed gets its long tests after the deadline, u
     set_clock(-1m)
     _ = hand_in("ann", :broken)
     wait(55s)
-    expect started() == "builds sample"
+    expect started() == "builds sample" and marks_row("ann").starts_with("ann,skipped,1,")
 
     // The deadline may also pass while the daemon is down.
     is_down = each(true, false)
@@ -1100,7 +1192,8 @@ test "broken work that was never fixed gets its long tests after the deadline, u
     wait(4s)
     if is_down { main_host().start() }
     wait(1s)
-    expect started() == "builds sample large"
+    expect started() == "builds sample large" and marks_row("ann").starts_with("ann,pending,1,")
+    expect status("ann").ends_with("large: no result yet\n\nLong tests: running now\n")
     wait(1m)
     expect marks_row("ann").starts_with("ann,done,1,")
     expect marks_row("ann").ends_with("exit code 1,passed,,0")

@@ -61,7 +61,9 @@ pub fn only_places_show_others(
   claim result
 
   timing = Timing { now, deadline: assignment.deadline }
-  report.places(one.standings(timing), viewer) != report.places(other.standings(timing), viewer)
+  is_skipping = one.student(viewer).is_skipping(timing)
+  report.places(one.standings(timing), viewer, is_skipping)
+      != report.places(other.standings(timing), viewer, is_skipping)
     or replies.to_query(assignment, one, :student(viewer), query, now)
       == replies.to_query(assignment, other, :student(viewer), query, now)
 }

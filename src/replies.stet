@@ -33,7 +33,7 @@ pub fn to_query(
     }
     :marks => {
       if caller is not :staff { return :refused(Denial.not_staff.message) }
-      :done(report.marks(assignment, state))
+      :done(report.marks(assignment, state, now))
     }
   }
 }

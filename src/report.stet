@@ -28,29 +28,30 @@ pub fn extension(assignment: Assignment, name: Str, student: Student) -> Text {
 pub fn status(assignment: Assignment, state: State, name: Str, now: Moment) -> Text {
   timing = Timing { now, deadline: assignment.deadline }
   student = state.student(name)
+  is_skipping = student.is_skipping(timing)
   deadline = student.deadline(assignment.deadline)
   remark = if deadline > assignment.deadline { " (extended)" } else { "" }
   var text = "{name}, {assignment.name}, due {deadline}{remark}\n"
   text.add(match student.marked {
-    some(run) => "\nCounts for marks. {results(assignment, run)}"
+    some(run) => "\nCounts for marks. {results(assignment, run, is_skipping)}"
     none => "\nNothing has been submitted on time.\n"
   })
 
   if student.practice() is some(run) {
-    text.add("\nPractice only. {results(assignment, run)}")
+    text.add("\nPractice only. {results(assignment, run, is_skipping: false)}")
     for kept in student.late[..student.late.size - 1] {
       text.add("Also kept: receipt {kept.receipt.number}, received {kept.receipt.received}\n")
     }
   }
 
-  text + places(state.standings(timing), name)
+  text + places(state.standings(timing), name, is_skipping)
 }
 
-fn results(assignment: Assignment, run: Run) -> Text {
+fn results(assignment: Assignment, run: Run, is_skipping: Bool) -> Text {
   var text = receipt(run.receipt)
   for index, check in assignment.checks()[..run.plan.total] {
     result = run.results.get(index) else {
-      text.add("  {check.name}: no result yet\n")
+      text.add("  {check.name}: {if is_skipping { "skipped" } else { "no result yet" }}\n")
       continue
     }
 
@@ -75,7 +76,7 @@ fn verdict(given: Verdict) -> Text {
   }
 }
 
-pub fn places(class: [Standing], name: Str) -> Text {
+pub fn places(class: [Standing], name: Str, is_skipping: Bool) -> Text {
   own = class.first_where(standing => standing.name == name) else return ""
   var text = ""
   for (line, title) in [(Line.quick, "Quick checks"), (Line.long, "Long tests")] {
@@ -84,7 +85,13 @@ pub fn places(class: [Standing], name: Str) -> Text {
       :running => "running now"
       :ready(ticket) => "number {rotation.count_ahead(class, line, ticket) + 1} in line"
       :held(ticket) => {
-        "number {rotation.count_ahead(class, line, ticket) + 1} in line, after your quick checks"
+        condition = if is_skipping {
+          "once your quick checks pass"
+        } else {
+          "after your quick checks"
+        }
+
+        "number {rotation.count_ahead(class, line, ticket) + 1} in line, {condition}"
       }
     }
 
@@ -96,7 +103,8 @@ pub fn places(class: [Standing], name: Str) -> Text {
 
 // A CSV row for each student, with the results of the snapshot that counts. Someone who has left
 // the roster is still listed if they submitted.
-pub fn marks(assignment: Assignment, state: State) -> Text {
+pub fn marks(assignment: Assignment, state: State, now: Moment) -> Text {
+  timing = Timing { now, deadline: assignment.deadline }
   checks = assignment.checks().map(check => "{check.name}")
   var names = Set.of(assignment.students.map(student => "{student.name}"))
   for row in state.students.all() {
@@ -109,7 +117,7 @@ pub fn marks(assignment: Assignment, state: State) -> Text {
   table.write_row(header + ["extension", "late"])
   for name in names.keys().sorted() {
     student = state.student(name)
-    var row = marks_row(name, student.marked)
+    var row = marks_row(name, student, timing)
     row.grow_to(header.size, "")
     row.push(student.extension.map(until => "{until}") else "")
     row.push("{student.late.size}")
@@ -119,11 +127,17 @@ pub fn marks(assignment: Assignment, state: State) -> Text {
   table.take_text()
 }
 
-fn marks_row(name: Str, marked: Run?) -> List<Text> {
-  run = marked else return [name, "missing"]
+fn marks_row(name: Str, student: Student, timing: Timing) -> List<Text> {
+  run = student.marked else return [name, "missing"]
   var row: List<Text> = [
     name,
-    if run.is_complete() { "done" } else { "pending" },
+    if run.is_complete() {
+      "done"
+    } else if student.is_skipping(timing) {
+      "skipped"
+    } else {
+      "pending"
+    },
     "{run.receipt.number}",
     "{run.receipt.received}",
     run.receipt.digest,

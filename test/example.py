@@ -3,19 +3,26 @@
 import json
 import os
 import shutil
-from harness import Daemon, final_status, needs_landlock, submit, write, write_assignment
+from harness import Daemon, final_status, gradeq, needs_landlock, submit, write, write_assignment
 
 needs_landlock(6)
 EXAMPLE = os.path.join(os.path.dirname(os.path.abspath(__file__)), "..", "example")
+FAR = "2100-01-01T00:00:00Z"
 shutil.copytree(f"{EXAMPLE}/course", "course")
 with open("course/hw1.json") as file:
     course = json.load(file)
-write_assignment(["ann", "bo"], course["quick"], course["long"])
+write_assignment(["ann", "bo"], course["quick"], course["long"], due_in=-3600)
 
 with open(f"{EXAMPLE}/answer/sum.c") as file:
     write("ann/sum.c", file.read().replace("unsigned", "unsigned long").replace("%u", "%lu"))
 
+
+def extend(name, time):
+    assert gradeq("extend", name, time).returncode == 0
+
+
 with Daemon(workers=2):
+    extend("ann", FAR)
     assert submit("ann", "ann")[0] == 1
     assert final_status("ann").count(": passed") == 3, final_status("ann")
 
@@ -24,7 +31,13 @@ with Daemon(workers=2):
         (os.path.abspath("course/sum.sh"), "course/sum.sh"),
     ]:
         write("bo/sum.c", f'#include "{included}"\n')
+        extend("bo", FAR)
         submit("bo", "bo")
+        report = final_status("bo")
+        assert report.count(": failed") == 2 and "large: skipped" in report, report
+
+        # With no time left to fix it, Bo's work gets its long test too.
+        extend("bo", "none")
         report = final_status("bo")
         assert report.count(": failed") == 3, report
         with open(secret) as file:

@@ -84,7 +84,9 @@ def status(name):
 
 
 def final_status(name):
-    wait_until(lambda: "All checks are done" in status(name))
+    """Waits until the student's checks are all done, or those that are left are being skipped."""
+    last_paragraph = r"\n\n(All checks are done\.|Long tests: .*, once your quick checks pass)\n\Z"
+    wait_until(lambda: re.search(last_paragraph, status(name)))
     return status(name)
 
 

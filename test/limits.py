@@ -52,7 +52,8 @@ cases = [
 
 # The first time, this lasts until the daemon is killed.
 interrupted = f"test -e {HERE}/held || {{ setsid sleep 600 & echo $! > pid; mv pid {HERE}/held; wait; }}"
-write_assignment(["ann"], [case for case, _ in cases], [check("interrupted", interrupted)])
+long = [case for case, _ in cases] + [check("interrupted", interrupted)]
+write_assignment(["ann"], [check("first", "true")], long)
 write("work/run", "#!/bin/sh\n")
 os.chmod("work/run", 0o755)
 write("work/sum.o", "built an hour ago")
