@@ -1,4 +1,5 @@
 // Takes a submission that has arrived, and issues its receipt once both are safely on disk.
+import clock
 import error
 import tasks
 import server/rules
@@ -13,12 +14,11 @@ pub data Arrival { number: Number, time: Moment }
 
 // A submission's time and order are settled as its last byte arrives, so a slow disk can't make it
 // late, and an early connection can't make it on time.
-pub shared port Arrivals = Counter { stamp, begin_saving, end_saving, being_saved }
+pub shared port Arrivals = Counter { stamp, begin_saving, end_saving, being_saved, first_unsaved }
 
-pub data Counter {
-  last_number: Size,
-  saving: Map<Number, Text> = Map(),  // whose each submission is, until it has been saved
-}
+pub data Counter { last_number: Size, saving: Map<Number, Unsaved> = Map() }
+
+pub data Unsaved { student: Text, arrived: Moment }
 
 pub fn Counter.stamp(edit self) -> Arrival {
   // No number is given twice.
@@ -32,9 +32,9 @@ const save_ended = tasks.Notify.new()
 
 pub unique type Saving { number: Number } cleanup Arrivals.end_saving(number)
 
-pub fn Counter.begin_saving(edit self, name: Str, number: Number) -> Saving {
-  @saving[number] = name
-  Saving { number }
+pub fn Counter.begin_saving(edit self, name: Str, arrival: Arrival) -> Saving {
+  @saving[arrival.number] = Unsaved { student: name, arrived: arrival.time }
+  Saving { number: arrival.number }
 }
 
 pub fn Counter.end_saving(edit self, number: Number) {
@@ -43,8 +43,10 @@ pub fn Counter.end_saving(edit self, number: Number) {
 }
 
 pub fn Counter.being_saved(self, name: Str) -> List<Number> {
-  @saving.filter_map((number, student) => if student == name { number } else { none })
+  @saving.filter_map((number, unsaved) => if unsaved.student == name { number } else { none })
 }
+
+pub fn Counter.first_unsaved(self) -> Moment? { @saving.map((_, unsaved) => unsaved.arrived).min() }
 
 // Waits until the student's submissions that have already arrived are saved or refused.
 pub fn wait_for_submissions(name: Str) {
@@ -52,6 +54,21 @@ pub fn wait_for_submissions(name: Str) {
   _ = save_ended.wait_until(
     forever,
     () => not Arrivals.being_saved(name).any(number => arrived.has(number)),
+  )
+}
+
+// The time now, or earlier if need be, so that all that arrived before it is saved or refused.
+pub fn settled_time() -> Moment {
+  now = Clock.now()
+  min(Arrivals.first_unsaved() else now, now)
+}
+
+// Waits until the deadline has passed, and all that arrived by then is saved or refused.
+pub fn wait_until_settled(deadline: Moment) {
+  _ = clock.sleep_until(deadline + 1us, check_every: 1s)
+  _ = save_ended.wait_until(
+    forever,
+    () => not (Arrivals.first_unsaved() is some(arrived) and arrived <= deadline),
   )
 }
 
@@ -97,7 +114,7 @@ pub fn accept(
     result.number == arrival.number and result.received == arrival.time
   }
 
-  _saving = Arrivals.begin_saving(name, arrival.number)
+  _saving = Arrivals.begin_saving(name, arrival)
   submission = keep(vault, arrival, contents) catch e {
     Log.line("a submission by {name} wasn't saved: {e}")
     vault.discard(arrival.number)

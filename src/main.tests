@@ -921,12 +921,13 @@ test "a check that's running on a snapshot goes on when it's made to count" {
 }
 
 // Ann's submission arrives, and then isn't saved until the disk's fault is changed.
-fn start_stalled_submission() -> HostProcess {
+fn start_stalled_submission(number: Int = 1) -> HostProcess {
+  already_kept = kept_answers().size
   for i in 0..20 { write_file("slow/{i}", "work") }
   main_host().set_disk_fault(:slow(100ms))
   submission = start_command("submit slow --student ann")
-  wait_for(1m, () => not kept_answers().is_empty())
-  main_host().set_disk_fault(:stalled("queue/snapshots/.partial-tree-of-1"))
+  wait_for(1m, () => kept_answers().size > already_kept)
+  main_host().set_disk_fault(:stalled("queue/snapshots/.partial-tree-of-{number}"))
   wait(1s)
   submission
 }
@@ -1219,5 +1220,24 @@ test "each student's long tests are skipped until their own deadline, as the sta
     _ = extend("cy {each("none", "2027-03-01T10:00:30Z")}")
     wait(2s)
     expect names.map(name => count_passed(name)) == [1, 1, 1, 0]
+  })
+}
+
+test "a fix that's still being saved at the deadline doesn't lose its place to the broken work" {
+  with_daemon(workers: 2, example_course, () => {
+    _ = hand_in("ann", :broken)
+    _ = hand_in("bo", :broken)
+    submission = start_stalled_submission(3)
+    pass_deadline()
+    wait(3s)
+    expect started() == "builds sample builds sample"
+
+    for check in ["builds", "sample"] { script(check, Script {}) }
+    main_host().set_disk_fault(:ok)
+    expect submission.wait_for_exit(1m) == 0
+      and submission.stdout().starts_with("Receipt 3: on time")
+    wait(3m)
+    expect marks_row("ann").starts_with("ann,done,3,") and marks_row("bo").starts_with("bo,done,2,")
+    expect started().count("large") == 2
   })
 }

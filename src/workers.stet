@@ -1,5 +1,4 @@
 // The workers, each of which takes the next turn, runs its checks and saves their results.
-import clock
 import cores
 import error
 import tasks
@@ -8,6 +7,7 @@ import server/listener
 import server/rules
 import ./assignment { Check }
 import ./checker { Outcome }
+import ./intake
 import ./processors
 import ./run { Receipt, Result }
 import ./scratch { Scratch }
@@ -44,7 +44,9 @@ fn Workers.take_turns(self, worker: Int) {
   }
 }
 
-fn Workers.timing(self) -> Timing { Timing { now: Clock.now(), deadline: @deadline } }
+// A submission that's still being saved may be an on-time fix. If a test began on the work that it
+// replaces, its student would lose their place to that turn.
+fn Workers.timing(self) -> Timing { Timing { now: intake.settled_time(), deadline: @deadline } }
 
 // Also returns when the next deadline passes or changes, since it may end someone's skipping.
 fn Workers.wait_for_turn(self) {
@@ -52,16 +54,14 @@ fn Workers.wait_for_turn(self) {
   next = database.state().next_deadline(timing)
   tasks.cancel_when(
     () => wait_until(state => state.has_turn(count, timing) or state.next_deadline(timing) != next),
-    () => wait_until_past(next),
+    () => {
+      if next is some(deadline) {
+        intake.wait_until_settled(deadline)
+      } else {
+        _ = tasks.sleep(forever)
+      }
+    },
   )
-}
-
-fn wait_until_past(deadline: Moment?) {
-  if deadline is some(moment) {
-    _ = clock.sleep_until(moment + 1us, check_every: 1s)
-  } else {
-    _ = tasks.sleep(forever)
-  }
 }
 
 fn Workers.run_checks(self, turn: Turn, cpus: [Int]) {
