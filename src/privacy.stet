@@ -4,6 +4,7 @@
 import ./assignment { Assignment }
 import ./replies { Query }
 import ./report
+import ./rotation { Line, Position, Standing, Ticket }
 import ./run { Run }
 import ./state { State }
 import ./student { Student, Timing }
@@ -28,6 +29,42 @@ spec fn differ_only_in_secrets(one: State, other: State, viewer: Str) -> Bool {
     and every name: Text { queue_alike(one.row(name), other.row(name)) }
 }
 
+// A place that's held for skipped tests counts in the line as one that's ready does.
+spec fn waiting_ticket(position: Position) -> Int? {
+  if position is :held(ticket) | :ready(ticket) { ticket } else { none }
+}
+
+spec fn look_alike(one: Standing, other: Standing) -> Bool {
+  one.name == other.name
+    and one.quick == other.quick
+    and waiting_ticket(one.long) == waiting_ticket(other.long)
+}
+
+proof fn same_count(class: [Standing], other: [Standing], line: Line, ticket: Ticket) {
+  require class.size == other.size and every i in 0..class.size { look_alike(class[i], other[i]) }
+
+  claim rotation.count_ahead(class, line, ticket) == rotation.count_ahead(other, line, ticket)
+}
+
+proof fn same_places(class: [Standing], other: [Standing], viewer: Str, is_skipping: Bool) {
+  require class.size == other.size and every i in 0..class.size { look_alike(class[i], other[i]) }
+  require every i in 0..class.size {
+    if class[i].name == viewer { class[i] == other[i] }
+  }
+
+  claim report.places(class, viewer, is_skipping) == report.places(other, viewer, is_skipping)
+
+  prove class.first_where(standing => standing.name == viewer)
+    == other.first_where(standing => standing.name == viewer)
+  prove every line: Line {
+    every ticket: Ticket {
+      rotation.count_ahead(class, line, ticket) == rotation.count_ahead(other, line, ticket)
+    }
+  } by {
+    same_count(class, other, line, ticket)
+  }
+}
+
 // A refusal is a Reply too, so it's compared like any other.
 pub fn secrets_change_no_reply(
   assignment: Assignment,
@@ -42,7 +79,8 @@ pub fn secrets_change_no_reply(
 
   timing = Timing { now, deadline: assignment.deadline }
   (class, other_class) = (one.standings(timing), other.standings(timing))
-  prove class == other_class
+  is_skipping = one.student(viewer).is_skipping(timing)
+  proof same_places(class, other_class, viewer, is_skipping)
   replies.to_query(assignment, one, :student(viewer), query, now)
     == replies.to_query(assignment, other, :student(viewer), query, now)
 }

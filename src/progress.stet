@@ -2,8 +2,10 @@
 // makes the daemon's own changes to a State, in any order that the workers and clients could.
 part of state
 
-// One student, `me`, in a class where anyone on the roster may submit.
-pub data Night { me: Text, roster: List<Text>, workers: Size, deadline: Moment } where workers >= 1
+// One student, `me`, in a class where anyone on the roster may submit. The night begins at
+// `start`, and the clock may then show any later time, in any order.
+pub data Night { me: Text, roster: List<Text>, workers: Size, deadline: Moment, start: Moment }
+  where workers >= 1
 
 pub type Event =
   | submit(name: Text, receipt: Receipt, plan: Plan)
@@ -18,7 +20,7 @@ spec fn Night.allows(self, event: Event) -> Bool {
   match event {
     :submit(name, receipt, _) => @roster.has(name) and not (name == @me and receipt.is_on_time)
     :extend(name, _, _) => @roster.has(name) and name != @me
-    :ask(worker, _) => 0 <= worker < @workers
+    :ask(worker, now) => 0 <= worker < @workers and @start <= now
     :record(..) | :finish(_) => true
   }
 }
@@ -39,23 +41,31 @@ spec fn State.suits(self, night: Night) -> Bool {
   @is_valid() and are_enrolled and are_workers
 }
 
+// Whether the student's work has failed a quick check, and the night began by their deadline.
+spec fn State.may_skip(self, night: Night) -> Bool {
+  @row(night.me).is_broken()
+    and @row(night.me).can_resubmit(Timing { now: night.start, deadline: night.deadline })
+}
+
 pub fn marks_get_finished(edit state: State, night: Night, stretches: [List<Event>]) {
   proved require state.suits(night)
   proved require every events in stretches { night.is_stretch(events) }
 
-  // After enough stretches, the snapshot that counted still does, and has every result.
+  // After enough stretches, the snapshot that counted still does, and has every result, unless it
+  // failed a quick check while the student could still replace it.
   claim if (old state).row(night.me).marked is some(was) {
     if stretches.size >= was.plan.total * stretches_per_check(night.roster.size) {
       state.row(night.me).marked is some(now)
         and now.receipt == was.receipt
-        and now.results.size == was.plan.total
+        and (now.results.size == was.plan.total or state.may_skip(night))
     }
   }
 
   for done, events in stretches {
     invariant state.suits(night) and keeps_snapshot(old state, state, night.me)
-    invariant state.distance(night.roster, night.me)
-      <= max((old state).distance(night.roster, night.me) - done, 0)
+    invariant state.may_skip(night)
+      or state.distance(night.roster, night.me)
+        <= max((old state).distance(night.roster, night.me) - done, 0)
 
     state.play_stretch(night, events)
   }
@@ -76,13 +86,16 @@ spec fn State.waits_for(self, worker: Int, me: Str) -> Bool {
 }
 
 spec fn gains(before: State, after: State, night: Night) -> Bool {
-  after.distance(night.roster, night.me) < max(before.distance(night.roster, night.me), 1)
+  after.may_skip(night)
+    or after.distance(night.roster, night.me) < max(before.distance(night.roster, night.me), 1)
 }
 
 // The student has gained, or is as far as they were and waits for the same workers.
 spec fn loses_nothing(before: State, after: State, night: Night) -> Bool {
-  after.distance(night.roster, night.me) <= before.distance(night.roster, night.me)
+  (after.may_skip(night)
+      or after.distance(night.roster, night.me) <= before.distance(night.roster, night.me))
     and keeps_snapshot(before, after, night.me)
+    and (after.may_skip(night) or not before.may_skip(night))
     and (gains(before, after, night) or every worker: Int {
       if before.waits_for(worker, night.me) { after.waits_for(worker, night.me) }
     })
@@ -91,6 +104,7 @@ spec fn loses_nothing(before: State, after: State, night: Night) -> Bool {
 fn State.play_stretch(edit self, night: Night, events: [Event]) {
   proved require @suits(night) and night.is_stretch(events)
   claim @suits(night) and keeps_snapshot(old self, self, night.me) and gains(old self, self, night)
+  claim if (old self).may_skip(night) { @may_skip(night) }
 
   prove any worker in 0..night.workers { @waits_for(worker, night.me) }
   for done, event in events {
@@ -161,5 +175,5 @@ fn State.play_start(edit self, night: Night, worker: Int, now: Moment) {
   claim if (old self).waits_for(worker, night.me) { gains(old self, self, night) }
 
   _ = @start_turn(worker, night.workers, Timing { now, deadline: night.deadline })
-  proof compare(old self, self, night.roster, night.me)
+  proof if not @may_skip(night) { compare(old self, self, night.roster, night.me) }
 }

@@ -339,6 +339,12 @@ pub fn State.start_turn(edit self, worker: Int, workers: Int, timing: Timing) ->
       and turn.work == (old self).row(turn.student).next_work(turn.line)
   }
 
+  // No long test begins on broken work while its student can still replace it.
+  claim if is_free and result is some(turn) and turn.line is :long {
+    not ((old self).row(turn.student).is_broken()
+      and (old self).row(turn.student).can_resubmit(timing))
+  }
+
   // Nobody who was ready is passed over, and nobody else's row changes.
   claim if is_free and result is some(turn) {
     (old self).is_front(turn.student, turn.line, timing)

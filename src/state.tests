@@ -94,6 +94,7 @@ test "the night that's proved in progress.stet runs to its end" {
     roster: ["ann", "bo", "cy"],
     workers: each(1..=3),
     deadline: before_deadline.deadline,
+    start: before_deadline.now,
   }
 
   var state = State {}

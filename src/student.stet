@@ -303,9 +303,27 @@ pub fn Student.extend(edit self, extension: Extension, plan: Plan, ticket: Ticke
 // The time, and the assignment's deadline.
 pub data Timing { now: Moment, deadline: Moment }
 
+// Whether the snapshot that counts has all its quick results, and one of them isn't a pass.
+pub spec fn Student.is_broken(self) -> Bool {
+  @marked is some(run)
+    and run.plan.quick <= run.results.size
+    and any check in 0..run.plan.quick { run.results[check].verdict != :passed }
+}
+
+// Whether something that they submitted now would be on time.
+pub spec fn Student.can_resubmit(self, timing: Timing) -> Bool {
+  timing.now <= timing.deadline or (@extension is some(until) and timing.now <= until)
+}
+
 // Work that failed a quick check gets no long tests while its student can still replace it. After
 // their deadline it's their last on-time snapshot, which is owed every check.
 pub fn Student.is_skipping(self, timing: Timing) -> Bool {
+  claim result
+    == (@is_broken()
+      and @can_resubmit(timing)
+      and @long?.is_running == false
+      and @marked?.results.size != @marked?.plan.total)
+
   run = @marked else return false
   run.has_quick_results()
     and run.has_failed_quick_check()
@@ -395,9 +413,11 @@ pub spec fn Student.last_quick_round(self) -> Size? { @quick_round }
 // A round of the quick line lasts from the start of one long test to the start of the next.
 pub fn Student.standing(self, name: Str, round: Size, timing: Timing) -> Standing {
   // Until the snapshot that counts has had every check, its student is ready or is being served,
-  // unless its long tests are being skipped.
-  claim if @marked is some(run) and run.results.size < run.plan.total and not @is_skipping(timing) {
-    result.quick is :ready(_) | :running or result.long is :ready(_) | :running
+  // unless it's broken and they can still replace it.
+  claim if @marked is some(run) and run.results.size < run.plan.total {
+    result.quick is :ready(_) | :running
+      or result.long is :ready(_) | :running
+      or (@is_broken() and @can_resubmit(timing) and result.long is :held(_))
   }
 
   // So is a student whose latest late snapshot hasn't had its quick checks.
