@@ -1,5 +1,5 @@
 # gradeq
-A grading daemon for deadline night, on a Linux machine that the students log in to. A student hands in a folder over a Unix socket and gets a timed receipt. The daemon rotates among the students, runs quick checks before long tests, drops the work on any snapshot that has been replaced, and gives each student's last on-time snapshot all the tests, however late that is.
+A grading daemon for deadline night, on a Linux machine that the students log in to. A student hands in a folder over a Unix socket and gets a timed receipt. The daemon rotates among the students, runs quick checks before long tests, drops the work on any snapshot that has been replaced, and gives each student's last on-time snapshot all the tests, however late that is. Work that failed a quick check gets no long tests while its student still has time to fix it.
 
 ## Try it
     stet build    # writes the program to tmp/main
@@ -80,6 +80,11 @@ There's a line for the quick checks and a line for the long tests. A turn is all
 
 Quick checks go first, and long tests leave one worker free for them, unless there's only one. But if the student at the front of the quick line has already had a turn there since the last long test began, a long test that could start goes first. So resubmitting can't hold up the marks for ever.
 
+## Work that fails a quick check
+If the snapshot that counts has any verdict but `passed` for a quick check, its other quick checks still run, and its long tests are skipped. `status` shows each of them as `skipped`, and in `marks` the state is `skipped` and their cells are empty. The student keeps their place in the long line, and others pass it. A newer on-time snapshot that passes its quick checks gets its long tests from that place.
+
+**The skipping ends with the student's deadline.** Work that was never fixed is then their last on-time snapshot, so it gets its long tests from the same place, and its state goes to `pending` and then `done`. A student with an extension stays `skipped` until it runs out or is removed. After `--regrade`, the new quick results decide.
+
 ## What's proved
 The proofs take the libraries' word for what the store and the disk do. Nothing is proved about the C in src/kernel, which is loaded into the program, and which sets up the sandbox and lists a process's descriptors. A claim about a result says nothing of a call that panics.
 
@@ -106,23 +111,24 @@ The proofs take the libraries' word for what the store and the disk do. Nothing 
 - No change moves a student who is waiting, and whoever joins a line or finishes a turn and needs another goes to the back.
 - A free worker's turn goes to the first who is ready in a line, and is for their next checks. The choice of line follows "Whose turn it is", every quick turn is counted, and a turn is found whenever one could start.
 - No turn has a long test until its snapshot has all its quick results.
+- No long test begins on work that failed a quick check while its student's deadline, with any extension, hasn't passed. That's the only reason for skipping one: otherwise, until the snapshot that counts has every result, its student is ready for a turn or is having one. These go by the time that the worker gives. Reading the clock, and waking when a deadline passes, are only tested.
 - A student is running in a line exactly if one worker has their turn there.
 - Until their latest late snapshot has its quick results, a student is ready for a quick turn or is having one. That the turn comes is only tested.
 
-**The marks get finished, whatever anyone submits** (src/progress.stet). Call it a stretch when every worker has asked for a turn at least once. With n students, a student's last on-time snapshot has all its results after at most 2n² + 3n + 3 stretches for each check. Others may submit and be given extensions as often as they like meanwhile, and the student may submit late. An extension of their own starts the count again. The bound is a worst case, in which a round of quick turns comes before each long test ahead of theirs.
+**The marks get finished, whatever anyone submits** (src/progress.stet). Call it a stretch when every worker has asked for a turn at least once. With n students, a student's last on-time snapshot has all its results after at most 2n² + 3n + 3 stretches for each check, if it passes its quick checks or the count begins after the student's deadline. Others may submit and be given extensions as often as they like meanwhile, and the student may submit late. An extension of their own starts the count again. The bound is a worst case, in which a round of quick turns comes before each long test ahead of theirs.
 
 That proof runs the daemon's own changes to the saved state, in any order. It assumes that the workers keep asking for turns, that each of the student's own turns gives a result, and that the daemon doesn't restart, after which the count begins again. That the workers do all that is only tested.
 
 **Privacy**
 - A request is answered for the user that the kernel names. A student can submit and ask only for themselves, and `marks` is for the staff alone.
-- What a student is told by `status` or `marks`, refusals included, doesn't depend on anyone else's files, receipts, output or verdicts (src/privacy.stet). Another's extension can show only in their place in line, which also depends on how far the others' checks have got. The proof says nothing of timing.
+- What a student is told by `status` or `marks`, refusals included, doesn't depend on anyone else's files, receipts, output or verdicts (src/privacy.stet). Another's extension can show only in their place in line, which also depends on how far the others' checks have got. The proof says nothing of timing: someone who watches the line move can tell that a place ahead of them was passed, though not whose it is.
 
 ## What's checked at run time
 Before each check, the snapshot's files are compared with the digest on its receipt. The rules that receipts, results and places are kept, and that no snapshot which an extension covers is left late, are checked at every save, as well as proved.
 
 ## What's only tested
-- In simulation: that receipts, results and extensions survive crashes, power cuts and a failing disk, that an extension survives `--regrade` and waits for a submission that's being saved, that the workers finish the grading, that a verdict follows its check's exit code, that a start leaves the staff's own files alone, how memory is added up, the limit on a student's connections, the wording and layout of the reports, and the reasons that a submission is refused.
-- With the built program, in test/: the time and memory limits, including pipes and sockets, the sandbox and builds in it, each check's share of the processors, the example course, that a snapshot has the folder's bytes and times, extensions over the largest snapshots, a flood of connections, and a rush of 300 students.
+- In simulation: that receipts, results and extensions survive crashes, power cuts and a failing disk, that an extension survives `--regrade` and waits for a submission that's being saved, that the workers finish the grading, that skipped tests start after the deadline and wait for a fix that's being saved, that a verdict follows its check's exit code, that a start leaves the staff's own files alone, how memory is added up, the limit on a student's connections, the wording and layout of the reports, and the reasons that a submission is refused.
+- With the built program, in test/: the time and memory limits, including pipes and sockets, the sandbox and builds in it, each check's share of the processors, the example course, that a snapshot has the folder's bytes and times, extensions over the largest snapshots, a flood of connections, a rush of 300 students, and skipping a quarter of a class until the deadline.
 - Telling students apart is tested with simulated user ids, and not with real accounts. The scripts run without root's capabilities, but as whoever starts them.
 
 ## Where things are
