@@ -117,7 +117,7 @@ The proofs take the libraries' word for what the store and the disk do. Nothing 
 
 **The marks get finished, whatever anyone submits** (src/progress.stet). Call it a stretch when every worker has asked for a turn at least once. With n students, a student's last on-time snapshot has all its results after at most 2n² + 3n + 3 stretches for each check, if it passes its quick checks or the count begins after the student's deadline. Others may submit and be given extensions as often as they like meanwhile, and the student may submit late. An extension of their own starts the count again. The bound is a worst case, in which a round of quick turns comes before each long test ahead of theirs.
 
-That proof runs the daemon's own changes to the saved state, in any order. It assumes that the workers keep asking for turns, that each of the student's own turns gives a result, and that the daemon doesn't restart, after which the count begins again. That the workers do all that is only tested.
+That proof runs the daemon's own changes to the saved state, in any order. It assumes that the workers keep asking for turns, that each of the student's own turns gives a result, that the clock isn't set back past their deadline, and that the daemon doesn't restart, after which the count begins again. That the workers do all that is only tested.
 
 **Privacy**
 - A request is answered for the user that the kernel names. A student can submit and ask only for themselves, and `marks` is for the staff alone.
