@@ -86,13 +86,14 @@ If the snapshot that counts has any verdict but `passed` for a quick check, its 
 **The skipping ends with the student's deadline.** Work that was never fixed is then their last on-time snapshot, so it gets its long tests from the same place, and its state goes to `pending` and then `done`. A student with an extension stays `skipped` until it runs out or is removed. After `--regrade`, the new quick results decide.
 
 ## What's proved
-The proofs take the libraries' word for what the store and the disk do. Nothing is proved about the C in src/kernel, which is loaded into the program, and which sets up the sandbox and lists a process's descriptors. A claim about a result says nothing of a call that panics.
+The proofs take the libraries' word for what the store and the disk do. Nothing is proved about the C in src/kernel, which is loaded into the program, and which sets up the sandbox and lists a process's descriptors. A claim about a result says nothing of a call that panics. The rules on snapshots, results and turns are proved of the saved state. That `status` and `marks` show it correctly, with each verdict under the right receipt and check, is only tested.
 
 **Receipts and snapshots**
-- A new receipt is on time exactly if its time of arrival is no later than the assignment's deadline or the student's extension. It's issued only after two saves have succeeded: that folder's, and that receipt's in that student's name.
+- A new receipt is on time exactly if its time of arrival is no later than the assignment's deadline or the student's extension. That time is taken after the daemon has read the last byte. How soon it reads it isn't proved.
+- A receipt is issued only once the folder has been saved, and then the receipt itself, in that student's name.
 - The submission becomes the student's on-time snapshot or one of their late ones. It's dropped only for a later one that's on time, or if it's late and falls between the four earliest that are kept and the latest. No change alters its receipt, except from late to on time.
 - A late submission never changes the on-time snapshot, its results or its place in the long line.
-- A submission deletes only the snapshots that it has outdated, or itself if it's known not to have been saved. No other student needs those, so long as every receipt has a new number. The counter never repeats one, but where it resumes after a restart is only tested.
+- A submission deletes only the snapshots that it has outdated, or itself if it's known not to have been saved. No other student needs those, so long as every receipt has a new number. No number is given twice while the daemon runs. That none is given again after a restart is only tested.
 - Starting the daemon deletes no snapshot, and moves none that the store has a receipt for.
 
 **Extensions**
@@ -103,31 +104,34 @@ The proofs take the libraries' word for what the store and the disk do. Nothing 
 
 **Results**
 - A snapshot starts with no results, and takes only those that are labeled with its own number, one for each check. While it counts or is the latest late one, it keeps each one that it was waiting for, and only `--regrade` drops them.
-- A worker labels a result with the student, the snapshot and the check that it ran, and runs the check in the folder that it copied that snapshot to.
-- With no more workers than processors, the deal gives each worker a processor, and no two workers the same one. That a check starts there, stays there and gets its time is only tested.
+- A result is saved under the student, the snapshot and the check that it came from, and that check was given a copy of that snapshot. That its command starts in the copy is only tested.
+- With no more workers than processors, each worker is given a processor, and no two workers the same one. That a check starts there, stays there and gets its time is only tested.
 - A check that was seen to break a limit gets that verdict, however it exited. Seeing it, and killing it, are only tested.
 
 **Turns**
-- No change moves a student who is waiting, and whoever joins a line or finishes a turn and needs another goes to the back.
+- A student who is waiting keeps their place, even if they resubmit. Whoever joins a line goes to the back. So does whoever needs another turn after one has ended, even if their own resubmission cut it short.
 - A free worker's turn goes to the first who is ready in a line, and is for their next checks. The choice of line follows "Whose turn it is", every quick turn is counted, and a turn is found whenever one could start.
 - No turn has a long test until its snapshot has all its quick results.
-- No long test begins on work that failed a quick check while its student's deadline, with any extension, hasn't passed. That's the only reason for skipping one: otherwise, until the snapshot that counts has every result, its student is ready for a turn or is having one. These go by the time that the worker gives. Reading the clock, and waking when a deadline passes, are only tested.
-- A student is running in a line exactly if one worker has their turn there.
+- No long test begins on work that failed a quick check while its student's deadline, with any extension, hasn't passed. That a worker goes by the right time and the assignment's deadline, and wakes when a deadline passes, is only tested.
+- Nothing else skips a long test. In every other case, until the snapshot that counts has all its results, its student is ready for a turn or is having one.
+- A turn that's marked as running always belongs to exactly one worker.
 - Until their latest late snapshot has its quick results, a student is ready for a quick turn or is having one. That the turn comes is only tested.
 
-**The marks get finished, whatever anyone submits** (src/progress.stet). Call it a stretch when every worker has asked for a turn at least once. With n students, a student's last on-time snapshot has all its results after at most 2n² + 3n + 3 stretches for each check, if it passes its quick checks or the count begins after the student's deadline. Others may submit and be given extensions as often as they like meanwhile, and the student may submit late. An extension of their own starts the count again. The bound is a worst case, in which a round of quick turns comes before each long test ahead of theirs.
+**The marks get finished, whatever anyone submits** (src/progress.stet). Call it a stretch when every worker has asked for a turn at least once. With n students, a student's last on-time snapshot has all its results after at most 2n² + 3n + 3 stretches for each check, if it passes its quick checks or the count begins after the student's deadline. Others may submit and be given extensions as often as they like meanwhile, and the student may submit late. An extension of their own starts the count again. The bound is a worst case, in which a round of quick turns comes before each long test ahead of theirs. It doesn't limit the time, since a stretch lasts as long as its slowest turn.
 
 That proof runs the daemon's own changes to the saved state, in any order. It assumes that the workers keep asking for turns, that each of the student's own turns gives a result, that the clock isn't set back past their deadline, and that the daemon doesn't restart, after which the count begins again. That the workers do all that is only tested.
 
 **Privacy**
 - A request is answered for the user that the kernel names. A student can submit and ask only for themselves, and `marks` is for the staff alone.
-- What a student is told by `status` or `marks`, refusals included, doesn't depend on anyone else's files, receipts, output or verdicts (src/privacy.stet). Another's extension can show only in their place in line, which also depends on how far the others' checks have got. The proof says nothing of timing: someone who watches the line move can tell that a place ahead of them was passed, though not whose it is.
+- No reply to a student's `status` or `marks`, even a refusal, shows anyone else's files, receipts, output, verdicts or extension (src/privacy.stet). Apart from their place in line, it's made from the assignment, the time and their own saved record.
+- Their place in line depends on who else is waiting, and on how far those checks have got. So **it isn't proved that a classmate's failure stays secret.** Skipped work keeps its place, and a student who watches the line can tell that someone ahead failed a quick check, and may guess who.
+- Nor does the proof cover what a student's own checks find out and print. See "What a student can still do".
 
 ## What's checked at run time
 Before each check, the snapshot's files are compared with the digest on its receipt. The rules that receipts, results and places are kept, and that no snapshot which an extension covers is left late, are checked at every save, as well as proved.
 
 ## What's only tested
-- In simulation: that receipts, results and extensions survive crashes, power cuts and a failing disk, that an extension survives `--regrade` and waits for a submission that's being saved, that the workers finish the grading, that skipped tests start after the deadline and wait for a fix that's being saved, that a verdict follows its check's exit code, that a start leaves the staff's own files alone, how memory is added up, the limit on a student's connections, the wording and layout of the reports, and the reasons that a submission is refused.
+- In simulation: that receipts, results and extensions survive crashes, power cuts and a failing disk, that an extension survives `--regrade` and waits for a submission that's being saved, that the workers finish the grading, that skipped tests start after the deadline and wait for a fix that's being saved, that a verdict follows its check's exit code, that a start leaves the staff's own files alone, how memory is added up, the limit on a student's connections, what the reports say, and the reasons that a submission is refused.
 - With the built program, in test/: the time and memory limits, including pipes and sockets, the sandbox and builds in it, each check's share of the processors, the example course, that a snapshot has the folder's bytes and times, extensions over the largest snapshots, a flood of connections, a rush of 300 students, and skipping a quarter of a class until the deadline.
 - Telling students apart is tested with simulated user ids, and not with real accounts. The scripts run without root's capabilities, but as whoever starts them.
 
