@@ -6,10 +6,15 @@ import net
 import sockets { Credentials, Descendants, Sockets }
 import tasks
 import time
+import server/rules
+import server/saved_state
 import server/scenarios {
   CommandResult, HostProcess, checkpoint, main_host, run_command, start_command, wait, wait_for,
   write_file,
 }
+import ./fixtures { before_deadline, on_time, passed }
+import ./run { Plan, Result }
+import ./state { State, database }
 
 with scenarios
 
@@ -1239,5 +1244,33 @@ test "a fix that's still being saved at the deadline doesn't lose its place to t
     wait(3m)
     expect marks_row("ann").starts_with("ann,done,3,") and marks_row("bo").starts_with("bo,done,2,")
     expect started().count("large") == 2
+  })
+}
+
+// ## Starting on a large store
+
+// Stops the daemon, and saves each student's work with a quick result that has this much output.
+// A real class needs thousands of checks to get there, as in slow/big_night.py.
+fn save_large_results(names: [Text], output_bytes: Size, make_edit: pure fn(edit State)) {
+  main_host().send_sigterm()
+  main_host().run_function(() => {
+    with saved_state.Store = database.open_in("queue/store") {
+      for i, name in names {
+        database.change(rules.no_caller(), (state, _) => {
+          _ = state.submit(name, on_time(i + 1), Plan { quick: 1, total: 3 })
+          state.record(name, Result { ..passed(i + 1, 0), output: "x".repeat(output_bytes) })
+          make_edit(edit state)
+        })
+      }
+    }
+  })
+}
+
+test "the daemon starts again once the class's output has passed 64 MiB" {
+  with_daemon(() => {
+    save_large_results(["ann", "bo", "cy"], 22 << 20, _ => {})
+    main_host().start()
+    expect marks_row("cy").starts_with("cy,pending,3,")
+      and marks_row("cy").ends_with(",passed,,,,0")
   })
 }
