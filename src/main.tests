@@ -9,8 +9,8 @@ import time
 import server/rules
 import server/saved_state
 import server/scenarios {
-  CommandResult, HostProcess, checkpoint, main_host, run_command, start_command, wait, wait_for,
-  write_file,
+  CommandResult, HostProcess, checkpoint, count_writes_containing, main_host, run_command,
+  start_command, wait, wait_for, write_file,
 }
 import ./fixtures { before_deadline, on_time, passed }
 import ./run { Plan, Result }
@@ -1272,5 +1272,40 @@ test "the daemon starts again once the class's output has passed 64 MiB" {
     main_host().start()
     expect marks_row("cy").starts_with("cy,pending,3,")
       and marks_row("cy").ends_with(",passed,,,,0")
+  })
+}
+
+test "however much is saved, and whoever was being graded, a start keeps it all" {
+  (interrupted, flags, cell) = each((1, "", "passed"), (3, "", "passed"), (3, "--regrade", ""))
+  names: List<Text> = ["ann", "bo", "cy"]
+  with_daemon(() => {
+    save_large_results(names, 22 << 20, state => {
+      for worker in 0..interrupted { _ = state.start_turn(worker, 4, before_deadline) }
+    })
+
+    _ = serve_instead(assignment_file, flags, () => {
+      for i, name in names {
+        expect marks_row(name).starts_with("{name},pending,{i + 1},")
+        expect marks_row(name).ends_with(",{cell},,,,0")
+      }
+    })
+  })
+}
+
+// So a start takes no more room on the disk, or in memory, as the night goes on.
+test "a start doesn't save again the results of a student whose turn it didn't interrupt" {
+  with_daemon(() => {
+    for name in ["ann", "bo", "cy"] {
+      script("build", Script { steps: [:stdout("the output of {name}")] })
+      _ = submit(name, "work")
+      wait(if name == "ann" { 5m } else { 1s })
+    }
+
+    // Ann is done, Bo's long test is running, and Cy is waiting.
+    main_host().kill()
+    writes = count_writes_containing("the output of ann")
+    main_host().start()
+    wait(1s)
+    expect writes > 0 and count_writes_containing("the output of ann") == writes
   })
 }
