@@ -1,8 +1,5 @@
 # Notes
 
-## Open questions
-- **Should work that failed a quick check get its long tests once the deadline has passed?** The ticket on skipping sets no end to it, but SPEC.md and rules 2 and 10 give the last on-time snapshot every check, and the ticket doesn't withdraw them. So for now it does: the tests are skipped only until that student's deadline, while they can still hand in a fix. To skip them for good, the owner would have to change the spec and those rules.
-
 ## Rules that must always hold
 1. If I got a receipt, my submission is kept, whatever happens to the daemon afterward.
 2. My last on-time snapshot gets every check, however late that is and whatever others submit.
@@ -18,6 +15,7 @@
 12. Another student's extension never changes my deadline, snapshots or results, never moves them ahead of me in a line where I was waiting, and can't be seen by me except through my place in line.
 13. While I'm still fixing work that failed a quick check, its long tests keep nobody waiting.
 14. If my snapshot that counts passed all its quick checks, none of its long tests is skipped.
+15. However much the daemon has saved, it starts again with all of it.
 
 ## Other rules that a user would notice
 - There's no grace period, and a submission's time is when the daemon has read its last byte, by the machine's clock. The deadline itself is on time. If the daemon is short of memory, a large submission may wait to be read.

@@ -20,6 +20,10 @@ import ./workers { Workers }
 
 pub data Options { workers: Size, regrade: Bool }
 
+// A start is one change, which saves each student whose turn it interrupted, or with --regrade the
+// whole class. Nothing limits how large their rows are.
+const store_options = saved_state.Options { max_change_bytes: system.no_limit }
+
 pub fn serve(assignment_file: Path, data: Path, socket_path: Path, options: Options) {
   claim before State.regrade { options.regrade }
 
@@ -33,7 +37,7 @@ pub fn serve(assignment_file: Path, data: Path, socket_path: Path, options: Opti
   if Descendants.mark() is :failed(e) { fail error.other("can't mark this process: {e}") }
 
   // The store's lock comes first, so that a second daemon stops before it touches anything.
-  with saved_state.Store = database.open_in("{data}/store") {
+  with saved_state.Store = database.open_in("{data}/store", store_options) {
     database.upkeep().run(() => {
       vault = recover(assignment, data, options.regrade)
       workers = Workers {
@@ -81,7 +85,8 @@ fn recover(assignment: Assignment, data: Path, regrade: Bool) -> Vault {
     fail config.exit_error(2, "the data folder has snapshots, but its store has been lost")
   }
 
-  database.change(rules.no_caller(), (state, _) => {
+  database.change(rules.no_caller(), (state, tx) => {
+    tx.allow_when_full()  // The staff need the marks even from a store that can take no more.
     state.scheme = scheme
     state.resume()
     if regrade { state.regrade(plan) }

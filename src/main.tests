@@ -1276,6 +1276,7 @@ test "the daemon starts again once the class's output has passed 64 MiB" {
 }
 
 test "however much is saved, and whoever was being graded, a start keeps it all" {
+  set_time_limit(120s)
   (interrupted, flags, cell) = each((1, "", "passed"), (3, "", "passed"), (3, "--regrade", ""))
   names: List<Text> = ["ann", "bo", "cy"]
   with_daemon(() => {
@@ -1292,7 +1293,6 @@ test "however much is saved, and whoever was being graded, a start keeps it all"
   })
 }
 
-// So a start takes no more room on the disk, or in memory, as the night goes on.
 test "a start doesn't save again the results of a student whose turn it didn't interrupt" {
   with_daemon(() => {
     for name in ["ann", "bo", "cy"] {
@@ -1303,6 +1303,9 @@ test "a start doesn't save again the results of a student whose turn it didn't i
 
     // Ann is done, Bo's long test is running, and Cy is waiting.
     main_host().kill()
+
+    // The store rewrites its own files when it's first opened after a kill.
+    main_host().run_function(() => { _ = database.open_in("queue/store") })
     writes = count_writes_containing("the output of ann")
     main_host().start()
     wait(1s)

@@ -251,14 +251,8 @@ spec fn State.is_ahead(self, name: Str, other: Str, line: Line) -> Bool {
 pub fn State.snapshots(self) -> List<Number> {
   claim every number: Number { result.has(number) == @needs(number) }
 
-  students = @students.all().values()
-
-  // This keeps the proof quick.
-  prove every student in students {
-    any name: Text { identical(@row(name), student) }
-  }
-
-  students.flat_map(student => student.snapshots())
+  // It goes by their names, since a list of the rows would copy all that's saved.
+  @students.all().keys().flat_map(name => @student(name).snapshots())
 }
 
 // ## Turns
@@ -456,7 +450,8 @@ pub fn State.resume(edit self) {
       }
     }
 
-    _ = @students.update(name, student => student.resume())
+    // A row that's updated is saved again, with all its output.
+    if @student(name).has_turn() { _ = @students.update(name, student => student.resume()) }
   }
 }
 

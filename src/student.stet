@@ -484,6 +484,8 @@ pub fn Student.end_turn(edit self, line: Line, ticket: Ticket) {
   place = if needs_turn { Place { ticket } } else { none }
 }
 
+pub fn Student.has_turn(self) -> Bool { @quick?.is_running == true or @long?.is_running == true }
+
 // After a restart nothing is running, and an interrupted turn waits in the place that it had.
 pub fn Student.resume(edit self) {
   claim identical(@marked, old @marked) and identical(@late, old @late)
