@@ -1312,3 +1312,26 @@ test "a start doesn't save again the results of a student whose turn it didn't i
     expect writes > 0 and count_writes_containing("the output of ann") == writes
   })
 }
+
+// ## Paths that are refused
+
+test "a refused path is named, with the rule that it breaks" {
+  (path, shown, rule) = each(
+    ("src/a\nb", `src/a\nb`, "control character"),
+    ("d/".repeat(128) + "f", "d/d/d", "128"),
+    ("{"e".repeat(200)}/".repeat(6) + "f", "eeee", "1024"),
+  )
+
+  with_daemon(() => {
+    write_file("deep/{"d/".repeat(127)}f", "work")
+    expect run_command("submit deep --student ann").exit_code == 0
+    wait(5m)
+    before = status("ann")
+
+    write_file("work/{path}", "work")
+    reply = run_command("submit work --student ann")
+    expect reply.exit_code == 1 and reply.stderr.lines().size == 1 and status("ann") == before
+    expect reply.stderr.contains(shown) and reply.stderr.contains(rule)
+    expect not reply.stderr.contains("TreeOptions")
+  })
+}
