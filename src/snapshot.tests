@@ -93,3 +93,52 @@ test "a folder may have 2,000 names of either kind, and no more" {
   Fs.files["hw/more{suffix}"] = []
   expect read_all("hw") fails TooLarge {}
 }
+
+type Piece = letter | long_name | folder | many_folders | icon | apple_double | char(u8) | byte(u8)
+
+fn path_of(pieces: [Piece]) -> Text {
+  text = pieces.map(piece => match piece {
+    :letter => "a"
+    :long_name => "/{"e".repeat(253)}/"
+    :folder => "/"
+    :many_folders => "d/".repeat(63)
+    :icon => "Icon\r"
+    :apple_double => "._"
+    :char(code) => "{Char(max(code, 1))}"
+    :byte(value) => system.decode_file_name([value | 0x80])
+  })
+
+  // These are the names that a folder can't hold.
+  names = "top/{text.join("")}".split('/').filter(name => name is not "" | "." | "..")
+  names.join("/")
+}
+
+// Whether the library that saves a snapshot takes this path, which is what decides.
+fn can_be_saved(path: Str) -> Bool {
+  options = system.TreeOptions { max_total_bytes: 1, max_name_bytes: 1024, durable: false }
+  file_trees.save_tree_with("plain", options, tree => tree.add_folder(path)) catch _ {
+    return false
+  }
+
+  true
+}
+
+test "whatever path is refused, the reason names it and a rule that it breaks" (
+  pieces: List<Piece>,
+  is_folder: Bool,
+) {
+  path = path_of(pieces)
+  is_allowed = can_be_saved(path)
+  one = if is_folder { Snapshot { folders: [path] } } else { Snapshot { files: [file(path, "")] } }
+  one.write("out", false) catch e {
+    reason = "{e}"
+    expect not is_allowed and not reason.chars.any(char => char.is_unsafe_to_print())
+    expect reason.contains("{system.unquoted_line(path.first_bytes(100))}")
+    expect (reason.contains("1024 bytes") and system.raw_name_bytes(path).size > 1024)
+      or (reason.contains("128 levels") and path.count("/") >= 128)
+      or (reason.contains("control character") and path.chars.any(it => it.is_unsafe_to_print()))
+    return
+  }
+
+  expect is_allowed
+}
