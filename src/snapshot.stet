@@ -11,6 +11,7 @@ import system
 pub const max_bytes = 16 << 20
 pub const max_names = 2000
 const max_path_bytes = 1024
+const max_levels = 128
 
 // Room for the largest snapshot with the longest names.
 pub const max_encoded_bytes = max_bytes + max_names * (max_path_bytes + 64)
@@ -40,6 +41,39 @@ TooLarge is Shown {
   }
 }
 
+type PathRule = length | depth | characters
+
+pub data BadPath { path: Text, rule: PathRule }
+
+BadPath is Shown {
+  fn text(self) -> LogLine {
+    start = @path.first_bytes(max_path_bytes)
+    shown = escaped(if start == @path { @path } else { "{start}..." })
+    match @rule {
+      :length => "a path can have at most {max_path_bytes} bytes, and this has more: {shown}"
+      :depth => "a path can have at most {max_levels} levels, and this has more: {shown}"
+      :characters => "a name can't have a control character, and this has one: {shown}"
+    }
+  }
+}
+
+// `unquoted_line` escapes the other control characters, by their numbers.
+fn escaped(path: Str) -> LogLine {
+  system.unquoted_line(path.replace("\n", `\n`).replace("\r", `\r`).replace("\t", `\t`))
+}
+
+// Saving a tree has these same rules, but its refusals don't say which path broke one.
+fn check_path(path: Str) {
+  if system.raw_name_bytes(path).size > max_path_bytes { fail BadPath { path, rule: :length } }
+  if path.count("/") >= max_levels { fail BadPath { path, rule: :depth } }
+  if path.split('/').any(has_control_character) { fail BadPath { path, rule: :characters } }
+}
+
+// A Mac keeps a folder's icon in a file whose name ends with a carriage return.
+fn has_control_character(name: Str) -> Bool {
+  name is not "Icon\r" | "._Icon\r" and name.chars.any(char => Int(char) is 0..=0x1f | 0x7f..=0x9f)
+}
+
 pub fn Snapshot.size(self) -> Int { @files.sum(file => file.contents.size) }
 
 // Anything named .git is left out. So is whatever isn't a file or a folder, such as a link, and
@@ -50,6 +84,7 @@ pub fn read(folder: Path, byte_limit: Size = max_bytes, on_left_out: fn(Str)) ->
     path = system.decode_file_name(entry.relative_path)
     if path.is_empty() { return :enter }
     if path == ".git" or path.ends_with("/.git") { return :skip }
+    if entry.event is :found(:folder) | :found(:file) { check_path(path) }
     is_full = snapshot.folders.size + snapshot.files.size >= max_names
     match entry.event {
       :found(:folder) | :found(:file) if is_full => fail TooLarge {}
@@ -81,10 +116,14 @@ fn read_file(entry: file_trees.WalkEntry, path: Str, room: Int) -> File {
 // Creates the folder with all its files or not at all. Any client can make up a Snapshot, so this
 // also refuses one that's over the limits, or whose paths clash or lead out of the folder.
 pub fn Snapshot.write(self, folder: Path, durable: Bool) {
+  for path in @folders { check_path(path) }
+  for file in @files { check_path(file.path) }
+
   options = system.TreeOptions {
     max_total_bytes: max_bytes,
     max_entries: max_names,
     max_name_bytes: max_path_bytes,
+    max_depth: max_levels,
     allow_executable: true,
     durable,
   }

@@ -133,7 +133,7 @@ test "whatever path is refused, the reason names it and a rule that it breaks" (
   one.write("out", false) catch e {
     reason = "{e}"
     expect not is_allowed and not reason.chars.any(char => char.is_unsafe_to_print())
-    expect reason.contains("{system.unquoted_line(path.first_bytes(100))}")
+    expect reason.contains("{escaped(path.first_bytes(100))}")
     expect (reason.contains("1024 bytes") and system.raw_name_bytes(path).size > 1024)
       or (reason.contains("128 levels") and path.count("/") >= 128)
       or (reason.contains("control character") and path.chars.any(it => it.is_unsafe_to_print()))
@@ -142,3 +142,17 @@ test "whatever path is refused, the reason names it and a rule that it breaks" (
 
   expect is_allowed
 }
+
+test "a Mac's icon files are let through, and nothing that only looks like them" {
+  path = each("Icon\r", "._Icon\r", "a/Icon\r/b", "icon\r", "a._Icon\r", "._._Icon\r", "Icon\r\r")
+  is_refused = {
+    check_path(path)
+    false
+  } catch _ {
+    true
+  }
+
+  expect is_refused != can_be_saved(path)
+}
+
+expect "{escaped("a\n\r\t\u{1b}é")}" == `a\n\r\t\x1bé`
