@@ -23,7 +23,7 @@
 - `extend` first waits for those of the student's submissions that have arrived and are still being saved. One that arrives after the command is judged by the student's deadline as its receipt is saved.
 - Receipts are numbered in order of arrival, and numbers can be skipped. They're given again only if the store goes back to a backup. From those and their place in line, a student can tell how busy the rest of the class is.
 - A student's last on-time snapshot is kept, and up to five late ones: the four earliest and the latest. An on-time one drops all that arrived before it. The daemon's log has a line for every receipt and every extension.
-- A submission can have 16 MiB, in 2,000 files and folders, with paths of up to 1,024 bytes and 128 levels, and no control characters, apart from a Mac's Icon file. One with no files is refused. A refused one changes nothing. If a path is why, the refusal gives the rule and one such path, with control characters escaped, cut short after 1,024 bytes.
+- A submission can have 16 MiB, in 2,000 files and folders, with paths of up to 1,024 bytes and 128 levels, names of up to 255 bytes, and no control characters, apart from a Mac's Icon file. One with no files is refused. A refused one changes nothing. If a path is why, the refusal gives the rule and one such path, with control characters escaped, cut short after 1,024 bytes.
 - Anything named .git is left out. Links and special files are left out with a warning. Of a file's permissions, only whether it's executable is kept. Its time of last change is kept too, as make needs, though the digest doesn't cover it.
 - The digest is the SHA-256 of the lines "HASH  PATH" that sha256sum prints, for the files in order of their paths. It differs from sha256sum's if a name has a backslash or isn't UTF-8.
 - Only the latest late snapshot gets checks, and only the quick ones, so a student who is only ever late has no marks. An earlier one keeps the results that it had, in case it's made to count.

@@ -12,6 +12,7 @@ pub const max_bytes = 16 << 20
 pub const max_names = 2000
 const max_path_bytes = 1024
 const max_levels = 128
+const max_name_bytes = 255  // This one is Linux's.
 
 // Room for the largest snapshot with the longest names.
 pub const max_encoded_bytes = max_bytes + max_names * (max_path_bytes + 64)
@@ -41,7 +42,7 @@ TooLarge is Shown {
   }
 }
 
-type PathRule = length | depth | characters
+type PathRule = length | depth | name_length | characters
 
 pub data BadPath { path: Text, rule: PathRule }
 
@@ -52,6 +53,7 @@ BadPath is Shown {
     match @rule {
       :length => "a path can have at most {max_path_bytes} bytes, and this has more: {shown}"
       :depth => "a path can have at most {max_levels} levels, and this has more: {shown}"
+      :name_length => "a name can have at most {max_name_bytes} bytes, and this has more: {shown}"
       :characters => "a name can't have a control character, and this has one: {shown}"
     }
   }
@@ -66,7 +68,12 @@ fn escaped(path: Str) -> LogLine {
 fn check_path(path: Str) {
   if system.raw_name_bytes(path).size > max_path_bytes { fail BadPath { path, rule: :length } }
   if path.count("/") >= max_levels { fail BadPath { path, rule: :depth } }
-  if path.split('/').any(has_control_character) { fail BadPath { path, rule: :characters } }
+  for name in path.split('/') {
+    if has_control_character(name) { fail BadPath { path, rule: :characters } }
+    if system.raw_name_bytes(name).size > max_name_bytes {
+      fail BadPath { path, rule: :name_length }
+    }
+  }
 }
 
 // A Mac keeps a folder's icon in a file whose name ends with a carriage return.

@@ -136,6 +136,7 @@ test "whatever path is refused, the reason names it and a rule that it breaks" (
     expect reason.contains("{escaped(path.first_bytes(100))}")
     expect (reason.contains("1024 bytes") and system.raw_name_bytes(path).size > 1024)
       or (reason.contains("128 levels") and path.count("/") >= 128)
+      or (reason.contains("255 bytes") and path.split('/').any(name => name.size > 255))
       or (reason.contains("control character") and path.chars.any(it => it.is_unsafe_to_print()))
     return
   }
@@ -156,3 +157,11 @@ test "a Mac's icon files are let through, and nothing that only looks like them"
 }
 
 expect "{escaped("a\n\r\t\u{1b}é")}" == `a\n\r\t\x1bé`
+
+test "a name may have 255 bytes, and no more" {
+  Snapshot { files: [file("a".repeat(255), "")] }.write("out", false)
+  expect Snapshot { files: [file("a".repeat(256), "")] }.write("more", false) fails BadPath {
+    rule: :name_length,
+    ..,
+  }
+}
