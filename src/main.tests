@@ -1335,3 +1335,29 @@ test "a refused path is named, with the rule that it breaks" {
     expect not reply.stderr.contains("TreeOptions")
   })
 }
+
+// ## Checks that can't be run
+
+test "a stray file in one snapshot holds up no other, and it's graded once that's removed" {
+  names = ["ann", "bo", "cy", "s4", "s5", "s6", "s7"]
+  more = [4, 5, 6, 7].map(n => ", \{\"name\": \"s{n}\", \"user\": 100{n}}").join("")
+  with_daemon(assignment: assignment_file.replace("1003}", "1003}{more}"), () => {
+    _ = submit("ann", "work")
+    main_host().kill()
+    write_file("queue/snapshots/1/notes.txt", "stray")
+    for name in ["build", "small", "large"] { script(name, Script {}) }
+    since = checkpoint()
+    main_host().start()
+    for name in names[1..] { _ = submit(name, "work") }
+    wait(5s)
+    expect names[1..].all(name => marks_row(name).starts_with("{name},done,"))
+
+    wait(5m)
+    expect marks_row("ann").starts_with("ann,pending,1,") and marks_row("ann").ends_with(",,,,,0")
+    expect since.log_lines().count(line => line.contains("it has changed since")) == 1
+
+    main_host().run_function(() => io.remove("queue/snapshots/1/notes.txt"))
+    wait(15s)
+    expect marks_row("ann").starts_with("ann,done,1,")
+  })
+}
