@@ -1361,3 +1361,49 @@ test "a stray file in one snapshot holds up no other, and it's graded once that'
     expect marks_row("ann").starts_with("ann,done,1,")
   })
 }
+
+type Mishap = stray_file | altered_file | missing_folder
+
+// Which of Ann's checks is next, and how many she can pass without it.
+table Stage   | passes: Int {
+  quick_check | 0
+  long_test   | 1
+  practice    | 3
+}
+
+fn Mishap.strike(self, number: Int) {
+  match self {
+    :stray_file => write_file("queue/snapshots/{number}/notes.txt", "stray")
+    :altered_file => write_file("queue/snapshots/{number}/answer", "spoiled")
+    :missing_folder => main_host().run_function(() => io.remove_tree("queue/snapshots/{number}"))
+  }
+}
+
+test "whichever of Ann's checks can't be run, no worker waits for it while there's other work" {
+  (workers, mishap, stage) = (each(1, 2), each(Mishap.all), each(Stage.all))
+  with_daemon(workers, () => {
+    _ = submit("ann", "work")
+    if stage is not :quick_check { wait(10s) }
+    if stage is :practice {
+      pass_deadline()
+      for name in ["bo", "cy"] { _ = extend("{name} {far}") }
+      _ = submit("ann", "late")
+    }
+
+    main_host().kill()
+    mishap.strike(if stage is :practice { 2 } else { 1 })
+    for name in ["build", "small", "large"] { script(name, Script { steps: [:sleep(1s)] }) }
+    main_host().start()
+
+    // Their six checks take a second each, and so may the two that are left of Ann's first work.
+    for name in ["bo", "cy"] { _ = submit(name, "work") }
+    wait(9s)
+    expect count_passed("bo") == 3 and count_passed("cy") == 3
+    expect count_passed("ann") == stage.passes and status("ann").contains("no result yet")
+
+    // Nor does her next submission wait for the one that it replaces.
+    _ = submit("ann", "again")
+    wait(1500ms)
+    expect status("ann").count("build: passed") == if stage is :practice { 2 } else { 1 }
+  })
+}
