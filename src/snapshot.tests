@@ -110,7 +110,7 @@ fn path_of(pieces: [Piece]) -> Text {
 
   // These are the names that a folder can't hold.
   names = "top/{text.join("")}".split('/').filter(name => name is not "" | "." | "..")
-  names.join("/")
+  system.decode_file_name(system.raw_name_bytes(names.join("/")))
 }
 
 // Whether the library that saves a snapshot takes this path, which is what decides.
