@@ -1,7 +1,7 @@
 // Compares the state with a plain model, which keeps each line as a list of names. The workers'
 // changes are all made twice, as they are after a save whose outcome is unknown.
 import ./fixtures { failed, late, on_time, passed, plan, time_of }
-import ./run { Run }
+import ./run { Number, Run }
 import ./state { State, Turn }
 import ./student { Extension, Timing }
 
@@ -18,6 +18,8 @@ type Step =
   | fail_check(worker: u8)
   | set_clock(u8)
   | give_up(worker: u8)
+  | set_aside(worker: u8)
+  | try_again
   | restart
 
 // The fixtures' plan has two quick checks and two long tests.
@@ -36,6 +38,7 @@ type Model {
   quick_since_long: Set<Text> = Set(),
   extensions: Map<Text, Int> = Map(),
   now: Int = 0,
+  set_aside: List<Number> = [],
 }
 
 fn Model.submit(edit self, name: Str, number: Int, is_late: Bool) {
@@ -82,12 +85,23 @@ fn Model.needs_quick(self, name: Str) -> Bool {
 
 fn Model.may_start_long(self, name: Str) -> Bool {
   can_fix = @now <= deadline or @now <= (@extensions.get(name) else deadline)
-  @done(name) >= 2 and not (can_fix and @marked[name].failures.any(check => check < 2))
+  @done(name) >= 2
+    and not (can_fix and @marked[name].failures.any(check => check < 2))
+    and not @is_set_aside(@marked[name])
 }
+
+fn Model.may_start_quick(self, name: Str) -> Bool {
+  is_practice = @done(name) >= 2 and @needs_quick(name)
+  not @is_set_aside(if is_practice { @practice[name] } else { @marked[name] })
+}
+
+fn Model.is_set_aside(self, graded: Graded) -> Bool { @set_aside.any(it => it == graded.number) }
 
 // Returns the name, the line, the snapshot and the first check.
 fn Model.start(edit self, workers: Int) -> (Text, Text, Int, Int)? {
-  quick = copy @quick_line.first_where(name => not @running.has((name, "quick")))
+  quick = copy @quick_line.first_where(
+    name => not @running.has((name, "quick")) and @may_start_quick(name)
+  )
   long =
     copy @long_line.first_where(name => not @running.has((name, "long")) and @may_start_long(name))
   has_room = @running.count(turn => turn.1 == "long") < max(workers - 1, 1)
@@ -171,7 +185,12 @@ fn graded_of(run: Run) -> Graded {
 
 fn Both.start(edit self) {
   worker = [0, 1, 2].find_where(n => n < @workers and not @turns.has(n)) else return
-  timing = Timing { now: time_of(@model.now), deadline: time_of(deadline) }
+  timing = Timing {
+    now: time_of(@model.now),
+    deadline: time_of(deadline),
+    set_aside: @model.set_aside,
+  }
+
   turn = @state.start_turn(worker, @workers, timing)
   expect @state.start_turn(worker, @workers, timing) == turn
   expect turn.map(
@@ -209,6 +228,12 @@ fn Both.step(edit self, step: Step) {
     :fail_check(n) => @finish_check(Int(n) % @workers, passes: false)
     :set_clock(n) => @model.now = Int(n) % 6
     :give_up(n) => @end(Int(n) % @workers)
+    :set_aside(n) => {
+      turn = @turns.get(Int(n) % @workers) else return
+      @model.set_aside.push(turn.work.receipt.number)
+      @end(Int(n) % @workers)
+    }
+    :try_again => @model.set_aside.clear()
     :restart => {
       @state.resume()
       @turns.clear()
@@ -228,7 +253,8 @@ test "turns follow the model, and the marks get done while late work pours in" (
     if step is not :restart { both.start() }
   }
 
-  // Everyone's deadline passes.
+  // Everyone's deadline passes, and the machine is mended.
+  both.step(:try_again)
   both.model.now = deadline + both.state.last_number + 1
 
   // At most 6 long tests are left. Before each, every student can have one quick turn.

@@ -11,8 +11,8 @@ pub type Event =
   | submit(name: Text, receipt: Receipt, plan: Plan)
   | extend(name: Text, extension: Extension, plan: Plan)
   | record(name: Text, outcome: Result)
-  | finish(worker: Int)            // The worker ends its turn, if it has one.
-  | ask(worker: Int, now: Moment)  // It does the same, and then asks for another.
+  | finish(worker: Int)  // The worker ends its turn, if it has one.
+  | ask(worker: Int, now: Moment, set_aside: List<Number>)  // It then asks for another.
 
 // Anything may happen, except that the student submits on time again or is given an extension,
 // either of which can start their wait anew.
@@ -20,7 +20,7 @@ spec fn Night.allows(self, event: Event) -> Bool {
   match event {
     :submit(name, receipt, _) => @roster.has(name) and not (name == @me and receipt.is_on_time)
     :extend(name, _, _) => @roster.has(name) and name != @me
-    :ask(worker, now) => 0 <= worker < @workers and @start <= now
+    :ask(worker, now, _) => 0 <= worker < @workers and @start <= now
     :record(..) | :finish(_) => true
   }
 }
@@ -28,7 +28,7 @@ spec fn Night.allows(self, event: Event) -> Bool {
 // A stretch is any number of events, during which every worker asks for a turn at least once.
 spec fn Night.is_stretch(self, events: [Event]) -> Bool {
   events.all(event => @allows(event)) and every worker in 0..@workers {
-    any event in events { event is :ask(asker, _) and asker == worker }
+    any event in events { event is :ask(asker, _, _) and asker == worker }
   }
 }
 
@@ -110,7 +110,7 @@ fn State.play_stretch(edit self, night: Night, events: [Event]) {
   for done, event in events {
     invariant @suits(night) and loses_nothing(old self, self, night)
     invariant gains(old self, self, night) or every i in 0..done {
-      if events[i] is :ask(worker, _) { not (old self).waits_for(worker, night.me) }
+      if events[i] is :ask(worker, _, _) { not (old self).waits_for(worker, night.me) }
     }
 
     match event {
@@ -118,9 +118,9 @@ fn State.play_stretch(edit self, night: Night, events: [Event]) {
       :extend(name, extension, plan) => @play_extend(night, name, extension, plan)
       :record(name, outcome) => @play_record(night, name, outcome)
       :finish(worker) => @play_finish(night, worker)
-      :ask(worker, now) => {
+      :ask(worker, now, set_aside) => {
         @play_finish(night, worker)
-        @play_start(night, worker, now)
+        @play_start(night, worker, now, set_aside)
       }
     }
   }
@@ -169,11 +169,16 @@ fn State.play_finish(edit self, night: Night, worker: Int) {
   proof compare(old self, self, night.roster, night.me)
 }
 
-fn State.play_start(edit self, night: Night, worker: Int, now: Moment) {
-  proved require @suits(night) and night.allows(:ask(worker, now)) and @turns.row(worker) is none
+// Any snapshot may be set aside, except the student's own that counts, whose turns give results.
+fn State.play_start(edit self, night: Night, worker: Int, now: Moment, failed: List<Number>) {
+  proved require @suits(night)
+    and night.allows(:ask(worker, now, failed))
+    and @turns.row(worker) is none
   claim @suits(night) and loses_nothing(old self, self, night)
   claim if (old self).waits_for(worker, night.me) { gains(old self, self, night) }
 
-  _ = @start_turn(worker, night.workers, Timing { now, deadline: night.deadline })
+  own = marked_number(@student(night.me))
+  set_aside = failed.filter(number => number != own)
+  _ = @start_turn(worker, night.workers, Timing { now, deadline: night.deadline, set_aside })
   proof if not @may_skip(night) { compare(old self, self, night.roster, night.me) }
 }

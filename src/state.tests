@@ -107,7 +107,7 @@ test "the night that's proved in progress.stet runs to its end" {
       :submit("cy", late(3 * i + 4), plan),
       :extend("cy", Extension { until: time_of(3 * i + 4), may_replace: i % 2 == 0 }, plan),
     ]
-    for worker in 0..night.workers { events.push(:ask(worker, before_deadline.now)) }
+    for worker in 0..night.workers { events.push(:ask(worker, before_deadline.now, [3 * i + 3])) }
     events
   })
 

@@ -9,6 +9,7 @@ import ./assignment { Check }
 import ./checker { Outcome }
 import ./intake
 import ./processors
+import ./retries { Retries }
 import ./run { Receipt, Result }
 import ./scratch { Scratch }
 import ./snapshot { Snapshot }
@@ -16,7 +17,7 @@ import ./state { State, Turn, database }
 import ./student { Timing }
 import ./vault { Vault }
 
-// How long to wait after a failure of the machine's, such as a full disk.
+// How long to wait after the store has failed, as on a full disk.
 const retry_delay = 10s
 
 pub data Workers {
@@ -30,7 +31,9 @@ pub data Workers {
 
 // Works until the daemon stops. A turn that's cut short then is resumed at the next start.
 pub fn Workers.run(self) {
-  tasks.each_index(@count, worker => @take_turns(worker) catch Stopping { .. } {})
+  with Retries = retries.Failures.new() {
+    tasks.each_index(@count, worker => @take_turns(worker) catch Stopping { .. } {})
+  }
 }
 
 fn Workers.take_turns(self, worker: Int) {
@@ -46,21 +49,24 @@ fn Workers.take_turns(self, worker: Int) {
 
 // A submission that's still being saved may be an on-time fix. If a test began on the work that it
 // replaces, its student would lose their place to that turn.
-fn Workers.timing(self) -> Timing { Timing { now: intake.settled_time(), deadline: @deadline } }
+fn Workers.timing(self) -> Timing {
+  Timing { now: intake.settled_time(), deadline: @deadline, set_aside: Retries.set_aside() }
+}
 
-// Also returns when the next deadline passes or changes, since it may end someone's skipping.
+// Also returns when the next deadline passes or changes, since it may end someone's skipping, and
+// when a snapshot that was set aside is due to be tried again.
 fn Workers.wait_for_turn(self) {
   (count, timing) = (@count, @timing())
   next = database.state().next_deadline(timing)
   tasks.cancel_when(
     () => wait_until(state => state.has_turn(count, timing) or state.next_deadline(timing) != next),
-    () => {
+    () => tasks.limit_waits(Retries.time_to_next(timing.set_aside), () => {
       if next is some(deadline) {
         intake.wait_until_settled(deadline)
       } else {
         _ = tasks.sleep(forever)
       }
-    },
+    }),
   )
 }
 
@@ -83,10 +89,16 @@ fn Workers.run_checks(self, turn: Turn, cpus: [Int]) {
       if e is Outdated(_) or database.state().is_outdated(turn) { return }
 
       // That's no fault of the student's, so there's no result, and they get another turn.
-      Log.line("couldn't run {@checks[index].name} on snapshot {receipt.number}: {e}")
-      _ = tasks.sleep(retry_delay)
+      if Retries.add(receipt.number) {
+        Log.line(
+          "couldn't run {@checks[index].name} on snapshot {receipt.number} for {turn.student}: {e}"
+        )
+      }
+
       return
     }
+
+    Retries.forget(receipt.number)
 
     // Saving refuses once the daemon is stopping, when the signal may have hit the check as well.
     result = Result { snapshot: receipt.number, check: index, verdict, output }
