@@ -10,7 +10,7 @@ import server/rules
 import server/saved_state
 import server/scenarios {
   CommandResult, HostProcess, checkpoint, count_writes_containing, main_host, run_command,
-  start_command, wait, wait_for, write_file,
+  set_disk_fault, start_command, wait, wait_for, write_file,
 }
 import ./fixtures { before_deadline, on_time, passed }
 import ./run { Plan, Result }
@@ -1405,5 +1405,41 @@ test "whichever of Ann's checks can't be run, no worker waits for it while there
     _ = submit("ann", "again")
     wait(1500ms)
     expect status("ann").count("build: passed") == if stage is :practice { 2 } else { 1 }
+  })
+}
+
+// ## Other students' work
+
+// A large file is as slow to remove as a disk that has hung.
+test "whichever of Bo's files the disk is stuck on, Ann's submission is stamped at once" {
+  (folder, steps_before) = (each("queue/scratch", "queue/snapshots/1"), each(0..4))
+  with_daemon(workers: 2, () => {
+    // His work is kept, copied for a check, cleared away after it, and replaced.
+    for step in 0..=steps_before {
+      if step == steps_before { set_disk_fault(:stalled(folder), optional: true) }
+      write_file("bo/answer", "{step}")
+      if step is 0 | 3 { _ = start_command("submit bo --student bo") }
+      wait(3s)
+    }
+
+    set_clock(-400ms)
+    write_file("ann/answer", "work")
+    submission = start_command("submit ann --student ann")
+    wait(1s)
+    main_host().set_disk_fault(:ok)
+    expect submission.wait_for_exit(1m) == 0 and submission.stdout().contains(": on time")
+  })
+}
+
+test "a start takes submissions while the last daemon's copies are still being removed" {
+  with_daemon(() => {
+    main_host().kill()
+    write_file("queue/scratch/0123456789abcdef/large", "a copy")
+    set_disk_fault(:stalled("queue/scratch/0123456789abcdef"))
+    main_host().start()
+    write_file("ann/answer", "work")
+    submission = start_command("submit ann --student ann")
+    expect submission.wait_for_exit(1s) == 0
+    set_disk_fault(:ok)
   })
 }
