@@ -1,4 +1,5 @@
 // Runs one check as a tree of processes, under its limits.
+import cores
 import error
 import exec
 import io
@@ -61,7 +62,7 @@ pub fn run(check: Check, folder: Path, tests: Str, cpus: [Int]) -> Outcome {
 fn start(check: Check, folder: Path, tests: Str, cpus: [Int]) -> exec.Child {
   :ok(niceness) = Process.priority() else fail error.other("the daemon's priority is unknown")
   :ok(program) = Process.program_path() else fail error.other("the daemon's own path is unknown")
-  home = io.real_path(folder)
+  home = cores.without_blocking(() => io.real_path(folder))
   options = exec.Start {
     output: :pipe,
     error: :same_as_output,

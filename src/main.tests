@@ -679,6 +679,7 @@ test "a start clears away a snapshot that was half saved, and a check's copy" {
     write_file("queue/snapshots/.partial-tree-of-2/answer", "half")
     write_file("queue/scratch/0123456789abcdef/answer", "a copy")
     main_host().start()
+    wait(1s)
     expect kept_answers() == ["work"] and not is_in_data_folder("a copy")
     expect submit("bo", "work").stdout.starts_with("Receipt 2")
   })
@@ -1412,7 +1413,13 @@ test "whichever of Ann's checks can't be run, no worker waits for it while there
 
 // A large file is as slow to remove as a disk that has hung.
 test "whichever of Bo's files the disk is stuck on, Ann's submission is stamped at once" {
-  (folder, steps_before) = (each("queue/scratch", "queue/snapshots/1"), each(0..4))
+  steps_before = each(0..4)
+  folder = if steps_before == 0 {
+    "queue/scratch"
+  } else {
+    each("queue/scratch", "queue/snapshots/1")
+  }
+
   with_daemon(workers: 2, () => {
     // His work is kept, copied for a check, cleared away after it, and replaced.
     for step in 0..=steps_before {

@@ -1,5 +1,7 @@
-// The folder where each check gets its own copy of a snapshot.
+// The folder where each check gets its own copy of a snapshot. One call on a large file can take
+// seconds, so other threads make them all, or they'd delay the time on someone's receipt.
 import codec
+import cores
 import exec
 import file_details
 import file_trees
@@ -12,31 +14,32 @@ const name_bytes = 8
 // std's removal can take minutes for the thousands of levels that a build can nest in seconds.
 const max_removal_time = 2s
 
-pub type Scratch { folder: Path }
+pub type Scratch { folder: Path, leftovers: List<Text> }
 
-// Removes the copies that the last daemon left behind. Anything else there belongs to the staff.
+// Finds the copies that the last daemon left behind. Anything else there belongs to the staff.
 pub fn Scratch.open(folder: Path) -> Scratch {
   io.make_folders(folder, durable: false)
-  for name in io.list_names(folder) {
-    if codec.from_hex(name)?.size == name_bytes { remove("{folder}/{name}") }
-  }
+  leftovers = io.list_names(folder).filter(name => codec.from_hex(name)?.size == name_bytes)
+  Scratch { folder, leftovers }
+}
 
-  Scratch { folder }
+pub fn Scratch.remove_leftovers(self) {
+  for name in @leftovers { remove("{@folder}/{name}") }
 }
 
 // A new name each time means that a copy which can't be removed is in nobody's way.
 pub fn Scratch.new_path(self) -> Path {
-  io.make_folders(@folder, durable: false)
+  cores.without_blocking(() => io.make_folders(@folder, durable: false))
   "{@folder}/{codec.hex(Random.bytes(name_bytes))}"
 }
 
 pub fn remove(folder: Path) {
-  tasks.limit_waits(max_removal_time, () => {
+  tasks.limit_waits(max_removal_time, () => cores.without_blocking(() => {
     io.remove_tree(folder, durable: false) catch io.Error { reason: :denied, .. } {
       unlock_folders(folder)
       io.remove_tree(folder, durable: false)
     }
-  }) catch e {
+  })) catch e {
     if not tasks.is_canceled() and not remove_with_rm(folder) { Log.line("couldn't clean up: {e}") }
   }
 }

@@ -60,7 +60,8 @@ pub fn Vault.load(self, number: Number) -> (Snapshot, Text) {
 }
 
 pub fn Vault.discard(self, number: Number) {
-  io.remove_tree(@path(number), durable: false) catch e {
+  path = @path(number)
+  cores.without_blocking(() => io.remove_tree(path, durable: false)) catch e {
     Log.line("snapshot {number} will be set aside at the next start: {e}")
   }
 }

@@ -31,6 +31,7 @@ pub data Workers {
 
 // Works until the daemon stops. A turn that's cut short then is resumed at the next start.
 pub fn Workers.run(self) {
+  @scratch.remove_leftovers()
   with Retries = retries.Failures.new() {
     tasks.each_index(@count, worker => @take_turns(worker) catch Stopping { .. } {})
   }
