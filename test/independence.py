@@ -1,0 +1,71 @@
+#!/usr/bin/env python3
+"""A verdict depends on the check alone, whatever state the others' work has put the daemon in."""
+import glob
+import signal
+import subprocess
+import time
+from harness import (
+    Daemon, check, final_status, needs_landlock, submit, wait_to_run_alone, wait_until, write,
+    write_assignment,
+)
+
+needs_landlock(6)
+write("course/step.c", """
+#include <stdlib.h>
+#include <unistd.h>
+int main(int count, char **words) {
+  long bytes = atol(words[1]) << 20;
+  volatile char *p = malloc(bytes);
+  for (long i = 0; i < bytes; i += 4096) p[i] = 1;
+  usleep(atof(words[2]) * 1e6);
+}
+""")
+subprocess.run(["cc", "-o", "course/step", "course/step.c"], check=True)
+WAYS = ["", '"$GRADEQ" confine --read "$TESTS"', '"$GRADEQ" confine --build --read "$TESTS"']
+
+
+def step(mebibytes=0, seconds=0, way=WAYS[1]):
+    return f'{way} "$TESTS/step" {mebibytes} {seconds}'
+
+
+def hand_in(name, line):
+    write(f"{name}/line", line)
+    submit(name, name)
+
+
+def expect(verdict, situation):
+    report = final_status("ann")
+    assert f"run: {verdict}" in report, (situation, report)
+
+
+def with_limits(**limits):
+    subprocess.run(["rm", "-rf", "queue"], check=True)
+    write_assignment(["ann", "bo"], [check("run", ". ./line", **limits)], [check("last", "true")])
+    return Daemon(workers=2)
+
+
+wait_to_run_alone()
+
+# The daemon has been large.
+write("large/file", bytes(16 << 20))
+for limit in [16, 32]:
+    with with_limits(memory_mib=limit):
+        submit("bo", "large")
+        for way in WAYS:
+            for mebibytes, verdict in [(limit + 2, "out of memory"), (limit - 12, "passed")]:
+                hand_in("ann", step(mebibytes, way=way))
+                expect(verdict, (limit, way, mebibytes))
+
+# The daemon is held up, for any reason, until after the check has ended.
+with with_limits(seconds=1, memory_mib=64) as daemon:
+    for line, verdict in [
+        (step(seconds=1.3), "out of time"),
+        (step(seconds=0.3), "passed"),
+        (f"{step(40, 0.5)} & {step(40, 0.5)}; wait", "out of memory"),
+    ]:
+        hand_in("ann", f"touch began; sleep 0.2; {line}")
+        wait_until(lambda: glob.glob("queue/scratch/*/began"))
+        daemon.process.send_signal(signal.SIGSTOP)
+        time.sleep(2)
+        daemon.process.send_signal(signal.SIGCONT)
+        expect(verdict, line)
