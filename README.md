@@ -26,6 +26,7 @@ Install the program as `gradeq`, with the folder tmp/main.foreign beside it as `
 | `marks` | the staff | Prints each student's last on-time receipt and its results, their extension and how many late snapshots they have, as CSV |
 | `extend NAME TIME` | the staff | Gives one student a later deadline, before or after they submit |
 | `confine PROGRAM …` | a check | Runs a student's program in a sandbox, or with `--build` their build |
+| `watch FOLDER` | the daemon | Holds one check to its limits, in a process of its own, so that nothing else the daemon is doing can change the verdict |
 
 A student is known by their Unix user id. The staff are the daemon's own user and those under `staff`, and they can act for a student with `--student NAME`.
 
@@ -67,7 +68,7 @@ Other programs on the machine still compete with the checks, and a container's C
 ## What a student can still do
 Stopping these takes a cgroup, a disk quota or a second account. A confined step can:
 - **Hold kernel memory that isn't counted.** If one thread waits in `poll` on full pipes or sockets and another closes them, their buffers stay but belong to no process that /proc shows. A program written to do that passed with 266 MiB under a limit of 64, and could hold more. Epoll watches, file locks, timers and queued signals aren't counted either, nor are a build's files if the data folder is on a tmpfs.
-- **Be over its memory limit between samples.** That's usually for a tenth of a second, but for a second or two if it has tens of thousands of threads or descriptors. A spike in resident memory is still caught when the check ends, but one in pipes or sockets isn't.
+- **Be over its memory limit between samples.** That's usually for a tenth of a second, but for a second or two if it has tens of thousands of threads or descriptors. A shorter spike is caught when the check ends only if one process alone was over the limit in resident memory, that process and its parents were waited for, and the limit is at least 16 MiB. So two processes that each fill 45 MiB for a moment can pass a limit of 64, as can a child whose parent ignores SIGCHLD, or a spike in pipes or sockets. A build that's written to do so can also hide from the samples, by always moving to a new thread, and one passed with 1 GiB that way.
 - **Fill the disk, with `--build`,** or keep it busy. Each file can have 1 GiB, and only the time limit bounds how many there are. Until that check ends, submissions are then refused, and other builds may fail.
 - **Use up process ids.** A limit of 512 MiB has room for about 16,000 threads. If the machine or the daemon's user has fewer to spare, other checks fail to start processes and threads. In the same way, holding many pipes makes the kernel give other checks smaller ones.
 - **Learn the size, times and permissions of any file** whose path it can guess, such as another student's sum.c, but not its contents.
@@ -141,7 +142,8 @@ Before each check, the snapshot's files are compared with the digest on its rece
 | run, student, rotation, state | The rules, and the saved state |
 | assignment, access | The staff's file, and who may do what |
 | snapshot, vault, scratch, intake, extensions | Folders, where they're kept, receipts and extensions |
-| workers, processors, checker, output, memory | Running the checks |
+| workers, retries, processors | Handing out the checks, and trying one again |
+| watcher, checker, output, memory | Running one, in a process of its own |
 | confine, kernel | The sandbox. kernel.c and kernel/ are C, for the system calls that Stet can't make |
 | main, daemon, talk, protocol, replies, report, client | The commands and the socket |
 | validity, progress, distance, privacy | Proofs, which the daemon doesn't run |

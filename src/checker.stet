@@ -1,8 +1,8 @@
-// Runs one check as a tree of processes, under its limits.
-import cores
+// Runs one check as a tree of processes, under its limits. Only a watcher calls this.
 import error
 import exec
 import io
+import json { Json }
 import tasks
 import unix { Process }
 import ./assignment { Check }
@@ -20,6 +20,7 @@ const sample_interval = 50ms
 const rest_per_sample_time = 9
 
 pub data Outcome { verdict: Verdict, output: Text }
+pub Outcome is Json
 
 // It runs in `folder` and on `cpus`, and `tests` is the folder of the staff's files. A failure
 // means that the check couldn't be tried or was canceled, which says nothing about the student's
@@ -62,7 +63,7 @@ pub fn run(check: Check, folder: Path, tests: Str, cpus: [Int]) -> Outcome {
 fn start(check: Check, folder: Path, tests: Str, cpus: [Int]) -> exec.Child {
   :ok(niceness) = Process.priority() else fail error.other("the daemon's priority is unknown")
   :ok(program) = Process.program_path() else fail error.other("the daemon's own path is unknown")
-  home = cores.without_blocking(() => io.real_path(folder))
+  home = io.real_path(folder)
   options = exec.Start {
     output: :pipe,
     error: :same_as_output,
@@ -104,7 +105,8 @@ fn watch(child: exec.Child, check: Check, cpus: [Int], edit printed: Output) -> 
     })
 
     if Exec.has_ended(child) {
-      // The kernel's record of the largest process catches a spike between two samples.
+      // The kernel's record of the largest process catches a spike between two samples. It's only
+      // known if it's above this process's own few MiB.
       has_spiked = Exec.resource_usage(child) is :ok(_, _, some(peak)) and peak > limit
       return if has_spiked { :out_of_memory } else { none }
     }

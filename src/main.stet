@@ -4,6 +4,7 @@ import exec
 import io
 import settings
 import unix { Process }
+import ./checker
 import ./client
 import ./confine
 import ./daemon
@@ -13,13 +14,17 @@ import ./privacy
 import ./scratch
 import ./state { State }
 import ./vault { Vault }
+import ./watcher
 
 // The claims on these say when a snapshot may be discarded, so nothing else may do it.
 claim never uses Vault.discard except [intake.accept, extensions.grant]
 
 // The only other folders that are ever deleted are the checks' own copies.
 claim never uses io.remove_tree except [Vault.discard, scratch.remove]
-claim never uses exec.run except [scratch.remove]
+claim never uses exec.run except [scratch.remove, watcher.run]
+
+// The daemon's own state would change the verdict of a check that it watched itself.
+claim never uses checker.run except [watcher.watch]
 
 // Nothing but `serve --regrade` may drop the results.
 claim never uses State.regrade except [daemon.serve]
@@ -40,6 +45,7 @@ type Command =
   | marks                               // for the staff: print the results that count, as CSV
   | extend(Extend)                      // for the staff: give one student a later deadline
   | confine(Confine)                    // for a check: run a student's program in a sandbox
+  | watch(folder: cli.File)             // for the daemon: hold one check to its limits
 
 data Serve {
   data: cli.File,         // where to keep the snapshots and the queue
@@ -97,5 +103,9 @@ fn main() -> u8 {
     :confine(sandbox) if sandbox.build =>
       confine.build(sandbox.program, sandbox.arguments.texts(), sandbox.read)
     :confine(sandbox) => confine.become(sandbox.program, sandbox.arguments.texts(), sandbox.read)
+    :watch(folder) => {
+      watcher.watch(folder.path())
+      0
+    }
   }
 }

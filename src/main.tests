@@ -45,6 +45,7 @@ fn with_daemon(workers: Int = 1, assignment: Str = assignment_file, scene: fn())
     autostart: false,
     settings: ["GRADEQ_SOCKET=socket"],
     files: [("hw1.json", assignment), ("/proc/thread-self/children", "")],
+    other_programs: _ => main(),  // The only one is a check's watcher.
     () => {
       script("build", Script { steps: [:sleep(5s)] })
       for name in ["small", "large"] { script(name, Script { steps: [:sleep(1m)] }) }
@@ -216,7 +217,9 @@ test "whatever fails, a submission that has a receipt is kept" {
 }
 
 // The checks that have been started, in order.
-fn started() -> Text { Exec.calls.map(words => copy words[3]).join(" ") }
+fn started() -> Text {
+  Exec.calls.filter(words => words[0] == "/bin/sh").map(words => copy words[3]).join(" ")
+}
 
 test "quick checks go first, and a waiting submission is replaced" {
   with_daemon(() => {
@@ -306,7 +309,7 @@ test "resubmitting keeps a student's place in both lines" {
     wait(20s)  // Ann's first long test is running.
     _ = submit("bo", "third")
     expect places("bo").ends_with("Long tests: number 1 in line, after your quick checks")
-    wait(1m)
+    wait(65s)
     expect places("bo") == "Long tests: running now"
   })
 }
@@ -596,7 +599,9 @@ test "checks that run at once share no processor, and all run even if there are 
     wait(1s)
 
     // The machine has four.
-    allowed = Exec.start_settings.map(start => start.cpus else [0, 1, 2, 3])
+    allowed = Exec.start_settings
+      .filter(start => start.folder is not none)
+      .map(start => start.cpus else [0, 1, 2, 3])
     expect allowed.size == min(workers, 3) and allowed.all(cpus => not cpus.is_empty())
     expect workers > 4 or [0, 1, 2, 3].all(cpu => allowed.count(cpus => cpus.has(cpu)) <= 1)
 

@@ -6,7 +6,7 @@ import tasks
 
 const max_bytes = 2000
 
-// Each write wakes the daemon, which then takes time from whichever check's processor it runs on.
+// Each write wakes the watcher, which then takes time from whichever check's processor it runs on.
 // So after this many reads, `tail` takes over, on the processors of the check that's printing.
 const max_direct_reads = 1000
 

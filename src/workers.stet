@@ -16,6 +16,7 @@ import ./snapshot { Snapshot }
 import ./state { State, Turn, database }
 import ./student { Timing }
 import ./vault { Vault }
+import ./watcher
 
 // How long to wait after the store has failed, as on a full disk.
 const retry_delay = 10s
@@ -113,7 +114,7 @@ data Outdated {}
 
 fn Workers.run_unless_outdated(self, turn: Turn, check: Check, cpus: [Int]) -> Outcome {
   // The check runs in a copy of the turn's snapshot.
-  claim before checker.run(ran, place, _, _) {
+  claim before watcher.run(ran, place, _, _) {
     ran == check and Workers.copy_snapshot(_, turn.work.receipt, place) returned _
   }
 
@@ -121,7 +122,7 @@ fn Workers.run_unless_outdated(self, turn: Turn, check: Check, cpus: [Int]) -> O
   outcome = tasks.cancel_when(
     () => {
       @copy_snapshot(turn.work.receipt, folder)
-      checker.run(check, folder, @tests, cpus)
+      watcher.run(check, folder, @tests, cpus)
     } catch e {
       if tasks.is_canceled() { fail Outdated {} }
       fail e
