@@ -91,13 +91,13 @@ def final_status(name):
 
 
 class Daemon:
-    def __init__(self, workers):
-        self.workers = workers
+    def __init__(self, workers, program=PROGRAM, expects_trouble=False):
+        self.workers, self.program, self.expects_trouble = workers, program, expects_trouble
 
     def start(self):
         with open("log", "a") as log:
             self.process = subprocess.Popen(
-                [PROGRAM, "serve", "course/hw.json", "--data", "queue", "--workers", str(self.workers)],
+                [self.program, "serve", "course/hw.json", "--data", "queue", "--workers", str(self.workers)],
                 stderr=log,
             )
         wait_until(lambda: "can't reach" not in gradeq("status").stderr, 30)
@@ -115,7 +115,7 @@ class Daemon:
         code = self.process.wait(30)
         with open("log") as log:
             trouble = [line for line in log if "couldn't" in line]
-        assert failure or (code == 0 and not trouble), (code, trouble[:5])
+        assert failure or (code == 0 and (self.expects_trouble or not trouble)), (code, trouble[:5])
 
 
 def run_checks(cases, files):
