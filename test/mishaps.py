@@ -1,7 +1,9 @@
 #!/usr/bin/env python3
 """A sandbox that can't start is never the student's failure, and imitating that earns no rerun."""
+import errno
 import os
 import shutil
+import sys
 import time
 from harness import (
     PROGRAM, Daemon, check, final_status, gradeq, needs_landlock, status, submit, wait_until, write,
@@ -11,12 +13,36 @@ from harness import (
 needs_landlock(6)
 HERE = os.getcwd()
 CONFINE = '"$GRADEQ" confine'
+LANDLOCK, SECCOMP, MKDIR = 444, *{"x86_64": (317, 83), "aarch64": (277, 34)}[os.uname().machine]
+REFUSE = f"{sys.executable} {os.path.join(os.path.dirname(os.path.abspath(__file__)), 'refuse.py')}"
+
+# Each is a call that fails, the step that meets it, and what the log should say.
+REFUSALS = [
+    (LANDLOCK, errno.ENOSYS, f"{CONFINE} true", "doesn't support"),
+    (LANDLOCK, errno.ENOSYS, f"{CONFINE} --build true", "version 6 of Landlock"),
+    (SECCOMP, errno.ENOSYS, f"{CONFINE} true 2>/dev/null; exit 1", "seccomp"),
+    (SECCOMP, errno.ENOMEM, f"{CONFINE} --build true 2>/dev/null; exit 0", "seccomp"),
+    (LANDLOCK + 2, errno.EPERM, f"{CONFINE} --build true", "refused the sandbox"),
+    (MKDIR, errno.ENOSPC, f"{CONFINE} --build true", "No space left"),
+]
+CLASSMATES = [f"s{i}" for i in range(len(REFUSALS))]
 
 # The daemon has an install of its own, since the other scripts are using the built one.
 os.mkdir("bin")
 shutil.copy(PROGRAM, "bin/gradeq")
 shutil.copytree(f"{PROGRAM}.foreign", "bin/gradeq.foreign")
-write_assignment(["ann", "bo"], [check("run", f"echo >> {HERE}/runs; . ./line")], [check("last", "true")])
+
+# The longest command that can start, which is too long once `confine` has added to it.
+write("course/longest.py", """
+import os, sys
+for size in range(os.sysconf("SC_ARG_MAX"), 0, -8):
+    try:
+        os.execv(sys.argv[1], sys.argv[1:] + ["x" * 99_999] * (size // 100_000) + ["x" * (size % 100_000)])
+    except OSError:
+        pass
+""")
+run = check("run", f"echo >> {HERE}/runs; . ./line")
+write_assignment(["ann", "bo", *CLASSMATES], [run], [check("last", "true")])
 
 
 def hand_in(name, line):
@@ -56,8 +82,31 @@ def disturb(path, is_under_way):
 with Daemon(workers=2, program="bin/gradeq", expects_trouble=True):
     for is_under_way in [False, True]:
         disturb("bin/gradeq.foreign", is_under_way)
+    for path in ["bin/gradeq", "bin"]:
+        disturb(path, True)
 
     shutil.copy(PROGRAM, "./lone")
     write("bo/words", os.popen("./lone confine true 2>&1").read() + "gradeq: can't confine the program\n")
     for code in [2, 126]:
         expect_one_failure(f"{CONFINE} --build sh -c 'cat words >&2; exit {code}'", code)
+
+    # Nor can a student's step earn one by making a real sandbox fail, inside its own or after it.
+    nested = '--read "$(dirname "$GRADEQ")" "$GRADEQ" confine --build true'
+    expect_one_failure(f"{CONFINE} --build {nested}", 126)
+    expect_one_failure(f"{CONFINE} --build chmod 500 . && {CONFINE} --build true", 126)
+    expect_one_failure(f'{sys.executable} "$TESTS/longest.py" {CONFINE} --build true', 126)
+
+    # The kernel refuses these sandboxes until the file is removed.
+    write("./broken", "")
+    for name, (call, error, step, _) in zip(CLASSMATES, REFUSALS):
+        hand_in(name, f'$(test ! -e {HERE}/broken || echo {REFUSE} {call} {error}) {step}')
+    hand_in("ann", "true")
+    expect_to_pass("ann")
+    for name, (_, _, _, words) in zip(CLASSMATES, REFUSALS):
+        wait_until(lambda: any(f"for {name}:" in line and words in line for line in open("log") if "couldn't" in line), 5)
+        assert "run: no result yet" in status(name), status(name)
+
+    os.remove("broken")
+    for name, (_, _, step, _) in zip(CLASSMATES, REFUSALS):
+        verdict = "failed with exit code 1" if step.endswith("exit 1") else "passed"
+        assert f"run: {verdict}" in final_status(name), status(name)
