@@ -35,8 +35,8 @@
 - After that deadline, the skipped tests run from the place that the student kept. They first wait for any submission that arrived by then and is still being saved, since it may be the fix.
 - If an extension or a new deadline gives the student time again, the remaining long tests are skipped again. One that's running is finished, and the results that are in are kept. A snapshot that has them all is `done`.
 - A place in the long line is held from the first on-time submission. Others pass it only while its student's quick checks are unfinished, their long tests are being skipped or their snapshot is set aside, and it still counts in the numbers that others see.
-- A check that the machine couldn't run, or that a restart interrupted, gets no result and is run again. So is one whose stored snapshot no longer matches its receipt, until the staff restore it.
-- When the machine couldn't run a check, the student goes to the back of that line, and that snapshot is set aside for 10 s, while others pass it. It stays `pending`. The log says why at once, and then every ten minutes until the snapshot gets a result.
+- A check that a restart interrupted gets no result, and is run again.
+- When the machine couldn't run a check, the student goes to the back of that line, and that snapshot is set aside for 10 s, while others pass it. The log says why at once, and then every ten minutes until the snapshot gets a result.
 - Memory is the resident memory, page tables and swap of all of a check's processes, sampled every 50 ms, so a check can be over its limit briefly before it's killed. One with thousands of threads or descriptors is sampled less often, so that it takes about a tenth of a processor to watch. Pages that several of them share count for each.
 - In a confined step, each pipe and socket also counts for all that it could hold, even if it's empty: 64 KiB for a pipe, and twice `net.core.wmem_default` for a socket, which is usually 416 KiB. Each thread counts for 32 KiB, and each descriptor for 8 KiB. A process that runs a file which it can't read can't be measured, and is out of memory. Buffers that a program hides on purpose aren't counted, which is an accepted limit.
 - A confined step can't enlarge a pipe's or a socket's buffer, give a thread its own descriptors, or call `sendmsg`, `splice` or `sendfile`. Its requests for a larger socket buffer, or to be undumpable, are ignored.

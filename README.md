@@ -35,6 +35,8 @@ A student is known by their Unix user id. The staff are the daemon's own user an
 
 To change everyone's deadline or the roster, or after installing a new `gradeq`, restart the daemon. To change the checks, or to run them again after mending a script, restart it once with `--regrade`. The snapshots are plain folders in FOLDER/snapshots, named by their receipts' numbers.
 
+Each start copies `gradeq` into FOLDER/gradeq-copy, and `$GRADEQ` names that copy, so an install doesn't disturb the checks. FOLDER's disk therefore has to let programs run. If the copy can't be made, the log says why, and the checks wait until it can.
+
 Back up the whole of FOLDER, since its store and its snapshots only make sense together. A start moves any snapshot that the store has no receipt for into FOLDER/unclaimed, and logs it. After a crash those can be deleted. After the store has been restored from a backup, they're the work that was handed in since, which the staff have to match with the log's receipts.
 
 ## Extensions and late work
@@ -59,6 +61,11 @@ Data from before there were extensions still opens. Once this version has used i
 Neither it nor anything that it starts can read or change any other file, signal a process outside the step, or use the network or the daemon's socket. Where the kernel can't enforce that, it runs nothing, says why and exits with 126. The system's files include /usr/local, so keep the tests and the data elsewhere.
 
 A build can't make a symbolic link or a named pipe, or change a file's owner. Its `$TMPDIR` is a hidden folder inside its working folder, and it can't write to /tmp. Whatever it leaves running is killed when the step ends. What it leaves in the folder is the student's, so confine any later step that runs it.
+
+## When the machine can't run a check
+It gets no result, and the log says why. Its student stays `pending`, others pass them, and it's tried again every 10 s, with no restart. That's so if the stored snapshot no longer matches its receipt, if the check can't be started, or if `confine` refuses one of its steps for a reason of the machine's, whatever the check then does with the exit code.
+
+**A step's failure is the machine's only if `confine` tells the daemon so before it runs the program.** It does that by a file that no confined step can write, so what a student's program prints or exits with earns no rerun. Nor does a build that can't start because of its own folder's permissions, or the length of its command. Anything else counts as the check's own result, since the daemon can't tell it from the student's. That includes a `confine` that dies before it can say why, a check that has changed `$HOME`, and a step that starts and then finds the disk full. Only `--regrade` or a new submission mends those. And a build that fills the disk, so that its own next step can't start, is run again.
 
 ## Sharing the processors
 The daemon deals its processors out among its workers, and a check runs on its worker's, even if the others are idle. A confined step can't leave them, and its request for others is ignored. So with no more workers than processors, each check gets at least about one processor's time, whatever other students' confined steps do. **With more workers than processors, that promise is off:** all the checks still run, and share all the processors.
@@ -144,6 +151,7 @@ Before each check, the snapshot's files are compared with the digest on its rece
 | snapshot, vault, scratch, intake, extensions | Folders, where they're kept, receipts and extensions |
 | workers, retries, processors | Handing out the checks, and trying one again |
 | watcher, checker, output, memory | Running one, in a process of its own |
+| install | The daemon's copy of the program, and how `confine` reports a refusal |
 | confine, kernel | The sandbox. kernel.c and kernel/ are C, for the system calls that Stet can't make |
 | main, daemon, talk, protocol, replies, report, client | The commands and the socket |
 | validity, progress, distance, privacy | Proofs, which the daemon doesn't run |

@@ -5,9 +5,10 @@ limits src/main.stet
   may listen on $--socket, $GRADEQ_SOCKET, /run/gradeq/socket
   may read $--socket, $BACKUP_SENT, args, /proc
   may edit $--data
-  may run /proc/self/exe watch -- *, /bin/sh -c -- *, tail -c *, chmod -Rf u+rwx -- *, rm -rf -- *
+  may run /bin/sh -c -- *, tail -c *, chmod -Rf u+rwx -- *, rm -rf -- *, cp -RLT -- *
   nobody may use saved_state.Tx.skip_proof
-  only src/checker, src/confine may use exec.any_program
+  only src/checker, src/confine, src/install may use exec.any_program
   only src/confine may use src/kernel.Kernel.hold_to_share, src/kernel.Kernel.run_build
+  only src/install may use src/kernel.Kernel.write_note
 
 foreign src/kernel trusted

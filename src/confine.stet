@@ -1,9 +1,11 @@
 // Runs a student's program where it can't harm the daemon or see anyone else's work. A check has
 // the daemon's own rights, so it uses this for the steps that the student controls.
 import exec
+import glue
 import io
 import system
-import ./kernel { Kernel }
+import ./install
+import ./kernel { BadStep, Kernel }
 
 // What a build may always read. std/exec's sandbox allows each of these too.
 const system_files: List<Text> = [
@@ -14,23 +16,26 @@ const system_files: List<Text> = [
 // Returns only if the kernel has no sandbox. The program can read the working folder, `readable`
 // and the system's files, and can't change a file, start a process, send a signal or connect.
 pub fn become(program: Str, arguments: [Text], readable: [Text]) -> u8 {
-  Kernel.hold_to_share() catch e { return refuse(e.message) }
+  Kernel.hold_to_share() catch e { return give_up(e.message) }
   folders: List<Text> = ["."]
   reason = exec.replace_sandboxed(
     exec.any_program("/bin/sh", shell_arguments(program, arguments)),
     exec.Start {},
     exec.Sandbox { readable: :only(folders + readable) },
   )
-  refuse("{reason}")
+  if reason is :invalid | :too_large { refuse("{reason}") } else { give_up("{reason}") }
 }
 
 // Like `become`, but the program may start processes and change the working folder. Returns its
 // exit code.
 pub fn build(program: Str, arguments: [Text], readable: [Text]) -> u8 {
-  Kernel.hold_to_share() catch e { return refuse(e.message) }
+  Kernel.hold_to_share() catch e { return give_up(e.message) }
   shell: List<Text> = ["/bin/sh"]
   Kernel.run_build(shell + shell_arguments(program, arguments), system_files + readable) catch e {
-    refuse(e.message)
+    match e {
+      glue.LibraryError(failure) => give_up(failure.message)
+      BadStep(step) => refuse(step.message)
+    }
   }
 }
 
@@ -38,6 +43,12 @@ pub fn build(program: Str, arguments: [Text], readable: [Text]) -> u8 {
 fn shell_arguments(program: Str, arguments: [Text]) -> List<Text> {
   words: List<Text> = ["-c", "--", `exec "$@"`, "confine", program]
   words + arguments
+}
+
+// The machine is at fault, so the daemon is told to give the check no result.
+fn give_up(reason: Str) -> u8 {
+  install.note_refusal(reason)
+  refuse(reason)
 }
 
 fn refuse(reason: Str) -> u8 {

@@ -177,6 +177,19 @@ static StetOutcome kernel_hold_to_share(StetOutcome ok(void)) {
   return ok();
 }
 
+static StetOutcome blame_step(const char *what) {
+  char message[256];
+  snprintf(message, sizeof message, "%s: %m", what);
+  return fail_with_BadStep((BadStep){stet_string(message)});
+}
+
+// What's in the working folder is the student's doing, but the disk that it's on isn't.
+static StetOutcome fail_in_folder(const char *what) {
+  bool is_machines =
+    errno == ENOSPC || errno == EDQUOT || errno == EIO || errno == EROFS || errno == ENOMEM;
+  return is_machines ? stet_fail("%s: %m", what) : blame_step(what);
+}
+
 static StetOutcome kernel_run_build(TextList command, TextList readable, StetOutcome ok(uint8_t)) {
   if (!has_landlock()) return stet_fail("--build needs version 6 of Landlock (Linux 6.12)");
   if (!can_read_children()) return stet_fail("--build needs kernel.yama.ptrace_scope below 2");
@@ -186,14 +199,15 @@ static StetOutcome kernel_run_build(TextList command, TextList readable, StetOut
 
   // Temporary files are kept inside the working folder, so they're hidden and removed as it is.
   char temporary[PATH_MAX + 16];
-  if (!getcwd(build.folder, sizeof build.folder)) return stet_fail("no working folder: %m");
+  if (!getcwd(build.folder, sizeof build.folder)) return fail_in_folder("no working folder");
   snprintf(temporary, sizeof temporary, "%s/.tmp-XXXXXX", build.folder);
   if (!mkdtemp(temporary) || setenv("TMPDIR", temporary, true) < 0) {
-    return stet_fail("no folder for temporary files: %m");
+    return fail_in_folder("no folder for temporary files");
   }
 
   if (!start(&build)) {
-    StetOutcome failure = stet_fail("the kernel refused the sandbox: %m");
+    const char *what = "the kernel refused the sandbox";
+    StetOutcome failure = errno == E2BIG ? blame_step(what) : stet_fail("%s: %m", what);
     rmdir(temporary);
     return failure;
   }
@@ -204,4 +218,11 @@ static StetOutcome kernel_run_build(TextList command, TextList readable, StetOut
   if (WIFEXITED(status)) return ok(WEXITSTATUS(status));
   die_of(WTERMSIG(status));
   return ok(128 + WTERMSIG(status));
+}
+
+static void kernel_write_note(Text path, Text text) {
+  int note = open(path.data, O_WRONLY | O_CREAT | O_EXCL | O_CLOEXEC, 0600);
+  if (note < 0) return;
+  dprintf(note, "%s", text.data);
+  close(note);
 }

@@ -9,6 +9,7 @@ import ./client
 import ./confine
 import ./daemon
 import ./extensions
+import ./install { Install }
 import ./intake
 import ./privacy
 import ./scratch
@@ -19,9 +20,9 @@ import ./watcher
 // The claims on these say when a snapshot may be discarded, so nothing else may do it.
 claim never uses Vault.discard except [intake.accept, extensions.grant]
 
-// The only other folders that are ever deleted are the checks' own copies.
+// The only other folders that are ever deleted are the checks' own copies, and the program's.
 claim never uses io.remove_tree except [Vault.discard, scratch.remove]
-claim never uses exec.run except [scratch.remove, watcher.run]
+claim never uses exec.run except [scratch.remove, watcher.run, Install.make_copy]
 
 // The daemon's own state would change the verdict of a check that it watched itself.
 claim never uses checker.run except [watcher.watch]

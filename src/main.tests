@@ -38,6 +38,14 @@ const assignment_file = `
 
 fn script(command: Str, plays: Script) { Exec.register("/bin/sh", plays, [command]) }
 
+// The daemon's copy of itself, which it starts through the shell: once to try it, and then to watch
+// each check.
+fn run_copy() -> u8 {
+  [_, _, _, _, _, _, _, folder] = Env.args() else return 0
+  watcher.watch("{folder}") catch _ { return 1 }
+  0
+}
+
 // Unless a test says otherwise, the quick check passes in 5 s, and each long test in a minute.
 fn with_daemon(workers: Int = 1, assignment: Str = assignment_file, scene: fn()) {
   scenarios.run(
@@ -45,13 +53,14 @@ fn with_daemon(workers: Int = 1, assignment: Str = assignment_file, scene: fn())
     autostart: false,
     settings: ["GRADEQ_SOCKET=socket"],
     files: [("hw1.json", assignment), ("/proc/thread-self/children", "")],
-    other_programs: _ => main(),  // The only one is a check's watcher.
+    other_programs: _ => run_copy(),
     () => {
       script("build", Script { steps: [:sleep(5s)] })
       for name in ["small", "large"] { script(name, Script { steps: [:sleep(1m)] }) }
 
       // These are only run when the disk has failed to remove a copy, and they fail too.
       for program in ["chmod", "rm"] { Exec.register(program, Script { code: 1 }) }
+      Exec.register("cp", Script {})
       main_host().start_service("serve hw1.json --data queue --workers {workers}")
       scene()
     },
@@ -218,7 +227,10 @@ test "whatever fails, a submission that has a receipt is kept" {
 
 // The checks that have been started, in order.
 fn started() -> Text {
-  Exec.calls.filter(words => words[0] == "/bin/sh").map(words => copy words[3]).join(" ")
+  Exec.calls
+    .filter(words => words[0] == "/bin/sh" and words.size == 4)
+    .map(words => copy words[3])
+    .join(" ")
 }
 
 test "quick checks go first, and a waiting submission is replaced" {
@@ -1453,5 +1465,40 @@ test "a start takes submissions while the last daemon's copies are still being r
     submission = start_command("submit ann --student ann")
     expect submission.wait_for_exit(1s) == 0
     set_disk_fault(:ok)
+  })
+}
+
+// ## The daemon's copy of itself
+
+test "a daemon that can't copy itself takes submissions, and grades them once it can" {
+  with_daemon(() => {
+    main_host().send_sigterm()
+    Exec.register("cp", Script { code: 1, steps: [:stderr("no space left")] })
+    since = checkpoint()
+    main_host().start()
+    expect submit("ann", "work").exit_code == 0
+    wait(5m)
+    expect started() == "" and marks_row("ann").starts_with("ann,pending,1,")
+    expect since.log_lines().count(line => line.contains("no space left")) == 1
+
+    Exec.register("cp", Script {})
+    wait(3m)
+    expect count_passed("ann") == 3
+  })
+}
+
+test "a check whose sandbox couldn't start gets no result, however it exited, and is run again" {
+  with_daemon(() => {
+    script("build", Script { code: each(0, 126), steps: [:sleep(5s)] })
+    _ = submit("ann", "work")
+    wait(1s)
+    names = main_host().run_function(() => io.list_names("queue/scratch"))
+    write_file("queue/gradeq-copy/refusals/{names[0]}", "no Landlock")
+    script("build", Script {})
+    since = checkpoint()
+    wait(9s)
+    expect status("ann").contains("build: no result yet") and since.was_logged("no Landlock")
+    wait(3m)
+    expect started() == "build build small large" and count_passed("ann") == 3
   })
 }

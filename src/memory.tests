@@ -91,7 +91,7 @@ test "a confined process that hides its descriptors is over any limit" {
 type Exiting {}
 
 Exiting is Kernel {
-  forward hold_to_share, run_build
+  forward hold_to_share, run_build, write_note
 
   fn descriptors(self, _thread: Int, _most: Int) -> List<Descriptor>? {
     add_thread(71, 71, "State:\tZ\nSeccomp_filters:\t2", "")

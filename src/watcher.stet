@@ -9,17 +9,21 @@ import system
 import tasks
 import ./assignment { Check }
 import ./checker { Outcome }
+import ./install { Install }
 
 // The watcher reads a Job from its input, and writes an Outcome as the last thing that it does.
 data Job { check: Check, tests: Text, cpus: List<Int> }
 Job is Json
 
 // Does what `checker.run` does, in a watcher.
-pub fn run(check: Check, folder: Path, tests: Str, cpus: [Int]) -> Outcome {
+pub fn run(install: Install, check: Check, folder: Path, tests: Str, cpus: [Int]) -> Outcome {
+  // However the check ended, it has no verdict if one of its sandboxes couldn't start.
+  claim if succeeds { Install.check_for_refusal(folder: folder) returned _ }
+
   // A tree's own process comes between the two, so the watcher doesn't get the daemon's peak.
   options = exec.Start { group: :tree(0s), input_permit: exec.any_input(), inherits: false }
   ended = exec.run(
-    "/proc/self/exe watch -- {exec.any_argument(folder)}",
+    install.command(["watch", "--", "{folder}"]),
     options,
     input: json.encode(Job { check, tests, cpus }),
     stop: exec.StopOptions { signal: :kill, grace: 0s },
@@ -29,6 +33,7 @@ pub fn run(check: Check, folder: Path, tests: Str, cpus: [Int]) -> Outcome {
     e.result
   }
 
+  install.check_for_refusal(folder)
   json.try_decode<Outcome>(ended.unchecked_output.utf8_lossy()) else {
     said = system.unquoted_line(ended.error.utf8_lossy().trim())
     fail error.other("its watcher ended with code {ended.code()}: {said}")

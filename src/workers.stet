@@ -7,6 +7,7 @@ import server/listener
 import server/rules
 import ./assignment { Check }
 import ./checker { Outcome }
+import ./install { Install }
 import ./intake
 import ./processors
 import ./retries { Retries }
@@ -27,6 +28,7 @@ pub data Workers {
   deadline: Moment,
   vault: Vault,
   scratch: Scratch,
+  install: Install,
   tests: Text,  // the folder of the staff's files
 }
 
@@ -114,7 +116,7 @@ data Outdated {}
 
 fn Workers.run_unless_outdated(self, turn: Turn, check: Check, cpus: [Int]) -> Outcome {
   // The check runs in a copy of the turn's snapshot.
-  claim before watcher.run(ran, place, _, _) {
+  claim before watcher.run(_, ran, place, _, _) {
     ran == check and Workers.copy_snapshot(_, turn.work.receipt, place) returned _
   }
 
@@ -122,7 +124,7 @@ fn Workers.run_unless_outdated(self, turn: Turn, check: Check, cpus: [Int]) -> O
   outcome = tasks.cancel_when(
     () => {
       @copy_snapshot(turn.work.receipt, folder)
-      watcher.run(check, folder, @tests, cpus)
+      watcher.run(@install, check, folder, @tests, cpus)
     } catch e {
       if tasks.is_canceled() { fail Outdated {} }
       fail e
