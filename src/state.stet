@@ -252,7 +252,17 @@ pub fn State.snapshots(self) -> List<Number> {
   claim every number: Number { result.has(number) == @needs(number) }
 
   // It goes by their names, since a list of the rows would copy all that's saved.
-  @students.all().keys().flat_map(name => @student(name).snapshots())
+  names = @students.all().keys()
+  var numbers = List<Number>()
+  for done, name in names {
+    invariant every number: Number {
+      numbers.has(number) == any earlier in names[..done] { @row(earlier).holds(number) }
+    }
+
+    numbers.append(@student(name).snapshots())
+  }
+
+  numbers
 }
 
 // ## Turns
