@@ -114,20 +114,21 @@ The proofs take the libraries' word for what the store and the disk do. Nothing 
 - A snapshot starts with no results, and takes only those that are labeled with its own number, one for each check. While it counts or is the latest late one, it keeps each one that it was waiting for, and only `--regrade` drops them.
 - A result is saved under the student, the snapshot and the check that it came from, and that check was given a copy of that snapshot. That its command starts in the copy is only tested.
 - With no more workers than processors, each worker is given a processor, and no two workers the same one. That a check starts there, stays there and gets its time is only tested.
-- A check that was seen to break a limit gets that verdict, however it exited. Seeing it, and killing it, are only tested.
+- A check that was seen to break a limit gets that verdict, however it exited. Seeing it, killing it, and passing the verdict from its watcher to the daemon are only tested.
+- A check gets a result only after the daemon has looked for a refusal from its sandboxes. That `confine` reports one, and that the daemon finds it, are only tested.
 
 **Turns**
 - A student who is waiting keeps their place, even if they resubmit. Whoever joins a line goes to the back. So does whoever needs another turn after one has ended, even if their own resubmission cut it short.
 - A free worker's turn goes to the first who is ready in a line, and is for their next checks. The choice of line follows "Whose turn it is", every quick turn is counted, and a turn is found whenever one could start.
 - No turn has a long test until its snapshot has all its quick results.
 - No long test begins on work that failed a quick check while its student's deadline, with any extension, hasn't passed. That a worker goes by the right time and the assignment's deadline, and wakes when a deadline passes, is only tested.
-- Nothing else skips a long test. In every other case, until the snapshot that counts has all its results, its student is ready for a turn or is having one.
+- Nothing else skips a long test. In every other case, until the snapshot that counts has all its results, its student is ready for a turn or is having one, unless that snapshot is set aside to be tried again. Nobody else's being set aside changes that. When one is set aside, and for how long, is only tested.
 - A turn that's marked as running always belongs to exactly one worker.
-- Until their latest late snapshot has its quick results, a student is ready for a quick turn or is having one. That the turn comes is only tested.
+- Until their latest late snapshot has its quick results, a student is ready for a quick turn or is having one, unless one of their own snapshots is set aside. That the turn comes is only tested.
 
-**The marks get finished, whatever anyone submits** (src/progress.stet). Call it a stretch when every worker has asked for a turn at least once. With n students, a student's last on-time snapshot has all its results after at most 2n² + 3n + 3 stretches for each check, if it passes its quick checks or the count begins after the student's deadline. Others may submit and be given extensions as often as they like meanwhile, and the student may submit late. An extension of their own starts the count again. The bound is a worst case, in which a round of quick turns comes before each long test ahead of theirs. It doesn't limit the time, since a stretch lasts as long as its slowest turn.
+**The marks get finished, whatever anyone submits** (src/progress.stet). Call it a stretch when every worker has asked for a turn at least once. With n students, a student's last on-time snapshot has all its results after at most 2n² + 3n + 3 stretches for each check, if it passes its quick checks or the count begins after the student's deadline. Others may submit, be given extensions and have their snapshots set aside as often as they like meanwhile, and the student may submit late. An extension of their own starts the count again. The bound is a worst case, in which a round of quick turns comes before each long test ahead of theirs. It doesn't limit the time, since a stretch lasts as long as its slowest turn.
 
-That proof runs the daemon's own changes to the saved state, in any order. It assumes that the workers keep asking for turns, that each of the student's own turns gives a result, that the clock isn't set back past their deadline, and that the daemon doesn't restart, after which the count begins again. That the workers do all that is only tested.
+That proof runs the daemon's own changes to the saved state, in any order. It assumes that the workers keep asking for turns, that each of the student's own turns gives a result, so that their snapshot is never set aside, that the clock isn't set back past their deadline, and that the daemon doesn't restart, after which the count begins again. That the workers do all that is only tested.
 
 **Privacy**
 - A request is answered for the user that the kernel names. A student can submit and ask only for themselves, and `marks` is for the staff alone.
@@ -139,8 +140,9 @@ That proof runs the daemon's own changes to the saved state, in any order. It as
 Before each check, the snapshot's files are compared with the digest on its receipt. The rules that receipts, results and places are kept, and that no snapshot which an extension covers is left late, are checked at every save, as well as proved.
 
 ## What's only tested
-- In simulation: that receipts, results and extensions survive crashes, power cuts and a failing disk, that an extension survives `--regrade` and waits for a submission that's being saved, that the workers finish the grading, that skipped tests start after the deadline and wait for a fix that's being saved, that a verdict follows its check's exit code, that a start leaves the staff's own files alone, how memory is added up, the limit on a student's connections, what the reports say, and the reasons that a submission is refused.
-- With the built program, in test/: the time and memory limits, including pipes and sockets, the sandbox and builds in it, each check's share of the processors, the example course, that a snapshot has the folder's bytes and times, extensions over the largest snapshots, a flood of connections, a rush of 300 students, and skipping a quarter of a class until the deadline.
+- In simulation: that receipts, results and extensions survive crashes, power cuts and a failing disk, that an extension survives `--regrade` and waits for a submission that's being saved, that the workers finish the grading, that skipped tests start after the deadline and wait for a fix that's being saved, that a verdict follows its check's exit code, that a start leaves the staff's own files alone, how memory is added up, that a start opens a store of over 64 MiB, that a stuck call on someone's files delays no receipt, that a snapshot which can't be graded holds up no other, the limit on a student's connections, what the reports say, and the reasons that a submission is refused.
+- With the built program, in test/: the time and memory limits, including pipes and sockets, the sandbox and builds in it, each check's share of the processors, the example course, that a snapshot has the folder's bytes and times, extensions over the largest snapshots, a flood of connections, a rush of 300 students, skipping a quarter of a class until the deadline, that others' large files and a stopped daemon change no verdict, and sandboxes that can't start.
+- With the built program, in slow/, which is run by hand: starting again on the output of 600 and of 1,000 students.
 - Telling students apart is tested with simulated user ids, and not with real accounts. The scripts run without root's capabilities, but as whoever starts them.
 
 ## Where things are
