@@ -41,7 +41,7 @@
 - In a confined step, each pipe and socket also counts for all that it could hold, even if it's empty: 64 KiB for a pipe, and twice `net.core.wmem_default` for a socket, which is usually 416 KiB. Each thread counts for 32 KiB, and each descriptor for 8 KiB. A process that runs a file which it can't read can't be measured, and is out of memory. Buffers that a program hides on purpose aren't counted, which is an accepted limit.
 - A confined step can't enlarge a pipe's or a socket's buffer, give a thread its own descriptors, or call `sendmsg`, `splice` or `sendfile`. Its requests for a larger socket buffer, or to be undumpable, are ignored.
 - The output of a check that prints very often is read by the system's `tail`, on the check's own processors. A copy that the daemon can't remove in 2 s is left to the system's `chmod` and `rm`. A start takes submissions at once, and runs checks when it has removed the last daemon's copies.
-- No file that a check writes can be over 1 GiB. A check gets only the variables PATH, HOME, TESTS and GRADEQ, and a build TMPDIR as well. It runs at a lower priority than the daemon. Its watcher adds about 6 ms to its turn, and counts toward neither of its limits.
+- No file that a check writes can be over 1 GiB. A check gets only the variables PATH, HOME, TESTS and GRADEQ, and a build TMPDIR as well. It runs at a lower priority than the daemon. Its watcher adds about 6 ms to its turn, and counts toward neither of its limits. If that's stuck for 30 s past the time limit, the machine couldn't run the check.
 - A build can't start a session of its own, change its priority, dump core, set extended attributes or map shared memory that has no file. It can't run 32-bit programs. The process that supervises it counts toward its memory, for about 5 MiB.
 - A student can have four requests open at once, until their replies have been sent, and each has a minute to arrive. No process that a check started can use the socket.
 - Someone who is both staff and a student counts as staff.

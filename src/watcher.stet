@@ -11,6 +11,9 @@ import ./assignment { Check }
 import ./checker { Outcome }
 import ./install { Install }
 
+// A watcher that hasn't answered this long after its check's limit is stuck, and is killed.
+const max_overrun = 30s
+
 // The watcher reads a Job from its input, and writes an Outcome as the last thing that it does.
 data Job { check: Check, tests: Text, cpus: List<Int> }
 Job is Json
@@ -25,6 +28,7 @@ pub fn run(install: Install, check: Check, folder: Path, tests: Str, cpus: [Int]
   ended = exec.run(
     install.command(["watch", "--", "{folder}"]),
     options,
+    timeout: check.seconds + max_overrun,
     input: json.encode(Job { check, tests, cpus }),
     stop: exec.StopOptions { signal: :kill, grace: 0s },
   ) catch e {
