@@ -9,8 +9,8 @@ import time
 import server/rules
 import server/saved_state
 import server/scenarios {
-  CommandResult, HostProcess, checkpoint, count_writes_containing, main_host, run_command,
-  set_disk_fault, start_command, wait, wait_for, write_file,
+  CommandResult, HostProcess, checkpoint, count_writes_containing, current_failure, main_host,
+  run_command, set_disk_fault, start_command, wait, wait_for, write_file,
 }
 import ./fixtures { before_deadline, on_time, passed }
 import ./run { Plan, Result }
@@ -211,11 +211,21 @@ test "of one student's submissions at the same time, the last to arrive counts" 
   })
 }
 
+// To kill a watcher alone, the simulation crashes the daemon's call that's under way, and then
+// doesn't count the daemon's end as its own doing.
+fn accept_injected_crash() {
+  if current_failure() is some(:process_crash(process)) and process.words().has("watch") {
+    expect main_host().take_service_exit_codes().all(code => code == 137)
+  }
+}
+
 test "whatever fails, a submission that has a receipt is kept" {
+  set_time_limit(120s)
   with_daemon(() => {
     _ = submit("ann", "old")
     write_file("ann/answer", "new")
     reply = simulate(() => run_command("submit ann --student ann"))
+    accept_injected_crash()
     main_host().power_loss()
     main_host().start()
 
@@ -357,6 +367,7 @@ test "a restart runs the interrupted test again, and no other" {
 }
 
 test "whatever fails while it's being graded, the last snapshot gets every result" {
+  set_time_limit(120s)
   with_daemon(workers: 2, () => {
     for name in ["build", "small", "large"] { script(name, Script { steps: [:sleep(200ms)] }) }
     _ = submit("ann", "first")
@@ -365,6 +376,7 @@ test "whatever fails while it's being graded, the last snapshot gets every resul
       wait(1s)
     })
 
+    accept_injected_crash()
     wait(3m)  // A check that hangs has two minutes.
 
     // If a fault killed the quick check or ran it out of time, the rest wait for the deadline.
@@ -1004,6 +1016,7 @@ test "in whatever order submissions and extensions are saved, the last to arrive
 }
 
 test "whatever fails, an extension is saved whole or not at all, and a confirmed one is kept" {
+  set_time_limit(120s)
   with_daemon(() => {
     for name in ["build", "small", "large"] { script(name, Script {}) }
     _ = submit("ann", "on time")
