@@ -18,6 +18,8 @@ import ./state { State, database }
 
 with scenarios
 
+// ## The daemon and its machine
+
 // A scene begins just after 09:00 on this day.
 const assignment_file = `
   {
@@ -36,15 +38,8 @@ const assignment_file = `
   }
   `
 
-fn script(command: Str, plays: Script) { Exec.register("/bin/sh", plays, [command]) }
-
-// The daemon's copy of itself, which it starts through the shell: once to try it, and then to watch
-// each check.
-fn run_copy() -> u8 {
-  [_, _, _, _, _, _, _, folder] = Env.args() else return 0
-  watcher.watch("{folder}") catch _ { return 1 }
-  0
-}
+// That file's deadline.
+const deadline = time.parse("2027-03-01T10:00:00Z") else panic("that's a time")
 
 // Unless a test says otherwise, the quick check passes in 5 s, and each long test in a minute.
 fn with_daemon(workers: Int = 1, assignment: Str = assignment_file, scene: fn()) {
@@ -67,14 +62,103 @@ fn with_daemon(workers: Int = 1, assignment: Str = assignment_file, scene: fn())
   )
 }
 
+// The daemon's copy of itself, which it starts through the shell: once with `--help` to try it, and
+// then with `watch -- FOLDER` for each check.
+fn run_copy() -> u8 {
+  [.., command, _separator, folder] = Env.args() else return 0
+  if command == "watch" {
+    watcher.watch("{folder}") catch _ { return 1 }
+  }
+
+  0
+}
+
+// Says what the check with this command does from now on.
+fn script(command: Str, plays: Script) { Exec.register("/bin/sh", plays, [command]) }
+
+// Stops the daemon, and runs another on the same data until it exits or the time is up.
+fn serve_instead(assignment: Str, flags: Str = "", then: fn()) -> HostProcess {
+  main_host().send_sigterm()
+  write_file("new.json", assignment)
+  daemon = start_command("serve new.json --data queue {flags}")
+  wait(1s)
+  then()
+  daemon.signal(:term)
+  _ = daemon.wait_for_exit(10s)
+  daemon
+}
+
+// A scene begins just under an hour before the deadline.
+fn pass_deadline() { main_host().move_clock(1h) }
+
+// Sets the machine's clock to this long after the assignment's deadline.
+fn set_clock(offset: Duration) {
+  main_host().move_clock(deadline + offset - Moment.from_ms(checkpoint().at))
+}
+
+// ## What people do
+
 fn submit(name: Str, answer: Str) -> CommandResult {
   write_file("{name}/answer", answer)
   run_command("submit {name} --student {name}")
 }
 
-fn pass_deadline() { main_host().move_clock(1h) }
+// Ann's submission arrives, and then isn't saved until the disk's fault is changed.
+fn start_stalled_submission(number: Int = 1) -> HostProcess {
+  already_kept = kept_answers().size
+  for i in 0..20 { write_file("slow/{i}", "work") }
+  main_host().set_disk_fault(:slow(100ms))
+  submission = start_command("submit slow --student ann")
+  wait_for(1m, () => kept_answers().size > already_kept)
+  main_host().set_disk_fault(:stalled("queue/snapshots/.partial-tree-of-{number}"))
+  wait(1s)
+  submission
+}
+
+// A time for an extension that no test reaches.
+const far = "2100-01-01T00:00:00-05:00"
+
+// Returns the second line of the reply, which says what counts for marks.
+fn extend(arguments: Str) -> Text { run_command("extend {arguments}").stdout.lines()[1] }
+
+// Says whose the next connection is. Otherwise it's the daemon's own user's, and so the staff's.
+fn be(user: Int) {
+  Sockets.peer_credentials.answer_next(:known(Credentials { process: 77, user, group: user }))
+}
+
+fn run_as(user: Int, arguments: Str) -> CommandResult {
+  be(user)
+  run_command(arguments)
+}
+
+// ## What they're told
+
+// The time on a receipt, as it's printed.
+fn received_time(receipt: Str) -> Text { receipt.lines()[1].trim_prefix("  received ") }
 
 fn status(name: Str) -> Text { run_command("status --student {name}").stdout }
+
+// The last paragraph of a student's status.
+fn places(name: Str) -> Text { (status(name).split_text("\n\n").last() else "").trim() }
+
+fn count_passed(name: Str) -> Int { status(name).count(": passed") }
+
+fn marks_row(name: Str) -> Text {
+  run_command("marks").stdout.lines().first_where(row => row.starts_with("{name},")) else ""
+}
+
+// ## What the daemon did
+
+// The commands of the checks that have been started, in order.
+fn started() -> Text {
+  Exec.calls
+    .filter_map(words => if words is ["/bin/sh", "-c", "--", command] {
+      copy command
+    } else {
+      none
+    })
+    .join(" ")
+}
 
 // The answers in the snapshots that the daemon is keeping.
 fn kept_answers() -> List<Text> {
@@ -86,6 +170,15 @@ fn kept_answers() -> List<Text> {
     })
     .sorted()
 }
+
+// Whether some file on the machine's disk, inside the daemon's data folder, has just this text.
+fn is_in_data_folder(text: Str) -> Bool {
+  main_host().edit_disk(disk => {
+    disk.files.any((path, contents) => path.starts_with("queue/") and contents == text.bytes)
+  })
+}
+
+// ## Tests
 
 test "status knows who is enrolled" {
   with_daemon(() => {
@@ -103,16 +196,6 @@ test "a client says so when the daemon has stopped" {
     expect since.exit_codes() == [0]
     expect run_command("status --student ann").stderr.starts_with("gradeq: can't reach the daemon")
   })
-}
-
-// Says whose the next connection is. Otherwise it's the daemon's own user's, and so the staff's.
-fn be(user: Int) {
-  Sockets.peer_credentials.answer_next(:known(Credentials { process: 77, user, group: user }))
-}
-
-fn run_as(user: Int, arguments: Str) -> CommandResult {
-  be(user)
-  run_command(arguments)
 }
 
 test "a student sees their own work only, and a stranger sees nothing" {
@@ -146,7 +229,7 @@ test "a snapshot isn't changed by later edits, and a newer one replaces it" {
 test "a late submission is kept beside the on-time one" {
   with_daemon(() => {
     _ = submit("ann", "on time")
-    main_host().move_clock(1h)
+    pass_deadline()
     expect submit("ann", "late").stdout.starts_with("Receipt 2: LATE")
     expect status("ann").contains("Counts for marks. Receipt 1: on time")
     expect status("ann").contains("Practice only. Receipt 2: LATE")
@@ -154,12 +237,9 @@ test "a late submission is kept beside the on-time one" {
   })
 }
 
-// The time on a receipt, as it's printed.
-fn time_of(receipt: Str) -> Text { receipt.lines()[1].trim_prefix("  received ") }
-
 test "of seven late submissions, the four earliest and the latest are kept" {
   with_daemon(() => {
-    main_host().move_clock(1h)
+    pass_deadline()
     receipts = [1, 2, 3, 4, 5, 6, 7].map(number => submit("ann", "{number}").stdout)
     main_host().kill()
     main_host().start()
@@ -168,10 +248,10 @@ test "of seven late submissions, the four earliest and the latest are kept" {
     expect status("ann").ends_with("""
       Practice only. {receipts[6].trim()}
         build: passed
-      Also kept: receipt 1, received {time_of(receipts[0])}
-      Also kept: receipt 2, received {time_of(receipts[1])}
-      Also kept: receipt 3, received {time_of(receipts[2])}
-      Also kept: receipt 4, received {time_of(receipts[3])}
+      Also kept: receipt 1, received {received_time(receipts[0])}
+      Also kept: receipt 2, received {received_time(receipts[1])}
+      Also kept: receipt 3, received {received_time(receipts[2])}
+      Also kept: receipt 4, received {received_time(receipts[3])}
 
       All checks are done.
 
@@ -181,8 +261,7 @@ test "of seven late submissions, the four earliest and the latest are kept" {
 
 test "a slow disk doesn't make a submission late" {
   with_daemon(() => {
-    main_host()
-      .move_clock(Moment.from_seconds(1_803_895_200) - 1s - Moment.from_ms(checkpoint().at))
+    set_clock(-1s)
     main_host().set_disk_fault(:slow(2s))
     expect submit("ann", "just in time").stdout.starts_with("Receipt 1: on time")
     expect submit("ann", "too late").stdout.starts_with("Receipt 2: LATE")
@@ -235,14 +314,6 @@ test "whatever fails, a submission that has a receipt is kept" {
   })
 }
 
-// The checks that have been started, in order.
-fn started() -> Text {
-  Exec.calls
-    .filter(words => words[0] == "/bin/sh" and words.size == 4)
-    .map(words => copy words[3])
-    .join(" ")
-}
-
 test "quick checks go first, and a waiting submission is replaced" {
   with_daemon(() => {
     for name in ["ann", "bo", "bo", "bo"] { _ = submit(name, "work") }
@@ -266,7 +337,7 @@ test "a test that's running on an outdated snapshot is stopped" {
 
 test "a practice check is stopped when a later snapshot arrives, though its own is kept" {
   with_daemon(() => {
-    main_host().move_clock(1h)
+    pass_deadline()
     for answer in ["first", "second"] {
       _ = submit("ann", answer)
       wait(1s)
@@ -292,11 +363,6 @@ test "a snapshot that has been tampered with isn't graded until it's restored" {
     expect started() == "build small large build small large"
   })
 }
-
-// The last paragraph of a student's status.
-fn places(name: Str) -> Text { (status(name).split_text("\n\n").last() else "").trim() }
-
-fn count_passed(name: Str) -> Int { status(name).count(": passed") }
 
 test "status shows the results so far, with output that's safe to print" {
   with_daemon(() => {
@@ -396,7 +462,7 @@ test "the marks are those of each last on-time snapshot, and are for the staff" 
     wait(5m)
     script("small", Script { steps: [:sleep(1h)] })
     for name in ["ann", "bo"] { _ = submit(name, "second") }
-    main_host().move_clock(1h)
+    pass_deadline()
     for name in ["ann", "cy"] { _ = submit(name, "late") }
     wait(330s)
 
@@ -414,21 +480,9 @@ test "the marks are those of each last on-time snapshot, and are for the staff" 
   })
 }
 
-// Stops the daemon, and runs another on the same data until it exits or the time is up.
-fn serve_instead(assignment: Str, flags: Str = "", then: fn()) -> HostProcess {
-  main_host().send_sigterm()
-  write_file("new.json", assignment)
-  daemon = start_command("serve new.json --data queue {flags}")
-  wait(1s)
-  then()
-  daemon.signal(:term)
-  _ = daemon.wait_for_exit(10s)
-  daemon
-}
-
 test "after the deadline moves, a receipt stays as it was and a new submission is on time" {
   with_daemon(() => {
-    main_host().move_clock(1h)
+    pass_deadline()
     _ = submit("ann", "late")
     _ = serve_instead(assignment_file.replace("T10:00", "T12:00"), () => {
       expect status("ann").contains("Nothing has been submitted on time")
@@ -537,7 +591,7 @@ test "a late snapshot's results are shown under its own receipt, and stay out of
   with_daemon(() => {
     counted = submit("ann", "on time").stdout
     wait(3m)
-    main_host().move_clock(1h)
+    pass_deadline()
     script("build", Script { code: 1, steps: [:stdout("broken")] })
     practice = submit("ann", "late").stdout
     wait(10s)
@@ -563,7 +617,7 @@ test "a late snapshot's results are shown under its own receipt, and stay out of
 test "a restart keeps each snapshot that has a receipt, and gives no receipt's number again" {
   with_daemon(() => {
     for name in ["ann", "bo"] { _ = submit(name, "{name} on time") }
-    main_host().move_clock(1h)
+    pass_deadline()
     _ = submit("ann", "ann late")
     main_host().power_loss()
     write_file("queue/snapshots/4/answer", "saved, but with no receipt")
@@ -580,7 +634,7 @@ test "a restart keeps each snapshot that has a receipt, and gives no receipt's n
 test "a regrade in the middle of a turn starts every snapshot again, late ones too" {
   with_daemon(() => {
     for name in ["ann", "bo"] { _ = submit(name, "on time") }
-    main_host().move_clock(1h)
+    pass_deadline()
     _ = submit("ann", "late")
     wait(each(2s, 90s))
 
@@ -631,13 +685,6 @@ test "checks that run at once share no processor, and all run even if there are 
 
     wait(10m)
     expect names.all(name => count_passed(name) == 3)
-  })
-}
-
-// Whether some file on the machine's disk, inside the daemon's data folder, has just this text.
-fn is_in_data_folder(text: Str) -> Bool {
-  main_host().edit_disk(disk => {
-    disk.files.any((path, contents) => path.starts_with("queue/") and contents == text.bytes)
   })
 }
 
@@ -765,18 +812,9 @@ test "whatever they send or leave unread, a student holds four connections and a
 
 // ## Extensions
 
-const far = "2100-01-01T00:00:00-05:00"
-
-// The second line of the reply to `extend`.
-fn extend(arguments: Str) -> Text { run_command("extend {arguments}").stdout.lines()[1] }
-
-fn marks_row(name: Str) -> Text {
-  run_command("marks").stdout.lines().first_where(row => row.starts_with("{name},")) else ""
-}
-
 test "an extension is one student's, survives a crash, and takes nothing back when it's removed" {
   with_daemon(() => {
-    main_host().move_clock(1h)
+    pass_deadline()
     since = checkpoint()
     expect run_command("extend ann {far}") == CommandResult {
       stdout: "ann is due 2100-01-01T05:00:00.000Z\nNothing counts for marks yet.\n",
@@ -805,17 +843,17 @@ test "an extension is one student's, survives a crash, and takes nothing back wh
 
 test "an extension to a receipt's own time makes it count, and runs only its remaining checks" {
   with_daemon(() => {
-    main_host().move_clock(1h)
+    pass_deadline()
     receipts = ["1", "2", "3"].map(answer => {
       receipt = submit("ann", answer).stdout
       wait(10s)
       receipt
     })
 
-    first = time.parse(time_of(receipts[0])) else panic("a receipt has a time")
+    first = time.parse(received_time(receipts[0])) else panic("a receipt has a time")
     expect extend("ann {first - 1us}") == "Nothing counts for marks yet."
     for _ in 0..2 {
-      expect extend("ann {time_of(receipts[1])}") == "Receipt 2 counts for marks."
+      expect extend("ann {received_time(receipts[1])}") == "Receipt 2 counts for marks."
       wait(5m)
       expect started() == "build build build small large" and kept_answers() == ["2", "3"]
       expect status("ann").contains("Counts for marks. {receipts[1].replace("LATE", "on time")}")
@@ -826,17 +864,17 @@ test "an extension to a receipt's own time makes it count, and runs only its rem
 
 test "an extension to a receipt that was crowded out makes the one before it count" {
   with_daemon(() => {
-    main_host().move_clock(1h)
+    pass_deadline()
     receipts = [1, 2, 3, 4, 5, 6, 7].map(number => {
       wait(1s)
       submit("ann", "{number}").stdout
     })
 
     expect marks_row("ann") == "ann,missing,,,,,,,,5"
-    expect extend("ann {time_of(receipts[5])}") == "Receipt 4 counts for marks."
+    expect extend("ann {received_time(receipts[5])}") == "Receipt 4 counts for marks."
     wait(5m)
     expect kept_answers() == ["4", "7"] and count_passed("ann") == 4
-    expect marks_row("ann").ends_with("passed,passed,passed,{time_of(receipts[5])},1")
+    expect marks_row("ann").ends_with("passed,passed,passed,{received_time(receipts[5])},1")
   })
 }
 
@@ -844,7 +882,7 @@ test "an extension needs --replace to displace the snapshot that counts" {
   with_daemon(() => {
     _ = submit("ann", "on time")
     wait(5m)
-    main_host().move_clock(1h)
+    pass_deadline()
     _ = submit("ann", "late")
     wait(10s)
     before = status("ann")
@@ -874,7 +912,7 @@ test "an extension that's refused says why, and changes nothing" {
   )
 
   with_daemon(() => {
-    main_host().move_clock(1h)
+    pass_deadline()
     _ = submit("ann", "late")
     wait(10s)
     before = (status("ann"), run_command("marks"))
@@ -887,7 +925,7 @@ test "an extension that's refused says why, and changes nothing" {
 
 test "an extension alone doesn't keep someone who has left the roster in the marks" {
   with_daemon(() => {
-    main_host().move_clock(1h)
+    pass_deadline()
     _ = extend("ann {far}")
     _ = submit("bo", "late")
     _ = serve_instead(assignment_file.replace(`"ann"`, `"al"`).replace(`"bo"`, `"bea"`), () => {
@@ -925,7 +963,7 @@ test "an extension keeps a place or joins the back, and interrupts nobody else" 
   with_daemon(() => {
     _ = serve_instead(four_students, "--workers 2", () => {
       for i, name in ["cy", "bo", "di", "ann", "bo"] {
-        if i == 3 { main_host().move_clock(1h) }
+        if i == 3 { pass_deadline() }
         _ = submit(name, "work")
         wait(6s)
       }
@@ -946,7 +984,7 @@ test "an extension keeps a place or joins the back, and interrupts nobody else" 
 
 test "a check that's running on a snapshot goes on when it's made to count" {
   with_daemon(() => {
-    main_host().move_clock(1h)
+    pass_deadline()
     _ = submit("ann", "late")
     wait(1s)
     _ = extend("ann {far}")
@@ -955,21 +993,9 @@ test "a check that's running on a snapshot goes on when it's made to count" {
   })
 }
 
-// Ann's submission arrives, and then isn't saved until the disk's fault is changed.
-fn start_stalled_submission(number: Int = 1) -> HostProcess {
-  already_kept = kept_answers().size
-  for i in 0..20 { write_file("slow/{i}", "work") }
-  main_host().set_disk_fault(:slow(100ms))
-  submission = start_command("submit slow --student ann")
-  wait_for(1m, () => kept_answers().size > already_kept)
-  main_host().set_disk_fault(:stalled("queue/snapshots/.partial-tree-of-{number}"))
-  wait(1s)
-  submission
-}
-
 test "a submission that's still being saved during an extension counts" {
   with_daemon(() => {
-    main_host().move_clock(1h)
+    pass_deadline()
     submission = start_stalled_submission()
     extension = start_command("extend ann {far}")
     expect extend("bo {far}") == "Nothing counts for marks yet."
@@ -984,7 +1010,7 @@ test "a submission that's still being saved during an extension counts" {
 test "an on-time submission that's still being saved isn't displaced without --replace" {
   with_daemon(() => {
     submission = start_stalled_submission()
-    main_host().move_clock(1h)
+    pass_deadline()
     expect submit("ann", "late").stdout.starts_with("Receipt 2: LATE")
     extension = start_command("extend ann {far}")
     wait(1s)
@@ -998,7 +1024,7 @@ test "an on-time submission that's still being saved isn't displaced without --r
 test "in whatever order submissions and extensions are saved, the last to arrive counts" {
   with_daemon(workers: 2, () => {
     for name in ["build", "small", "large"] { script(name, Script { steps: [:sleep(20ms)] }) }
-    main_host().move_clock(1h)
+    pass_deadline()
     for i in 0..2 { write_file("try{i}/answer", "{i}") }
     commands: List<Text> = [
       "submit try0 --student ann",
@@ -1020,7 +1046,7 @@ test "whatever fails, an extension is saved whole or not at all, and a confirmed
   with_daemon(() => {
     for name in ["build", "small", "large"] { script(name, Script {}) }
     _ = submit("ann", "on time")
-    main_host().move_clock(1h)
+    pass_deadline()
     _ = submit("ann", "late")
     wait(1s)
     reply = simulate(() => run_command("extend ann {far} --replace"))
@@ -1208,12 +1234,6 @@ test "broken practice doesn't hold up the long tests of the snapshot that counts
     expect marks_row("ann").starts_with("ann,done,2,")
     expect marks_row("ann").ends_with(",passed,passed,passed,,1")
   })
-}
-
-// Sets the machine's clock to this long after the assignment's deadline.
-fn set_clock(offset: Duration) {
-  main_host()
-    .move_clock(Moment.from_seconds(1_803_895_200) + offset - Moment.from_ms(checkpoint().at))
 }
 
 test "broken work that was never fixed gets its long tests after the deadline, unprompted" {
