@@ -2,7 +2,6 @@
 import csv
 import exec { Script }
 import io
-import net
 import sockets { Credentials, Descendants, Sockets }
 import tasks
 import time
@@ -21,7 +20,7 @@ with scenarios
 // ## The daemon and its machine
 
 // A scene begins just after 09:00 on this day.
-const assignment_file = `
+pub const assignment_file = `
   {
     "name": "hw1",
     "deadline": "2027-03-01T10:00:00Z",
@@ -42,7 +41,7 @@ const assignment_file = `
 const deadline = time.parse("2027-03-01T10:00:00Z") else panic("that's a time")
 
 // Unless a test says otherwise, the quick check passes in 5 s, and each long test in a minute.
-fn with_daemon(workers: Int = 1, assignment: Str = assignment_file, scene: fn()) {
+pub fn with_daemon(workers: Int = 1, assignment: Str = assignment_file, scene: fn()) {
   scenarios.run(
     main,
     autostart: false,
@@ -74,10 +73,10 @@ fn run_copy() -> u8 {
 }
 
 // Says what the check with this command does from now on.
-fn script(command: Str, plays: Script) { Exec.register("/bin/sh", plays, [command]) }
+pub fn script(command: Str, plays: Script) { Exec.register("/bin/sh", plays, [command]) }
 
 // Stops the daemon, and runs another on the same data until it exits or the time is up.
-fn serve_instead(assignment: Str, flags: Str = "", then: fn()) -> HostProcess {
+pub fn serve_instead(assignment: Str, flags: Str = "", then: fn()) -> HostProcess {
   main_host().send_sigterm()
   write_file("new.json", assignment)
   daemon = start_command("serve new.json --data queue {flags}")
@@ -89,16 +88,24 @@ fn serve_instead(assignment: Str, flags: Str = "", then: fn()) -> HostProcess {
 }
 
 // A scene begins just under an hour before the deadline.
-fn pass_deadline() { main_host().move_clock(1h) }
+pub fn pass_deadline() { main_host().move_clock(1h) }
 
 // Sets the machine's clock to this long after the assignment's deadline.
-fn set_clock(offset: Duration) {
+pub fn set_clock(offset: Duration) {
   main_host().move_clock(deadline + offset - Moment.from_ms(checkpoint().at))
+}
+
+// To kill a watcher alone, the simulation crashes the daemon's call that's under way, and then
+// doesn't count the daemon's end as its own doing.
+pub fn accept_injected_crash() {
+  if current_failure() is some(:process_crash(process)) and process.words().has("watch") {
+    expect main_host().take_service_exit_codes().all(code => code == 137)
+  }
 }
 
 // ## What people do
 
-fn submit(name: Str, answer: Str) -> CommandResult {
+pub fn submit(name: Str, answer: Str) -> CommandResult {
   write_file("{name}/answer", answer)
   run_command("submit {name} --student {name}")
 }
@@ -122,11 +129,11 @@ const far = "2100-01-01T00:00:00-05:00"
 fn extend(arguments: Str) -> Text { run_command("extend {arguments}").stdout.lines()[1] }
 
 // Says whose the next connection is. Otherwise it's the daemon's own user's, and so the staff's.
-fn be(user: Int) {
+pub fn be(user: Int) {
   Sockets.peer_credentials.answer_next(:known(Credentials { process: 77, user, group: user }))
 }
 
-fn run_as(user: Int, arguments: Str) -> CommandResult {
+pub fn run_as(user: Int, arguments: Str) -> CommandResult {
   be(user)
   run_command(arguments)
 }
@@ -134,14 +141,14 @@ fn run_as(user: Int, arguments: Str) -> CommandResult {
 // ## What they're told
 
 // The time on a receipt, as it's printed.
-fn received_time(receipt: Str) -> Text { receipt.lines()[1].trim_prefix("  received ") }
+pub fn received_time(receipt: Str) -> Text { receipt.lines()[1].trim_prefix("  received ") }
 
-fn status(name: Str) -> Text { run_command("status --student {name}").stdout }
+pub fn status(name: Str) -> Text { run_command("status --student {name}").stdout }
 
 // The last paragraph of a student's status.
 fn places(name: Str) -> Text { (status(name).split_text("\n\n").last() else "").trim() }
 
-fn count_passed(name: Str) -> Int { status(name).count(": passed") }
+pub fn count_passed(name: Str) -> Int { status(name).count(": passed") }
 
 fn marks_row(name: Str) -> Text {
   run_command("marks").stdout.lines().first_where(row => row.starts_with("{name},")) else ""
@@ -161,7 +168,7 @@ fn started() -> Text {
 }
 
 // The answers in the snapshots that the daemon is keeping.
-fn kept_answers() -> List<Text> {
+pub fn kept_answers() -> List<Text> {
   main_host()
     .edit_disk(disk => {
       disk.files.filter_map((path, contents) => {
@@ -179,140 +186,6 @@ fn is_in_data_folder(text: Str) -> Bool {
 }
 
 // ## Tests
-
-test "status knows who is enrolled" {
-  with_daemon(() => {
-    expect status("ann")
-      == "ann, hw1, due 2027-03-01T10:00:00.000Z\n\nNothing has been submitted on time.\n"
-    expect run_command("status --student eve")
-      == CommandResult { exit_code: 1, stderr: "gradeq: there's no such student\n" }
-  })
-}
-
-test "a client says so when the daemon has stopped" {
-  with_daemon(() => {
-    since = checkpoint()
-    main_host().send_sigterm()
-    expect since.exit_codes() == [0]
-    expect run_command("status --student ann").stderr.starts_with("gradeq: can't reach the daemon")
-  })
-}
-
-test "a student sees their own work only, and a stranger sees nothing" {
-  with_daemon(() => {
-    expect run_as(1001, "status").stdout.starts_with("ann,")
-    expect run_as(1001, "status --student bo").stderr == "gradeq: only the staff may do that\n"
-    expect run_as(1234, "status --student bo").stderr == "gradeq: you aren't enrolled for hw1\n"
-  })
-}
-
-test "a process that the daemon started isn't taken for the staff" {
-  with_daemon(() => {
-    Descendants.caller.answer_next(each(:marked, :unknown))
-    expect run_command("status --student bo").stderr == "gradeq: you aren't enrolled for hw1\n"
-  })
-}
-
-test "a snapshot isn't changed by later edits, and a newer one replaces it" {
-  with_daemon(() => {
-    receipt = submit("ann", "first").stdout
-    expect receipt.starts_with("Receipt 1: on time\n  received 2027-03-01T09:00:")
-    expect receipt.contains("1 file, 5 bytes") and status("ann").contains(receipt)
-    write_file("ann/answer", "unfinished")
-    expect kept_answers() == ["first"]
-
-    expect submit("ann", "second").stdout.starts_with("Receipt 2: on time")
-    expect kept_answers() == ["second"]
-  })
-}
-
-test "a late submission is kept beside the on-time one" {
-  with_daemon(() => {
-    _ = submit("ann", "on time")
-    pass_deadline()
-    expect submit("ann", "late").stdout.starts_with("Receipt 2: LATE")
-    expect status("ann").contains("Counts for marks. Receipt 1: on time")
-    expect status("ann").contains("Practice only. Receipt 2: LATE")
-    expect kept_answers() == ["late", "on time"]
-  })
-}
-
-test "of seven late submissions, the four earliest and the latest are kept" {
-  with_daemon(() => {
-    pass_deadline()
-    receipts = [1, 2, 3, 4, 5, 6, 7].map(number => submit("ann", "{number}").stdout)
-    main_host().kill()
-    main_host().start()
-    wait(1m)
-    expect kept_answers() == ["1", "2", "3", "4", "7"]
-    expect status("ann").ends_with("""
-      Practice only. {receipts[6].trim()}
-        build: passed
-      Also kept: receipt 1, received {received_time(receipts[0])}
-      Also kept: receipt 2, received {received_time(receipts[1])}
-      Also kept: receipt 3, received {received_time(receipts[2])}
-      Also kept: receipt 4, received {received_time(receipts[3])}
-
-      All checks are done.
-
-      """)
-  })
-}
-
-test "a slow disk doesn't make a submission late" {
-  with_daemon(() => {
-    set_clock(-1s)
-    main_host().set_disk_fault(:slow(2s))
-    expect submit("ann", "just in time").stdout.starts_with("Receipt 1: on time")
-    expect submit("ann", "too late").stdout.starts_with("Receipt 2: LATE")
-  })
-}
-
-test "a folder with no files doesn't replace a submission" {
-  with_daemon(() => {
-    _ = submit("ann", "work")
-    write_file("empty/.git/HEAD", "")
-    expect run_command("submit empty --student ann")
-      == CommandResult { exit_code: 1, stderr: "gradeq: nothing was submitted: it has no files\n" }
-    expect kept_answers() == ["work"] and status("ann").contains("Receipt 1")
-  })
-}
-
-test "of one student's submissions at the same time, the last to arrive counts" {
-  with_daemon(() => {
-    for i in 0..3 { write_file("try{i}/answer", "{i}") }
-    receipts = simulate(
-      only: [],
-      () => tasks.map_index(3, i => run_command("submit try{i} --student ann").stdout),
-    )
-    last = receipts.find_where(text => text.starts_with("Receipt 3")) else panic("no third receipt")
-    expect status("ann").contains(receipts[last]) and kept_answers() == ["{last}"]
-  })
-}
-
-// To kill a watcher alone, the simulation crashes the daemon's call that's under way, and then
-// doesn't count the daemon's end as its own doing.
-fn accept_injected_crash() {
-  if current_failure() is some(:process_crash(process)) and process.words().has("watch") {
-    expect main_host().take_service_exit_codes().all(code => code == 137)
-  }
-}
-
-test "whatever fails, a submission that has a receipt is kept" {
-  set_time_limit(120s)
-  with_daemon(() => {
-    _ = submit("ann", "old")
-    write_file("ann/answer", "new")
-    reply = simulate(() => run_command("submit ann --student ann"))
-    accept_injected_crash()
-    main_host().power_loss()
-    main_host().start()
-
-    is_new = status("ann").contains("Receipt 2")
-    expect is_new or (reply.exit_code != 0 and status("ann").contains("Receipt 1"))
-    expect kept_answers() == [if is_new { "new" } else { "old" }]
-  })
-}
 
 test "quick checks go first, and a waiting submission is replaced" {
   with_daemon(() => {
@@ -480,18 +353,6 @@ test "the marks are those of each last on-time snapshot, and are for the staff" 
   })
 }
 
-test "after the deadline moves, a receipt stays as it was and a new submission is on time" {
-  with_daemon(() => {
-    pass_deadline()
-    _ = submit("ann", "late")
-    _ = serve_instead(assignment_file.replace("T10:00", "T12:00"), () => {
-      expect status("ann").contains("Nothing has been submitted on time")
-      expect submit("ann", "again").stdout.starts_with("Receipt 2: on time")
-      expect kept_answers() == ["again"]
-    })
-  })
-}
-
 test "changed checks are refused unless everyone is graded again" {
   with_daemon(() => {
     _ = submit("ann", "work")
@@ -518,72 +379,6 @@ test "the daemon won't start on another assignment's data, or on snapshots witho
     main_host().run_function(() => io.remove_tree("queue/store"))
     expect serve_instead(assignment_file, () => {}).exit_code() == 2
     expect kept_answers() == ["work"]
-  })
-}
-
-test "one student's idle connections don't shut out anyone else" {
-  with_daemon(() => {
-    var idle = List<net.Conn>()
-    for _ in 0..4 {
-      be(1001)
-      idle.push(main_host().run_function(() => net.connect_at("socket")))
-      wait(10ms)
-    }
-
-    expect run_as(1001, "status").stderr == "gradeq: you have too many requests open\n"
-    expect run_as(1002, "status").exit_code == 0
-    idle.clear()
-    wait(10ms)
-    expect run_as(1001, "status").exit_code == 0
-  })
-}
-
-test "a student submits in their own name only" {
-  with_daemon(() => {
-    write_file("work/answer", "mine")
-    expect run_as(1001, "submit work --student bo").exit_code == 1 and kept_answers().is_empty()
-    expect run_as(1001, "submit work").exit_code == 0
-    expect status("ann").contains("Receipt 1") and not status("bo").contains("Receipt")
-  })
-}
-
-test "whatever Bo handed in, and however it did, Ann is told the same" {
-  (answer, code) = each(("right", 0), ("a wrong answer", 3))
-  with_daemon(workers: 2, () => {
-    _ = submit("cy", "right")
-    wait(10s)  // Bo will wait behind this long test, whether or not his are skipped.
-    script("build", Script { code, steps: [:stdout(answer), :sleep(5s)] })
-    _ = submit("bo", answer)
-    wait(10s)
-
-    write_file("work/answer", "right")
-    receipt = run_as(1001, "submit work").stdout
-    expect receipt.lines().filter(line => not line.contains("received")) == [
-      "Receipt 3: on time",
-      "  1 file, 5 bytes",
-      "  digest 699a7002819d6db634149ad18e8ffcbf0c7cd08407a576ad9347eec78c4a2273",
-    ]
-    wait(1s)
-    expect run_as(1001, "status").stdout == """
-      ann, hw1, due 2027-03-01T10:00:00.000Z
-
-      Counts for marks. {receipt.trim()}
-        build: no result yet
-        small: no result yet
-        large: no result yet
-
-      Quick checks: running now
-      Long tests: number 2 in line, after your quick checks
-
-      """
-
-    // A refusal doesn't even say who is enrolled, or who has submitted.
-    refusal = CommandResult { exit_code: 1, stderr: "gradeq: only the staff may do that\n" }
-    expect run_as(1001, "marks") == refusal
-    for name in ["bo", "cy", "eve"] {
-      expect run_as(1001, "status --student {name}") == refusal
-      expect run_as(1001, "submit work --student {name}") == refusal
-    }
   })
 }
 
@@ -643,29 +438,6 @@ test "a regrade in the middle of a turn starts every snapshot again, late ones t
       wait(10s)
       expect ["ann", "bo"].map(name => status(name).count(": failed")) == [4, 3]
     })
-  })
-}
-
-test "students who all resubmit at once, while checks run, each keep their own last snapshot" {
-  names = ["ann", "bo", "cy"]
-  with_daemon(workers: 3, () => {
-    for name in ["build", "small", "large"] { script(name, Script { steps: [:sleep(20ms)] }) }
-    for name in names {
-      for version in ["draft", "final"] {
-        write_file("{name}-{version}/answer", "{name} {version}")
-      }
-    }
-
-    receipts = simulate(only: [], () => tasks.map(names, name => {
-      expect run_command("submit {name}-draft --student {name}").exit_code == 0
-      run_command("submit {name}-final --student {name}").stdout
-    }))
-
-    wait(5s)
-    expect kept_answers() == ["ann final", "bo final", "cy final"]
-    for i, name in names {
-      expect status(name).contains("Counts for marks. {receipts[i]}") and count_passed(name) == 3
-    }
   })
 }
 
@@ -758,55 +530,6 @@ test "a start clears away a snapshot that was half saved, and a check's copy" {
     wait(1s)
     expect kept_answers() == ["work"] and not is_in_data_folder("a copy")
     expect submit("bo", "work").stdout.starts_with("Receipt 2")
-  })
-}
-
-type Ending = silence | nonsense | long_line | status | marks | too_large | cut_short
-
-fn Ending.request(self) -> Text {
-  match self {
-    :silence => ""
-    :nonsense => "hello\n"
-    :long_line => "x".repeat(5000)
-    :status => "\{\"status\":null}\n"
-    :marks => "\"marks\"\n"
-    :too_large => "\{\"submit\":[null,1000000000]}\n"
-    :cut_short => "\{\"submit\":[null,1000]}\n"
-  }
-}
-
-test "whatever they send or leave unread, a student holds four connections and a stranger none" {
-  (user, allowed) = each((1001, 4), (1234, 0))
-  ending = each(Ending.all)
-
-  // Ann's status is too long for a socket to hold.
-  checks = List.filled_by(20, i => {
-    "\{\"name\": \"q{i}\", \"command\": \"noisy\", \"seconds\": 10, \"memory_mib\": 64}, "
-  })
-
-  with_daemon(() => {
-    script("noisy", Script { steps: [:stdout("\n".repeat(2000))] })
-    _ = serve_instead(assignment_file.replace(`"quick": [`, `"quick": [` + checks.join("")), () => {
-      _ = submit("ann", "work")
-      wait(1s)
-
-      var connections = List<net.Conn>()
-      for _ in 0..6 {
-        be(user)
-        connection = main_host().run_function(() => net.connect_at("socket"))
-        _ = Net.write(connection, ending.request())
-        connections.push(connection)
-        wait(10ms)
-      }
-
-      var still_open = 0
-      for _ in 0..3 {
-        still_open = connections.count(connection => Net.write(connection, "x") is :sent)
-        wait(100ms)
-      }
-
-      expect still_open <= allowed
-    })
   })
 }
 
@@ -1364,29 +1087,6 @@ test "a start doesn't save again the results of a student whose turn it didn't i
   })
 }
 
-// ## Paths that are refused
-
-test "a refused path is named, with the rule that it breaks" {
-  (path, shown, rule) = each(
-    ("src/a\nb", `src/a\nb`, "control character"),
-    ("d/".repeat(128) + "f", "d/d/d", "128"),
-    ("{"e".repeat(200)}/".repeat(6) + "f", "eeee", "1024"),
-  )
-
-  with_daemon(() => {
-    write_file("deep/{"d/".repeat(127)}f", "work")
-    expect run_command("submit deep --student ann").exit_code == 0
-    wait(5m)
-    before = status("ann")
-
-    write_file("work/{path}", "work")
-    reply = run_command("submit work --student ann")
-    expect reply.exit_code == 1 and reply.stderr.lines().size == 1 and status("ann") == before
-    expect reply.stderr.contains(shown) and reply.stderr.contains(rule)
-    expect not reply.stderr.contains("TreeOptions")
-  })
-}
-
 // ## Checks that can't be run
 
 test "a stray file in one snapshot holds up no other, and it's graded once that's removed" {
@@ -1460,33 +1160,6 @@ test "whichever of Ann's checks can't be run, no worker waits for it while there
 }
 
 // ## Other students' work
-
-// A large file is as slow to remove as a disk that has hung.
-test "whichever of Bo's files the disk is stuck on, Ann's submission is stamped at once" {
-  steps_before = each(0..4)
-  folder = if steps_before == 0 {
-    "queue/scratch"
-  } else {
-    each("queue/scratch", "queue/snapshots/1")
-  }
-
-  with_daemon(workers: 2, () => {
-    // His work is kept, copied for a check, cleared away after it, and replaced.
-    for step in 0..=steps_before {
-      if step == steps_before { set_disk_fault(:stalled(folder), optional: true) }
-      write_file("bo/answer", "{step}")
-      if step is 0 | 3 { _ = start_command("submit bo --student bo") }
-      wait(3s)
-    }
-
-    set_clock(-400ms)
-    write_file("ann/answer", "work")
-    submission = start_command("submit ann --student ann")
-    wait(1s)
-    main_host().set_disk_fault(:ok)
-    expect submission.wait_for_exit(1m) == 0 and submission.stdout().contains(": on time")
-  })
-}
 
 test "a start takes submissions while the last daemon's copies are still being removed" {
   with_daemon(() => {
