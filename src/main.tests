@@ -1,5 +1,4 @@
 // These tests run the real daemon and the real client on a simulated machine.
-import csv
 import exec { Script }
 import io
 import sockets { Credentials, Descendants, Sockets }
@@ -123,10 +122,10 @@ fn start_stalled_submission(number: Int = 1) -> HostProcess {
 }
 
 // A time for an extension that no test reaches.
-const far = "2100-01-01T00:00:00-05:00"
+pub const far = "2100-01-01T00:00:00-05:00"
 
 // Returns the second line of the reply, which says what counts for marks.
-fn extend(arguments: Str) -> Text { run_command("extend {arguments}").stdout.lines()[1] }
+pub fn extend(arguments: Str) -> Text { run_command("extend {arguments}").stdout.lines()[1] }
 
 // Says whose the next connection is. Otherwise it's the daemon's own user's, and so the staff's.
 pub fn be(user: Int) {
@@ -146,18 +145,18 @@ pub fn received_time(receipt: Str) -> Text { receipt.lines()[1].trim_prefix("  r
 pub fn status(name: Str) -> Text { run_command("status --student {name}").stdout }
 
 // The last paragraph of a student's status.
-fn places(name: Str) -> Text { (status(name).split_text("\n\n").last() else "").trim() }
+pub fn places(name: Str) -> Text { (status(name).split_text("\n\n").last() else "").trim() }
 
 pub fn count_passed(name: Str) -> Int { status(name).count(": passed") }
 
-fn marks_row(name: Str) -> Text {
+pub fn marks_row(name: Str) -> Text {
   run_command("marks").stdout.lines().first_where(row => row.starts_with("{name},")) else ""
 }
 
 // ## What the daemon did
 
 // The commands of the checks that have been started, in order.
-fn started() -> Text {
+pub fn started() -> Text {
   Exec.calls
     .filter_map(words => if words is ["/bin/sh", "-c", "--", command] {
       copy command
@@ -187,113 +186,6 @@ fn is_in_data_folder(text: Str) -> Bool {
 
 // ## Tests
 
-test "quick checks go first, and a waiting submission is replaced" {
-  with_daemon(() => {
-    for name in ["ann", "bo", "bo", "bo"] { _ = submit(name, "work") }
-    wait(5m)
-    expect started() == "build build small small large large"
-  })
-}
-
-test "a test that's running on an outdated snapshot is stopped" {
-  with_daemon(() => {
-    _ = submit("ann", "first")
-    wait(10s)
-    _ = submit("ann", "second")
-    wait(1s)
-    expect started() == "build small build" and Exec.signals.has(:kill)
-    wait(5m)
-    expect started() == "build small build small large"
-    expect main_host().edit_disk(disk => not disk.files.any((path, _) => path.contains("scratch")))
-  })
-}
-
-test "a practice check is stopped when a later snapshot arrives, though its own is kept" {
-  with_daemon(() => {
-    pass_deadline()
-    for answer in ["first", "second"] {
-      _ = submit("ann", answer)
-      wait(1s)
-    }
-
-    expect started() == "build build" and Exec.signals.has(:kill)
-    wait(5m)
-    expect started() == "build build" and kept_answers() == ["first", "second"]
-  })
-}
-
-test "a snapshot that has been tampered with isn't graded until it's restored" {
-  with_daemon(() => {
-    _ = submit("ann", "work")
-    _ = submit("bo", "work")
-    write_file("queue/snapshots/2/answer", "spoiled")
-    since = checkpoint()
-    wait(5m)
-    expect started() == "build small large" and since.was_logged("it has changed since")
-
-    write_file("queue/snapshots/2/answer", "work")
-    wait(5m)
-    expect started() == "build small large build small large"
-  })
-}
-
-test "status shows the results so far, with output that's safe to print" {
-  with_daemon(() => {
-    script("small", Script { code: 2, steps: [:sleep(1m), :stdout("oops\n\u{1b}[2Jagain\n")] })
-    receipt = submit("ann", "work").stdout
-    wait(90s)
-    expect status("ann") == """
-      ann, hw1, due 2027-03-01T10:00:00.000Z
-
-      Counts for marks. {receipt.trim()}
-        build: passed
-        small: failed with exit code 2
-          | oops
-          | \u{fffd}[2Jagain
-        large: no result yet
-
-      Long tests: running now
-
-      """
-  })
-}
-
-test "resubmitting keeps a student's place in both lines" {
-  with_daemon(() => {
-    for name in ["ann", "bo", "cy"] { _ = submit(name, "first") }
-    before = places("bo")
-    expect before
-      == "Quick checks: number 1 in line\nLong tests: number 2 in line, after your quick checks"
-    _ = submit("bo", "second")
-    expect places("bo") == before and places("cy").starts_with("Quick checks: number 2 in line")
-
-    wait(20s)  // Ann's first long test is running.
-    _ = submit("bo", "third")
-    expect places("bo").ends_with("Long tests: number 1 in line, after your quick checks")
-    wait(65s)
-    expect places("bo") == "Long tests: running now"
-  })
-}
-
-test "the on-time snapshots get their long tests while late ones keep coming" {
-  with_daemon(() => {
-    for name in ["ann", "bo"] { _ = submit(name, "on time") }
-    main_host().move_clock(2h)
-    for _ in 0..50 {
-      for name in ["ann", "cy"] { _ = submit(name, "late") }
-      wait(7s)
-    }
-
-    for name in ["ann", "bo"] {
-      expect status(name).contains("small: passed\n  large: passed")
-    }
-
-    wait(15s)
-    expect count_passed("ann") == 4 and count_passed("cy") == 1
-    expect places("cy") == "All checks are done."
-  })
-}
-
 test "a restart runs the interrupted test again, and no other" {
   with_daemon(() => {
     _ = submit("ann", "work")
@@ -302,54 +194,6 @@ test "a restart runs the interrupted test again, and no other" {
     main_host().start()
     wait(2m)
     expect started() == "build small large large" and count_passed("ann") == 3
-  })
-}
-
-test "whatever fails while it's being graded, the last snapshot gets every result" {
-  set_time_limit(120s)
-  with_daemon(workers: 2, () => {
-    for name in ["build", "small", "large"] { script(name, Script { steps: [:sleep(200ms)] }) }
-    _ = submit("ann", "first")
-    simulate(() => {
-      _ = run_command("submit ann --student ann")
-      wait(1s)
-    })
-
-    accept_injected_crash()
-    wait(3m)  // A check that hangs has two minutes.
-
-    // If a fault killed the quick check or ran it out of time, the rest wait for the deadline.
-    if not status("ann").contains("build: passed") {
-      expect places("ann") == "Long tests: number 1 in line, once your quick checks pass"
-      pass_deadline()
-      wait(5s)
-    }
-
-    expect not status("ann").contains("no result yet") and places("ann") == "All checks are done."
-  })
-}
-
-test "the marks are those of each last on-time snapshot, and are for the staff" {
-  with_daemon(() => {
-    _ = submit("ann", "first")
-    wait(5m)
-    script("small", Script { steps: [:sleep(1h)] })
-    for name in ["ann", "bo"] { _ = submit(name, "second") }
-    pass_deadline()
-    for name in ["ann", "cy"] { _ = submit(name, "late") }
-    wait(330s)
-
-    rows = csv.rows(run_command("marks").stdout, ',')
-    expect rows[0].join(",")
-      == "student,state,receipt,received,digest,build,small,large,extension,late"
-    expect rows[1..].map(row => (row[..3] + row[5..]).join(",")) == [
-      "ann,done,2,passed,out of time,passed,,1",
-      "bo,pending,3,passed,out of time,,,0",
-      "cy,missing,,,,,,1",
-    ]
-    expect status("ann").contains("received {rows[1][3]}") and status("ann").contains(rows[1][4])
-    expect run_as(1001, "marks")
-      == CommandResult { exit_code: 1, stderr: "gradeq: only the staff may do that\n" }
   })
 }
 
@@ -382,33 +226,6 @@ test "the daemon won't start on another assignment's data, or on snapshots witho
   })
 }
 
-test "a late snapshot's results are shown under its own receipt, and stay out of the marks" {
-  with_daemon(() => {
-    counted = submit("ann", "on time").stdout
-    wait(3m)
-    pass_deadline()
-    script("build", Script { code: 1, steps: [:stdout("broken")] })
-    practice = submit("ann", "late").stdout
-    wait(10s)
-    expect status("ann") == """
-      ann, hw1, due 2027-03-01T10:00:00.000Z
-
-      Counts for marks. {counted.trim()}
-        build: passed
-        small: passed
-        large: passed
-
-      Practice only. {practice.trim()}
-        build: failed with exit code 1
-          | broken
-
-      All checks are done.
-
-      """
-    expect run_command("marks").stdout.lines()[1].ends_with(",passed,passed,passed,,1")
-  })
-}
-
 test "a restart keeps each snapshot that has a receipt, and gives no receipt's number again" {
   with_daemon(() => {
     for name in ["ann", "bo"] { _ = submit(name, "{name} on time") }
@@ -438,25 +255,6 @@ test "a regrade in the middle of a turn starts every snapshot again, late ones t
       wait(10s)
       expect ["ann", "bo"].map(name => status(name).count(": failed")) == [4, 3]
     })
-  })
-}
-
-test "checks that run at once share no processor, and all run even if there are too few" {
-  workers = each(1..=6)
-  names = ["ann", "bo", "cy"]
-  with_daemon(workers, () => {
-    for name in names { _ = submit(name, "work") }
-    wait(1s)
-
-    // The machine has four.
-    allowed = Exec.start_settings
-      .filter(start => start.folder is not none)
-      .map(start => start.cpus else [0, 1, 2, 3])
-    expect allowed.size == min(workers, 3) and allowed.all(cpus => not cpus.is_empty())
-    expect workers > 4 or [0, 1, 2, 3].all(cpu => allowed.count(cpus => cpus.has(cpu)) <= 1)
-
-    wait(10m)
-    expect names.all(name => count_passed(name) == 3)
   })
 }
 
@@ -1087,78 +885,6 @@ test "a start doesn't save again the results of a student whose turn it didn't i
   })
 }
 
-// ## Checks that can't be run
-
-test "a stray file in one snapshot holds up no other, and it's graded once that's removed" {
-  names = ["ann", "bo", "cy", "s4", "s5", "s6", "s7"]
-  more = [4, 5, 6, 7].map(n => ", \{\"name\": \"s{n}\", \"user\": 100{n}}").join("")
-  with_daemon(assignment: assignment_file.replace("1003}", "1003}{more}"), () => {
-    _ = submit("ann", "work")
-    main_host().kill()
-    write_file("queue/snapshots/1/notes.txt", "stray")
-    for name in ["build", "small", "large"] { script(name, Script {}) }
-    since = checkpoint()
-    main_host().start()
-    for name in names[1..] { _ = submit(name, "work") }
-    wait(5s)
-    expect names[1..].all(name => marks_row(name).starts_with("{name},done,"))
-
-    wait(5m)
-    expect marks_row("ann").starts_with("ann,pending,1,") and marks_row("ann").ends_with(",,,,,0")
-    expect since.log_lines().count(line => line.contains("it has changed since")) == 1
-
-    main_host().run_function(() => io.remove("queue/snapshots/1/notes.txt"))
-    wait(15s)
-    expect marks_row("ann").starts_with("ann,done,1,")
-  })
-}
-
-type Mishap = stray_file | altered_file | missing_folder
-
-// Which of Ann's checks is next, and how many she can pass without it.
-table Stage   | passes: Int {
-  quick_check | 0
-  long_test   | 1
-  practice    | 3
-}
-
-fn Mishap.strike(self, number: Int) {
-  match self {
-    :stray_file => write_file("queue/snapshots/{number}/notes.txt", "stray")
-    :altered_file => write_file("queue/snapshots/{number}/answer", "spoiled")
-    :missing_folder => main_host().run_function(() => io.remove_tree("queue/snapshots/{number}"))
-  }
-}
-
-test "whichever of Ann's checks can't be run, no worker waits for it while there's other work" {
-  (workers, mishap, stage) = (each(1, 2), each(Mishap.all), each(Stage.all))
-  with_daemon(workers, () => {
-    _ = submit("ann", "work")
-    if stage is not :quick_check { wait(10s) }
-    if stage is :practice {
-      pass_deadline()
-      for name in ["bo", "cy"] { _ = extend("{name} {far}") }
-      _ = submit("ann", "late")
-    }
-
-    main_host().kill()
-    mishap.strike(if stage is :practice { 2 } else { 1 })
-    for name in ["build", "small", "large"] { script(name, Script { steps: [:sleep(1s)] }) }
-    main_host().start()
-
-    // Their six checks take a second each, and so may the two that are left of Ann's first work.
-    for name in ["bo", "cy"] { _ = submit(name, "work") }
-    wait(9s)
-    expect count_passed("bo") == 3 and count_passed("cy") == 3
-    expect count_passed("ann") == stage.passes and status("ann").contains("no result yet")
-
-    // Nor does her next submission wait for the one that it replaces.
-    _ = submit("ann", "again")
-    wait(1500ms)
-    expect status("ann").count("build: passed") == if stage is :practice { 2 } else { 1 }
-  })
-}
-
 // ## Other students' work
 
 test "a start takes submissions while the last daemon's copies are still being removed" {
@@ -1171,40 +897,5 @@ test "a start takes submissions while the last daemon's copies are still being r
     submission = start_command("submit ann --student ann")
     expect submission.wait_for_exit(1s) == 0
     set_disk_fault(:ok)
-  })
-}
-
-// ## The daemon's copy of itself
-
-test "a daemon that can't copy itself takes submissions, and grades them once it can" {
-  with_daemon(() => {
-    main_host().send_sigterm()
-    Exec.register("cp", Script { code: 1, steps: [:stderr("no space left")] })
-    since = checkpoint()
-    main_host().start()
-    expect submit("ann", "work").exit_code == 0
-    wait(5m)
-    expect started() == "" and marks_row("ann").starts_with("ann,pending,1,")
-    expect since.log_lines().count(line => line.contains("no space left")) == 1
-
-    Exec.register("cp", Script {})
-    wait(3m)
-    expect count_passed("ann") == 3
-  })
-}
-
-test "a check whose sandbox couldn't start gets no result, however it exited, and is run again" {
-  with_daemon(() => {
-    script("build", Script { code: each(0, 126), steps: [:sleep(5s)] })
-    _ = submit("ann", "work")
-    wait(1s)
-    names = main_host().run_function(() => io.list_names("queue/scratch"))
-    write_file("queue/gradeq-copy/refusals/{names[0]}", "no Landlock")
-    script("build", Script {})
-    since = checkpoint()
-    wait(9s)
-    expect status("ann").contains("build: no result yet") and since.was_logged("no Landlock")
-    wait(3m)
-    expect started() == "build build small large" and count_passed("ann") == 3
   })
 }
