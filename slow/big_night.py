@@ -8,13 +8,13 @@ import sys
 import time
 
 sys.path.insert(0, os.path.join(os.path.dirname(os.path.abspath(__file__)), "..", "test"))
-from harness import Daemon, check, gradeq, status, submit, write, write_assignment
+from harness import Daemon, check, marks, os, states, status, submit, write, write_assignment
 
 
 def grade(names):
     for name in names:
         submit(name, "work")
-    while gradeq("marks").stdout.count(",done,") < len(names):
+    while states()["done"] < len(names):
         time.sleep(3)
 
 
@@ -30,17 +30,17 @@ def set_up(folder, students, checks, command):
 names = set_up("killed", 600, 60, "seq 1000")
 with Daemon(workers=4) as daemon:
     grade(names)
-    before = gradeq("marks").stdout, status(names[0]), status(names[-1])
+    before = marks(), status(names[0]), status(names[-1])
     daemon.kill()
     daemon.start()
     time.sleep(1)
-    assert (gradeq("marks").stdout, status(names[0]), status(names[-1])) == before
+    assert (marks(), status(names[0]), status(names[-1])) == before
     assert os.path.getsize("runs") == 600 and submit(names[0], "work")[0] > 600
 
 names = set_up("../stopped", 1000, 12, r"head -c 2000 /dev/zero | tr '\0' '\377'")
 with Daemon(workers=4):
     grade(names)
-    before = gradeq("marks").stdout
+    before = marks()
 for _ in range(2):
     with Daemon(workers=4):
-        assert gradeq("marks").stdout == before
+        assert marks() == before

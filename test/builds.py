@@ -4,7 +4,7 @@ import glob
 import os
 import time
 from harness import (
-    PYTHON, Daemon, check, final_status, fingerprint, needs_landlock, run_checks, submit, write,
+    PYTHON, Daemon, check, final_status, fingerprint, hand_in, needs_landlock, os, run_checks, write,
     write_assignment,
 )
 
@@ -29,10 +29,8 @@ def recipe(name, line, **limits):
 
 write_assignment(["ann", "bo"], [check("make", f"{BUILD} make -s && cat out")], [check("last", "true")])
 with Daemon(workers=2) as daemon:
-    write("ann/sum.c", SUM)
-    write("ann/Makefile", "all:\n\tcc -c sum.c && cc -o sum sum.o && mkdir bin && mv sum bin/"
-          " && rm sum.o && echo 1 2 | bin/sum > out\n")
-    assert submit("ann", "ann")[0] == 1
+    steps = "cc -c sum.c && cc -o sum sum.o && mkdir bin && mv sum bin/ && rm sum.o && echo 1 2 | bin/sum > out"
+    assert hand_in("ann", {"sum.c": SUM, "Makefile": f"all:\n\t{steps}\n"})[0] == 1
     assert "make: passed\n    | 3\n" in final_status("ann"), final_status("ann")
 
     before = fingerprint("queue/snapshots/1")
@@ -44,13 +42,13 @@ with Daemon(workers=2) as daemon:
         "ln ../../snapshots/1/sum.c out",
         f"kill {daemon.process.pid}",
     ]:
-        write("bo/Makefile", f"all:\n\t{attack}\n\ttest -e out || echo > out\n")
-        submit("bo", "bo")
+        hand_in("bo", {"Makefile": f"all:\n\t{attack}\n\ttest -e out || echo > out\n"})
         report = final_status("bo")
         assert "make: failed with exit code 2" in report and "scanf" not in report, report
         assert fingerprint("queue/snapshots/1") == before and daemon.process.poll() is None
 
 os.rename("queue", "first-queue")
+os.rename("work", "first-work")
 write("course/given.h", "given")
 write("course/hold.py", """
 import os, time

@@ -3,7 +3,7 @@
 import json
 import os
 import shutil
-from harness import Daemon, final_status, gradeq, needs_landlock, submit, write, write_assignment
+from harness import Daemon, extend, final_status, hand_in, needs_landlock, os, write_assignment
 
 needs_landlock(6)
 EXAMPLE = os.path.join(os.path.dirname(os.path.abspath(__file__)), "..", "example")
@@ -14,25 +14,19 @@ with open("course/hw1.json") as file:
 write_assignment(["ann", "bo"], course["quick"], course["long"], due_in=-3600)
 
 with open(f"{EXAMPLE}/answer/sum.c") as file:
-    write("ann/sum.c", file.read().replace("unsigned", "unsigned long").replace("%u", "%lu"))
-
-
-def extend(name, time):
-    assert gradeq("extend", name, time).returncode == 0
-
+    mended = file.read().replace("unsigned", "unsigned long").replace("%u", "%lu")
 
 with Daemon(workers=2):
     extend("ann", FAR)
-    assert submit("ann", "ann")[0] == 1
+    assert hand_in("ann", {"sum.c": mended})[0] == 1
     assert final_status("ann").count(": passed") == 3, final_status("ann")
 
     for included, secret in [
-        ("../../snapshots/1/sum.c", "ann/sum.c"),
+        ("../../snapshots/1/sum.c", "work/ann/sum.c"),
         (os.path.abspath("course/sum.sh"), "course/sum.sh"),
     ]:
-        write("bo/sum.c", f'#include "{included}"\n')
         extend("bo", FAR)
-        submit("bo", "bo")
+        hand_in("bo", {"sum.c": f'#include "{included}"\n'})
         report = final_status("bo")
         assert report.count(": failed") == 2 and "large: skipped" in report, report
 

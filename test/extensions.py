@@ -1,27 +1,22 @@
 #!/usr/bin/env python3
 """Extensions by the real clock, and while the largest snapshots are being saved or cleared away."""
-import csv
 import datetime
 import os
 import re
 import time
 from concurrent.futures import ThreadPoolExecutor
-from harness import Daemon, check, final_status, gradeq, status, submit, wait_until, write, write_assignment
+from harness import (
+    Daemon, check, extend, final_status, marks, os, status, submit, wait_until, write, write_assignment,
+)
 
 FAR = "2100-01-01T00:00:00-05:00"
 MAX_BYTES, MAX_NAMES = 16 << 20, 2000
 
 
-def extend(*arguments):
-    done = gradeq("extend", *arguments)
-    assert done.returncode == 0, done.stderr
-    return done.stdout.splitlines()[1]
-
-
 def final_marks(name):
     """Returns the state, the receipt and the count of late snapshots."""
     final_status(name)
-    row = next(row for row in csv.DictReader(gradeq("marks").stdout.splitlines()) if row["student"] == name)
+    row = marks()[name]
     return row["state"], int(row["receipt"]), int(row["late"])
 
 

@@ -1,4 +1,6 @@
 """What the scripts share: a real daemon in the current folder, and its clients."""
+import collections
+import csv
 import ctypes
 import datetime
 import fcntl
@@ -41,11 +43,15 @@ def write(path, contents):
         file.write(contents.encode() if isinstance(contents, str) else contents)
 
 
+def from_now(seconds):
+    """A time for a deadline or an extension."""
+    return datetime.datetime.fromtimestamp(time.time() + seconds, datetime.timezone.utc).isoformat()
+
+
 def write_assignment(names, quick, long, due_in=3600):
-    due = datetime.datetime.fromtimestamp(time.time() + due_in, datetime.timezone.utc)
     students = [{"name": name, "user": 70000 + i} for i, name in enumerate(names)]
     write("course/hw.json", json.dumps({
-        "name": "hw", "deadline": due.isoformat(), "quick": quick, "long": long, "students": students,
+        "name": "hw", "deadline": from_now(due_in), "quick": quick, "long": long, "students": students,
     }))
 
 
@@ -77,6 +83,35 @@ def submit(name, folder):
     assert done.returncode == 0, done.stderr
     number, timing, digest = re.match(r"Receipt (\d+): (.*?)\n.*digest (\w+)", done.stdout, re.S).groups()
     return int(number), timing == "on time", digest
+
+
+def hand_in(name, files):
+    """Writes these files into the student's folder, work/NAME, and submits all that's there."""
+    for path, contents in files.items():
+        write(f"work/{name}/{path}", contents)
+    return submit(name, f"work/{name}")
+
+
+def extend(name, until, *flags):
+    """Returns the line of the reply that says what counts for marks."""
+    done = gradeq("extend", name, until, *flags)
+    assert done.returncode == 0, done.stderr
+    return done.stdout.splitlines()[1]
+
+
+def marks():
+    """Each student's row by their name, with its cells by their headings."""
+    done = gradeq("marks")
+    assert done.returncode == 0, done.stderr
+    rows = list(csv.DictReader(done.stdout.splitlines()))
+    by_name = {row["student"]: row for row in rows}
+    assert len(by_name) == len(rows), done.stdout
+    return by_name
+
+
+def states():
+    """How many students are in each state."""
+    return collections.Counter(row["state"] for row in marks().values())
 
 
 def status(name):
@@ -121,10 +156,8 @@ class Daemon:
 def run_checks(cases, files):
     """Grades one folder, and compares each check's report with the start that's given for it."""
     write_assignment(["ann"], [case for case, _ in cases], [check("last", "true")])
-    for name, contents in files.items():
-        write(f"work/{name}", contents)
     with Daemon(workers=1):
-        submit("ann", "work")
+        hand_in("ann", files)
         report = final_status("ann")
     wrong = [case["name"] for case, start in cases if not re.search(f"^  {case['name']}: {start}", report, re.M)]
     assert not wrong, f"{wrong}\n{report}"

@@ -5,7 +5,7 @@ import signal
 import subprocess
 import time
 from harness import (
-    Daemon, check, final_status, needs_landlock, submit, wait_to_run_alone, wait_until, write,
+    Daemon, check, final_status, hand_in, needs_landlock, submit, wait_to_run_alone, wait_until, write,
     write_assignment,
 )
 
@@ -28,11 +28,6 @@ def step(mebibytes=0, seconds=0, way=WAYS[1]):
     return f'{way} "$TESTS/step" {mebibytes} {seconds}'
 
 
-def hand_in(name, line):
-    write(f"{name}/line", line)
-    submit(name, name)
-
-
 def expect(verdict, situation):
     report = final_status("ann")
     assert f"run: {verdict}" in report, (situation, report)
@@ -53,7 +48,7 @@ for limit in [16, 32]:
         submit("bo", "large")
         for way in WAYS:
             for mebibytes, verdict in [(limit + 2, "out of memory"), (limit - 12, "passed")]:
-                hand_in("ann", step(mebibytes, way=way))
+                hand_in("ann", {"line": step(mebibytes, way=way)})
                 expect(verdict, (limit, way, mebibytes))
 
 # The daemon is held up, for any reason, until after the check has ended.
@@ -63,7 +58,7 @@ with with_limits(seconds=1, memory_mib=64) as daemon:
         (step(seconds=0.3), "passed"),
         (f"{step(40, 0.5)} & {step(40, 0.5)}; wait", "out of memory"),
     ]:
-        hand_in("ann", f"touch began; sleep 0.2; {line}")
+        hand_in("ann", {"line": f"touch began; sleep 0.2; {line}"})
         wait_until(lambda: glob.glob("queue/scratch/*/began"))
         daemon.process.send_signal(signal.SIGSTOP)
         time.sleep(2)

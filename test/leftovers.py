@@ -1,13 +1,12 @@
 #!/usr/bin/env python3
 """Clearing away the 8 GB that bo's build leaves changes neither ann's receipt nor her verdicts."""
-import datetime
 import glob
 import os
 import shutil
 import time
 from harness import (
-    Daemon, check, final_status, gradeq, needs_landlock, skip, submit, wait_to_run_alone, wait_until,
-    write, write_assignment,
+    Daemon, check, extend, final_status, from_now, marks, needs_landlock, os, skip, submit,
+    wait_to_run_alone, wait_until, write, write_assignment,
 )
 
 needs_landlock(6)
@@ -35,22 +34,18 @@ def start_build():
     wait_until(lambda: glob.glob("queue/scratch/*/full"))
 
 
-def extend_ann(seconds):
-    due = datetime.datetime.fromtimestamp(time.time() + seconds, datetime.timezone.utc)
-    assert gradeq("extend", "ann", due.isoformat()).returncode == 0
-
-
 wait_to_run_alone()
 with Daemon(workers=2):
     write("ann/seconds", "0")
     start_build()
-    extend_ann(0.55)
+    extend("ann", from_now(0.55))
     write("course/end", "")
     time.sleep(0.1)
     assert submit("ann", "ann")[1], "ann was late"
-    wait_until(lambda: "\nann,done,2," in gradeq("marks").stdout)
+    wait_until(lambda: marks()["ann"]["state"] == "done")
+    assert marks()["ann"]["receipt"] == "2"
 
-    extend_ann(3600)
+    extend("ann", from_now(3600))
     for seconds, build_ends, verdict in [(1.3, 0.9, "out of time"), (0.3, 0.15, "passed")]:
         assert "build: passed" in final_status("bo")
         write("ann/seconds", str(seconds))

@@ -6,7 +6,7 @@ import shutil
 import sys
 import time
 from harness import (
-    PROGRAM, Daemon, check, final_status, gradeq, needs_landlock, status, submit, wait_until, write,
+    PROGRAM, Daemon, check, final_status, hand_in, marks, needs_landlock, os, status, wait_until, write,
     write_assignment,
 )
 
@@ -41,27 +41,24 @@ for size in range(os.sysconf("SC_ARG_MAX"), 0, -8):
     except OSError:
         pass
 """)
+
+# The check is whatever line the student hands in. The size of ./runs is how often it has begun.
 run = check("run", f"echo >> {HERE}/runs; . ./line")
 write_assignment(["ann", "bo", *CLASSMATES], [run], [check("last", "true")])
-
-
-def hand_in(name, line):
-    write("./runs", "")
-    write(f"{name}/line", line)
-    submit(name, name)
 
 
 def expect_to_pass(name):
     def has_passed():
         assert "failed" not in status(name), status(name)
-        return f"\n{name},done," in gradeq("marks").stdout
+        return marks()[name]["state"] == "done"
 
     wait_until(has_passed, 15)
     assert status(name).count(": passed") == 2
 
 
 def expect_one_failure(line, code):
-    hand_in("bo", line)
+    write("./runs", "")
+    hand_in("bo", {"line": line})
     assert f"run: failed with exit code {code}\n" in final_status("bo"), (line, status("bo"))
     assert os.path.getsize("runs") == 1
 
@@ -70,7 +67,8 @@ def disturb(path, is_under_way):
     """Moves the path away for two seconds, in which ann's check gets to its confined step."""
     if not is_under_way:
         os.rename(path, "away")
-    hand_in("ann", f"sleep 0.5; {CONFINE} true")
+    write("./runs", "")
+    hand_in("ann", {"line": f"sleep 0.5; {CONFINE} true"})
     if is_under_way:
         wait_until(lambda: os.path.getsize("runs"))
         os.rename(path, "away")
@@ -86,7 +84,7 @@ with Daemon(workers=2, program="bin/gradeq", expects_trouble=True):
         disturb(path, True)
 
     shutil.copy(PROGRAM, "./lone")
-    write("bo/words", os.popen("./lone confine true 2>&1").read() + "gradeq: can't confine the program\n")
+    write("work/bo/words", os.popen("./lone confine true 2>&1").read() + "gradeq: can't confine the program\n")
     for code in [2, 126]:
         expect_one_failure(f"{CONFINE} --build sh -c 'cat words >&2; exit {code}'", code)
 
@@ -99,8 +97,8 @@ with Daemon(workers=2, program="bin/gradeq", expects_trouble=True):
     # The kernel refuses these sandboxes until the file is removed.
     write("./broken", "")
     for name, (call, error, step, _) in zip(CLASSMATES, REFUSALS):
-        hand_in(name, f'$(test ! -e {HERE}/broken || echo {REFUSE} {call} {error}) {step}')
-    hand_in("ann", "true")
+        hand_in(name, {"line": f"$(test ! -e {HERE}/broken || echo {REFUSE} {call} {error}) {step}"})
+    hand_in("ann", {"line": "true"})
     expect_to_pass("ann")
     for name, (_, _, _, words) in zip(CLASSMATES, REFUSALS):
         wait_until(lambda: any(f"for {name}:" in line and words in line for line in open("log") if "couldn't" in line), 5)

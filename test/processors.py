@@ -5,8 +5,8 @@ import re
 import subprocess
 import time
 from harness import (
-    Daemon, check, final_status, needs_landlock, skip, status, submit, wait_to_run_alone, wait_until,
-    write, write_assignment,
+    Daemon, check, final_status, hand_in, needs_landlock, os, skip, status, wait_to_run_alone,
+    wait_until, write_assignment,
 )
 
 needs_landlock(6)
@@ -21,9 +21,8 @@ write_assignment(["ann", "bo"], [check("run", ". ./step", 10, 512)], [check("las
 subprocess.run(["cc", "-pthread", "-o", "course/program", source], check=True)
 
 
-def hand_in(name, options, behavior):
-    write(f"{name}/step", f'"$GRADEQ" confine {options} --read "$TESTS" "$TESTS/program" {behavior}')
-    submit(name, name)
+def step(options, behavior):
+    return f'"$GRADEQ" confine {options} --read "$TESTS" "$TESTS/program" {behavior}'
 
 
 def processor_seconds(pid):
@@ -32,10 +31,10 @@ def processor_seconds(pid):
 
 
 def run_beside(options, behavior):
-    hand_in("bo", options, behavior)
+    hand_in("bo", {"step": step(options, behavior)})
     time.sleep(1)
     began, used = time.monotonic(), processor_seconds(daemon.process.pid)
-    hand_in("ann", "", "honest")
+    hand_in("ann", {"step": step("", "honest")})
     wait_until(lambda: "run: no result yet" not in status("ann"))
     report = status("ann")
     assert "run: passed" in report and "run: no result yet" in status("bo"), (behavior, report)

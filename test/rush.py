@@ -1,34 +1,24 @@
 #!/usr/bin/env python3
 """300 students resubmit up to the deadline and past it, and the daemon is killed along the way."""
-import csv
 import time
 from concurrent.futures import ThreadPoolExecutor
-from harness import Daemon, check, gradeq, status, submit, wait_until, write, write_assignment
+from harness import Daemon, check, hand_in, marks, states, status, wait_until, write_assignment
 
 names = [f"s{i}" for i in range(300)]
 counted = {}  # Each student's last on-time receipt, its digest, and the answer that it's for.
 
 
-def hand_in(name, answer):
-    write(f"work/{name}/answer", answer)
-    number, is_on_time, digest = submit(name, f"work/{name}")
-    if is_on_time:
-        counted[name] = (str(number), digest, answer)
-    return is_on_time
-
-
 def rush(round_name):
     """Every student submits twice. Returns how many of the second ones were on time."""
     def twice(name):
-        hand_in(name, f"{name}-{round_name}-draft")
-        return hand_in(name, f"{name}-{round_name}")
+        for answer in [f"{name}-{round_name}-draft", f"{name}-{round_name}"]:
+            number, is_on_time, digest = hand_in(name, {"answer": answer})
+            if is_on_time:
+                counted[name] = (str(number), digest, answer)
+        return is_on_time
 
     with ThreadPoolExecutor(100) as pool:
         return sum(pool.map(twice, names))
-
-
-def marks():
-    return list(csv.DictReader(gradeq("marks").stdout.splitlines()))
 
 
 def set_deadline(due_in):
@@ -54,11 +44,9 @@ with Daemon(workers=4) as daemon:
 
     daemon.kill()
     daemon.start()
-    wait_until(lambda: all(row["state"] == "done" for row in marks()), 240)
-    rows = marks()
-    assert len(rows) == len(names)
-    for row in rows:
-        number, digest, answer = counted[row["student"]]
+    wait_until(lambda: states() == {"done": len(names)}, 240)
+    for name, row in marks().items():
+        number, digest, answer = counted[name]
         assert (row["receipt"], row["digest"]) == (number, digest), row
-        marked = status(row["student"]).split("Practice only")[0]
+        marked = status(name).split("Practice only")[0]
         assert marked.count(f": passed\n    | {answer}\n") == 3, marked
