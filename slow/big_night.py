@@ -8,7 +8,7 @@ import sys
 import time
 
 sys.path.insert(0, os.path.join(os.path.dirname(os.path.abspath(__file__)), "..", "test"))
-from harness import Daemon, check, marks, os, states, status, submit, write, write_assignment
+from harness import Daemon, check, marks, os, start_afresh, states, status, submit, write, write_assignment
 
 
 def grade(names):
@@ -18,16 +18,16 @@ def grade(names):
         time.sleep(3)
 
 
-def set_up(folder, students, checks, command):
-    write(f"{folder}/work/answer", "42")
-    os.chdir(folder)
+def set_up(students, checks, command):
+    start_afresh()
+    write("work/answer", "42")
     names = [f"s{i}" for i in range(students)]
     quick = [check(f"q{i}", command) for i in range(checks)]
     write_assignment(names, quick, [check("last", f"echo >> {os.getcwd()}/runs")])
     return names
 
 
-names = set_up("killed", 600, 60, "seq 1000")
+names = set_up(600, 60, "seq 1000")
 with Daemon(workers=4) as daemon:
     grade(names)
     before = marks(), status(names[0]), status(names[-1])
@@ -37,7 +37,7 @@ with Daemon(workers=4) as daemon:
     assert (marks(), status(names[0]), status(names[-1])) == before
     assert os.path.getsize("runs") == 600 and submit(names[0], "work")[0] > 600
 
-names = set_up("../stopped", 1000, 12, r"head -c 2000 /dev/zero | tr '\0' '\377'")
+names = set_up(1000, 12, r"head -c 2000 /dev/zero | tr '\0' '\377'")
 with Daemon(workers=4):
     grade(names)
     before = marks()

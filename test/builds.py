@@ -4,8 +4,8 @@ import glob
 import os
 import time
 from harness import (
-    PYTHON, Daemon, check, final_status, fingerprint, hand_in, needs_landlock, os, run_checks, write,
-    write_assignment,
+    PYTHON, Daemon, check, final_status, fingerprint, hand_in, needs_landlock, os, run_checks,
+    start_afresh, write, write_assignment,
 )
 
 needs_landlock(6)
@@ -47,8 +47,7 @@ with Daemon(workers=2) as daemon:
         assert "make: failed with exit code 2" in report and "scanf" not in report, report
         assert fingerprint("queue/snapshots/1") == before and daemon.process.poll() is None
 
-os.rename("queue", "first-queue")
-os.rename("work", "first-work")
+start_afresh()
 write("course/given.h", "given")
 write("course/hold.py", """
 import os, time
@@ -70,7 +69,7 @@ began = time.monotonic()
 run_checks([(check("nested", f'{BUILD} {PYTHON} "$TESTS/nest.py"'), "passed")], {"sum.c": SUM})
 assert time.monotonic() - began < 30 and os.listdir("queue/scratch") == []
 
-os.rename("queue", "second-queue")
+start_afresh()
 run_checks([
     (check("unreadable", f'{BUILD} cp "$TESTS/given.h" .'), "failed"),
     (check("readable", f'{BUILD} --read "$TESTS/given.h" cp "$TESTS/given.h" .'), "passed"),

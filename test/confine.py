@@ -1,7 +1,7 @@
 #!/usr/bin/env python3
 """A confined program can do its work, and can't reach the daemon, its data or the staff's tests."""
 import os
-from harness import Daemon, check, final_status, needs_landlock, submit, write, write_assignment
+from harness import check, needs_landlock, os, run_checks, write
 
 needs_landlock(1)
 HERE = os.getcwd()
@@ -25,11 +25,5 @@ denied = [
     check(name, f"{attack} >/dev/null && touch answer && ! {CONFINE} {attack}")
     for name, attack in attacks.items()
 ]
-write_assignment(["ann"], allowed, denied)
 write("course/input", "2")
-write("work/answer", "4 ")
-
-with Daemon(workers=2):
-    submit("ann", "work")
-    report = final_status("ann")
-    assert report.count(": passed") == len(allowed) + len(denied), report
+run_checks([(case, "passed") for case in allowed + denied], {"answer": "4 "}, workers=2)

@@ -8,6 +8,7 @@ import glob
 import json
 import os
 import re
+import shutil
 import subprocess
 import sys
 import time
@@ -53,6 +54,13 @@ def write_assignment(names, quick, long, due_in=3600):
     write("course/hw.json", json.dumps({
         "name": "hw", "deadline": from_now(due_in), "quick": quick, "long": long, "students": students,
     }))
+
+
+def start_afresh():
+    """Removes the daemon's data and the students' folders, so that the next daemon has new ones."""
+    for folder in ["queue", "work"]:
+        if os.path.exists(folder):
+            shutil.rmtree(folder)
 
 
 def wait_until(condition, seconds=120):
@@ -153,11 +161,19 @@ class Daemon:
         assert failure or (code == 0 and (self.expects_trouble or not trouble)), (code, trouble[:5])
 
 
-def run_checks(cases, files):
-    """Grades one folder, and compares each check's report with the start that's given for it."""
-    write_assignment(["ann"], [case for case, _ in cases], [check("last", "true")])
-    with Daemon(workers=1):
+def run_checks(cases, files, workers=1, as_long_tests=False, meanwhile=lambda daemon: None):
+    """Grades ann's folder. Each case is a check, and a regular expression for how its report starts.
+
+    `meanwhile` is called once she has handed it in.
+    """
+    checks = [case for case, _ in cases]
+    if as_long_tests:
+        write_assignment(["ann"], [check("first", "true")], checks)
+    else:
+        write_assignment(["ann"], checks, [check("last", "true")])
+    with Daemon(workers) as daemon:
         hand_in("ann", files)
+        meanwhile(daemon)
         report = final_status("ann")
     wrong = [case["name"] for case, start in cases if not re.search(f"^  {case['name']}: {start}", report, re.M)]
     assert not wrong, f"{wrong}\n{report}"

@@ -5,8 +5,8 @@ import signal
 import subprocess
 import time
 from harness import (
-    Daemon, check, final_status, hand_in, needs_landlock, submit, wait_to_run_alone, wait_until, write,
-    write_assignment,
+    Daemon, check, final_status, hand_in, needs_landlock, start_afresh, submit, wait_to_run_alone,
+    wait_until, write, write_assignment,
 )
 
 needs_landlock(6)
@@ -34,7 +34,7 @@ def expect(verdict, situation):
 
 
 def with_limits(**limits):
-    subprocess.run(["rm", "-rf", "queue"], check=True)
+    start_afresh()
     write_assignment(["ann", "bo"], [check("run", ". ./line", **limits)], [check("last", "true")])
     return Daemon(workers=2)
 

@@ -3,7 +3,7 @@
 import os
 import sys
 import time
-from harness import PROGRAM, Daemon, check, final_status, submit, wait_until, write, write_assignment
+from harness import PROGRAM, check, os, run_checks, wait_until, write
 
 HERE = os.getcwd()
 
@@ -31,11 +31,14 @@ cases = [
     (check("files", './run && test -f "$TESTS/hw.json" && test -z "$SECRET" && rm run'), "passed"),
     (check("fresh-copy", "./run"), "passed"),
     (check("stale-object", "test sum.c -nt sum.o"), "passed"),
-    (check("fails", "echo why >&2; exit 3"), "failed with exit code 3\n    | why"),
+    (check("fails", "echo why >&2; exit 3"), r"failed with exit code 3\n    \| why"),
     (check("crashes", "kill -SEGV $$"), "killed by signal 11"),
     (check("spins", "trap '' TERM; while :; do :; done", seconds=0.5), "out of time"),
     (check("floods", "yes", seconds=0.5), "out of time"),
-    (check("prints-much", "yes | head -c 200M; echo end; sleep 600", seconds=5), "out of time\n    | end"),
+    (
+        check("prints-much", "yes | head -c 200M; echo end; sleep 600", seconds=5),
+        r"out of time\n(    \| y\n)*    \| end",
+    ),
     (check("escapes", f"setsid sleep 600 & echo $! > {HERE}/escaped"), "passed"),
     (check("fits", hog(40, 0.3), memory_mib=100), "passed"),
     (check("hogs", hog(200, 600), memory_mib=100), "out of memory"),
@@ -46,24 +49,18 @@ cases = [
     (check("fills-disk", "truncate -s 2G big 2>/dev/null"), "failed with exit code"),
     (
         check("poses", f"{PROGRAM} --socket {HERE}/socket status --student ann"),
-        "failed with exit code 1\n    | gradeq: you aren't enrolled",
+        r"failed with exit code 1\n    \| gradeq: you aren't enrolled",
+    ),
+    # The first time, this lasts until the daemon is killed.
+    (
+        check("interrupted", f"test -e {HERE}/held || {{ setsid sleep 600 & echo $! > pid; mv pid {HERE}/held; wait; }}"),
+        "passed",
     ),
 ]
 
-# The first time, this lasts until the daemon is killed.
-interrupted = f"test -e {HERE}/held || {{ setsid sleep 600 & echo $! > pid; mv pid {HERE}/held; wait; }}"
-long = [case for case, _ in cases] + [check("interrupted", interrupted)]
-write_assignment(["ann"], [check("first", "true")], long)
-write("work/run", "#!/bin/sh\n")
-os.chmod("work/run", 0o755)
-write("work/sum.o", "built an hour ago")
-os.utime("work/sum.o", (0, time.time() - 3600))
-write("work/sum.c", "mended since")
-os.environ["SECRET"] = "the daemon's"
 
-with Daemon(workers=2) as daemon:
+def kill_during_last_case(daemon):
     assert os.stat("socket").st_mode & 0o777 == 0o666 and os.stat("queue").st_mode & 0o077 == 0
-    submit("ann", "work")
     wait_until(lambda: os.path.exists("held"))
     assert not is_running("escaped")
 
@@ -71,9 +68,14 @@ with Daemon(workers=2) as daemon:
     wait_until(lambda: not is_running("held"), 20)
     daemon.start()
 
-    report = final_status("ann")
-    report = report.replace("    | y\n", "")
-    for case, verdict in cases:
-        assert f"  {case['name']}: {verdict}" in report, (case["name"], report)
-    assert "  interrupted: passed" in report
-    assert os.listdir("queue/scratch") == []
+
+write("work/ann/run", "#!/bin/sh\n")
+os.chmod("work/ann/run", 0o755)
+write("work/ann/sum.o", "built an hour ago")
+os.utime("work/ann/sum.o", (0, time.time() - 3600))
+os.environ["SECRET"] = "the daemon's"
+
+# The last case has to be a long test, since it's a long turn that the kill should interrupt. So the
+# others are too: many of them fail on purpose, and as quick checks they would have it skipped.
+run_checks(cases, {"sum.c": "mended since"}, workers=2, as_long_tests=True, meanwhile=kill_during_last_case)
+assert os.listdir("queue/scratch") == []
