@@ -8,7 +8,7 @@ import sys
 import time
 
 sys.path.insert(0, os.path.join(os.path.dirname(os.path.abspath(__file__)), "..", "test"))
-from harness import Daemon, check, marks, os, start_afresh, states, status, submit, write, write_assignment
+from harness import Daemon, check, marks, start_afresh, states, status, submit, write, write_assignment
 
 
 def grade(names):

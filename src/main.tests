@@ -31,7 +31,13 @@ pub const assignment_file = `
   }
   `
 
-// That file's deadline.
+// The same, with just one long test.
+pub const one_long_test = assignment_file.replace(
+  `{"name": "small", "command": "small", "seconds": 120, "memory_mib": 64},`,
+  "",
+)
+
+// Those files' deadline.
 const deadline = time.parse("2027-03-01T10:00:00Z") else panic("that's a time")
 
 // Unless a test says otherwise, the quick check passes in 5 s, and each long test in a minute.

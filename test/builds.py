@@ -4,8 +4,8 @@ import glob
 import os
 import time
 from harness import (
-    PYTHON, Daemon, check, final_status, fingerprint, hand_in, needs_landlock, os, run_checks,
-    start_afresh, write, write_assignment,
+    PYTHON, Daemon, check, final_status, fingerprint, hand_in, needs_landlock, run_checks, start_afresh,
+    write, write_assignment,
 )
 
 needs_landlock(6)

@@ -1,7 +1,7 @@
 #!/usr/bin/env python3
 """A confined program can do its work, and can't reach the daemon, its data or the staff's tests."""
 import os
-from harness import check, needs_landlock, os, run_checks, write
+from harness import check, needs_landlock, run_checks, write
 
 needs_landlock(1)
 HERE = os.getcwd()

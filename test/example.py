@@ -3,10 +3,10 @@
 import json
 import os
 import shutil
-from harness import Daemon, extend, final_status, hand_in, needs_landlock, os, write_assignment
+from harness import SCRIPTS, Daemon, extend, final_status, hand_in, needs_landlock, write_assignment
 
 needs_landlock(6)
-EXAMPLE = os.path.join(os.path.dirname(os.path.abspath(__file__)), "..", "example")
+EXAMPLE = f"{SCRIPTS}/../example"
 FAR = "2100-01-01T00:00:00Z"
 shutil.copytree(f"{EXAMPLE}/course", "course")
 with open("course/hw1.json") as file:

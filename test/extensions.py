@@ -6,7 +6,7 @@ import re
 import time
 from concurrent.futures import ThreadPoolExecutor
 from harness import (
-    Daemon, check, extend, final_status, marks, os, status, submit, wait_until, write, write_assignment,
+    Daemon, check, extend, final_status, marks, status, submit, wait_until, write, write_assignment,
 )
 
 FAR = "2100-01-01T00:00:00-05:00"

@@ -16,6 +16,7 @@ import time
 PROGRAM = os.environ["PROGRAM"]
 os.environ["GRADEQ_SOCKET"] = "socket"
 LIBC = ctypes.CDLL(None)
+SCRIPTS = os.path.dirname(os.path.abspath(__file__))
 
 # What follows `confine` to run a Python file of the staff's.
 PYTHON = f'--read "$TESTS" --read {sys.base_prefix} {os.path.realpath(sys.executable)} -S'
@@ -42,6 +43,17 @@ def write(path, contents):
     os.makedirs(os.path.dirname(path), exist_ok=True)
     with open(path, "wb") as file:
         file.write(contents.encode() if isinstance(contents, str) else contents)
+
+
+def compile_c(source, program, *flags):
+    """Compiles one of the C files that are beside the scripts."""
+    os.makedirs(os.path.dirname(program), exist_ok=True)
+    subprocess.run(["cc", *flags, "-o", program, f"{SCRIPTS}/{source}"], check=True)
+
+
+def refusing(call, error):
+    """The words to put before a command, to have the kernel fail that call for it."""
+    return [sys.executable, f"{SCRIPTS}/refuse.py", call, error]
 
 
 def from_now(seconds):
@@ -81,7 +93,8 @@ def skip(reason):
 
 
 def needs_landlock(version):
-    if LIBC.syscall(444, None, ctypes.c_size_t(0), 1) < version:
+    create_ruleset, ask_for_version = 444, 1
+    if LIBC.syscall(create_ruleset, None, ctypes.c_size_t(0), ask_for_version) < version:
         skip(f"this kernel lacks version {version} of Landlock")
 
 
@@ -134,13 +147,14 @@ def final_status(name):
 
 
 class Daemon:
-    def __init__(self, workers, program=PROGRAM, expects_trouble=False):
-        self.workers, self.program, self.expects_trouble = workers, program, expects_trouble
+    def __init__(self, workers, program=PROGRAM, data="queue", expects_trouble=False):
+        self.workers, self.program, self.data = workers, program, data
+        self.expects_trouble = expects_trouble
 
     def start(self):
         with open("log", "a") as log:
             self.process = subprocess.Popen(
-                [self.program, "serve", "course/hw.json", "--data", "queue", "--workers", str(self.workers)],
+                [self.program, "serve", "course/hw.json", "--data", self.data, "--workers", str(self.workers)],
                 stderr=log,
             )
         wait_until(lambda: "can't reach" not in gradeq("status").stderr, 30)

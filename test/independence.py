@@ -2,30 +2,19 @@
 """A verdict depends on the check alone, whatever state the others' work has put the daemon in."""
 import glob
 import signal
-import subprocess
 import time
 from harness import (
-    Daemon, check, final_status, hand_in, needs_landlock, start_afresh, submit, wait_to_run_alone,
-    wait_until, write, write_assignment,
+    Daemon, check, compile_c, final_status, hand_in, needs_landlock, start_afresh, submit,
+    wait_to_run_alone, wait_until, write, write_assignment,
 )
 
 needs_landlock(6)
-write("course/step.c", """
-#include <stdlib.h>
-#include <unistd.h>
-int main(int count, char **words) {
-  long bytes = atol(words[1]) << 20;
-  volatile char *p = malloc(bytes);
-  for (long i = 0; i < bytes; i += 4096) p[i] = 1;
-  usleep(atof(words[2]) * 1e6);
-}
-""")
-subprocess.run(["cc", "-o", "course/step", "course/step.c"], check=True)
+compile_c("fill.c", "course/fill")
 WAYS = ["", '"$GRADEQ" confine --read "$TESTS"', '"$GRADEQ" confine --build --read "$TESTS"']
 
 
 def step(mebibytes=0, seconds=0, way=WAYS[1]):
-    return f'{way} "$TESTS/step" {mebibytes} {seconds}'
+    return f'{way} "$TESTS/fill" {mebibytes} {seconds}'
 
 
 def expect(verdict, situation):

@@ -5,7 +5,7 @@ import os
 import shutil
 import time
 from harness import (
-    Daemon, check, extend, final_status, from_now, marks, needs_landlock, os, skip, submit,
+    Daemon, check, extend, final_status, from_now, marks, needs_landlock, skip, submit,
     wait_to_run_alone, wait_until, write, write_assignment,
 )
 

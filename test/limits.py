@@ -3,7 +3,7 @@
 import os
 import sys
 import time
-from harness import PROGRAM, check, os, run_checks, wait_until, write
+from harness import PROGRAM, check, run_checks, wait_until, write
 
 HERE = os.getcwd()
 

@@ -1,29 +1,26 @@
 #!/usr/bin/env python3
 """A sandbox that can't start is never the student's failure, and imitating that earns no rerun."""
-import errno
 import os
 import shutil
 import sys
 import time
 from harness import (
-    PROGRAM, Daemon, check, final_status, hand_in, marks, needs_landlock, os, status, wait_until, write,
-    write_assignment,
+    PROGRAM, Daemon, check, final_status, hand_in, marks, needs_landlock, refusing, status, wait_until,
+    write, write_assignment,
 )
 
 needs_landlock(6)
 HERE = os.getcwd()
 CONFINE = '"$GRADEQ" confine'
-LANDLOCK, SECCOMP, MKDIR = 444, *{"x86_64": (317, 83), "aarch64": (277, 34)}[os.uname().machine]
-REFUSE = f"{sys.executable} {os.path.join(os.path.dirname(os.path.abspath(__file__)), 'refuse.py')}"
 
-# Each is a call that fails, the step that meets it, and what the log should say.
+# Each is a call that fails, its error, the step that meets it, and what the log should say.
 REFUSALS = [
-    (LANDLOCK, errno.ENOSYS, f"{CONFINE} true", "doesn't support"),
-    (LANDLOCK, errno.ENOSYS, f"{CONFINE} --build true", "version 6 of Landlock"),
-    (SECCOMP, errno.ENOSYS, f"{CONFINE} true 2>/dev/null; exit 1", "seccomp"),
-    (SECCOMP, errno.ENOMEM, f"{CONFINE} --build true 2>/dev/null; exit 0", "seccomp"),
-    (LANDLOCK + 2, errno.EPERM, f"{CONFINE} --build true", "refused the sandbox"),
-    (MKDIR, errno.ENOSPC, f"{CONFINE} --build true", "No space left"),
+    ("landlock_create_ruleset", "ENOSYS", f"{CONFINE} true", "doesn't support"),
+    ("landlock_create_ruleset", "ENOSYS", f"{CONFINE} --build true", "version 6 of Landlock"),
+    ("seccomp", "ENOSYS", f"{CONFINE} true 2>/dev/null; exit 1", "seccomp"),
+    ("seccomp", "ENOMEM", f"{CONFINE} --build true 2>/dev/null; exit 0", "seccomp"),
+    ("landlock_restrict_self", "EPERM", f"{CONFINE} --build true", "refused the sandbox"),
+    ("mkdir", "ENOSPC", f"{CONFINE} --build true", "No space left"),
 ]
 CLASSMATES = [f"s{i}" for i in range(len(REFUSALS))]
 
@@ -93,11 +90,14 @@ with Daemon(workers=2, program="bin/gradeq", expects_trouble=True):
     expect_one_failure(f"{CONFINE} --build {nested}", 126)
     expect_one_failure(f"{CONFINE} --build chmod 500 . && {CONFINE} --build true", 126)
     expect_one_failure(f'{sys.executable} "$TESTS/longest.py" {CONFINE} --build true', 126)
+    expect_one_failure(f"mkdir a && cd a && rmdir ../a && {CONFINE} --build true", 126)
+    assert "no working folder" in status("bo") and marks()["bo"]["state"] == "skipped"
 
     # The kernel refuses these sandboxes until the file is removed.
     write("./broken", "")
     for name, (call, error, step, _) in zip(CLASSMATES, REFUSALS):
-        hand_in(name, {"line": f"$(test ! -e {HERE}/broken || echo {REFUSE} {call} {error}) {step}"})
+        prefix = " ".join(refusing(call, error))
+        hand_in(name, {"line": f"$(test ! -e {HERE}/broken || echo {prefix}) {step}"})
     hand_in("ann", {"line": "true"})
     expect_to_pass("ann")
     for name, (_, _, _, words) in zip(CLASSMATES, REFUSALS):

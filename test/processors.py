@@ -2,10 +2,9 @@
 """With a processor for each worker, ann's check gets about a whole one, whatever bo's is doing."""
 import os
 import re
-import subprocess
 import time
 from harness import (
-    Daemon, check, final_status, hand_in, needs_landlock, os, skip, status, wait_to_run_alone,
+    Daemon, check, compile_c, final_status, hand_in, needs_landlock, skip, status, wait_to_run_alone,
     wait_until, write_assignment,
 )
 
@@ -16,9 +15,8 @@ if len(processors) < 2:
 
 # With only two, there's no idle one to take up the slack.
 os.sched_setaffinity(0, processors[:2])
-source = os.path.join(os.path.dirname(os.path.abspath(__file__)), "processors.c")
 write_assignment(["ann", "bo"], [check("run", ". ./step", 10, 512)], [check("last", "true")])
-subprocess.run(["cc", "-pthread", "-o", "course/program", source], check=True)
+compile_c("processors.c", "course/program", "-pthread")
 
 
 def step(options, behavior):

@@ -3,7 +3,7 @@
 import os
 import time
 from concurrent.futures import ThreadPoolExecutor
-from harness import Daemon, check, final_status, hand_in, os, states, wait_until, write_assignment
+from harness import Daemon, check, final_status, hand_in, states, wait_until, write_assignment
 
 names = [f"s{i}" for i in range(300)]
 broken = names[::4]

@@ -1,23 +1,16 @@
 #!/usr/bin/env python3
 """A spike over the memory limit is caught, however much the daemon has held for other students."""
-import subprocess
 from concurrent.futures import ThreadPoolExecutor
-from harness import Daemon, check, final_status, needs_landlock, submit, write, write_assignment
+from harness import (
+    Daemon, check, compile_c, final_status, hand_in, needs_landlock, submit, write, write_assignment,
+)
 
 needs_landlock(1)
-FILL = """
-#include <stdlib.h>
-int main(void) {
-  volatile char *p = malloc(MIB << 20);
-  for (int i = 0; i < MIB << 20; i += 4096) p[i] = 1;
-}
-"""
-
 classmates = [f"s{i}" for i in range(8)]
-run = check("run", 'test ! -e a || "$GRADEQ" confine ./a', memory_mib=64)
+run = check("run", 'test ! -e fill || "$GRADEQ" confine ./fill $(cat mebibytes)', memory_mib=64)
 write_assignment(["ann", *classmates], [run], [check("last", "true")])
 write("large/file", bytes(16 << 20))
-write("ann/a", "")
+compile_c("fill.c", "work/ann/fill")
 
 with Daemon(workers=2):
     with ThreadPoolExecutor(len(classmates)) as pool:
@@ -26,7 +19,6 @@ with Daemon(workers=2):
         final_status(name)
 
     for mebibytes, verdict in [(100, "out of memory"), (40, "passed")]:
-        subprocess.run(["cc", f"-DMIB={mebibytes}", "-o", "ann/a", "-xc", "-"], input=FILL.encode(), check=True)
         for _ in range(10):
-            submit("ann", "ann")
+            hand_in("ann", {"mebibytes": str(mebibytes)})
             assert f"run: {verdict}" in final_status("ann"), (mebibytes, final_status("ann"))

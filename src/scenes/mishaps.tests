@@ -3,8 +3,8 @@ import exec { Script }
 import io
 import server/scenarios { checkpoint, main_host, wait, write_file }
 import ../main {
-  assignment_file, count_passed, extend, far, marks_row, pass_deadline, script, started, status,
-  submit, with_daemon,
+  assignment_file, count_passed, extend, far, marks_row, one_long_test, places, pass_deadline,
+  script, started, status, submit, with_daemon,
 }
 
 with scenarios
@@ -46,6 +46,30 @@ test "a stray file in one snapshot holds up no other, and it's graded once that'
 
     main_host().run_function(() => io.remove("queue/snapshots/1/notes.txt"))
     wait(15s)
+    expect marks_row("ann").starts_with("ann,done,1,")
+  })
+}
+
+test "a snapshot that can't be graded is shown as waiting, and a restart tries it at once" {
+  (killed_after, shown) = each(
+    (1s, "Quick checks: number 1 in line\nLong tests: number 1 in line, after your quick checks"),
+    (10s, "Long tests: number 1 in line"),
+  )
+
+  with_daemon(workers: 2, one_long_test, () => {
+    _ = submit("ann", "work")
+    wait(killed_after)
+    main_host().kill()
+    write_file("queue/snapshots/1/notes.txt", "stray")
+    for name in ["build", "large"] { script(name, Script {}) }
+    main_host().start()
+    wait(1s)
+    expect places("ann") == shown
+
+    main_host().run_function(() => io.remove("queue/snapshots/1/notes.txt"))
+    main_host().send_sigterm()
+    main_host().start()
+    wait(5s)
     expect marks_row("ann").starts_with("ann,done,1,")
   })
 }

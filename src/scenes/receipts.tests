@@ -1,12 +1,13 @@
 // Handing in work: what the receipt says, whether it's on time, and which snapshots are kept.
 import exec { Script }
+import file_details
 import tasks
 import server/scenarios {
   CommandResult, main_host, run_command, set_disk_fault, start_command, wait, write_file,
 }
 import ../main {
-  accept_injected_crash, assignment_file, count_passed, kept_answers, pass_deadline, received_time,
-  script, serve_instead, set_clock, status, submit, with_daemon,
+  accept_injected_crash, assignment_file, count_passed, kept_answers, one_long_test, pass_deadline,
+  received_time, script, serve_instead, set_clock, status, submit, with_daemon,
 }
 
 with scenarios
@@ -160,7 +161,17 @@ test "after the deadline moves, a receipt stays as it was and a new submission i
   })
 }
 
-// ## Folders that are refused
+// ## What's left out or refused
+
+test "a symbolic link is left out, with a warning" {
+  with_daemon(workers: 2, one_long_test, () => {
+    write_file("work/a", "x")
+    main_host().run_function(() => file_details.make_symlink("a", "work/l"))
+    reply = run_command("submit work --student ann")
+    expect reply.exit_code == 0 and reply.stdout.contains("1 file, 1 byte\n")
+    expect reply.stderr == "gradeq: left out l, which isn't a plain file or a folder\n"
+  })
+}
 
 test "a folder with no files doesn't replace a submission" {
   with_daemon(() => {

@@ -4,12 +4,13 @@ import io
 import server/rules
 import server/saved_state
 import server/scenarios {
-  count_writes_containing, main_host, set_disk_fault, start_command, wait, write_file,
+  CommandResult, count_writes_containing, main_host, run_command, set_disk_fault, start_command,
+  wait, write_file,
 }
 import ../fixtures { before_deadline, on_time, passed }
 import ../main {
-  assignment_file, count_passed, is_in_data_folder, kept_answers, marks_row, pass_deadline, script,
-  serve_instead, started, status, submit, with_daemon,
+  assignment_file, count_passed, is_in_data_folder, kept_answers, marks_row, one_long_test,
+  pass_deadline, script, serve_instead, started, status, submit, with_daemon,
 }
 import ../run { Plan, Result }
 import ../state { State, database }
@@ -43,6 +44,32 @@ test "a restart keeps each snapshot that has a receipt, and gives no receipt's n
     expect is_in_data_folder("saved, but with no receipt")
     wait(5m)
     expect ["ann", "bo", "cy"].map(name => count_passed(name)) == [4, 3, 1]
+  })
+}
+
+test "a second daemon on the same data exits, and disturbs no check" {
+  with_daemon(workers: 2, one_long_test, () => {
+    _ = submit("ann", "work")
+    wait(1s)
+    expect run_command("--socket other serve hw1.json --data queue").exit_code == 3
+    wait(2m)
+    expect started() == "build large" and marks_row("ann").ends_with(",passed,passed,,0")
+  })
+}
+
+test "a student who has left the roster is still graded, but the staff can't name them" {
+  with_daemon(workers: 2, one_long_test, () => {
+    _ = submit("bo", "work")
+    wait(1s)
+    main_host().kill()
+    write_file("hw1.json", one_long_test.replace(`"bo"`, `"bea"`))
+    main_host().start()
+    wait(2m)
+    expect marks_row("bo").starts_with("bo,done,1,")
+    for command in ["status --student bo", "extend bo none"] {
+      expect run_command(command)
+        == CommandResult { exit_code: 1, stderr: "gradeq: there's no such student\n" }
+    }
   })
 }
 
