@@ -122,13 +122,13 @@ The proofs take the libraries' word for what the store and the disk do. Nothing 
 - A free worker's turn goes to the first who is ready in a line, and is for their next checks. The choice of line follows "Whose turn it is", every quick turn is counted, and a turn is found whenever one could start.
 - No turn has a long test until its snapshot has all its quick results.
 - No long test begins on work that failed a quick check while its student's deadline, with any extension, hasn't passed. That a worker goes by the right time and the assignment's deadline, and wakes when a deadline passes, is only tested.
-- Nothing else skips a long test. In every other case, until the snapshot that counts has all its results, its student is ready for a turn or is having one, unless that snapshot is set aside to be tried again. Nobody else's being set aside changes that. When one is set aside, and for how long, is only tested.
+- Nothing else skips a long test. In every other case, until the snapshot that counts has all its results, its student is ready for a turn or is having one, unless that snapshot is postponed, to be tried again. Nobody else's being postponed changes that. When one is postponed, and for how long, is only tested.
 - A turn that's marked as running always belongs to exactly one worker.
-- Until their latest late snapshot has its quick results, a student is ready for a quick turn or is having one, unless one of their own snapshots is set aside. That the turn comes is only tested.
+- Until their latest late snapshot has its quick results, a student is ready for a quick turn or is having one, unless one of their own snapshots is postponed. That the turn comes is only tested.
 
-**The marks get finished, whatever anyone submits** (src/progress.stet). Call it a stretch when every worker has asked for a turn at least once. With n students, a student's last on-time snapshot has all its results after at most 2n² + 3n + 3 stretches for each check, if it passes its quick checks or the count begins after the student's deadline. Others may submit, be given extensions and have their snapshots set aside as often as they like meanwhile, and the student may submit late. An extension of their own starts the count again. The bound is a worst case, in which a round of quick turns comes before each long test ahead of theirs. It doesn't limit the time, since a stretch lasts as long as its slowest turn.
+**The marks get finished, whatever anyone submits** (src/progress.stet). Call it a stretch when every worker has asked for a turn at least once. With n students, a student's last on-time snapshot has all its results after at most 2n² + 3n + 3 stretches for each check, if it passes its quick checks or the count begins after the student's deadline. Others may submit, be given extensions and have their snapshots postponed as often as they like meanwhile, and the student may submit late. An extension of their own starts the count again. The bound is a worst case, in which a round of quick turns comes before each long test ahead of theirs. It doesn't limit the time, since a stretch lasts as long as its slowest turn.
 
-That proof runs the daemon's own changes to the saved state, in any order. It assumes that the workers keep asking for turns, that each of the student's own turns gives a result, so that their snapshot is never set aside, that the clock isn't set back past their deadline, and that the daemon doesn't restart, after which the count begins again. That the workers do all that is only tested.
+That proof runs the daemon's own changes to the saved state, in any order. It assumes that the workers keep asking for turns, that each of the student's own turns gives a result, so that their snapshot is never postponed, that the clock isn't set back past their deadline, and that the daemon doesn't restart, after which the count begins again. That the workers do all that is only tested.
 
 **Privacy**
 - A request is answered for the user that the kernel names. A student can submit and ask only for themselves, and `marks` is for the staff alone.

@@ -18,7 +18,7 @@ type Step =
   | fail_check(worker: u8)
   | set_clock(u8)
   | give_up(worker: u8)
-  | set_aside(worker: u8)
+  | postpone(worker: u8)
   | try_again
   | restart
 
@@ -38,7 +38,7 @@ type Model {
   quick_since_long: Set<Text> = Set(),
   extensions: Map<Text, Int> = Map(),
   now: Int = 0,
-  set_aside: List<Number> = [],
+  postponed: List<Number> = [],
 }
 
 fn Model.submit(edit self, name: Str, number: Int, is_late: Bool) {
@@ -87,15 +87,15 @@ fn Model.may_start_long(self, name: Str) -> Bool {
   can_fix = @now <= deadline or @now <= (@extensions.get(name) else deadline)
   @done(name) >= 2
     and not (can_fix and @marked[name].failures.any(check => check < 2))
-    and not @is_set_aside(@marked[name])
+    and not @is_postponed(@marked[name])
 }
 
 fn Model.may_start_quick(self, name: Str) -> Bool {
   is_practice = @done(name) >= 2 and @needs_quick(name)
-  not @is_set_aside(if is_practice { @practice[name] } else { @marked[name] })
+  not @is_postponed(if is_practice { @practice[name] } else { @marked[name] })
 }
 
-fn Model.is_set_aside(self, graded: Graded) -> Bool { @set_aside.any(it => it == graded.number) }
+fn Model.is_postponed(self, graded: Graded) -> Bool { @postponed.any(it => it == graded.number) }
 
 // Returns the name, the line, the snapshot and the first check.
 fn Model.start(edit self, workers: Int) -> (Text, Text, Int, Int)? {
@@ -188,7 +188,7 @@ fn Both.start(edit self) {
   timing = Timing {
     now: time_of(@model.now),
     deadline: time_of(deadline),
-    set_aside: @model.set_aside,
+    postponed: @model.postponed,
   }
 
   turn = @state.start_turn(worker, @workers, timing)
@@ -228,12 +228,12 @@ fn Both.step(edit self, step: Step) {
     :fail_check(n) => @finish_check(Int(n) % @workers, passes: false)
     :set_clock(n) => @model.now = Int(n) % 6
     :give_up(n) => @end(Int(n) % @workers)
-    :set_aside(n) => {
+    :postpone(n) => {
       turn = @turns.get(Int(n) % @workers) else return
-      @model.set_aside.push(turn.work.receipt.number)
+      @model.postponed.push(turn.work.receipt.number)
       @end(Int(n) % @workers)
     }
-    :try_again => @model.set_aside.clear()
+    :try_again => @model.postponed.clear()
     :restart => {
       @state.resume()
       @turns.clear()

@@ -12,7 +12,7 @@ pub type Event =
   | extend(name: Text, extension: Extension, plan: Plan)
   | record(name: Text, outcome: Result)
   | finish(worker: Int)  // The worker ends its turn, if it has one.
-  | ask(worker: Int, now: Moment, set_aside: List<Number>)  // It then asks for another.
+  | ask(worker: Int, now: Moment, postponed: List<Number>)  // It then asks for another.
 
 // Anything may happen, except that the student submits on time again or is given an extension,
 // either of which can start their wait anew.
@@ -118,9 +118,9 @@ fn State.play_stretch(edit self, night: Night, events: [Event]) {
       :extend(name, extension, plan) => @play_extend(night, name, extension, plan)
       :record(name, outcome) => @play_record(night, name, outcome)
       :finish(worker) => @play_finish(night, worker)
-      :ask(worker, now, set_aside) => {
+      :ask(worker, now, postponed) => {
         @play_finish(night, worker)
-        @play_start(night, worker, now, set_aside)
+        @play_start(night, worker, now, postponed)
       }
     }
   }
@@ -169,7 +169,7 @@ fn State.play_finish(edit self, night: Night, worker: Int) {
   proof compare(old self, self, night.roster, night.me)
 }
 
-// Any snapshot may be set aside, except the student's own that counts, whose turns give results.
+// Any snapshot may be postponed, except the student's own that counts, whose turns give results.
 fn State.play_start(edit self, night: Night, worker: Int, now: Moment, failed: List<Number>) {
   proved require @suits(night)
     and night.allows(:ask(worker, now, failed))
@@ -178,7 +178,7 @@ fn State.play_start(edit self, night: Night, worker: Int, now: Moment, failed: L
   claim if (old self).waits_for(worker, night.me) { gains(old self, self, night) }
 
   own = marked_number(@student(night.me))
-  set_aside = failed.filter(number => number != own)
-  _ = @start_turn(worker, night.workers, Timing { now, deadline: night.deadline, set_aside })
+  postponed = failed.filter(number => number != own)
+  _ = @start_turn(worker, night.workers, Timing { now, deadline: night.deadline, postponed })
   proof if not @may_skip(night) { compare(old self, self, night.roster, night.me) }
 }

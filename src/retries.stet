@@ -1,13 +1,13 @@
-// The snapshots whose last check the machine couldn't run. Each is set aside for a while, so that
+// The snapshots whose last check the machine couldn't run. Each is postponed for a while, so that
 // its student waits for the next try, and no worker does. A restart tries them all at once.
 import ./run { Number }
 
-const retry_delay = 10s
+const postponement = 10s
 
 // The log hears of a snapshot that keeps failing only this often.
 const log_interval = 10m
 
-pub shared port Retries = Failures { add, forget, set_aside, time_to_next }
+pub shared port Retries = Failures { add, forget, postponed, time_to_next }
 
 pub type Failures { by_snapshot: Map<Number, Failure> = Map() }
 
@@ -22,7 +22,7 @@ pub fn Failures.add(edit self, snapshot: Number) -> Bool {
   quiet_until = @by_snapshot.get(snapshot)?.next_log else now
   is_news = quiet_until <= now
   @by_snapshot[snapshot] = Failure {
-    retry: now + retry_delay,
+    retry: now + postponement,
     next_log: if is_news { now + log_interval } else { quiet_until },
   }
 
@@ -31,7 +31,7 @@ pub fn Failures.add(edit self, snapshot: Number) -> Bool {
 
 pub fn Failures.forget(edit self, snapshot: Number) { @by_snapshot.swap_remove(snapshot) }
 
-pub fn Failures.set_aside(self) -> List<Number> {
+pub fn Failures.postponed(self) -> List<Number> {
   now = Clock.monotonic()
   @by_snapshot.filter_map((number, failure) => if now < failure.retry { number } else { none })
 }

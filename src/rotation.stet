@@ -7,7 +7,7 @@ pub type Line = quick | long
 pub type Ticket = Size
 
 // A student's position in one line. A place is `held` for a snapshot that has to finish its quick
-// checks first, whose long tests are being skipped or that's set aside to be tried again, and those
+// checks first, whose long tests are being skipped or that's postponed (retries.stet), and those
 // behind it may pass meanwhile.
 pub type Position = absent | held(Ticket) | ready(Ticket) | running
 

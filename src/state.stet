@@ -313,7 +313,7 @@ pub fn State.standings(self, timing: Timing) -> List<Standing> {
   class
 }
 
-pub fn State.has_turn(self, workers: Int, timing: Timing) -> Bool {
+pub fn State.can_start_turn(self, workers: Int, timing: Timing) -> Bool {
   rotation.next(@standings(timing), workers) is not none
 }
 
@@ -332,7 +332,10 @@ pub fn State.next_deadline(self, timing: Timing) -> Moment? {
 pub fn State.start_turn(edit self, worker: Int, workers: Int, timing: Timing) -> Turn? {
   spec is_free = (old @turns).row(worker) is none
   claim result == @turns.row(worker) and @turns.differs_only_at(old @turns, worker)
-  claim if is_free { (result is not none) == (old self).has_turn(workers, timing) }
+  claim if is_free {
+    (result is not none) == (old self).can_start_turn(workers, timing)
+  }
+
   claim if not is_free or result is none { identical(self, old self) }
 
   // A new turn is the one that the rotation chose, and is for that student's next checks.
@@ -461,7 +464,7 @@ pub fn State.resume(edit self) {
     }
 
     // A row that's updated is saved again, with all its output.
-    if @student(name).has_turn() { _ = @students.update(name, student => student.resume()) }
+    if @student(name).has_running_turn() { _ = @students.update(name, student => student.resume()) }
   }
 }
 

@@ -301,7 +301,7 @@ pub fn Student.extend(edit self, extension: Extension, plan: Plan, ticket: Ticke
 // ## Skipping long tests
 
 // The time, the assignment's deadline, and the snapshots that are waiting to be tried again.
-pub data Timing { now: Moment, deadline: Moment, set_aside: List<Number> = [] }
+pub data Timing { now: Moment, deadline: Moment, postponed: List<Number> = [] }
 
 // Whether the snapshot that counts has all its quick results, and one of them isn't a pass.
 pub spec fn Student.is_broken(self) -> Bool {
@@ -402,15 +402,15 @@ spec fn Student.is_waiting_with_work(self, line: Line) -> Bool {
 }
 
 // Whether their next check in this line is on a snapshot that the machine has just failed to grade.
-pub fn Student.is_set_aside(self, line: Line, timing: Timing) -> Bool {
-  @next_work(line) is some(work) and timing.set_aside.has(work.receipt.number)
+pub fn Student.is_postponed(self, line: Line, timing: Timing) -> Bool {
+  @next_work(line) is some(work) and timing.postponed.has(work.receipt.number)
 }
 
 // Whether they're waiting in this line, with work that could start now.
 pub spec fn Student.is_ready(self, line: Line, timing: Timing) -> Bool {
   @is_waiting_with_work(line)
     and not (line is :long and @is_skipping(timing))
-    and not @is_set_aside(line, timing)
+    and not @is_postponed(line, timing)
 }
 
 pub spec fn Student.is_running(self, line: Line) -> Bool { @place(line)?.is_running == true }
@@ -420,18 +420,18 @@ pub spec fn Student.last_quick_round(self) -> Size? { @quick_round }
 // A round of the quick line lasts from the start of one long test to the start of the next.
 pub fn Student.standing(self, name: Str, round: Size, timing: Timing) -> Standing {
   // Until the snapshot that counts has had every check, its student is ready or is being served,
-  // unless it's set aside, or is broken and they can still replace it.
+  // unless it's postponed, or is broken and they can still replace it.
   claim if @marked is some(run) and run.results.size < run.plan.total {
     result.quick is :ready(_) | :running
       or result.long is :ready(_) | :running
-      or timing.set_aside.has(run.receipt.number)
+      or timing.postponed.has(run.receipt.number)
       or (@is_broken() and @can_resubmit(timing) and result.long is :held(_))
   }
 
   // So is a student whose latest late snapshot hasn't had its quick checks, unless one of their own
-  // is set aside.
+  // is postponed.
   claim if @practice() is some(run) and run.results.size < run.plan.quick {
-    result.quick is :ready(_) | :running or any number in timing.set_aside { @holds(number) }
+    result.quick is :ready(_) | :running or any number in timing.postponed { @holds(number) }
   }
 
   claim result.name == name and result.had_quick_turn == (@quick_round == round)
@@ -457,7 +457,7 @@ fn Student.position(self, line: Line, timing: Timing) -> Position {
   if place.is_running { return :running }
   is_held = @next_work(line) is none
     or (line is :long and @is_skipping(timing))
-    or @is_set_aside(line, timing)
+    or @is_postponed(line, timing)
   if is_held { :held(place.ticket) } else { :ready(place.ticket) }
 }
 
@@ -495,7 +495,9 @@ pub fn Student.end_turn(edit self, line: Line, ticket: Ticket) {
   place = if needs_turn { Place { ticket } } else { none }
 }
 
-pub fn Student.has_turn(self) -> Bool { @quick?.is_running == true or @long?.is_running == true }
+pub fn Student.has_running_turn(self) -> Bool {
+  @quick?.is_running == true or @long?.is_running == true
+}
 
 // After a restart nothing is running, and an interrupted turn waits in the place that it had.
 pub fn Student.resume(edit self) {

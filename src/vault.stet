@@ -8,8 +8,8 @@ import ./snapshot { Snapshot }
 
 pub type Vault { folder: Path }
 
-// Moves whatever isn't in `kept` into a new folder in `unclaimed`. It's usually what a crash left,
-// but if the store was restored from a backup, it's the only copy of work that has a receipt.
+// Sets aside whatever isn't in `kept`, in a new folder in `unclaimed`. It's usually what a crash
+// left, but if the store was restored from a backup, it's the only copy of work that has a receipt.
 pub fn Vault.open(folder: Path, kept: [Number], unclaimed: Path) -> Vault {
   claim before set_aside(_, name, _) {
     every number in kept { name != "{number}" }

@@ -20,7 +20,7 @@ import ./vault { Vault }
 import ./watcher
 
 // How long to wait after the store has failed, as on a full disk.
-const retry_delay = 10s
+const store_retry_delay = 10s
 
 pub data Workers {
   count: Size,
@@ -54,17 +54,19 @@ fn Workers.take_turns(self, worker: Int) {
 // A submission that's still being saved may be an on-time fix. If a test began on the work that it
 // replaces, its student would lose their place to that turn.
 fn Workers.timing(self) -> Timing {
-  Timing { now: intake.settled_time(), deadline: @deadline, set_aside: Retries.set_aside() }
+  Timing { now: intake.settled_time(), deadline: @deadline, postponed: Retries.postponed() }
 }
 
 // Also returns when the next deadline passes or changes, since it may end someone's skipping, and
-// when a snapshot that was set aside is due to be tried again.
+// when a snapshot that was postponed is due to be tried again.
 fn Workers.wait_for_turn(self) {
   (count, timing) = (@count, @timing())
   next = database.state().next_deadline(timing)
   tasks.cancel_when(
-    () => wait_until(state => state.has_turn(count, timing) or state.next_deadline(timing) != next),
-    () => tasks.limit_waits(Retries.time_to_next(timing.set_aside), () => {
+    () => wait_until(
+      state => state.can_start_turn(count, timing) or state.next_deadline(timing) != next
+    ),
+    () => tasks.limit_waits(Retries.time_to_next(timing.postponed), () => {
       if next is some(deadline) {
         intake.wait_until_settled(deadline)
       } else {
@@ -167,7 +169,7 @@ fn check_not_stopping() {
 fn wait_until(test: pure fn(State) -> Bool uses nothing) {
   while not test(database.state()) and not tasks.is_canceled() {
     news = database.watch(state => test(state)) catch e {
-      if tasks.sleep(retry_delay) is :woke { Log.line("couldn't watch the queue: {e}") }
+      if tasks.sleep(store_retry_delay) is :woke { Log.line("couldn't watch the queue: {e}") }
       continue
     }
 
@@ -183,7 +185,7 @@ fn save<T: Copy + Owned>(change: pure fn(edit State) -> T uses nothing) -> T {
     return database.change(rules.no_caller(), (state, _) => change(edit state)) catch e {
       check_not_stopping()
       Log.line("couldn't save the queue: {e}")
-      _ = tasks.sleep(retry_delay)
+      _ = tasks.sleep(store_retry_delay)
       continue
     }
   }
