@@ -185,14 +185,9 @@ fn graded_of(run: Run) -> Graded {
 
 fn Both.start(edit self) {
   worker = [0, 1, 2].find_where(n => n < @workers and not @turns.has(n)) else return
-  timing = Timing {
-    now: time_of(@model.now),
-    deadline: time_of(deadline),
-    postponed: @model.postponed,
-  }
-
-  turn = @state.start_turn(worker, @workers, timing)
-  expect @state.start_turn(worker, @workers, timing) == turn
+  timing = Timing { now: time_of(@model.now), deadline: time_of(deadline) }
+  turn = @state.start_turn(worker, @workers, timing, @model.postponed)
+  expect @state.start_turn(worker, @workers, timing, @model.postponed) == turn
   expect turn.map(
     it => (it.student, copy it.line.name, Int(it.work.receipt.number), Int(it.work.first))
   ) == @model.start(@workers)

@@ -78,7 +78,8 @@ pub fn secrets_change_no_reply(
   claim result
 
   timing = Timing { now, deadline: assignment.deadline }
-  (class, other_class) = (one.standings(timing), other.standings(timing))
+  (class, other_class) =
+    (report.shown_standings(one, timing), report.shown_standings(other, timing))
   is_skipping = one.student(viewer).is_skipping(timing)
   proof same_places(class, other_class, viewer, is_skipping)
   replies.to_query(assignment, one, :student(viewer), query, now)
@@ -100,8 +101,8 @@ pub fn only_places_show_others(
 
   timing = Timing { now, deadline: assignment.deadline }
   is_skipping = one.student(viewer).is_skipping(timing)
-  report.places(one.standings(timing), viewer, is_skipping)
-      != report.places(other.standings(timing), viewer, is_skipping)
+  report.places(report.shown_standings(one, timing), viewer, is_skipping)
+      != report.places(report.shown_standings(other, timing), viewer, is_skipping)
     or replies.to_query(assignment, one, :student(viewer), query, now)
       == replies.to_query(assignment, other, :student(viewer), query, now)
 }

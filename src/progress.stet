@@ -179,6 +179,6 @@ fn State.play_start(edit self, night: Night, worker: Int, now: Moment, failed: L
 
   own = marked_number(@student(night.me))
   postponed = failed.filter(number => number != own)
-  _ = @start_turn(worker, night.workers, Timing { now, deadline: night.deadline, postponed })
+  _ = @start_turn(worker, night.workers, Timing { now, deadline: night.deadline }, postponed)
   proof if not @may_skip(night) { compare(old self, self, night.roster, night.me) }
 }

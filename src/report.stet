@@ -44,7 +44,14 @@ pub fn status(assignment: Assignment, state: State, name: Str, now: Moment) -> T
     }
   }
 
-  text + places(state.standings(timing), name, is_skipping)
+  text + places(shown_standings(state, timing), name, is_skipping)
+}
+
+// The lines as `status` shows them. Unlike the workers, it takes no snapshot to be postponed, and
+// that's meant. Everyone's number is the same either way, but a place that's held is shown as
+// waiting for the student's quick checks, and a postponed one waits only for the machine.
+pub fn shown_standings(state: State, timing: Timing) -> List<Standing> {
+  state.standings(timing, postponed: [])
 }
 
 fn results(assignment: Assignment, run: Run, is_skipping: Bool) -> Text {

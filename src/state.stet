@@ -269,8 +269,8 @@ pub fn State.snapshots(self) -> List<Number> {
 
 pub data Turn { student: Text, line: Line, work: Work }
 
-spec fn State.has_ready(self, line: Line, timing: Timing) -> Bool {
-  any name: Text { @row(name).is_ready(line, timing) }
+spec fn State.has_ready(self, line: Line, timing: Timing, postponed: [Number]) -> Bool {
+  any name: Text { @row(name).is_ready(line, timing, postponed) }
 }
 
 spec fn State.has_running(self, line: Line) -> Bool {
@@ -278,9 +278,11 @@ spec fn State.has_running(self, line: Line) -> Bool {
 }
 
 // Whether the student is ready in this line, and nobody who is ready has an earlier ticket.
-spec fn State.is_front(self, name: Str, line: Line, timing: Timing) -> Bool {
-  @row(name).is_ready(line, timing) and every other: Text {
-    if @row(other).is_ready(line, timing) { @row(name).ticket(line) <= @row(other).ticket(line) }
+spec fn State.is_front(self, name: Str, line: Line, timing: Timing, postponed: [Number]) -> Bool {
+  @row(name).is_ready(line, timing, postponed) and every other: Text {
+    if @row(other).is_ready(line, timing, postponed) {
+      @row(name).ticket(line) <= @row(other).ticket(line)
+    }
   }
 }
 
@@ -289,11 +291,11 @@ pub spec fn State.current_round(self) -> Size { @round }
 // Whether they've had one since the last long test began.
 spec fn State.had_quick_turn(self, name: Str) -> Bool { @row(name).last_quick_round() == @round }
 
-pub fn State.standings(self, timing: Timing) -> List<Standing> {
+pub fn State.standings(self, timing: Timing, postponed: [Number]) -> List<Standing> {
   // Everyone is listed once, as their saved row has them.
   claim result.size == @students.entries().size
   claim every i, (name, student) in @students.entries() {
-    result[i] == student.standing(name, @round, timing)
+    result[i] == student.standing(name, @round, timing, postponed)
   }
 
   var class = List<Standing>()
@@ -304,17 +306,19 @@ pub fn State.standings(self, timing: Timing) -> List<Standing> {
     }
 
     invariant every i, (name, student) in @students.entries() {
-      if i < class.size { class[i] == student.standing(name, @round, timing) }
+      if i < class.size {
+        class[i] == student.standing(name, @round, timing, postponed)
+      }
     }
 
-    class.push(row.value().standing(row.key(), @round, timing))
+    class.push(row.value().standing(row.key(), @round, timing, postponed))
   }
 
   class
 }
 
-pub fn State.can_start_turn(self, workers: Int, timing: Timing) -> Bool {
-  rotation.next(@standings(timing), workers) is not none
+pub fn State.can_start_turn(self, workers: Int, timing: Timing, postponed: [Number]) -> Bool {
+  rotation.next(@standings(timing, postponed), workers) is not none
 }
 
 // The earliest deadline that hasn't passed. Until it does, time alone gives nobody a turn.
@@ -329,19 +333,25 @@ pub fn State.next_deadline(self, timing: Timing) -> Moment? {
 }
 
 // A worker that already has a turn gets the same one, so this is safe to repeat.
-pub fn State.start_turn(edit self, worker: Int, workers: Int, timing: Timing) -> Turn? {
+pub fn State.start_turn(
+  edit self,
+  worker: Int,
+  workers: Int,
+  timing: Timing,
+  postponed: [Number],
+) -> Turn? {
   spec is_free = (old @turns).row(worker) is none
   claim result == @turns.row(worker) and @turns.differs_only_at(old @turns, worker)
   claim if is_free {
-    (result is not none) == (old self).can_start_turn(workers, timing)
+    (result is not none) == (old self).can_start_turn(workers, timing, postponed)
   }
 
   claim if not is_free or result is none { identical(self, old self) }
 
   // A new turn is the one that the rotation chose, and is for that student's next checks.
   claim if is_free and result is some(turn) {
-    rotation.next((old self).standings(timing), workers) is some(choice)
-      and turn.student == (old self).standings(timing)[choice.index].name
+    rotation.next((old self).standings(timing, postponed), workers) is some(choice)
+      and turn.student == (old self).standings(timing, postponed)[choice.index].name
       and turn.line == choice.line
       and turn.work == (old self).row(turn.student).next_work(turn.line)
   }
@@ -354,21 +364,23 @@ pub fn State.start_turn(edit self, worker: Int, workers: Int, timing: Timing) ->
 
   // Nobody who was ready is passed over, and nobody else's row changes.
   claim if is_free and result is some(turn) {
-    (old self).is_front(turn.student, turn.line, timing)
+    (old self).is_front(turn.student, turn.line, timing, postponed)
       and @row(turn.student).is_running(turn.line)
       and @students.differs_only_at(old @students, turn.student)
   }
 
   // Quick checks go first, unless the student at their front has had a turn in this round.
-  claim if is_free and (old self).has_ready(:quick, timing) {
+  claim if is_free and (old self).has_ready(:quick, timing, postponed) {
     result is some(turn)
       and (turn.line is :quick or any name: Text {
-        (old self).is_front(name, :quick, timing) and (old self).had_quick_turn(name)
+        (old self).is_front(name, :quick, timing, postponed) and (old self).had_quick_turn(name)
       })
   }
 
   // Nobody gets a second one while the long tests are at a standstill.
-  claim if is_free and (old self).has_ready(:long, timing) and not (old self).has_running(:long) {
+  claim if is_free
+      and (old self).has_ready(:long, timing, postponed)
+      and not (old self).has_running(:long) {
     result is some(turn) and (turn.line is :long or not (old self).had_quick_turn(turn.student))
   }
 
@@ -384,14 +396,14 @@ pub fn State.start_turn(edit self, worker: Int, workers: Int, timing: Timing) ->
   claim if (old self).has_own_numbers() { @has_own_numbers() }
 
   if @turns.get(worker) is some(started) { return started }
-  class = @standings(timing)
+  class = @standings(timing, postponed)
   prove every standing in class {
-    standing == @row(standing.name).standing(standing.name, @round, timing)
+    standing == @row(standing.name).standing(standing.name, @round, timing, postponed)
   }
 
   prove @has_running(:long) or class.count(standing => standing.long is :running) == 0
   prove every i in 0..class.size {
-    if rotation.is_front(class, :quick, i) { @is_front(class[i].name, :quick, timing) }
+    if rotation.is_front(class, :quick, i) { @is_front(class[i].name, :quick, timing, postponed) }
   }
 
   choice = try rotation.next(class, workers)

@@ -300,8 +300,8 @@ pub fn Student.extend(edit self, extension: Extension, plan: Plan, ticket: Ticke
 
 // ## Skipping long tests
 
-// The time, the assignment's deadline, and the snapshots that are waiting to be tried again.
-pub data Timing { now: Moment, deadline: Moment, postponed: List<Number> = [] }
+// The time, and the assignment's deadline.
+pub data Timing { now: Moment, deadline: Moment }
 
 // Whether the snapshot that counts has all its quick results, and one of them isn't a pass.
 pub spec fn Student.is_broken(self) -> Bool {
@@ -401,16 +401,17 @@ spec fn Student.is_waiting_with_work(self, line: Line) -> Bool {
   @place(line)?.is_running == false and @next_work(line) is not none
 }
 
-// Whether their next check in this line is on a snapshot that the machine has just failed to grade.
-pub fn Student.is_postponed(self, line: Line, timing: Timing) -> Bool {
-  @next_work(line) is some(work) and timing.postponed.has(work.receipt.number)
+// Whether their next check in this line is on one of the `postponed` snapshots, which the machine
+// has just failed to grade.
+pub fn Student.is_postponed(self, line: Line, postponed: [Number]) -> Bool {
+  @next_work(line) is some(work) and postponed.has(work.receipt.number)
 }
 
 // Whether they're waiting in this line, with work that could start now.
-pub spec fn Student.is_ready(self, line: Line, timing: Timing) -> Bool {
+pub spec fn Student.is_ready(self, line: Line, timing: Timing, postponed: [Number]) -> Bool {
   @is_waiting_with_work(line)
     and not (line is :long and @is_skipping(timing))
-    and not @is_postponed(line, timing)
+    and not @is_postponed(line, postponed)
 }
 
 pub spec fn Student.is_running(self, line: Line) -> Bool { @place(line)?.is_running == true }
@@ -418,46 +419,52 @@ pub spec fn Student.ticket(self, line: Line) -> Int { @place(line)?.ticket else 
 pub spec fn Student.last_quick_round(self) -> Size? { @quick_round }
 
 // A round of the quick line lasts from the start of one long test to the start of the next.
-pub fn Student.standing(self, name: Str, round: Size, timing: Timing) -> Standing {
+pub fn Student.standing(
+  self,
+  name: Str,
+  round: Size,
+  timing: Timing,
+  postponed: [Number],
+) -> Standing {
   // Until the snapshot that counts has had every check, its student is ready or is being served,
   // unless it's postponed, or is broken and they can still replace it.
   claim if @marked is some(run) and run.results.size < run.plan.total {
     result.quick is :ready(_) | :running
       or result.long is :ready(_) | :running
-      or timing.postponed.has(run.receipt.number)
+      or postponed.has(run.receipt.number)
       or (@is_broken() and @can_resubmit(timing) and result.long is :held(_))
   }
 
   // So is a student whose latest late snapshot hasn't had its quick checks, unless one of their own
   // is postponed.
   claim if @practice() is some(run) and run.results.size < run.plan.quick {
-    result.quick is :ready(_) | :running or any number in timing.postponed { @holds(number) }
+    result.quick is :ready(_) | :running or any number in postponed { @holds(number) }
   }
 
   claim result.name == name and result.had_quick_turn == (@quick_round == round)
   claim every line: Line {
     match result.position(line) {
       :absent => @place(line) is none
-      :held(ticket) => @place(line) == Place { ticket } and not @is_ready(line, timing)
-      :ready(ticket) => @place(line) == Place { ticket } and @is_ready(line, timing)
+      :held(ticket) => @place(line) == Place { ticket } and not @is_ready(line, timing, postponed)
+      :ready(ticket) => @place(line) == Place { ticket } and @is_ready(line, timing, postponed)
       :running => @is_running(line)
     }
   }
 
   Standing {
     name,
-    quick: @position(:quick, timing),
-    long: @position(:long, timing),
+    quick: @position(:quick, timing, postponed),
+    long: @position(:long, timing, postponed),
     had_quick_turn: @quick_round == round,
   }
 }
 
-fn Student.position(self, line: Line, timing: Timing) -> Position {
+fn Student.position(self, line: Line, timing: Timing, postponed: [Number]) -> Position {
   place = @place(line) else return :absent
   if place.is_running { return :running }
   is_held = @next_work(line) is none
     or (line is :long and @is_skipping(timing))
-    or @is_postponed(line, timing)
+    or @is_postponed(line, postponed)
   if is_held { :held(place.ticket) } else { :ready(place.ticket) }
 }
 

@@ -55,10 +55,11 @@ test "a resubmission keeps the place in the long line while its quick checks run
   expect student.start_turn(:quick, 0) == Work { receipt: on_time(1), first: 0, end: 2 }
   expect student.record(passed(1, 0)) and student.record(passed(1, 1))
   student.end_turn(:quick, 5)
-  expect student.standing("ann", 1, before_deadline) == Standing { name: "ann", long: :ready(1) }
+  expect student.standing("ann", 1, before_deadline, [])
+    == Standing { name: "ann", long: :ready(1) }
 
   student.submit(on_time(2), plan, 6)
-  expect student.standing("ann", 1, before_deadline)
+  expect student.standing("ann", 1, before_deadline, [])
     == Standing { name: "ann", quick: :ready(6), long: :held(1) }
 }
 
@@ -96,7 +97,8 @@ test "a snapshot that's made to count keeps its results, and needs only the long
   expect student.record(passed(1, 0)) and student.record(passed(1, 1))
   student.end_turn(:quick, 2)
   student.extend(Extension { until: time_of(9) }, plan, 3)
-  expect student.standing("ann", 1, before_deadline) == Standing { name: "ann", long: :ready(3) }
+  expect student.standing("ann", 1, before_deadline, [])
+    == Standing { name: "ann", long: :ready(3) }
   expect student.next_work(:long) == Work { receipt: on_time(1), first: 2, end: 3 }
 }
 
@@ -121,11 +123,12 @@ test "a place that an extension leaves with nothing to run is kept until its tur
   student.end_turn(:quick, 3)
   student.extend(Extension { until: time_of(1) }, plan, 4)
   student.extend(Extension { until: time_of(2), may_replace: true }, plan, 5)
-  expect student.standing("ann", 1, before_deadline).quick == :ready(4)
+  expect student.standing("ann", 1, before_deadline, []).quick == :ready(4)
 
   expect student.start_turn(:quick, 1) == Work { receipt: on_time(2), first: 0, end: 0 }
   student.end_turn(:quick, 6)
-  expect student.standing("ann", 2, before_deadline) == Standing { name: "ann", long: :ready(4) }
+  expect student.standing("ann", 2, before_deadline, [])
+    == Standing { name: "ann", long: :ready(4) }
 }
 
 test "a late snapshot that was saved before there were extensions can be made to count" {
@@ -148,7 +151,7 @@ test "a snapshot that missed a result before it was made to count gets that chec
 }
 
 fn Student.long_position(self, timing: Timing = before_deadline) -> Position {
-  @standing("ann", 0, timing).long
+  @standing("ann", 0, timing, []).long
 }
 
 test "any verdict but passed on either quick check holds the long tests, and no other check" {

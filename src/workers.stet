@@ -44,8 +44,8 @@ fn Workers.take_turns(self, worker: Int) {
   count = @count
   loop {
     @wait_for_turn()
-    timing = @timing()
-    turn = save(state => state.start_turn(worker, count, timing)) else continue
+    (timing, postponed) = (@timing(), Retries.postponed())
+    turn = save(state => state.start_turn(worker, count, timing, postponed)) else continue
     @run_checks(turn, processors.share(Process.cpus(), count, worker))
     save(state => state.end_turn(worker))
   }
@@ -53,20 +53,18 @@ fn Workers.take_turns(self, worker: Int) {
 
 // A submission that's still being saved may be an on-time fix. If a test began on the work that it
 // replaces, its student would lose their place to that turn.
-fn Workers.timing(self) -> Timing {
-  Timing { now: intake.settled_time(), deadline: @deadline, postponed: Retries.postponed() }
-}
+fn Workers.timing(self) -> Timing { Timing { now: intake.settled_time(), deadline: @deadline } }
 
 // Also returns when the next deadline passes or changes, since it may end someone's skipping, and
-// when a snapshot that was postponed is due to be tried again.
+// when a postponed snapshot is due to be tried again.
 fn Workers.wait_for_turn(self) {
-  (count, timing) = (@count, @timing())
+  (count, timing, postponed) = (@count, @timing(), Retries.postponed())
   next = database.state().next_deadline(timing)
   tasks.cancel_when(
     () => wait_until(
-      state => state.can_start_turn(count, timing) or state.next_deadline(timing) != next
+      state => state.can_start_turn(count, timing, postponed) or state.next_deadline(timing) != next
     ),
-    () => tasks.limit_waits(Retries.time_to_next(timing.postponed), () => {
+    () => tasks.limit_waits(Retries.time_to_next(postponed), () => {
       if next is some(deadline) {
         intake.wait_until_settled(deadline)
       } else {

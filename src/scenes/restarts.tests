@@ -241,7 +241,7 @@ test "however much is saved, and whoever was being graded, a start keeps it all"
   names: List<Text> = ["ann", "bo", "cy"]
   with_daemon(() => {
     save_large_results(names, 22 << 20, state => {
-      for worker in 0..interrupted { _ = state.start_turn(worker, 4, before_deadline) }
+      for worker in 0..interrupted { _ = state.start_turn(worker, 4, before_deadline, []) }
     })
 
     _ = serve_instead(assignment_file, flags, () => {
