@@ -153,7 +153,7 @@ Before each check, the snapshot's files are compared with the digest on its rece
 | snapshot, vault, scratch, intake, extensions | Folders, where they're kept, receipts and extensions |
 | workers, retries, processors | Handing out the checks, and trying one again |
 | watcher, checker, output, memory | Running one, in a process of its own |
-| install | The daemon's copy of the program, and how `confine` reports a refusal |
+| program_copy, fault_notes | The daemon's copy of the program, and how `confine` reports a fault of the machine's |
 | confine, kernel | The sandbox. kernel.c and kernel/ are C, for the system calls that Stet can't make |
 | main, daemon, talk, protocol, replies, report, client | The commands and the socket |
 | validity, progress, distance, privacy | Proofs, which the daemon doesn't run |

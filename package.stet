@@ -7,8 +7,8 @@ limits src/main.stet
   may edit $--data
   may run /bin/sh -c -- *, tail -c *, chmod -Rf u+rwx -- *, rm -rf -- *, cp -RLT -- *
   nobody may use saved_state.Tx.skip_proof
-  only src/checker, src/confine, src/install may use exec.any_program
+  only src/checker, src/confine, src/program_copy may use exec.any_program
   only src/confine may use src/kernel.Kernel.hold_to_share, src/kernel.Kernel.run_build
-  only src/install may use src/kernel.Kernel.write_note
+  only src/fault_notes may use src/kernel.Kernel.write_note
 
 foreign src/kernel trusted

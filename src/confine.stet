@@ -4,7 +4,7 @@ import exec
 import glue
 import io
 import system
-import ./install
+import ./fault_notes
 import ./kernel { BadStep, Kernel }
 
 // What a build may always read. std/exec's sandbox allows each of these too.
@@ -47,7 +47,7 @@ fn shell_arguments(program: Str, arguments: [Text]) -> List<Text> {
 
 // The machine is at fault, so the daemon is told to give the check no result.
 fn give_up(reason: Str) -> u8 {
-  install.note_refusal(reason)
+  fault_notes.leave(reason)
   refuse(reason)
 }
 

@@ -5,15 +5,14 @@ import net
 import settings
 import sockets { Descendants, Sockets }
 import system
-import tasks
 import server/config
 import server/listener
 import server/rules
 import server/saved_state
 import ./assignment { Assignment }
-import ./install { Install }
 import ./intake { Arrivals }
 import ./memory
+import ./program_copy { ProgramCopy }
 import ./scratch { Scratch }
 import ./state { State, database }
 import ./talk
@@ -48,11 +47,10 @@ pub fn serve(assignment_file: Path, data: Path, socket_path: Path, options: Opti
         deadline: assignment.deadline,
         vault,
         scratch: Scratch.open("{data}/scratch"),
-        install: Install.new(data),
+        program: ProgramCopy.make(data),
         tests,
       }
 
-      has_copy = try_to_copy(workers.install)
       socket = listen_for_everyone(socket_path)
       Log.line("taking submissions for {assignment.name}, due {assignment.deadline}")
       with Arrivals = intake.Counter { last_number: database.state().last_number } {
@@ -62,10 +60,7 @@ pub fn serve(assignment_file: Path, data: Path, socket_path: Path, options: Opti
           () => Net.accept(socket),
           connection => talk.handle_connection(edit connection, assignment, vault),
           talk.send_goodbye,
-          background: () => {
-            if not has_copy { keep_trying_to_copy(workers.install) }
-            workers.run()
-          },
+          background: () => workers.run(),
         )
       }
     })
@@ -100,23 +95,6 @@ fn recover(assignment: Assignment, data: Path, regrade: Bool) -> Vault {
   })
 
   Vault.open(snapshots, database.state().snapshots(), "{data}/unclaimed")
-}
-
-// No check can run without the copy, but submissions are taken and the marks can be had.
-fn try_to_copy(install: Install) -> Bool {
-  install.make_copy() catch e {
-    Log.line("couldn't copy the program into the data folder, so checks wait until it can be: {e}")
-    return false
-  }
-
-  true
-}
-
-fn keep_trying_to_copy(install: Install) {
-  while tasks.sleep(5s) is :woke {
-    install.make_copy() catch _ { continue }
-    return
-  }
 }
 
 // Students are other users of this machine, so any user may connect.

@@ -9,9 +9,9 @@ import ./client
 import ./confine
 import ./daemon
 import ./extensions
-import ./install { Install }
 import ./intake
 import ./privacy
+import ./program_copy { ProgramCopy }
 import ./scratch
 import ./state { State }
 import ./vault { Vault }
@@ -22,7 +22,7 @@ claim never uses Vault.discard except [intake.accept, extensions.grant]
 
 // The only other folders that are ever deleted are the checks' own copies, and the program's.
 claim never uses io.remove_tree except [Vault.discard, scratch.remove]
-claim never uses exec.run except [scratch.remove, watcher.run, Install.make_copy]
+claim never uses exec.run except [scratch.remove, watcher.run, ProgramCopy.write]
 
 // The daemon's own state would change the verdict of a check that it watched itself.
 claim never uses checker.run except [watcher.watch]

@@ -9,7 +9,8 @@ import system
 import tasks
 import ./assignment { Check }
 import ./checker { Outcome }
-import ./install { Install }
+import ./fault_notes { FaultNotes }
+import ./program_copy { ProgramCopy }
 
 // A watcher that hasn't answered this long after its check's limit is stuck, and is killed.
 const max_overrun = 30s
@@ -19,14 +20,14 @@ data Job { check: Check, tests: Text, cpus: List<Int> }
 Job is Json
 
 // Does what `checker.run` does, in a watcher.
-pub fn run(install: Install, check: Check, folder: Path, tests: Str, cpus: [Int]) -> Outcome {
+pub fn run(program: ProgramCopy, check: Check, folder: Path, tests: Str, cpus: [Int]) -> Outcome {
   // However the check ended, it has no verdict if one of its sandboxes couldn't start.
-  claim if succeeds { Install.check_for_refusal(folder: folder) returned _ }
+  claim if succeeds { FaultNotes.check(check_folder: folder) returned _ }
 
   // A tree's own process comes between the two, so the watcher doesn't get the daemon's peak.
   options = exec.Start { group: :tree(0s), input_permit: exec.any_input(), inherits: false }
   ended = exec.run(
-    install.command(["watch", "--", "{folder}"]),
+    program.command(["watch", "--", "{folder}"]),
     options,
     timeout: check.seconds + max_overrun,
     input: json.encode(Job { check, tests, cpus }),
@@ -37,7 +38,7 @@ pub fn run(install: Install, check: Check, folder: Path, tests: Str, cpus: [Int]
     e.result
   }
 
-  install.check_for_refusal(folder)
+  program.fault_notes().check(folder)
   json.try_decode<Outcome>(ended.unchecked_output.utf8_lossy()) else {
     said = system.unquoted_line(ended.error.utf8_lossy().trim())
     fail error.other("its watcher ended with code {ended.code()}: {said}")

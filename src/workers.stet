@@ -7,9 +7,9 @@ import server/listener
 import server/rules
 import ./assignment { Check }
 import ./checker { Outcome }
-import ./install { Install }
 import ./intake
 import ./processors
+import ./program_copy { ProgramCopy }
 import ./retries { Retries }
 import ./run { Receipt, Result }
 import ./scratch { Scratch }
@@ -28,12 +28,13 @@ pub data Workers {
   deadline: Moment,
   vault: Vault,
   scratch: Scratch,
-  install: Install,
+  program: ProgramCopy,
   tests: Text,  // the folder of the staff's files
 }
 
 // Works until the daemon stops. A turn that's cut short then is resumed at the next start.
 pub fn Workers.run(self) {
+  @program.wait_until_made()
   @scratch.remove_leftovers()
   with Retries = retries.Failures.new() {
     tasks.each_index(@count, worker => @take_turns(worker) catch Stopping { .. } {})
@@ -124,7 +125,7 @@ fn Workers.run_unless_outdated(self, turn: Turn, check: Check, cpus: [Int]) -> O
   outcome = tasks.cancel_when(
     () => {
       @copy_snapshot(turn.work.receipt, folder)
-      watcher.run(@install, check, folder, @tests, cpus)
+      watcher.run(@program, check, folder, @tests, cpus)
     } catch e {
       if tasks.is_canceled() { fail Outdated {} }
       fail e
