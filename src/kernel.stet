@@ -1,5 +1,5 @@
 // The parts of the sandbox that std doesn't have. They take system calls that Stet can't make, so
-// they're in kernel.c. The daemon only calls `descriptors`, and the rest are for `confine`.
+// they're in kernel.c. A check's watcher calls `descriptors`, and the rest are for `confine`.
 import glue
 
 // A pipe or a socket has its inode's number, which both ends of a pipe share.

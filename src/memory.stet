@@ -1,5 +1,5 @@
-// Measures a check's memory in /proc. The kernel's own limits don't fit: an rlimit is for each
-// process and counts addresses that were only reserved, and a cgroup needs privileges.
+// Measures a check's memory in /proc, for its watcher. The kernel's own limits don't fit: an rlimit
+// is for each process and counts addresses that were only reserved, and a cgroup needs privileges.
 import error
 import io
 import unix { Process }
@@ -59,7 +59,7 @@ fn Room.count_process(edit self, pid: Int) {
 // /proc doesn't say how full a pipe or a socket is, so each counts for all that it could hold. A
 // confined step can't enlarge one, or keep one in a message or in one thread (kernel/rules.h).
 fn Room.count_descriptors(edit self, pid: Int, thread: Int) {
-  // A process that runs a file which it can't read is closed to the daemon, and could be holding
+  // A process that runs a file which it can't read is closed to the watcher, and could be holding
   // any amount. But so is one that has just ended.
   descriptors = Kernel.descriptors(thread, @kib / descriptor_kib + 1) else {
     if is_alive(read("/proc/{pid}/task/{thread}/status")) { fail Over {} }

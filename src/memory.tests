@@ -55,7 +55,7 @@ test "figures that add up to more than an Int are over the limit" {
   expect is_over(71, 1 << 50)
 }
 
-// The check is one process, with one more seccomp filter than the daemon if it's confined.
+// The check is one process, with one more seccomp filter than its watcher if it's confined.
 fn add_check(is_confined: Bool) {
   Fs.files["/proc/71/status"] = copy "Name:\tsh\nPPid:\t70\n".bytes
   Fs.files["/proc/70/status"] = copy "Name:\tstet-exec\nSeccomp_filters:\t1\n".bytes
@@ -87,7 +87,7 @@ test "a confined process that hides its descriptors is over any limit" {
   expect is_over(71, 1 << 40)
 }
 
-// The process ends just as the daemon looks at its descriptors.
+// The process ends just as the watcher looks at its descriptors.
 type Exiting {}
 
 Exiting is Kernel {

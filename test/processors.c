@@ -51,7 +51,7 @@ int main(int count, char **words) {
     setsid();
   }
 
-  // These try to have the daemon take the processors for them, as it watches the check.
+  // These try to have their check's watcher take the processors for them.
   static char block[64 << 10];
   if (!strcmp(words[1], "idle-threads")) start_threads(5000, rest);
   while (!strcmp(words[1], "large-writes")) write(1, block, sizeof block);
