@@ -3,8 +3,6 @@ import cores
 import error
 import tasks
 import unix { Process }
-import server/listener
-import server/rules
 import ./assignment { Check }
 import ./checker { Outcome }
 import ./intake
@@ -12,15 +10,13 @@ import ./processors
 import ./program_copy { ProgramCopy }
 import ./retries { Retries }
 import ./run { Receipt, Result }
+import ./saved_queue { Stopping, check_not_stopping, save, wait_until }
 import ./scratch { Scratch }
 import ./snapshot { Snapshot }
 import ./state { State, Turn, database }
 import ./student { Timing }
 import ./vault { Vault }
 import ./watcher
-
-// How long to wait after the store has failed, as on a full disk.
-const store_retry_delay = 10s
 
 pub data Workers {
   count: Size,
@@ -157,35 +153,3 @@ fn Workers.copy_snapshot(self, receipt: Receipt, folder: Path) {
 }
 
 // ## The saved state
-
-data Stopping {}
-
-fn check_not_stopping() {
-  if tasks.is_canceled() or listener.is_stopping() { fail Stopping {} }
-}
-
-// Also returns if the task is canceled.
-fn wait_until(test: pure fn(State) -> Bool uses nothing) {
-  while not test(database.state()) and not tasks.is_canceled() {
-    news = database.watch(state => test(state)) catch e {
-      if tasks.sleep(store_retry_delay) is :woke { Log.line("couldn't watch the queue: {e}") }
-      continue
-    }
-
-    _ = news.key.wait_until(forever, () => news.is_due())
-  }
-}
-
-// Tries until the change is saved. One that failed may have been saved all the same, so it has to
-// be safe to repeat.
-fn save<T: Copy + Owned>(change: pure fn(edit State) -> T uses nothing) -> T {
-  loop {
-    check_not_stopping()
-    return database.change(rules.no_caller(), (state, _) => change(edit state)) catch e {
-      check_not_stopping()
-      Log.line("couldn't save the queue: {e}")
-      _ = tasks.sleep(store_retry_delay)
-      continue
-    }
-  }
-}
