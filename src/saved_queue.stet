@@ -10,8 +10,10 @@ const store_retry_delay = 10s
 
 pub data Stopping {}
 
-pub fn check_not_stopping() {
-  if tasks.is_canceled() or listener.is_stopping() { fail Stopping {} }
+pub fn is_stopping() -> Bool { tasks.is_canceled() or listener.is_stopping() }
+
+fn check_not_stopping() {
+  if is_stopping() { fail Stopping {} }
 }
 
 // Also returns if the task is canceled.

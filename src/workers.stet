@@ -10,7 +10,7 @@ import ./processors
 import ./program_copy { ProgramCopy }
 import ./retries { Retries }
 import ./run { Receipt, Result }
-import ./saved_queue { Stopping, check_not_stopping, save, wait_until }
+import ./saved_queue { Stopping, is_stopping, save, wait_until }
 import ./scratch { Scratch }
 import ./snapshot { Snapshot }
 import ./state { State, Turn, database }
@@ -71,10 +71,18 @@ fn Workers.wait_for_turn(self) {
   )
 }
 
+// ## Running a turn's checks
+
+// The ways that a check can end. Only the first gives it a result.
+type Ending =
+  | finished(Outcome)        // It has a verdict, which may be that it broke a limit.
+  | interrupted              // A later snapshot took over, or the daemon is stopping.
+  | machine_failed(LogLine)  // It couldn't be run, through no fault of the student's.
+
 fn Workers.run_checks(self, turn: Turn, cpus: [Int]) {
   // A result is saved under the student, the snapshot and the check that it came from.
   claim before State.record(_, name, saved) {
-    any Workers.run_unless_outdated(_, ran, check, _) returned outcome {
+    any Workers.run_check(_, ran, check, _) returned :finished(outcome) {
       name == ran.student
         and saved.snapshot == ran.work.receipt.number
         and @checks.get(saved.check) == check
@@ -83,57 +91,63 @@ fn Workers.run_checks(self, turn: Turn, cpus: [Int]) {
     }
   }
 
-  receipt = turn.work.receipt
   for index in turn.work.first..turn.work.end {
-    Outcome { verdict, output } = @run_unless_outdated(turn, @checks[index], cpus) catch e {
-      check_not_stopping()
-      if e is Outdated(_) or database.state().is_outdated(turn) { return }
-
-      // That's no fault of the student's, so there's no result, and they get another turn.
-      if Retries.add(receipt.number) {
-        Log.line(
-          "couldn't run {@checks[index].name} on snapshot {receipt.number} for {turn.student}: {e}"
-        )
-      }
-
-      return
+    match @run_check(turn, @checks[index], cpus) {
+      :finished(outcome) => save_result(turn, index, outcome)
+      :interrupted => return
+      :machine_failed(reason) => return postpone(turn, @checks[index], reason)
     }
-
-    Retries.forget(receipt.number)
-
-    // Saving refuses once the daemon is stopping, when the signal may have hit the check as well.
-    result = Result { snapshot: receipt.number, check: index, verdict, output }
-    save(state => state.record(turn.student, result))
   }
 }
 
-// A check was stopped for a later snapshot. The state may not show that by the time its copy has
-// been removed, since an extension can make its snapshot count meanwhile.
-data Outdated {}
+// Saving refuses once the daemon is stopping, when the signal may have hit the check as well.
+fn save_result(turn: Turn, check: Size, outcome: Outcome) {
+  snapshot = turn.work.receipt.number
+  Retries.forget(snapshot)
+  result = Result { snapshot, check, verdict: outcome.verdict, output: outcome.output }
+  save(state => state.record(turn.student, result))
+}
 
-fn Workers.run_unless_outdated(self, turn: Turn, check: Check, cpus: [Int]) -> Outcome {
+fn postpone(turn: Turn, check: Check, reason: LogLine) {
+  snapshot = turn.work.receipt.number
+  if Retries.add(snapshot) {
+    Log.line("couldn't run {check.name} on snapshot {snapshot} for {turn.student}: {reason}")
+  }
+}
+
+fn Workers.run_check(self, turn: Turn, check: Check, cpus: [Int]) -> Ending {
+  ending = @run_in_copy(turn, check, cpus)
+
+  // The machine isn't to blame if a signal stopped the watcher, or an outdated snapshot was
+  // deleted.
+  if ending is :machine_failed(_) and (is_stopping() or database.state().is_outdated(turn)) {
+    return :interrupted
+  }
+
+  ending
+}
+
+fn Workers.run_in_copy(self, turn: Turn, check: Check, cpus: [Int]) -> Ending {
   // The check runs in a copy of the turn's snapshot.
   claim before watcher.run(_, ran, place, _, _) {
     ran == check and Workers.copy_snapshot(_, turn.work.receipt, place) returned _
   }
 
-  folder = @scratch.new_path()
-  outcome = tasks.cancel_when(
+  folder = @scratch.new_path() catch e { return :machine_failed("{e}") }
+  ending = tasks.cancel_when(
     () => {
       @copy_snapshot(turn.work.receipt, folder)
-      watcher.run(@program, check, folder, @tests, cpus)
+      Ending.finished(watcher.run(@program, check, folder, @tests, cpus))
     } catch e {
-      if tasks.is_canceled() { fail Outdated {} }
-      fail e
+      // The state may not show why by the time the copy has been removed, since an extension can
+      // make this snapshot count meanwhile.
+      if tasks.is_canceled() { Ending.interrupted } else { Ending.machine_failed("{e}") }
     },
     () => wait_until(state => state.is_outdated(turn)),
-  ) catch e {
-    scratch.remove(folder)
-    fail e
-  }
+  )
 
   scratch.remove(folder)
-  outcome
+  ending
 }
 
 fn Workers.copy_snapshot(self, receipt: Receipt, folder: Path) {
