@@ -69,8 +69,7 @@ pub spec fn Run.awaits(self, snapshot: Int, check: Int) -> Bool {
 
 // Adds the result if it's the one that this run is waiting for, and returns whether it was.
 pub fn Run.record(edit self, outcome: Result) -> Bool {
-  claim result
-    == (outcome.snapshot == @receipt.number and outcome.check == old @results.size < @plan.total)
+  claim result == (old self).awaits(outcome.snapshot, outcome.check)
   claim @results == if result { old @results + [outcome] } else { old @results }
   claim @receipt == old @receipt and @plan == old @plan
 

@@ -206,6 +206,13 @@ pub fn State.extend(edit self, name: Str, extension: Extension, plan: Plan) -> L
     }
   }
 
+  // A late snapshot goes only if it now counts, or a later one does.
+  claim every run in (old self).row(name).late {
+    @row(name).late.has(run)
+      or now_counts(run, @row(name).marked)
+      or run.receipt.number < marked_number(@row(name))
+  }
+
   // Without `may_replace`, nobody loses the snapshot that counts, or its results.
   claim if (old self).row(name).marked is some(counted) and not extension.may_replace {
     @row(name).marked == counted

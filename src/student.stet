@@ -95,6 +95,17 @@ pub fn Student.place(self, line: Line) -> Place? {
   }
 }
 
+// Whether `now` has each place that `was` had, and any new place has `ticket`.
+pub spec fn keeps_places(was: Student, now: Student, ticket: Ticket) -> Bool {
+  every line: Line {
+    if was.place(line) is some(had) {
+      now.place(line) == had
+    } else {
+      now.place(line) is none or now.place(line) == Place { ticket }
+    }
+  }
+}
+
 // ## Submissions and results
 
 // Whether an on-time snapshot that arrived later outdates this one.
@@ -138,14 +149,7 @@ pub fn Student.submit(edit self, receipt: Receipt, plan: Plan, ticket: Ticket) {
   claim if (old self).outdates(receipt) { identical(self, old self) }
 
   // Resubmitting neither loses a place nor makes a second turn look like a first.
-  claim every line: Line {
-    if (old self).place(line) is some(had) {
-      @place(line) == had
-    } else {
-      @place(line) is none or @place(line) == Place { ticket }
-    }
-  }
-
+  claim keeps_places(old self, self, ticket)
   claim @quick_round == old @quick_round and @extension == old @extension
 
   if @marked is some(counted) and receipt.number <= counted.receipt.number { return }
@@ -186,11 +190,6 @@ pub spec fn is_recorded(was: Run?, now: Run?, outcome: Result) -> Bool {
 
 // Returns false, and drops the result, if its snapshot is no longer being graded.
 pub fn Student.record(edit self, outcome: Result) -> Bool {
-  claim @marked?.receipt == old @marked?.receipt and @marked?.plan == old @marked?.plan
-  claim if old @marked is some(was) and @marked is some(now) {
-    now.results.starts_with(was.results)
-  }
-
   // A result is kept by the snapshot that's waiting for it, and by no other.
   claim is_recorded(old @marked, @marked, outcome)
   claim if identical(@marked, old @marked) {
@@ -272,14 +271,7 @@ pub fn Student.extend(edit self, extension: Extension, plan: Plan, ticket: Ticke
     }
   }
 
-  claim every line: Line {
-    if (old self).place(line) is some(had) {
-      @place(line) == had
-    } else {
-      @place(line) is none or @place(line) == Place { ticket }
-    }
-  }
-
+  claim keeps_places(old self, self, ticket)
   claim @quick_round == old @quick_round
 
   if extension.until is some(until)
