@@ -38,7 +38,7 @@ These are the ones that neither SPEC.md nor README.md gives.
 - A running check is stopped if its snapshot is replaced, or is late and no longer the latest. That turn counts as taken.
 - When a deadline passes, the skipped tests first wait for any submission that arrived by then and is still being saved, since it may be the fix.
 - A check that a restart interrupted gets no result, and is run again.
-- When the machine couldn't run a check, the student goes to the back of that line. The log says why at once, and then every ten minutes until the snapshot gets a result.
+- When the machine couldn't run a check, the student goes to the back of that line. The log says why at once, and then every ten minutes until the snapshot gets a result. A restart tries it again at once.
 
 ### Checks
 - Memory is the resident memory, page tables and swap of all of a check's processes, sampled every 50 ms, so a check can be over its limit briefly before it's killed. One with thousands of threads or descriptors is sampled less often, so that it takes about a tenth of a processor to watch. Pages that several of them share count for each.
