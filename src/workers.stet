@@ -82,7 +82,7 @@ type Ending =
 fn Workers.run_checks(self, turn: Turn, cpus: [Int]) {
   // A result is saved under the student, the snapshot and the check that it came from.
   claim before State.record(_, name, saved) {
-    any Workers.run_check(_, ran, check, _) returned :finished(outcome) {
+    any Workers.run_in_copy(_, ran, check, _) returned :finished(outcome) {
       name == ran.student
         and saved.snapshot == ran.work.receipt.number
         and @checks.get(saved.check) == check
@@ -139,8 +139,8 @@ fn Workers.run_in_copy(self, turn: Turn, check: Check, cpus: [Int]) -> Ending {
       @copy_snapshot(turn.work.receipt, folder)
       Ending.finished(watcher.run(@program, check, folder, @tests, cpus))
     } catch e {
-      // The state may not show why by the time the copy has been removed, since an extension can
-      // make this snapshot count meanwhile.
+      // This can't be left to `run_check`. While the copy is being removed, an extension can make
+      // the snapshot count, and it then no longer looks outdated.
       if tasks.is_canceled() { Ending.interrupted } else { Ending.machine_failed("{e}") }
     },
     () => wait_until(state => state.is_outdated(turn)),
